@@ -1,0 +1,19 @@
+# Notes
+
+## Open questions
+SPEC.md is silent on these. Each says what the server does today.
+
+- **What becomes of a task that's still open when its process finishes?** It gets the outcome `task_canceled`, so that it too has exactly one. Refusing to finish would trap a process whose task no worker ever takes.
+- **Do unseen signals also stop a roll-over?** No. They go to the fresh run, and so do open tasks and timers. A process with a steady stream of signals is the one that most needs to roll over.
+- **Does a late result count, from an attempt that has timed out?** Yes, if the task has no outcome yet, since the work was done. A late failure doesn't.
+- **Can a finished process's name be used again?** No, so a repeated `start` never runs a process twice. Nothing removes an old history.
+- **Who may connect?** Anyone who can reach the address. There's no sign-in and no TLS.
+
+## Rules that must always hold
+1. Only one worker at a time holds a process's decision, and only that worker's commands count.
+2. What a history has recorded never changes.
+3. Replaying a history shows each decision exactly the events that its worker saw.
+4. A process never finishes with a signal that it hasn't seen.
+5. Each task gets exactly one recorded outcome, however many attempts report back.
+6. Nothing that the server has confirmed is lost, even in a crash.
+7. Whatever happens to an open process is delivered to a worker, even if other workers die holding it.

@@ -1,0 +1,26 @@
+// Helpers for tests that run the real main on a simulated network, disk and clock.
+import json
+import server/scenarios { write_bytes_until }
+import ./main
+
+pub const ok = `{"type":"ok"}`
+
+pub fn with_server(scene: fn()) {
+  scenarios.run(main.main, settings: ["--listen", "127.0.0.1:8090"], scene)
+}
+
+// Sends a request on the named connection, which stays open. Returns the reply, which is empty if
+// there wasn't one within two minutes.
+pub fn send_on(connection: Str, request: Str) -> Text {
+  reply = write_bytes_until(connection, "{request}\n", 2m, sent => sent.bytes().ends_with("\n"))
+  reply.bytes().utf8_lossy().trim_end()
+}
+
+pub fn send(request: Str) -> Text { send_on("client", request) }
+
+// Returns "ok", or whatever else the reply's type is. For an error, returns the error's name.
+pub fn status(reply: Str) -> Text {
+  if reply.is_empty() { return "no reply" }
+  parsed = json.parse(reply)
+  parsed.at("error").opt_text() else parsed.at("type").text()
+}

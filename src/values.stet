@@ -1,0 +1,14 @@
+// The values that clients send. Each one's range is part of its type, so it's checked once, where
+// it's read from a request or from the disk.
+
+pub const max_name_size = 200
+pub const max_payload_size = 16 << 10
+
+// The name of a process or a queue.
+pub type Name = Text where 1 <= it.size <= max_name_size
+
+// An input or a result. The server stores it, and never looks inside.
+pub type Payload = Text where it.size <= max_payload_size
+
+// An event's position in its process's history, counting from 1.
+pub type EventId = Int where it >= 1

@@ -1,22 +1,33 @@
 // The requests and the replies. Each is one line of JSON, and README.md describes them.
+import format
 import json { Json }
-import ./values { Name, Payload }
+import ./events { Event }
+import ./values { EventId, Name, Payload }
 
 pub const max_request_size = 1 << 20
 
+// A page of history ends with the event that brings it to this many bytes.
+pub const page_size = 256 << 10
+
 // ## Requests
 
-pub type Request = start(Start)
+pub type Request = start(Start) | history(History)
 
 pub Request is Json { tag = :member("op") }
 
 pub data Start { process: Name, input: Payload = "" }
+pub data History { process: Name, from: EventId = 1, through: EventId? = none }
 
 // ## Replies
 
-pub type Reply = ok | error(Failure)
+pub type Reply = ok | history(Page) | error(Failure)
 
 pub Reply is Json { tag = :member("type") }
+
+pub data ShownEvent is Json { id: EventId, at: Moment, event: format.Flat<Event> }
+
+// Each event is a ShownEvent. `next` is the id of the first one that didn't fit.
+pub data Page { events: List<json.RawJson>, next: EventId? }
 
 pub data Failure { error: Text, message: Text }
 

@@ -1,4 +1,5 @@
 // Why a request was refused. The client gets the case's name and its message.
 pub table Refusal | message: Str {
   already_started | "a process with this name has already been started"
+  unknown_process | "no process has this name"
 }

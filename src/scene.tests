@@ -24,3 +24,13 @@ pub fn status(reply: Str) -> Text {
   parsed = json.parse(reply)
   parsed.at("error").opt_text() else parsed.at("type").text()
 }
+
+// Returns a page's events in short, as their ids and types, such as "1 started, 2 signal".
+pub fn outline(reply: Str) -> Text {
+  parsed = json.parse(reply)
+  events = parsed.at("events").items()
+  events.map(event => "{event.at("id").int()} {event.at("type").text()}").join(", ")
+}
+
+// Most tests have one process, which is called "p".
+pub fn history_of_p() -> Text { outline(send(`{"op":"history","process":"p"}`)) }

@@ -1,11 +1,14 @@
-// Handles one connection. A write gets its reply only once it's safely on disk.
+// Handles one connection. A write gets its reply only once it's safely on disk, and a read sees
+// only what's on disk.
 import error
 import json
 import net
 import server/listener
 import server/rules
+import server/store
 import ./clients
 import ./protocol { error_reply, Reply, Request }
+import ./queries
 import ./refusal { Refusal }
 import ./state { database }
 
@@ -44,6 +47,8 @@ fn respond(request: Request) -> Reply {
       database.change(rules.no_caller(), (state, tx) => clients.start(edit state, start, tx.now))
       :ok
     }
+    :history(range) =>
+      :history(store.read_state(database.state(), state => queries.history(state, range)))
   }
 }
 

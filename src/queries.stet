@@ -1,0 +1,28 @@
+// The requests that only read.
+import format
+import json
+import ./protocol { Page, ShownEvent }
+import ./refusal { Refusal }
+import ./state { State }
+import ./values { EventId, Name }
+
+pub fn history(state: State, request: protocol.History) -> Page {
+  if not state.was_started(request.process) { fail Refusal.unknown_process }
+  page(state, request.process, request.from, request.through else Int.max_value())
+}
+
+// Returns the events in a range, or as many of the first ones as fill a page.
+pub fn page(state: State, name: Name, from: EventId, through: EventId) -> Page {
+  var events = List<json.RawJson>(), size = 0
+  for row in state.history.all().from((name, from)).through((name, through)) {
+    id = row.key().1
+    if size >= protocol.page_size { return Page { events, next: id } }
+
+    entry = row.value()
+    shown = json.encode_raw(ShownEvent { id, at: entry.at, event: format.Flat(entry.event) })
+    size += shown.text().size
+    events.push(shown)
+  }
+
+  Page { events, next: none }
+}

@@ -2,7 +2,9 @@
 import json { Json }
 import ./values { Payload }
 
-pub type Event = started(Started)
+pub type Event =
+  | started(Started)
+  | decided  // A worker saw exactly the events before this one.
 
 pub Event is Json { tag = :member("type") }
 

@@ -9,18 +9,22 @@ pub const max_request_size = 1 << 20
 // A page of history ends with the event that brings it to this many bytes.
 pub const page_size = 256 << 10
 
+const default_queue = "default"
+
 // ## Requests
 
-pub type Request = start(Start) | history(History)
+pub type Request = start(Start) | history(History) | poll_decision(Poll) | decide(Decide)
 
 pub Request is Json { tag = :member("op") }
 
-pub data Start { process: Name, input: Payload = "" }
+pub data Start { process: Name, queue: Name = default_queue, input: Payload = "" }
 pub data History { process: Name, from: EventId = 1, through: EventId? = none }
+pub data Poll { queue: Name = default_queue }
+pub data Decide { process: Name, decision: Int }
 
 // ## Replies
 
-pub type Reply = ok | history(Page) | error(Failure)
+pub type Reply = ok | empty | history(Page) | decision(Delivery) | error(Failure)
 
 pub Reply is Json { tag = :member("type") }
 
@@ -28,6 +32,9 @@ pub data ShownEvent is Json { id: EventId, at: Moment, event: format.Flat<Event>
 
 // Each event is a ShownEvent. `next` is the id of the first one that didn't fit.
 pub data Page { events: List<json.RawJson>, next: EventId? }
+
+// `through` is the id of the last event that the worker has to replay.
+pub data Delivery { process: Name, decision: Int, through: EventId, page: format.Flat<Page> }
 
 pub data Failure { error: Text, message: Text }
 

@@ -1,7 +1,8 @@
 // The requests that only read.
 import format
 import json
-import ./protocol { Page, ShownEvent }
+import ./process { Process }
+import ./protocol { Delivery, Page, ShownEvent }
 import ./refusal { Refusal }
 import ./state { State }
 import ./values { EventId, Name }
@@ -11,8 +12,18 @@ pub fn history(state: State, request: protocol.History) -> Page {
   page(state, request.process, request.from, request.through else Int.max_value())
 }
 
+// `process` is as it was when it was delivered, so the worker is shown nothing that came later.
+pub fn delivery(state: State, name: Name, process: Process) -> Delivery {
+  Delivery {
+    process: name,
+    decision: process.last_delivery,
+    through: process.last_event,
+    page: format.Flat(page(state, name, 1, process.last_event)),
+  }
+}
+
 // Returns the events in a range, or as many of the first ones as fill a page.
-pub fn page(state: State, name: Name, from: EventId, through: EventId) -> Page {
+fn page(state: State, name: Name, from: EventId, through: EventId) -> Page {
   var events = List<json.RawJson>(), size = 0
   for row in state.history.all().from((name, from)).through((name, through)) {
     id = row.key().1

@@ -34,3 +34,21 @@ pub fn outline(reply: Str) -> Text {
 
 // Most tests have one process, which is called "p".
 pub fn history_of_p() -> Text { outline(send(`{"op":"history","process":"p"}`)) }
+
+pub fn start_p() { expect send(`{"op":"start","process":"p"}`) == ok }
+
+pub const poll_decision = `{"op":"poll_decision"}`
+
+// Polls for a decision, and returns it in short, as in "p #1: 1 started".
+pub fn next_decision() -> Text {
+  reply = send(poll_decision)
+  if status(reply) != "decision" { return status(reply) }
+  parsed = json.parse(reply)
+  "{parsed.at("process").text()} #{parsed.at("decision").int()}: {outline(reply)}"
+}
+
+pub fn decide_request(decision: Int) -> Text {
+  json.object().put("op", "decide").put("process", "p").put("decision", decision).finish()
+}
+
+pub fn decide(decision: Int) -> Text { status(send(decide_request(decision))) }

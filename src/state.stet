@@ -1,15 +1,27 @@
 // The stored data, and the rules that every change to it has to follow.
 import server/saved_state
 import server/store
-import ./events { Entry }
-import ./values { Name }
+import ./events { Entry, Event }
+import ./process { Process }
+import ./refusal { Refusal }
+import ./values { EventId, Name }
 
 // A process's name, and a number that's unique within that process.
 pub type Key = (Text, Int)
 
+// `waiting` has the processes that need a decision, by their queue and then in order of arrival.
+pub data ProcessIndexes { waiting: store.Index<(Text, Moment)> }
+
+pub ProcessIndexes is store.Indexes<Name, Process> {
+  fn add_keys(edit self, _name: Name, process: Process) {
+    if process.decision is :due(since) { @waiting.add((process.queue, since)) }
+  }
+}
+
 pub type State {
   // The events of every process, by their ids. This only grows, so it's on disk.
   pub history: store.Table<Key, Entry, store.OnDisk> = store.Table(),
+  pub processes: store.Table<Name, Process, store.InMemory, ProcessIndexes> = store.Table(),
 }
 
 pub State is store.Tables
@@ -21,7 +33,43 @@ pub State is saved_state.Stored {
   fn rules(before: State, after: State, edit tx: saved_state.Tx) {
     history_is_fixed = after.history.all_old_rows(before.history, _ => false)
     tx.guard_rule("a recorded event never changes", history_is_fixed)
+
+    one_at_a_time = after.processes.all_changes(before.processes, (_, was, is_now) => {
+      (some(earlier), some(later)) = (was, is_now) else return true
+      later.last_delivery == earlier.last_delivery or not earlier.is_outstanding()
+    })
+
+    tx.guard_rule("a history isn't delivered while a decision is outstanding", one_at_a_time)
   }
 }
 
 pub fn State.was_started(self, name: Name) -> Bool { @history.has((name, 1)) }
+
+// Looks up a name that came from a client.
+pub fn State.open_process(self, name: Name) -> Process {
+  @processes.get(name) else fail Refusal.unknown_process
+}
+
+// Looks up a name that's known to be an open process's.
+pub fn State.process(self, name: Name) -> Process {
+  @processes.get(name) else panic("the process is open")
+}
+
+pub fn State.edit_process(edit self, name: Name, make_edit: fn(edit Process)) {
+  if not @processes.update(name, make_edit) { panic("the process is open") }
+}
+
+// Adds an event to the end of a history.
+pub fn State.record(edit self, name: Name, event: Event, now: Moment) -> EventId {
+  var process = @process(name)
+  id = process.next_event_id()
+  @processes.put(name, process)
+  @history.insert((name, id), Entry { at: now, event })
+  id
+}
+
+// Adds an event that a worker has to decide on.
+pub fn State.add_news(edit self, name: Name, event: Event, now: Moment) {
+  _ = @record(name, event, now)
+  @edit_process(name, process => process.mark_due(now))
+}

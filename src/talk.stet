@@ -4,13 +4,15 @@ import error
 import json
 import net
 import server/listener
+import server/marks
 import server/rules
 import server/store
 import ./clients
+import ./decisions
 import ./protocol { error_reply, Reply, Request }
 import ./queries
 import ./refusal { Refusal }
-import ./state { database }
+import ./state { database, State }
 
 pub const options: listener.Options = listener.Options {
   idle_timeout: 5m,
@@ -44,12 +46,32 @@ pub fn handle_connection(edit connection: listener.Connection) {
 fn respond(request: Request) -> Reply {
   match request {
     :start(start) => {
-      database.change(rules.no_caller(), (state, tx) => clients.start(edit state, start, tx.now))
+      change((state, now) => clients.start(edit state, start, now))
       :ok
     }
-    :history(range) =>
-      :history(store.read_state(database.state(), state => queries.history(state, range)))
+    :history(range) => :history(query(state => queries.history(state, range)))
+    :poll_decision(poll) => {
+      (name, process) =
+        change((state, _) => decisions.deliver_next(edit state, poll.queue)) else return :empty
+      :decision(query(state => queries.delivery(state, name, process)))
+    }
+    :decide(answer) => {
+      change((state, now) => decisions.decide(edit state, answer, now))
+      :ok
+    }
   }
+}
+
+// Runs `apply` on a draft of the State, and waits until its edits are on disk. If it fails, they're
+// discarded.
+fn change<T: Copy + Owned>(
+  apply: pure fn(edit State, Moment) -> T fails Refusal allowing marks.Rows,
+) -> T {
+  database.change(rules.no_caller(), (state, tx) => apply(edit state, tx.now))
+}
+
+fn query<T: Copy + Owned>(find: pure fn(State) -> T fails Refusal allowing marks.Rows) -> T {
+  store.read_state(database.state(), find)
 }
 
 fn store_failure(failure: error.Error) -> Reply {

@@ -1,0 +1,47 @@
+import tasks
+import server/scenarios { wait }
+import ./scene { history_of_p, next_decision, ok, send, send_on, start_p, status, with_server }
+
+with scenarios
+
+test "a decision is delivered once, and answered once" {
+  with_server(() => {
+    expect scene.decide(1) == "unknown_process"
+    start_p()
+    expect scene.decide(each(0, 1)) == "stale_decision"
+
+    expect next_decision() == "p #1: 1 started"
+    expect next_decision() == "empty"
+    expect scene.decide(2) == "stale_decision"
+    expect scene.decide(1) == "ok"
+    expect scene.decide(1) == "stale_decision"
+
+    expect next_decision() == "empty"
+    expect history_of_p() == "1 started, 2 decided"
+  })
+}
+
+test "a queue delivers its own processes, in order of arrival" {
+  with_server(() => {
+    expect send(`{"op":"start","process":"other","queue":"default2"}`) == ok
+    expect send(`{"op":"start","process":"z"}`) == ok
+    wait(1s)
+    expect send(`{"op":"start","process":"a"}`) == ok
+
+    expect next_decision() == "z #1: 1 started"
+    expect next_decision() == "a #1: 1 started"
+    expect next_decision() == "empty"
+    expect status(send(`{"op":"poll_decision","queue":"default2"}`)) == "decision"
+  })
+}
+
+test "when several workers poll at once, only one gets the decision" {
+  with_server(() => {
+    start_p()
+    replies = simulate(only: [], () => {
+      tasks.map_index(3, i => send_on("worker-{i}", scene.poll_decision))
+    })
+
+    expect replies.map(reply => status(reply)).sorted() == ["decision", "empty", "empty"]
+  })
+}

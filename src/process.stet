@@ -1,0 +1,47 @@
+// One open process, and the steps that its decision goes through. Other modules can't write its
+// fields.
+import server/store
+import ./values { EventId, Name }
+
+pub type Decision =
+  | idle                // A worker has decided on everything in the history.
+  | due(since: Moment)  // There's news, and the process is waiting for a worker.
+  | outstanding         // A worker has the history, and hasn't answered yet.
+
+pub type Process {
+  pub readonly queue: Name,
+  pub readonly last_event: Size = 0,
+  pub readonly decision: Decision = :idle,
+
+  // Each delivery has the next number, which its worker has to give back with the commands.
+  pub readonly last_delivery: Size = 0,
+}
+
+pub Process is store.Row, Equal
+
+pub fn Process.new(queue: Name) -> Process { Process { queue } }
+
+pub fn Process.is_outstanding(self) -> Bool { @decision is :outstanding }
+
+pub fn Process.next_event_id(edit self) -> EventId {
+  @last_event += 1
+  @last_event
+}
+
+// A process that's already waiting keeps its place in line.
+pub fn Process.mark_due(edit self, now: Moment) {
+  if @decision is :idle { @decision = :due(now) }
+}
+
+pub fn Process.deliver(edit self) {
+  require @decision is :due(_)
+
+  @decision = :outstanding
+  @last_delivery += 1
+}
+
+pub fn Process.is_held_by(self, delivery: Int) -> Bool {
+  @is_outstanding() and delivery == @last_delivery
+}
+
+pub fn Process.end_decision(edit self) { @decision = :idle }

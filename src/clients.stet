@@ -1,12 +1,22 @@
 // What the outside world can do to a process.
-import ./events { Started }
+import ./events { Signal, Started }
 import ./process { Process }
 import ./protocol
 import ./refusal { Refusal }
 import ./state { State }
 
+// A signal is refused once this many events are buffered, since one change has to record them all.
+const max_buffered = 1_000
+
 pub fn start(edit state: State, request: protocol.Start, now: Moment) {
   if state.was_started(request.process) { fail Refusal.already_started }
   state.processes.insert(request.process, Process(request.queue))
   state.add_news(request.process, :started(Started { input: request.input }), now)
+}
+
+pub fn signal(edit state: State, request: protocol.Signal, now: Moment) {
+  name = request.process
+  _ = state.open_process(name)
+  if state.buffer.count_under(name) >= max_buffered { fail Refusal.buffer_full }
+  state.add_news(name, :signal(Signal { name: request.name, input: request.input }), now)
 }

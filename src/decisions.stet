@@ -18,4 +18,5 @@ pub fn decide(edit state: State, request: protocol.Decide, now: Moment) {
 
   state.edit_process(name, process => process.end_decision())
   _ = state.record(name, :decided, now)
+  state.flush_buffer(name, now)
 }

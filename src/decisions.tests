@@ -45,3 +45,31 @@ test "when several workers poll at once, only one gets the decision" {
     expect replies.map(reply => status(reply)).sorted() == ["decision", "empty", "empty"]
   })
 }
+
+test "signals that arrive before a delivery share one decision" {
+  with_server(() => {
+    expect scene.signal("early") == "unknown_process"
+    start_p()
+    expect scene.signal("a") == "ok"
+    expect next_decision() == "p #1: 1 started, 2 signal a"
+    expect scene.decide(1) == "ok"
+    expect next_decision() == "empty"
+
+    expect scene.signal("b") == "ok"
+    expect next_decision() == "p #2: 1 started, 2 signal a, 3 decided, 4 signal b"
+  })
+}
+
+test "signals that arrive during a decision are recorded after it, in order" {
+  with_server(() => {
+    start_p()
+    expect next_decision() == "p #1: 1 started"
+    for name in ["b", "a"] { expect scene.signal(name) == "ok" }
+
+    expect history_of_p() == "1 started"
+    expect next_decision() == "empty"
+
+    expect scene.decide(1) == "ok"
+    expect next_decision() == "p #2: 1 started, 2 decided, 3 signal b, 4 signal a"
+  })
+}

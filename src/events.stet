@@ -1,14 +1,16 @@
 // What a history is made of. These types are both saved to disk and sent to workers.
 import json { Json }
-import ./values { Payload }
+import ./values { Name, Payload }
 
 pub type Event =
   | started(Started)
+  | signal(Signal)
   | decided  // A worker saw exactly the events before this one.
 
 pub Event is Json { tag = :member("type") }
 
-pub data Started { input: Payload }
+pub data Started is Json { input: Payload }
+pub data Signal is Json { name: Name, input: Payload }
 
 // An event as a history holds it, with the time at which it was recorded.
 pub data Entry { at: Moment, event: Event }

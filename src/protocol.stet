@@ -13,11 +13,17 @@ const default_queue = "default"
 
 // ## Requests
 
-pub type Request = start(Start) | history(History) | poll_decision(Poll) | decide(Decide)
+pub type Request =
+  | start(Start)
+  | signal(Signal)
+  | history(History)
+  | poll_decision(Poll)
+  | decide(Decide)
 
 pub Request is Json { tag = :member("op") }
 
 pub data Start { process: Name, queue: Name = default_queue, input: Payload = "" }
+pub data Signal { process: Name, name: Name, input: Payload = "" }
 pub data History { process: Name, from: EventId = 1, through: EventId? = none }
 pub data Poll { queue: Name = default_queue }
 pub data Decide { process: Name, decision: Int }

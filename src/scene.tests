@@ -25,17 +25,28 @@ pub fn status(reply: Str) -> Text {
   parsed.at("error").opt_text() else parsed.at("type").text()
 }
 
-// Returns a page's events in short, as their ids and types, such as "1 started, 2 signal".
+// Returns a page's events in short, as their ids, types and names: "1 started, 2 signal paid".
 pub fn outline(reply: Str) -> Text {
   parsed = json.parse(reply)
   events = parsed.at("events").items()
-  events.map(event => "{event.at("id").int()} {event.at("type").text()}").join(", ")
+  events.map(event => outline_event(event)).join(", ")
+}
+
+fn outline_event(event: json.Node) -> Text {
+  start = "{event.at("id").int()} {event.at("type").text()}"
+  if event.at("name").opt_text() is some(name) { "{start} {name}" } else { start }
 }
 
 // Most tests have one process, which is called "p".
 pub fn history_of_p() -> Text { outline(send(`{"op":"history","process":"p"}`)) }
 
 pub fn start_p() { expect send(`{"op":"start","process":"p"}`) == ok }
+
+pub fn signal_request(name: Str) -> Text {
+  json.object().put("op", "signal").put("process", "p").put("name", name).finish()
+}
+
+pub fn signal(name: Str) -> Text { status(send(signal_request(name))) }
 
 pub const poll_decision = `{"op":"poll_decision"}`
 

@@ -22,6 +22,9 @@ pub type State {
   // The events of every process, by their ids. This only grows, so it's on disk.
   pub history: store.Table<Key, Entry, store.OnDisk> = store.Table(),
   pub processes: store.Table<Name, Process, store.InMemory, ProcessIndexes> = store.Table(),
+
+  // The events that arrived during an outstanding decision, numbered from 0 in order of arrival.
+  pub buffer: store.Table<Key, Event, store.OnDisk> = store.Table(),
 }
 
 pub State is store.Tables
@@ -40,6 +43,13 @@ pub State is saved_state.Stored {
     })
 
     tx.guard_rule("a history isn't delivered while a decision is outstanding", one_at_a_time)
+
+    history_stands_still = after.processes.all_changes(before.processes, (_, was, is_now) => {
+      (some(earlier), some(later)) = (was, is_now) else return true
+      later.last_event == earlier.last_event or not later.is_outstanding()
+    })
+
+    tx.guard_rule("a history doesn't grow while a decision is outstanding", history_stands_still)
   }
 }
 
@@ -68,8 +78,22 @@ pub fn State.record(edit self, name: Name, event: Event, now: Moment) -> EventId
   id
 }
 
-// Adds an event that a worker has to decide on.
+// Adds an event that a worker has to decide on. During a decision it's buffered, because it has to
+// come after that decision in the history, as it did for the worker.
 pub fn State.add_news(edit self, name: Name, event: Event, now: Moment) {
+  if @process(name).is_outstanding() {
+    return @buffer.insert((name, @buffer.count_under(name)), event)
+  }
+
   _ = @record(name, event, now)
   @edit_process(name, process => process.mark_due(now))
+}
+
+// Records the events that were buffered during a decision that has now ended.
+pub fn State.flush_buffer(edit self, name: Name, now: Moment) {
+  for key in @buffer.keys_in(:under(name)) {
+    event = @buffer.get(key) else panic("each key is in the buffer once")
+    @buffer.remove(key)
+    @add_news(name, event, now)
+  }
 }

@@ -49,6 +49,10 @@ fn respond(request: Request) -> Reply {
       change((state, now) => clients.start(edit state, start, now))
       :ok
     }
+    :signal(signal) => {
+      change((state, now) => clients.signal(edit state, signal, now))
+      :ok
+    }
     :history(range) => :history(query(state => queries.history(state, range)))
     :poll_decision(poll) => {
       (name, process) =

@@ -4,7 +4,7 @@
 pub const max_name_size = 200
 pub const max_payload_size = 16 << 10
 
-// The name of a process or a queue.
+// The name of a process, a queue or a signal.
 pub type Name = Text where 1 <= it.size <= max_name_size
 
 // An input or a result. The server stores it, and never looks inside.

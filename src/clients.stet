@@ -14,9 +14,13 @@ pub fn start(edit state: State, request: protocol.Start, now: Moment) {
   state.add_news(request.process, :started(Started { input: request.input }), now)
 }
 
+// A signal that repeats an earlier one's key succeeds and does nothing, so it's safe to send again.
 pub fn signal(edit state: State, request: protocol.Signal, now: Moment) {
   name = request.process
+  if request.key is some(key) and state.signal_keys.has((name, key)) { return }
+
   _ = state.open_process(name)
   if state.buffer.count_under(name) >= max_buffered { fail Refusal.buffer_full }
+  if request.key is some(key) { state.signal_keys.insert((name, key), now) }
   state.add_news(name, :signal(Signal { name: request.name, input: request.input }), now)
 }

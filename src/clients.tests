@@ -1,7 +1,7 @@
 import tasks
 import server/scenarios { power_loss }
 import ./decisions
-import ./scene { ok, send, send_on, status, with_server }
+import ./scene { history_of_p, ok, send, send_on, status, with_server }
 
 const start_p = `{"op":"start","process":"p"}`
 
@@ -20,6 +20,36 @@ test "when several clients start one name at once, only one succeeds" with scena
     replies = simulate(only: [], () => tasks.map_index(3, i => send_on("client-{i}", start_p)))
     expect replies.map(reply => status(reply)).sorted()
       == ["already_started", "already_started", "ok"]
+  })
+}
+
+const paid = `{"op":"signal","process":"p","name":"paid","key":"k1"}`
+
+test "a signal's key is remembered for its own process" with scenarios {
+  with_server(() => {
+    expect status(send(paid)) == "unknown_process"
+    expect send(start_p) == ok
+    expect send(`{"op":"start","process":"q"}`) == ok
+    expect send(`{"op":"signal","process":"q","name":"paid","key":"k1"}`) == ok
+
+    replies = simulate(only: [], () => tasks.map_index(2, i => send_on("client-{i}", paid)))
+    expect replies == [ok, ok]
+    expect send(`{"op":"signal","process":"p","name":"paid","key":"k2"}`) == ok
+    expect history_of_p() == "1 started, 2 signal paid, 3 signal paid"
+  })
+}
+
+// This runs many times, each with a different fault: a crash, a power loss, a full disk or a failed
+// sync, at each write and sync in turn.
+test "whatever fails, a confirmed signal is kept, and a repeat is recorded once" with scenarios {
+  with_server(() => {
+    expect send(start_p) == ok
+    reply = simulate(() => send_on("unlucky", paid))
+
+    scene.reconnect()
+    if reply == ok { expect history_of_p() == "1 started, 2 signal paid" }
+    expect send(paid) == ok
+    expect history_of_p() == "1 started, 2 signal paid"
   })
 }
 

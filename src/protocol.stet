@@ -23,7 +23,7 @@ pub type Request =
 pub Request is Json { tag = :member("op") }
 
 pub data Start { process: Name, queue: Name = default_queue, input: Payload = "" }
-pub data Signal { process: Name, name: Name, input: Payload = "" }
+pub data Signal { process: Name, name: Name, input: Payload = "", key: Name? = none }
 pub data History { process: Name, from: EventId = 1, through: EventId? = none }
 pub data Poll { queue: Name = default_queue }
 pub data Decide { process: Name, decision: Int }

@@ -18,6 +18,9 @@ pub fn send_on(connection: Str, request: Str) -> Text {
 
 pub fn send(request: Str) -> Text { send_on("client", request) }
 
+// Call this after the server may have restarted, so that `send` uses a new connection.
+pub fn reconnect() { scenarios.close("client") }
+
 // Returns "ok", or whatever else the reply's type is. For an error, returns the error's name.
 pub fn status(reply: Str) -> Text {
   if reply.is_empty() { return "no reply" }

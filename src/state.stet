@@ -25,6 +25,9 @@ pub type State {
 
   // The events that arrived during an outstanding decision, numbered from 0 in order of arrival.
   pub buffer: store.Table<Key, Event, store.OnDisk> = store.Table(),
+
+  // When each signal that had a key was accepted, by its process and that key.
+  pub signal_keys: store.Table<(Text, Text), Moment, store.OnDisk> = store.Table(),
 }
 
 pub State is store.Tables

@@ -10,7 +10,8 @@ const max_buffered = 1_000
 
 pub fn start(edit state: State, request: protocol.Start, now: Moment) {
   if state.was_started(request.process) { fail Refusal.already_started }
-  state.processes.insert(request.process, Process(request.queue))
+  timeout = Duration.from_ms(request.decision_timeout_ms)
+  state.processes.insert(request.process, Process(request.queue, timeout))
   state.add_news(request.process, :started(Started { input: request.input }), now)
 }
 

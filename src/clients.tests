@@ -58,7 +58,7 @@ test "signals are refused while the buffer is full, and accepted again after the
   ping = protocol.Signal { process: "p", name: "ping" }
   var state = State {}
   start(edit state, protocol.Start { process: "p" }, now)
-  _ = decisions.deliver_next(edit state, "default")
+  _ = decisions.deliver_next(edit state, "default", now)
 
   for _ in 0..1_000 { signal(edit state, ping, now) }
   expect signal(edit state, ping, now) fails :buffer_full

@@ -1,5 +1,5 @@
 import tasks
-import server/scenarios { wait }
+import server/scenarios { power_loss, wait }
 import ./scene { history_of_p, next_decision, ok, send, send_on, start_p, status, with_server }
 
 with scenarios
@@ -71,5 +71,44 @@ test "signals that arrive during a decision are recorded after it, in order" {
 
     expect scene.decide(1) == "ok"
     expect next_decision() == "p #2: 1 started, 2 decided, 3 signal b, 4 signal a"
+  })
+}
+
+test "a decision that times out goes to another worker, and the first one's answer is refused" {
+  with_server(() => {
+    expect send(`{"op":"start","process":"p","decision_timeout_ms":5000}`) == ok
+    expect next_decision() == "p #1: 1 started"
+    expect scene.signal("a") == "ok"
+    wait(4s)
+    expect next_decision() == "empty"
+
+    wait(1s)
+    expect scene.decide(1) == "stale_decision"
+    expect next_decision() == "p #2: 1 started, 2 signal a"
+    expect scene.decide(1) == "stale_decision"
+    expect scene.decide(2) == "ok"
+
+    wait(10s)
+    expect next_decision() == "empty"
+  })
+}
+
+test "an outstanding decision, its buffer and its deadline survive a power failure" {
+  with_server(() => {
+    start_p()
+    expect next_decision() == "p #1: 1 started"
+    expect scene.signal("a") == "ok"
+
+    power_loss()
+    scenarios.start([])
+    scene.reconnect()
+    expect next_decision() == "empty"
+    if each(true, false) {
+      expect scene.decide(1) == "ok"
+      expect next_decision() == "p #2: 1 started, 2 decided, 3 signal a"
+    } else {
+      wait(31s)
+      expect next_decision() == "p #2: 1 started, 2 signal a"
+    }
   })
 }

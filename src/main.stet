@@ -9,6 +9,7 @@ import tasks
 import server/listener
 import server/saved_state
 import server/saved_state_disk
+import ./deadlines
 import ./state { database }
 import ./talk
 
@@ -25,6 +26,7 @@ fn run_listener(address: net.Address) {
     port => Console.line("listening on {address.line_with_port(port)}"),
     connection => talk.handle_connection(edit connection),
     talk.send_goodbye,
+    background: deadlines.run,
   )
   if not has_listened { tasks.quit(1) }
 }

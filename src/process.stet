@@ -4,12 +4,13 @@ import server/store
 import ./values { EventId, Name }
 
 pub type Decision =
-  | idle                // A worker has decided on everything in the history.
-  | due(since: Moment)  // There's news, and the process is waiting for a worker.
-  | outstanding         // A worker has the history, and hasn't answered yet.
+  | idle                           // A worker has decided on everything in the history.
+  | due(since: Moment)             // There's news, and the process is waiting for a worker.
+  | outstanding(deadline: Moment)  // A worker has the history, and hasn't answered yet.
 
 pub type Process {
   pub readonly queue: Name,
+  pub readonly decision_timeout: Duration,
   pub readonly last_event: Size = 0,
   pub readonly decision: Decision = :idle,
 
@@ -19,9 +20,11 @@ pub type Process {
 
 pub Process is store.Row, Equal
 
-pub fn Process.new(queue: Name) -> Process { Process { queue } }
+pub fn Process.new(queue: Name, decision_timeout: Duration) -> Process {
+  Process { queue, decision_timeout }
+}
 
-pub fn Process.is_outstanding(self) -> Bool { @decision is :outstanding }
+pub fn Process.is_outstanding(self) -> Bool { @decision is :outstanding(_) }
 
 pub fn Process.next_event_id(edit self) -> EventId {
   @last_event += 1
@@ -33,10 +36,10 @@ pub fn Process.mark_due(edit self, now: Moment) {
   if @decision is :idle { @decision = :due(now) }
 }
 
-pub fn Process.deliver(edit self) {
+pub fn Process.deliver(edit self, now: Moment) {
   require @decision is :due(_)
 
-  @decision = :outstanding
+  @decision = :outstanding(now + @decision_timeout)
   @last_delivery += 1
 }
 

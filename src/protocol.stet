@@ -2,7 +2,7 @@
 import format
 import json { Json }
 import ./events { Event }
-import ./values { EventId, Name, Payload }
+import ./values { EventId, Name, Payload, TimeoutMs }
 
 pub const max_request_size = 1 << 20
 
@@ -22,7 +22,13 @@ pub type Request =
 
 pub Request is Json { tag = :member("op") }
 
-pub data Start { process: Name, queue: Name = default_queue, input: Payload = "" }
+pub data Start {
+  process: Name,
+  queue: Name = default_queue,
+  input: Payload = "",
+  decision_timeout_ms: TimeoutMs = 30_000,
+}
+
 pub data Signal { process: Name, name: Name, input: Payload = "", key: Name? = none }
 pub data History { process: Name, from: EventId = 1, through: EventId? = none }
 pub data Poll { queue: Name = default_queue }

@@ -10,11 +10,15 @@ import ./values { EventId, Name }
 pub type Key = (Text, Int)
 
 // `waiting` has the processes that need a decision, by their queue and then in order of arrival.
-pub data ProcessIndexes { waiting: store.Index<(Text, Moment)> }
+pub data ProcessIndexes { waiting: store.Index<(Text, Moment)>, deadline: store.Due }
 
 pub ProcessIndexes is store.Indexes<Name, Process> {
   fn add_keys(edit self, _name: Name, process: Process) {
-    if process.decision is :due(since) { @waiting.add((process.queue, since)) }
+    match process.decision {
+      :idle => {}
+      :due(since) => @waiting.add((process.queue, since))
+      :outstanding(deadline) => @deadline.add(deadline)
+    }
   }
 }
 

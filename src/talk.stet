@@ -55,8 +55,8 @@ fn respond(request: Request) -> Reply {
     }
     :history(range) => :history(query(state => queries.history(state, range)))
     :poll_decision(poll) => {
-      (name, process) =
-        change((state, _) => decisions.deliver_next(edit state, poll.queue)) else return :empty
+      (name, process) = change((state, now) => decisions.deliver_next(edit state, poll.queue, now))
+        else return :empty
       :decision(query(state => queries.delivery(state, name, process)))
     }
     :decide(answer) => {

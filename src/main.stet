@@ -10,6 +10,7 @@ import server/listener
 import server/saved_state
 import server/saved_state_disk
 import ./deadlines
+import ./lobby
 import ./state { database }
 import ./talk
 
@@ -26,7 +27,7 @@ fn run_listener(address: net.Address) {
     port => Console.line("listening on {address.line_with_port(port)}"),
     connection => talk.handle_connection(edit connection),
     talk.send_goodbye,
-    background: deadlines.run,
+    background: () => { _ = tasks.all(deadlines.run, lobby.wake_workers) },
   )
   if not has_listened { tasks.quit(1) }
 }
@@ -35,7 +36,7 @@ fn main() {
   system.private_file_modes()  // so that this machine's other users can't read what it saves
   options = cli.read<Options>("histories")
   folder: Path = options.data?.path() else "data"
-  with saved_state.Store = saved_state_disk.open_in(database, folder) {
+  with saved_state.Store = saved_state_disk.open_in(database, folder), lobby.Lobby = lobby.new() {
     database.upkeep().run(() => run_listener(options.listen))
   }
 }

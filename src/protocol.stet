@@ -2,7 +2,7 @@
 import format
 import json { Json }
 import ./events { Event }
-import ./values { EventId, Name, Payload, TimeoutMs }
+import ./values { EventId, Name, Payload, TimeoutMs, WaitMs }
 
 pub const max_request_size = 1 << 20
 
@@ -31,7 +31,7 @@ pub data Start {
 
 pub data Signal { process: Name, name: Name, input: Payload = "", key: Name? = none }
 pub data History { process: Name, from: EventId = 1, through: EventId? = none }
-pub data Poll { queue: Name = default_queue }
+pub data Poll { queue: Name = default_queue, wait_ms: WaitMs = 0 }
 pub data Decide { process: Name, decision: Int }
 
 // ## Replies

@@ -6,6 +6,8 @@ import ./process { Process }
 import ./refusal { Refusal }
 import ./values { EventId, Name }
 
+const remembered_edits = 2_000  // for lobby.stet, which follows them
+
 // A process's name, and a number that's unique within that process.
 pub type Key = (Text, Int)
 
@@ -25,7 +27,8 @@ pub ProcessIndexes is store.Indexes<Name, Process> {
 pub type State {
   // The events of every process, by their ids. This only grows, so it's on disk.
   pub history: store.Table<Key, Entry, store.OnDisk> = store.Table(),
-  pub processes: store.Table<Name, Process, store.InMemory, ProcessIndexes> = store.Table(),
+  pub processes: store.Table<Name, Process, store.InMemory, ProcessIndexes> =
+    store.Table(max_history: remembered_edits),
 
   // The events that arrived during an outstanding decision, numbered from 0 in order of arrival.
   pub buffer: store.Table<Key, Event, store.OnDisk> = store.Table(),

@@ -9,10 +9,12 @@ import server/rules
 import server/store
 import ./clients
 import ./decisions
+import ./lobby
 import ./protocol { error_reply, Reply, Request }
 import ./queries
 import ./refusal { Refusal }
 import ./state { database, State }
+import ./values { Name }
 
 pub const options: listener.Options = listener.Options {
   idle_timeout: 5m,
@@ -32,10 +34,11 @@ pub fn handle_connection(edit connection: listener.Connection) {
       return connection.send(as_line(error_reply("bad_request", "{e}")))
     }
 
-    reply = respond(request) catch e {
+    reply = respond(edit connection, request) catch e {
       match e {
         Refusal(refusal) => error_reply(refusal.name, refusal.message)
         error.Error(failure) => store_failure(failure)
+        listener.EndReason(reason) => fail reason
       }
     }
 
@@ -43,27 +46,35 @@ pub fn handle_connection(edit connection: listener.Connection) {
   }
 }
 
-fn respond(request: Request) -> Reply {
+fn respond(edit connection: listener.Connection, request: Request) -> Reply {
   match request {
-    :start(start) => {
-      change((state, now) => clients.start(edit state, start, now))
-      :ok
-    }
-    :signal(signal) => {
-      change((state, now) => clients.signal(edit state, signal, now))
-      :ok
-    }
+    :start(start) => confirm((state, now) => clients.start(edit state, start, now))
+    :signal(signal) => confirm((state, now) => clients.signal(edit state, signal, now))
     :history(range) => :history(query(state => queries.history(state, range)))
     :poll_decision(poll) => {
-      (name, process) = change((state, now) => decisions.deliver_next(edit state, poll.queue, now))
-        else return :empty
-      :decision(query(state => queries.delivery(state, name, process)))
+      wait = Duration.from_ms(poll.wait_ms)
+      lobby.wait_for_work(
+        edit connection,
+        :decisions(poll.queue),
+        wait,
+        () => take_decision(poll.queue),
+      ) else :empty
     }
-    :decide(answer) => {
-      change((state, now) => decisions.decide(edit state, answer, now))
-      :ok
-    }
+    :decide(answer) => confirm((state, now) => decisions.decide(edit state, answer, now))
   }
+}
+
+// Returns none if another worker got there first.
+fn take_decision(queue: Name) -> Reply? {
+  (name, process) = try change((state, now) => decisions.deliver_next(edit state, queue, now))
+
+  // This is outside the change, so that other writers don't wait for it.
+  :decision(query(state => queries.delivery(state, name, process)))
+}
+
+fn confirm(apply: pure fn(edit State, Moment) fails Refusal allowing marks.Rows) -> Reply {
+  change(apply)
+  :ok
 }
 
 // Runs `apply` on a draft of the State, and waits until its edits are on disk. If it fails, they're

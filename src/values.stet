@@ -16,3 +16,6 @@ pub type EventId = Int where it >= 1
 
 // How long a worker has to answer.
 pub type TimeoutMs = Int where 1 <= it <= max_delay_ms
+
+// How long a poll may wait for work.
+pub type WaitMs = Int where 0 <= it <= 60_000

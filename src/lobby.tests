@@ -1,0 +1,56 @@
+import server/scenarios { checkpoint, close, send_sigterm, wait, write_bytes }
+import ./scene { next_decision, ok, send, start_p, status, with_server }
+
+with scenarios
+
+fn begin_polling(worker: Str) {
+  poll = `{"op":"poll_decision","wait_ms":60000}`
+  expect write_bytes(worker, "{poll}\n", 10ms).bytes() == ""
+}
+
+// Waits much less than the second after which a waiter would look for itself.
+fn answer_to(worker: Str) -> Text { status(write_bytes(worker, "", 10ms).bytes().utf8_lossy()) }
+
+test "new work goes at once to the worker that has waited longest" {
+  with_server(() => {
+    for worker in ["first", "second"] { begin_polling(worker) }
+
+    start_p()
+    expect answer_to("first") == "decision"
+    expect answer_to("second") == "no reply"
+
+    expect scene.decide(1) == "ok"
+    wait(1m)
+    expect answer_to("second") == "empty"
+  })
+}
+
+test "work that a deadline makes wakes a worker too" {
+  with_server(() => {
+    expect send(`{"op":"start","process":"p","decision_timeout_ms":2300}`) == ok
+    expect next_decision() == "p #1: 1 started"
+    since = checkpoint()
+    expect status(send(`{"op":"poll_decision","wait_ms":60000}`)) == "decision"
+    elapsed_ms = checkpoint().at - since.at
+    expect 2_200 <= elapsed_ms <= 2_400
+  })
+}
+
+test "a worker that has disconnected is given nothing" {
+  with_server(() => {
+    begin_polling("gone")
+    close("gone")
+    start_p()
+    expect next_decision() == "p #1: 1 started"
+  })
+}
+
+test "a shutdown ends a poll" {
+  with_server(() => {
+    begin_polling("worker")
+    since = checkpoint()
+    send_sigterm()
+    expect since.exit_codes() == [0]
+    expect answer_to("worker") == "empty"
+  })
+}

@@ -63,7 +63,7 @@ test "signals are refused while the buffer is full, and accepted again after the
   for _ in 0..1_000 { signal(edit state, ping, now) }
   expect signal(edit state, ping, now) fails :buffer_full
 
-  decisions.decide(edit state, protocol.Decide { process: "p", decision: 1 }, now)
+  _ = decisions.decide(edit state, protocol.Decide { process: "p", decision: 1 }, now)
   signal(edit state, ping, now)
   expect state.process("p").last_event == 1_003
 }

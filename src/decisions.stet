@@ -1,9 +1,10 @@
 // Hands a process's history to one worker, and carries out that worker's answer.
+import ./events { Finished }
 import ./process { Process }
 import ./protocol
 import ./refusal { Refusal }
 import ./state { State }
-import ./values { Name }
+import ./values { Name, Payload }
 
 // Takes the process that has waited longest in this queue, if there is one.
 pub fn deliver_next(edit state: State, queue: Name, now: Moment) -> (Name, Process)? {
@@ -12,17 +13,44 @@ pub fn deliver_next(edit state: State, queue: Name, now: Moment) -> (Name, Proce
   (name, state.process(name))
 }
 
-pub fn decide(edit state: State, request: protocol.Decide, now: Moment) {
+// A refusal for unseen signals is a result and not a failure, because it has edits to save.
+pub type Verdict = accepted | unseen_signals
+
+pub fn decide(edit state: State, request: protocol.Decide, now: Moment) -> Verdict {
   name = request.process
   if not state.open_process(name).is_held_by(request.decision) { fail Refusal.stale_decision }
 
+  if request.commands.last() is some(:finish(_)) and has_unseen_signals(state, name) {
+    withdraw(edit state, name, now)
+    return :unseen_signals
+  }
+
   state.edit_process(name, process => process.end_decision())
   _ = state.record(name, :decided, now)
+  for command in request.commands {
+    match command {
+      :finish(ending) => {
+        finish(edit state, name, ending.result, now)
+        return :accepted
+      }
+    }
+  }
+
   state.flush_buffer(name, now)
+  :accepted
 }
 
-// Takes a decision back from a worker that didn't answer in time. That leaves no event, so workers
-// that keep crashing don't make the history grow.
+fn has_unseen_signals(state: State, name: Name) -> Bool {
+  state.buffer.all().under(name).values().any(event => event is :signal(_))
+}
+
+fn finish(edit state: State, name: Name, result: Payload, now: Moment) {
+  _ = state.record(name, :finished(Finished { result }), now)
+  state.processes.remove(name)
+}
+
+// Takes a decision back from a worker that's late, or whose answer was refused. That leaves no
+// event, so workers that keep crashing don't make the history grow.
 pub fn withdraw(edit state: State, name: Name, now: Moment) {
   state.edit_process(name, process => {
     process.end_decision()

@@ -6,11 +6,13 @@ pub type Event =
   | started(Started)
   | signal(Signal)
   | decided  // A worker saw exactly the events before this one.
+  | finished(Finished)
 
 pub Event is Json { tag = :member("type") }
 
 pub data Started is Json { input: Payload }
 pub data Signal is Json { name: Name, input: Payload }
+pub data Finished is Json { result: Payload }
 
 // An event as a history holds it, with the time at which it was recorded.
 pub data Entry { at: Moment, event: Event }

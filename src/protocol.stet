@@ -9,6 +9,7 @@ pub const max_request_size = 1 << 20
 // A page of history ends with the event that brings it to this many bytes.
 pub const page_size = 256 << 10
 
+const max_commands = 1_000
 const default_queue = "default"
 
 // ## Requests
@@ -32,7 +33,22 @@ pub data Start {
 pub data Signal { process: Name, name: Name, input: Payload = "", key: Name? = none }
 pub data History { process: Name, from: EventId = 1, through: EventId? = none }
 pub data Poll { queue: Name = default_queue, wait_ms: WaitMs = 0 }
-pub data Decide { process: Name, decision: Int }
+pub data Decide { process: Name, decision: Int, commands: Commands = [] }
+
+// ## Commands
+
+pub type Command = finish(Finish)
+
+pub Command is Json { tag = :member("type") }
+
+pub data Finish { result: Payload = "" }
+
+pub type Commands = List<Command>
+  where it.size <= max_commands and ends_only_last(it), "must be at most 1000, with any finish last"
+
+fn ends_only_last(commands: [Command]) -> Bool {
+  every i in 1..commands.size { commands[i - 1] is not :finish(_) }
+}
 
 // ## Replies
 

@@ -2,6 +2,8 @@
 pub table Refusal | message: Str {
   already_started | "a process with this name has already been started"
   unknown_process | "no process has this name"
+  finished        | "the process has finished"
+  unseen_signals  | "signals arrived during the decision, so it will be delivered again"
   stale_decision  | "this decision isn't outstanding"
   buffer_full     | "too many events are waiting for a decision to end, so try again later"
 }

@@ -61,8 +61,13 @@ pub fn next_decision() -> Text {
   "{parsed.at("process").text()} #{parsed.at("decision").int()}: {outline(reply)}"
 }
 
-pub fn decide_request(decision: Int) -> Text {
-  json.object().put("op", "decide").put("process", "p").put("decision", decision).finish()
+pub const finish = `{"type":"finish"}`
+
+pub fn decide_request(decision: Int, commands: [Str]) -> Text {
+  list = commands.join(",")
+  `{"op":"decide","process":"p","decision":` + "{decision}" + `,"commands":[` + list + "]}"
 }
 
-pub fn decide(decision: Int) -> Text { status(send(decide_request(decision))) }
+pub fn decide(decision: Int, commands: [Str] = []) -> Text {
+  status(send(decide_request(decision, commands)))
+}

@@ -27,6 +27,8 @@ pub ProcessIndexes is store.Indexes<Name, Process> {
 pub type State {
   // The events of every process, by their ids. This only grows, so it's on disk.
   pub history: store.Table<Key, Entry, store.OnDisk> = store.Table(),
+
+  // Only the processes that are open. One that has finished leaves just its history.
   pub processes: store.Table<Name, Process, store.InMemory, ProcessIndexes> =
     store.Table(max_history: remembered_edits),
 
@@ -60,6 +62,13 @@ pub State is saved_state.Stored {
     })
 
     tx.guard_rule("a history doesn't grow while a decision is outstanding", history_stands_still)
+
+    no_unseen_signals = after.processes.all_changes(before.processes, (name, _, is_now) => {
+      is_now is not none
+        or before.buffer.all().under(name).all(row => row.value() is not :signal(_))
+    })
+
+    tx.guard_rule("a process doesn't finish while a signal is buffered", no_unseen_signals)
   }
 }
 
@@ -67,7 +76,8 @@ pub fn State.was_started(self, name: Name) -> Bool { @history.has((name, 1)) }
 
 // Looks up a name that came from a client.
 pub fn State.open_process(self, name: Name) -> Process {
-  @processes.get(name) else fail Refusal.unknown_process
+  if @processes.get(name) is some(process) { return process }
+  fail if @was_started(name) { Refusal.finished } else { Refusal.unknown_process }
 }
 
 // Looks up a name that's known to be an open process's.

@@ -60,7 +60,10 @@ fn respond(edit connection: listener.Connection, request: Request) -> Reply {
         () => take_decision(poll.queue),
       ) else :empty
     }
-    :decide(answer) => confirm((state, now) => decisions.decide(edit state, answer, now))
+    :decide(answer) => match change((state, now) => decisions.decide(edit state, answer, now)) {
+      :accepted => :ok
+      :unseen_signals => fail Refusal.unseen_signals
+    }
   }
 }
 

@@ -4,6 +4,7 @@ import ./process { Process }
 import ./protocol
 import ./refusal { Refusal }
 import ./state { State }
+import ./timers
 import ./values { Name, Payload }
 
 // Takes the process that has waited longest in this queue, if there is one.
@@ -29,6 +30,7 @@ pub fn decide(edit state: State, request: protocol.Decide, now: Moment) -> Verdi
   _ = state.record(name, :decided, now)
   for command in request.commands {
     match command {
+      :set_timer(timer) => timers.set(edit state, name, timer, now)
       :finish(ending) => {
         finish(edit state, name, ending.result, now)
         return :accepted
@@ -45,6 +47,8 @@ fn has_unseen_signals(state: State, name: Name) -> Bool {
 }
 
 fn finish(edit state: State, name: Name, result: Payload, now: Moment) {
+  state.flush_buffer(name, now)
+  timers.drop_all(edit state, name)
   _ = state.record(name, :finished(Finished { result }), now)
   state.processes.remove(name)
 }

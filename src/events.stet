@@ -1,17 +1,24 @@
 // What a history is made of. These types are both saved to disk and sent to workers.
 import json { Json }
-import ./values { Name, Payload }
+import ./values { DelayMs, EventId, Name, Payload }
 
 pub type Event =
   | started(Started)
   | signal(Signal)
   | decided  // A worker saw exactly the events before this one.
+  | timer_set(TimerSet)
+  | timer_fired(TimerFired)
   | finished(Finished)
 
 pub Event is Json { tag = :member("type") }
 
 pub data Started is Json { input: Payload }
 pub data Signal is Json { name: Name, input: Payload }
+
+// A timer's id is that of the event that set it.
+pub data TimerSet is Json { name: Name, delay_ms: DelayMs }
+pub data TimerFired is Json { timer: EventId, name: Name }
+
 pub data Finished is Json { result: Payload }
 
 // An event as a history holds it, with the time at which it was recorded.

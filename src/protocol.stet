@@ -2,7 +2,7 @@
 import format
 import json { Json }
 import ./events { Event }
-import ./values { EventId, Name, Payload, TimeoutMs, WaitMs }
+import ./values { DelayMs, EventId, Name, Payload, TimeoutMs, WaitMs }
 
 pub const max_request_size = 1 << 20
 
@@ -37,10 +37,11 @@ pub data Decide { process: Name, decision: Int, commands: Commands = [] }
 
 // ## Commands
 
-pub type Command = finish(Finish)
+pub type Command = set_timer(SetTimer) | finish(Finish)
 
 pub Command is Json { tag = :member("type") }
 
+pub data SetTimer { name: Name, delay_ms: DelayMs }
 pub data Finish { result: Payload = "" }
 
 pub type Commands = List<Command>

@@ -6,4 +6,5 @@ pub table Refusal | message: Str {
   unseen_signals  | "signals arrived during the decision, so it will be delivered again"
   stale_decision  | "this decision isn't outstanding"
   buffer_full     | "too many events are waiting for a decision to end, so try again later"
+  too_many_timers | "the process would have too many open timers"
 }

@@ -63,6 +63,10 @@ pub fn next_decision() -> Text {
 
 pub const finish = `{"type":"finish"}`
 
+pub fn set_timer(name: Str, delay: Duration) -> Text {
+  json.object().put("type", "set_timer").put("name", name).put("delay_ms", delay.ms()).finish()
+}
+
 pub fn decide_request(decision: Int, commands: [Str]) -> Text {
   list = commands.join(",")
   `{"op":"decide","process":"p","decision":` + "{decision}" + `,"commands":[` + list + "]}"
@@ -70,4 +74,11 @@ pub fn decide_request(decision: Int, commands: [Str]) -> Text {
 
 pub fn decide(decision: Int, commands: [Str] = []) -> Text {
   status(send(decide_request(decision, commands)))
+}
+
+// Starts "p", and answers its first decision with these commands.
+pub fn start_p_with(commands: [Str]) {
+  start_p()
+  expect next_decision() == "p #1: 1 started"
+  expect decide(1, commands) == "ok"
 }

@@ -9,7 +9,7 @@ import ./values { EventId, Name }
 const remembered_edits = 2_000  // for lobby.stet, which follows them
 
 // A process's name, and a number that's unique within that process.
-pub type Key = (Text, Int)
+pub type Key = (Name, Int)
 
 // `waiting` has the processes that need a decision, by their queue and then in order of arrival.
 pub data ProcessIndexes { waiting: store.Index<(Text, Moment)>, deadline: store.Due }
@@ -24,6 +24,13 @@ pub ProcessIndexes is store.Indexes<Name, Process> {
   }
 }
 
+pub data Timer { name: Name, fires_at: Moment }
+pub data TimerIndexes { deadline: store.Due }
+
+pub TimerIndexes is store.Indexes<Key, Timer> {
+  fn add_keys(edit self, _key: Key, timer: Timer) { @deadline.add(timer.fires_at) }
+}
+
 pub type State {
   // The events of every process, by their ids. This only grows, so it's on disk.
   pub history: store.Table<Key, Entry, store.OnDisk> = store.Table(),
@@ -31,6 +38,9 @@ pub type State {
   // Only the processes that are open. One that has finished leaves just its history.
   pub processes: store.Table<Name, Process, store.InMemory, ProcessIndexes> =
     store.Table(max_history: remembered_edits),
+
+  // The timers that haven't fired, by their ids.
+  pub timers: store.Table<Key, Timer, store.InMemory, TimerIndexes> = store.Table(),
 
   // The events that arrived during an outstanding decision, numbered from 0 in order of arrival.
   pub buffer: store.Table<Key, Event, store.OnDisk> = store.Table(),

@@ -1,0 +1,26 @@
+// Sets timers, and fires them.
+import ./events { TimerFired, TimerSet }
+import ./protocol
+import ./refusal { Refusal }
+import ./state { Key, State, Timer }
+import ./values { Name }
+
+const max_open_timers = 1_000  // for one process
+
+pub fn set(edit state: State, process: Name, command: protocol.SetTimer, now: Moment) {
+  if state.timers.count_under(process) >= max_open_timers { fail Refusal.too_many_timers }
+
+  protocol.SetTimer { name, delay_ms } = command
+  id = state.record(process, :timer_set(TimerSet { name, delay_ms }), now)
+  state.timers.insert((process, id), Timer { name, fires_at: now + Duration.from_ms(delay_ms) })
+}
+
+pub fn fire(edit state: State, key: Key, now: Moment) {
+  timer = state.timers.get(key) else panic("a timer that's due is there")
+  state.timers.remove(key)
+
+  (process, id) = key
+  state.add_news(process, :timer_fired(TimerFired { timer: id, name: timer.name }), now)
+}
+
+pub fn drop_all(edit state: State, process: Name) { _ = state.timers.remove_range(:under(process)) }

@@ -6,6 +6,7 @@ import ./refusal { Refusal }
 import ./state { State }
 import ./timers
 import ./values { Name, Payload }
+import ./work
 
 // Takes the process that has waited longest in this queue, if there is one.
 pub fn deliver_next(edit state: State, queue: Name, now: Moment) -> (Name, Process)? {
@@ -30,6 +31,7 @@ pub fn decide(edit state: State, request: protocol.Decide, now: Moment) -> Verdi
   _ = state.record(name, :decided, now)
   for command in request.commands {
     match command {
+      :start_task(task) => work.schedule(edit state, name, task, now)
       :set_timer(timer) => timers.set(edit state, name, timer, now)
       :finish(ending) => {
         finish(edit state, name, ending.result, now)
@@ -48,6 +50,7 @@ fn has_unseen_signals(state: State, name: Name) -> Bool {
 
 fn finish(edit state: State, name: Name, result: Payload, now: Moment) {
   state.flush_buffer(name, now)
+  work.cancel_all(edit state, name, now)
   timers.drop_all(edit state, name)
   _ = state.record(name, :finished(Finished { result }), now)
   state.processes.remove(name)

@@ -6,6 +6,9 @@ pub type Event =
   | started(Started)
   | signal(Signal)
   | decided  // A worker saw exactly the events before this one.
+  | task_scheduled(TaskScheduled)
+  | task_completed(TaskCompleted)
+  | task_canceled(TaskCanceled)  // Its process finished first.
   | timer_set(TimerSet)
   | timer_fired(TimerFired)
   | finished(Finished)
@@ -14,6 +17,11 @@ pub Event is Json { tag = :member("type") }
 
 pub data Started is Json { input: Payload }
 pub data Signal is Json { name: Name, input: Payload }
+
+// A task's id is that of the event that scheduled it.
+pub data TaskScheduled is Json { name: Name, queue: Name, input: Payload }
+pub data TaskCompleted is Json { task: EventId, name: Name, attempt: Int, result: Payload }
+pub data TaskCanceled is Json { task: EventId, name: Name }
 
 // A timer's id is that of the event that set it.
 pub data TimerSet is Json { name: Name, delay_ms: DelayMs }

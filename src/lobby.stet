@@ -6,11 +6,12 @@ import ./state { database, State }
 import ./values { Name }
 
 // What a worker is waiting for.
-pub type Line = decisions(queue: Name)
+pub type Line = decisions(queue: Name) | tasks(queue: Name)
 
 fn Line.key(self) -> Text {
   match self {
     :decisions(queue) => "decisions {queue}"
+    :tasks(queue) => "tasks {queue}"
   }
 }
 
@@ -18,6 +19,7 @@ fn Line.key(self) -> Text {
 fn Line.supply(self, state: State) -> Size {
   match self {
     :decisions(queue) => state.processes.all_by(it => it.waiting).under(queue).count()
+    :tasks(queue) => state.tasks.all_by(it => it.waiting).under(queue).count()
   }
 }
 
@@ -82,12 +84,17 @@ pub fn wake_workers() {
 
 fn has_edits_since(state: State, earlier: State) -> Bool {
   state.processes.watch_position() != earlier.processes.watch_position()
+    or state.tasks.watch_position() != earlier.tasks.watch_position()
 }
 
 fn lines_with_new_work(state: State, earlier: State) -> Set<Line> {
   var lines = Set<Line>()
   _ = state.processes.edits_since(earlier.processes.watch_position(), (_, row) => {
     if row is some(process) and process.decision is :due(_) { lines.add(:decisions(process.queue)) }
+  })
+
+  _ = state.tasks.edits_since(earlier.tasks.watch_position(), (_, row) => {
+    if row is some(task) and task.stage is :ready(_) { lines.add(:tasks(task.queue)) }
   })
 
   lines

@@ -1,10 +1,11 @@
+import json
 import server/scenarios { checkpoint, close, send_sigterm, wait, write_bytes }
 import ./scene { next_decision, ok, send, start_p, status, with_server }
 
 with scenarios
 
-fn begin_polling(worker: Str) {
-  poll = `{"op":"poll_decision","wait_ms":60000}`
+fn begin_polling(worker: Str, op: Str = "poll_decision") {
+  poll = json.object().put("op", op).put("wait_ms", 60_000).finish()
   expect write_bytes(worker, "{poll}\n", 10ms).bytes() == ""
 }
 
@@ -22,6 +23,16 @@ test "new work goes at once to the worker that has waited longest" {
     expect scene.decide(1) == "ok"
     wait(1m)
     expect answer_to("second") == "empty"
+  })
+}
+
+test "new tasks wake as many workers as there are tasks" {
+  with_server(() => {
+    workers = ["first", "second", "third"]
+    for worker in workers { begin_polling(worker, op: "poll_task") }
+
+    scene.start_p_with([scene.start_task("a"), scene.start_task("b")])
+    expect workers.map(worker => answer_to(worker)) == ["task", "task", "no reply"]
   })
 }
 

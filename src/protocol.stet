@@ -20,6 +20,8 @@ pub type Request =
   | history(History)
   | poll_decision(Poll)
   | decide(Decide)
+  | poll_task(Poll)
+  | complete_task(CompleteTask)
 
 pub Request is Json { tag = :member("op") }
 
@@ -34,12 +36,16 @@ pub data Signal { process: Name, name: Name, input: Payload = "", key: Name? = n
 pub data History { process: Name, from: EventId = 1, through: EventId? = none }
 pub data Poll { queue: Name = default_queue, wait_ms: WaitMs = 0 }
 pub data Decide { process: Name, decision: Int, commands: Commands = [] }
+pub data CompleteTask { process: Name, task: EventId, attempt: Int, result: Payload = "" }
 
 // ## Commands
 
-pub type Command = set_timer(SetTimer) | finish(Finish)
+pub type Command = start_task(StartTask) | set_timer(SetTimer) | finish(Finish)
 
 pub Command is Json { tag = :member("type") }
+
+// With no `queue`, the task goes to the queue that has the name of its process's.
+pub data StartTask { name: Name, queue: Name? = none, input: Payload = "" }
 
 pub data SetTimer { name: Name, delay_ms: DelayMs }
 pub data Finish { result: Payload = "" }
@@ -53,7 +59,7 @@ fn ends_only_last(commands: [Command]) -> Bool {
 
 // ## Replies
 
-pub type Reply = ok | empty | history(Page) | decision(Delivery) | error(Failure)
+pub type Reply = ok | empty | history(Page) | decision(Delivery) | task(Assignment) | error(Failure)
 
 pub Reply is Json { tag = :member("type") }
 
@@ -64,6 +70,8 @@ pub data Page { events: List<json.RawJson>, next: EventId? }
 
 // `through` is the id of the last event that the worker has to replay.
 pub data Delivery { process: Name, decision: Int, through: EventId, page: format.Flat<Page> }
+
+pub data Assignment { process: Name, task: EventId, attempt: Int, name: Name, input: Payload }
 
 pub data Failure { error: Text, message: Text }
 

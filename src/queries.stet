@@ -2,9 +2,10 @@
 import format
 import json
 import ./process { Process }
-import ./protocol { Delivery, Page, ShownEvent }
+import ./protocol { Assignment, Delivery, Page, ShownEvent }
 import ./refusal { Refusal }
-import ./state { State }
+import ./state { Key, State }
+import ./task { Task }
 import ./values { EventId, Name }
 
 pub fn history(state: State, request: protocol.History) -> Page {
@@ -20,6 +21,14 @@ pub fn delivery(state: State, name: Name, process: Process) -> Delivery {
     through: process.last_event,
     page: format.Flat(page(state, name, 1, process.last_event)),
   }
+}
+
+pub fn assignment(state: State, key: Key, task: Task) -> Assignment {
+  some(:task_scheduled(scheduled)) =
+    state.history.get(key)?.event else panic("a task's id is that of the event that scheduled it")
+
+  (process, id) = key
+  Assignment { process, task: id, attempt: task.attempts, name: task.name, input: scheduled.input }
 }
 
 // Returns the events in a range, or as many of the first ones as fill a page.

@@ -7,4 +7,7 @@ pub table Refusal | message: Str {
   stale_decision  | "this decision isn't outstanding"
   buffer_full     | "too many events are waiting for a decision to end, so try again later"
   too_many_timers | "the process would have too many open timers"
+  too_many_tasks  | "the process would have too many open tasks"
+  unknown_task    | "there's no such task, or no such attempt at it"
+  task_ended      | "the task already has an outcome"
 }

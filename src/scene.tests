@@ -63,6 +63,10 @@ pub fn next_decision() -> Text {
 
 pub const finish = `{"type":"finish"}`
 
+pub fn start_task(name: Str) -> Text {
+  json.object().put("type", "start_task").put("name", name).finish()
+}
+
 pub fn set_timer(name: Str, delay: Duration) -> Text {
   json.object().put("type", "set_timer").put("name", name).put("delay_ms", delay.ms()).finish()
 }
@@ -81,4 +85,20 @@ pub fn start_p_with(commands: [Str]) {
   start_p()
   expect next_decision() == "p #1: 1 started"
   expect decide(1, commands) == "ok"
+}
+
+// Polls for a task, and returns it in short, as in "task 3 attempt 1".
+pub fn next_task() -> Text {
+  reply = send(`{"op":"poll_task"}`)
+  if status(reply) != "task" { return status(reply) }
+  parsed = json.parse(reply)
+  "task {parsed.at("task").int()} attempt {parsed.at("attempt").int()}"
+}
+
+pub fn report_request(op: Str, task: Int, attempt: Int) -> Text {
+  json.object().put("op", op).put("process", "p").put("task", task).put("attempt", attempt).finish()
+}
+
+pub fn complete(task: Int, attempt: Int) -> Text {
+  status(send(report_request("complete_task", task, attempt)))
 }

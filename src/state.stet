@@ -4,12 +4,13 @@ import server/store
 import ./events { Entry, Event }
 import ./process { Process }
 import ./refusal { Refusal }
+import ./task { Task }
 import ./values { EventId, Name }
 
 const remembered_edits = 2_000  // for lobby.stet, which follows them
 
-// A process's name, and a number that's unique within that process.
-pub type Key = (Name, Int)
+// A process's name, and the id of one of its events, tasks or timers.
+pub type Key = (Name, EventId)
 
 // `waiting` has the processes that need a decision, by their queue and then in order of arrival.
 pub data ProcessIndexes { waiting: store.Index<(Text, Moment)>, deadline: store.Due }
@@ -20,6 +21,17 @@ pub ProcessIndexes is store.Indexes<Name, Process> {
       :idle => {}
       :due(since) => @waiting.add((process.queue, since))
       :outstanding(deadline) => @deadline.add(deadline)
+    }
+  }
+}
+
+pub data TaskIndexes { waiting: store.Index<(Text, Moment)> }
+
+pub TaskIndexes is store.Indexes<Key, Task> {
+  fn add_keys(edit self, _key: Key, task: Task) {
+    match task.stage {
+      :ready(since) => @waiting.add((task.queue, since))
+      :running => {}
     }
   }
 }
@@ -39,11 +51,15 @@ pub type State {
   pub processes: store.Table<Name, Process, store.InMemory, ProcessIndexes> =
     store.Table(max_history: remembered_edits),
 
+  // The tasks that have no outcome yet, by their ids.
+  pub tasks: store.Table<Key, Task, store.InMemory, TaskIndexes> =
+    store.Table(max_history: remembered_edits),
+
   // The timers that haven't fired, by their ids.
   pub timers: store.Table<Key, Timer, store.InMemory, TimerIndexes> = store.Table(),
 
   // The events that arrived during an outstanding decision, numbered from 0 in order of arrival.
-  pub buffer: store.Table<Key, Event, store.OnDisk> = store.Table(),
+  pub buffer: store.Table<(Name, Int), Event, store.OnDisk> = store.Table(),
 
   // When each signal that had a key was accepted, by its process and that key.
   pub signal_keys: store.Table<(Text, Text), Moment, store.OnDisk> = store.Table(),

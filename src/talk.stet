@@ -15,6 +15,7 @@ import ./queries
 import ./refusal { Refusal }
 import ./state { database, State }
 import ./values { Name }
+import ./work
 
 pub const options: listener.Options = listener.Options {
   idle_timeout: 5m,
@@ -64,6 +65,12 @@ fn respond(edit connection: listener.Connection, request: Request) -> Reply {
       :accepted => :ok
       :unseen_signals => fail Refusal.unseen_signals
     }
+    :poll_task(poll) => {
+      wait = Duration.from_ms(poll.wait_ms)
+      lobby.wait_for_work(edit connection, :tasks(poll.queue), wait, () => take_task(poll.queue))
+        else :empty
+    }
+    :complete_task(report) => confirm((state, now) => work.complete(edit state, report, now))
   }
 }
 
@@ -73,6 +80,11 @@ fn take_decision(queue: Name) -> Reply? {
 
   // This is outside the change, so that other writers don't wait for it.
   :decision(query(state => queries.delivery(state, name, process)))
+}
+
+fn take_task(queue: Name) -> Reply? {
+  (key, task) = try change((state, _) => work.assign_next(edit state, queue))
+  :task(query(state => queries.assignment(state, key, task)))
 }
 
 fn confirm(apply: pure fn(edit State, Moment) fails Refusal allowing marks.Rows) -> Reply {

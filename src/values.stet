@@ -5,7 +5,7 @@ pub const max_name_size = 200
 pub const max_payload_size = 16 << 10
 const max_delay_ms = 3_650 * 24 * 60 * 60 * 1_000  // about ten years
 
-// The name of a process, a queue, a signal or a timer.
+// The name of a process, a queue, a signal, a task or a timer.
 pub type Name = Text where 1 <= it.size <= max_name_size
 
 // An input or a result. The server stores it, and never looks inside.

@@ -8,6 +8,8 @@ pub type Event =
   | decided  // A worker saw exactly the events before this one.
   | task_scheduled(TaskScheduled)
   | task_completed(TaskCompleted)
+  | task_failed(TaskFailed)
+  | task_timed_out(TaskTimedOut)
   | task_canceled(TaskCanceled)  // Its process finished first.
   | timer_set(TimerSet)
   | timer_fired(TimerFired)
@@ -21,6 +23,8 @@ pub data Signal is Json { name: Name, input: Payload }
 // A task's id is that of the event that scheduled it.
 pub data TaskScheduled is Json { name: Name, queue: Name, input: Payload }
 pub data TaskCompleted is Json { task: EventId, name: Name, attempt: Int, result: Payload }
+pub data TaskFailed is Json { task: EventId, name: Name, attempt: Int, reason: Payload }
+pub data TaskTimedOut is Json { task: EventId, name: Name, attempt: Int }
 pub data TaskCanceled is Json { task: EventId, name: Name }
 
 // A timer's id is that of the event that set it.

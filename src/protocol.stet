@@ -2,7 +2,7 @@
 import format
 import json { Json }
 import ./events { Event }
-import ./values { DelayMs, EventId, Name, Payload, TimeoutMs, WaitMs }
+import ./values { DelayMs, EventId, MaxAttempts, Name, Payload, TimeoutMs, WaitMs }
 
 pub const max_request_size = 1 << 20
 
@@ -22,6 +22,7 @@ pub type Request =
   | decide(Decide)
   | poll_task(Poll)
   | complete_task(CompleteTask)
+  | fail_task(FailTask)
 
 pub Request is Json { tag = :member("op") }
 
@@ -38,14 +39,28 @@ pub data Poll { queue: Name = default_queue, wait_ms: WaitMs = 0 }
 pub data Decide { process: Name, decision: Int, commands: Commands = [] }
 pub data CompleteTask { process: Name, task: EventId, attempt: Int, result: Payload = "" }
 
+pub data FailTask {
+  process: Name,
+  task: EventId,
+  attempt: Int,
+  reason: Payload = "",
+  retry: Bool = true,
+}
+
 // ## Commands
 
 pub type Command = start_task(StartTask) | set_timer(SetTimer) | finish(Finish)
 
 pub Command is Json { tag = :member("type") }
 
-// With no `queue`, the task goes to the queue that has the name of its process's.
-pub data StartTask { name: Name, queue: Name? = none, input: Payload = "" }
+pub data StartTask {
+  name: Name,
+  queue: Name? = none,  // By default it's the process's.
+  input: Payload = "",
+  timeout_ms: TimeoutMs = 60_000,  // for each attempt
+  max_attempts: MaxAttempts = 3,
+  retry_delay_ms: DelayMs = 1_000,
+}
 
 pub data SetTimer { name: Name, delay_ms: DelayMs }
 pub data Finish { result: Payload = "" }

@@ -10,4 +10,5 @@ pub table Refusal | message: Str {
   too_many_tasks  | "the process would have too many open tasks"
   unknown_task    | "there's no such task, or no such attempt at it"
   task_ended      | "the task already has an outcome"
+  stale_attempt   | "this attempt has already failed or timed out"
 }

@@ -102,3 +102,7 @@ pub fn report_request(op: Str, task: Int, attempt: Int) -> Text {
 pub fn complete(task: Int, attempt: Int) -> Text {
   status(send(report_request("complete_task", task, attempt)))
 }
+
+pub fn report_failure(task: Int, attempt: Int) -> Text {
+  status(send(report_request("fail_task", task, attempt)))
+}

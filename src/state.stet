@@ -25,13 +25,13 @@ pub ProcessIndexes is store.Indexes<Name, Process> {
   }
 }
 
-pub data TaskIndexes { waiting: store.Index<(Text, Moment)> }
+pub data TaskIndexes { waiting: store.Index<(Text, Moment)>, deadline: store.Due }
 
 pub TaskIndexes is store.Indexes<Key, Task> {
   fn add_keys(edit self, _key: Key, task: Task) {
     match task.stage {
       :ready(since) => @waiting.add((task.queue, since))
-      :running => {}
+      :running(deadline) | :resting(deadline) => @deadline.add(deadline)
     }
   }
 }

@@ -71,6 +71,7 @@ fn respond(edit connection: listener.Connection, request: Request) -> Reply {
         else :empty
     }
     :complete_task(report) => confirm((state, now) => work.complete(edit state, report, now))
+    :fail_task(report) => confirm((state, now) => work.fail_attempt(edit state, report, now))
   }
 }
 
@@ -83,7 +84,7 @@ fn take_decision(queue: Name) -> Reply? {
 }
 
 fn take_task(queue: Name) -> Reply? {
-  (key, task) = try change((state, _) => work.assign_next(edit state, queue))
+  (key, task) = try change((state, now) => work.assign_next(edit state, queue, now))
   :task(query(state => queries.assignment(state, key, task)))
 }
 

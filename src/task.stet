@@ -1,30 +1,52 @@
 // One open task, and the steps that its attempts go through. Other modules can't write its fields.
 import server/store
-import ./values { Name }
+import ./values { MaxAttempts, Name }
 
 pub type Stage =
-  | ready(since: Moment)  // It's waiting for a worker.
-  | running               // A worker has the latest attempt.
+  | ready(since: Moment)       // It's waiting for a worker.
+  | running(deadline: Moment)  // A worker has the latest attempt.
+  | resting(until: Moment)     // The latest attempt failed, and it's too soon for the next.
+
+pub data Policy { timeout: Duration, max_attempts: MaxAttempts, retry_delay: Duration }
 
 // Its input isn't here, but in the event that scheduled it.
 pub type Task {
   pub readonly name: Name,
   pub readonly queue: Name,
+  pub readonly policy: Policy,
   pub readonly stage: Stage,
   pub readonly attempts: Size = 0,  // How many have been handed out. They're numbered from 1.
 }
 
 pub Task is store.Row, Equal
 
-pub fn Task.new(name: Name, queue: Name, now: Moment) -> Task {
-  Task { name, queue, stage: :ready(now) }
-}
-
-pub fn Task.begin_attempt(edit self) {
-  require @stage is :ready(_)
-
-  @stage = :running
-  @attempts += 1
+pub fn Task.new(name: Name, queue: Name, policy: Policy, now: Moment) -> Task {
+  Task { name, queue, policy, stage: :ready(now) }
 }
 
 pub fn Task.has_had(self, attempt: Int) -> Bool { 1 <= attempt <= @attempts }
+
+pub fn Task.is_running(self, attempt: Int) -> Bool {
+  @stage is :running(_) and attempt == @attempts
+}
+
+pub fn Task.has_attempts_left(self) -> Bool { @attempts < @policy.max_attempts }
+
+pub fn Task.begin_attempt(edit self, now: Moment) {
+  require @stage is :ready(_)
+
+  @stage = :running(now + @policy.timeout)
+  @attempts += 1
+}
+
+pub fn Task.rest(edit self, now: Moment) {
+  require @has_attempts_left()
+
+  @stage = :resting(now + @policy.retry_delay)
+}
+
+pub fn Task.make_ready(edit self, now: Moment) {
+  require @has_attempts_left()
+
+  @stage = :ready(now)
+}

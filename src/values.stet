@@ -19,5 +19,7 @@ pub type DelayMs = Int where 0 <= it <= max_delay_ms
 // How long a worker has to answer.
 pub type TimeoutMs = Int where 1 <= it <= max_delay_ms
 
+pub type MaxAttempts = Int where it >= 1
+
 // How long a poll may wait for work.
 pub type WaitMs = Int where 0 <= it <= 60_000

@@ -1,10 +1,10 @@
 // Schedules tasks, hands them to workers, and records their outcomes. A task is open while it has a
 // row, and `end` is the only way to remove that.
-import ./events { Event, TaskCanceled, TaskCompleted, TaskScheduled }
+import ./events { Event, TaskCanceled, TaskCompleted, TaskFailed, TaskScheduled, TaskTimedOut }
 import ./protocol
 import ./refusal { Refusal }
 import ./state { Key, State }
-import ./task { Task }
+import ./task { Policy, Task }
 import ./values { EventId, Name }
 
 const max_open_tasks = 1_000  // for one process
@@ -16,23 +16,58 @@ pub fn schedule(edit state: State, process: Name, command: protocol.StartTask, n
   queue = command.queue else state.process(process).queue
   event = Event.task_scheduled(TaskScheduled { name, queue, input: command.input })
   id = state.record(process, event, now)
-  state.tasks.insert((process, id), Task(name, queue, now))
+
+  policy = Policy {
+    timeout: Duration.from_ms(command.timeout_ms),
+    max_attempts: command.max_attempts,
+    retry_delay: Duration.from_ms(command.retry_delay_ms),
+  }
+
+  state.tasks.insert((process, id), Task(name, queue, policy, now))
 }
 
 // Begins an attempt at the task that has waited longest in this queue, if there is one.
-pub fn assign_next(edit state: State, queue: Name) -> (Key, Task)? {
+pub fn assign_next(edit state: State, queue: Name, now: Moment) -> (Key, Task)? {
   key = try state.tasks.all_by(it => it.waiting).under(queue).limit(1).keys().first()
   var task = open_task(state, key)
-  task.begin_attempt()
+  task.begin_attempt(now)
   state.tasks.put(key, task)
   (key, task)
 }
 
+// The first result wins, even from an attempt that has timed out, since the work has been done.
 pub fn complete(edit state: State, report: protocol.CompleteTask, now: Moment) {
   protocol.CompleteTask { process, task: id, attempt, result } = report
   task = reported_task(state, (process, id), attempt)
   outcome = Event.task_completed(TaskCompleted { task: id, name: task.name, attempt, result })
   end(edit state, (process, id), outcome, now)
+}
+
+// Only the running attempt can fail, or a late report would spoil the attempt that replaced it.
+pub fn fail_attempt(edit state: State, report: protocol.FailTask, now: Moment) {
+  protocol.FailTask { process, task: id, attempt, reason, retry } = report
+  var task = reported_task(state, (process, id), attempt)
+  if not task.is_running(attempt) { fail Refusal.stale_attempt }
+
+  if retry and task.has_attempts_left() {
+    task.rest(now)
+    state.tasks.put((process, id), task)
+  } else {
+    outcome = Event.task_failed(TaskFailed { task: id, name: task.name, attempt, reason })
+    end(edit state, (process, id), outcome, now)
+  }
+}
+
+// The running attempt has timed out, or the rest after a failed one is over.
+pub fn pass_deadline(edit state: State, key: Key, now: Moment) {
+  var task = open_task(state, key)
+  if task.has_attempts_left() {
+    task.make_ready(now)
+    state.tasks.put(key, task)
+  } else {
+    timed_out = TaskTimedOut { task: key.1, name: task.name, attempt: task.attempts }
+    end(edit state, key, :task_timed_out(timed_out), now)
+  }
 }
 
 pub fn cancel_all(edit state: State, process: Name, now: Moment) {

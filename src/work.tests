@@ -1,4 +1,5 @@
-import server/scenarios
+import tasks
+import server/scenarios { wait }
 import ./scene { decide, history_of_p, next_decision, next_task, ok, send, start_p_with }
 import ./scene { start_task, with_server }
 
@@ -74,5 +75,84 @@ test "a process may have 1,000 open tasks, and no more" {
     expect next_task() == "task 3 attempt 1"
     expect scene.complete(3, 1) == "ok"
     expect decide(2, [task]) == "ok"
+  })
+}
+
+// ## Attempts
+
+const tried_twice = `{"type":"start_task","name":"a","timeout_ms":5000,"max_attempts":2}`
+
+// Leaves the first attempt timed out, and the second one running.
+fn start_two_attempts() {
+  start_p_with([tried_twice])
+  expect next_task() == "task 3 attempt 1"
+  wait(4s)
+  expect next_task() == "empty"
+  wait(2s)
+  expect next_task() == "task 3 attempt 2"
+}
+
+test "a failed attempt is retried after a delay, and only the last failure is recorded" {
+  with_server(() => {
+    start_p_with([tried_twice])
+    expect next_task() == "task 3 attempt 1"
+    expect scene.report_failure(3, 1) == "ok"
+    expect scene.report_failure(3, 1) == "stale_attempt"
+    expect next_task() == "empty"
+    expect next_decision() == "empty"
+
+    wait(1100ms)
+    expect next_task() == "task 3 attempt 2"
+    expect scene.report_failure(3, 2) == "ok"
+    expect next_decision() == "p #2: 1 started, 2 decided, 3 task_scheduled a, 4 task_failed a"
+  })
+}
+
+test "a worker can say that a failure isn't worth retrying" {
+  with_server(() => {
+    start_p_with([tried_twice])
+    expect next_task() == "task 3 attempt 1"
+    request = `{"op":"fail_task","process":"p","task":3,"attempt":1,"reason":"no","retry":false}`
+    expect send(request) == ok
+    expect send(scene.poll_decision).contains(`"task":3,"name":"a","attempt":1,"reason":"no"`)
+  })
+}
+
+test "a task whose last attempt times out keeps that outcome" {
+  with_server(() => {
+    start_two_attempts()
+    wait(6s)
+    expect scene.complete(3, each(1, 2)) == "task_ended"
+    expect next_task() == "empty"
+    expect history_of_p() == "1 started, 2 decided, 3 task_scheduled a, 4 task_timed_out a"
+  })
+}
+
+test "a late failure doesn't count, but a late result does" {
+  with_server(() => {
+    start_two_attempts()
+    expect scene.report_failure(3, 1) == "stale_attempt"
+    expect scene.complete(3, 1) == "ok"
+    expect scene.complete(3, 2) == "task_ended"
+    wait(1m)
+    expect history_of_p() == "1 started, 2 decided, 3 task_scheduled a, 4 task_completed a"
+  })
+}
+
+test "when several attempts report at once, the one that's accepted is the one that's recorded" {
+  with_server(() => {
+    start_two_attempts()
+    reports = [("complete_task", 1), ("complete_task", 2), ("fail_task", 2)]
+    statuses = simulate(only: [], () => tasks.map(reports, ((op, attempt)) => {
+      scene.status(scene.send_on("{op}-{attempt}", scene.report_request(op, 3, attempt)))
+    }))
+
+    expect statuses.sorted() == ["ok", "task_ended", "task_ended"]
+
+    outcome = if statuses[2] == "ok" { "task_failed" } else { "task_completed" }
+    attempt = if statuses[0] == "ok" { 1 } else { 2 }
+    recorded = send(`{"op":"history","process":"p","from":4}`)
+    expect scene.outline(recorded) == "4 {outcome} a"
+    expect recorded.contains("\"attempt\":{attempt}")
   })
 }

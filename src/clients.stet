@@ -12,7 +12,7 @@ pub fn start(edit state: State, request: protocol.Start, now: Moment) {
   if state.was_started(request.process) { fail Refusal.already_started }
   timeout = Duration.from_ms(request.decision_timeout_ms)
   state.processes.insert(request.process, Process(request.queue, timeout))
-  state.add_news(request.process, :started(Started { input: request.input }), now)
+  state.add_news(request.process, :started(Started { run: 1, input: request.input }), now)
 }
 
 // A signal that repeats an earlier one's key succeeds and does nothing, so it's safe to send again.

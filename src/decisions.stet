@@ -1,5 +1,5 @@
 // Hands a process's history to one worker, and carries out that worker's answer.
-import ./events { Finished }
+import ./events { Finished, Started }
 import ./process { Process }
 import ./protocol
 import ./refusal { Refusal }
@@ -33,6 +33,7 @@ pub fn decide(edit state: State, request: protocol.Decide, now: Moment) -> Verdi
     match command {
       :start_task(task) => work.schedule(edit state, name, task, now)
       :set_timer(timer) => timers.set(edit state, name, timer, now)
+      :roll_over(next) => roll_over(edit state, name, next.input, now)
       :finish(ending) => {
         finish(edit state, name, ending.result, now)
         return :accepted
@@ -46,6 +47,13 @@ pub fn decide(edit state: State, request: protocol.Decide, now: Moment) -> Verdi
 
 fn has_unseen_signals(state: State, name: Name) -> Bool {
   state.buffer.all().under(name).values().any(event => event is :signal(_))
+}
+
+// Tasks, timers and the buffer belong to the process and not to a run, so the fresh run gets them.
+fn roll_over(edit state: State, name: Name, input: Payload, now: Moment) {
+  _ = state.record(name, :rolled_over, now)
+  state.edit_process(name, process => process.begin_next_run())
+  state.add_news(name, :started(Started { run: state.process(name).run, input }), now)
 }
 
 fn finish(edit state: State, name: Name, result: Payload, now: Moment) {

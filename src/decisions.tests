@@ -162,12 +162,46 @@ test "when a signal races a finish, exactly one of them is refused" {
   })
 }
 
-test "no command may follow a finish" {
+test "no command may follow a finish or a roll-over" {
+  ending = each(scene.finish, `{"type":"roll_over"}`)
   with_server(() => {
     start_p()
     expect next_decision() == "p #1: 1 started"
-    expect status(send_on("worker", scene.decide_request(1, [scene.finish, scene.finish])))
+    expect status(send_on("worker", scene.decide_request(1, [ending, scene.finish])))
       == "bad_request"
     expect scene.decide(1, [scene.finish]) == "ok"
+  })
+}
+
+// ## Rolling over
+
+const roll_over_at_step_9 = `{"type":"roll_over","input":"step 9"}`
+
+test "a fresh run is delivered without the old one, which can still be read" {
+  with_server(() => {
+    scene.start_p_with([roll_over_at_step_9])
+    reply = send(scene.poll_decision)
+    expect scene.outline(reply) == "4 started"
+    expect reply.contains(`"decision":2,"run":2,"through":4`)
+    expect reply.contains(`"run":2,"input":"step 9"`)
+
+    expect scene.decide(1) == "stale_decision"
+    expect history_of_p() == "1 started, 2 decided, 3 rolled_over, 4 started"
+  })
+}
+
+test "unseen signals, open tasks and timers all carry over to the fresh run" {
+  with_server(() => {
+    scene.start_p_with([scene.start_task("a"), scene.set_timer("t", 10s)])
+    expect scene.signal("seen") == "ok"
+    expect next_decision().ends_with("5 signal seen")
+    expect scene.signal("unseen") == "ok"
+    expect scene.decide(2, [roll_over_at_step_9]) == "ok"
+
+    expect scene.next_task() == "task 3 attempt 1"
+    expect scene.complete(3, 1) == "ok"
+    wait(11s)
+    expect next_decision()
+      == "p #3: 8 started, 9 signal unseen, 10 task_completed a, 11 timer_fired t"
   })
 }

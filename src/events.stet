@@ -13,11 +13,12 @@ pub type Event =
   | task_canceled(TaskCanceled)  // Its process finished first.
   | timer_set(TimerSet)
   | timer_fired(TimerFired)
+  | rolled_over  // The next event starts a fresh run.
   | finished(Finished)
 
 pub Event is Json { tag = :member("type") }
 
-pub data Started is Json { input: Payload }
+pub data Started is Json { run: Int, input: Payload }
 pub data Signal is Json { name: Name, input: Payload }
 
 // A task's id is that of the event that scheduled it.

@@ -11,7 +11,12 @@ pub type Decision =
 pub type Process {
   pub readonly queue: Name,
   pub readonly decision_timeout: Duration,
+
+  // The current run is the part of the history from `first_event` through `last_event`.
+  pub readonly run: Size = 1,
+  pub readonly first_event: EventId = 1,
   pub readonly last_event: Size = 0,
+
   pub readonly decision: Decision = :idle,
 
   // Each delivery has the next number, which its worker has to give back with the commands.
@@ -29,6 +34,12 @@ pub fn Process.is_outstanding(self) -> Bool { @decision is :outstanding(_) }
 pub fn Process.next_event_id(edit self) -> EventId {
   @last_event += 1
   @last_event
+}
+
+// The next event is the new run's first.
+pub fn Process.begin_next_run(edit self) {
+  @run += 1
+  @first_event = @last_event + 1
 }
 
 // A process that's already waiting keeps its place in line.

@@ -49,7 +49,11 @@ pub data FailTask {
 
 // ## Commands
 
-pub type Command = start_task(StartTask) | set_timer(SetTimer) | finish(Finish)
+pub type Command =
+  | start_task(StartTask)
+  | set_timer(SetTimer)
+  | finish(Finish)
+  | roll_over(RollOver)
 
 pub Command is Json { tag = :member("type") }
 
@@ -64,12 +68,14 @@ pub data StartTask {
 
 pub data SetTimer { name: Name, delay_ms: DelayMs }
 pub data Finish { result: Payload = "" }
+pub data RollOver { input: Payload = "" }
 
 pub type Commands = List<Command>
-  where it.size <= max_commands and ends_only_last(it), "must be at most 1000, with any finish last"
+  where it.size <= max_commands and ends_only_last(it),
+    "must be at most 1000, with finish or roll_over only as the last"
 
 fn ends_only_last(commands: [Command]) -> Bool {
-  every i in 1..commands.size { commands[i - 1] is not :finish(_) }
+  every i in 1..commands.size { commands[i - 1] is not :finish(_) | :roll_over(_) }
 }
 
 // ## Replies
@@ -84,7 +90,13 @@ pub data ShownEvent is Json { id: EventId, at: Moment, event: format.Flat<Event>
 pub data Page { events: List<json.RawJson>, next: EventId? }
 
 // `through` is the id of the last event that the worker has to replay.
-pub data Delivery { process: Name, decision: Int, through: EventId, page: format.Flat<Page> }
+pub data Delivery {
+  process: Name,
+  decision: Int,
+  run: Int,
+  through: EventId,
+  page: format.Flat<Page>,
+}
 
 pub data Assignment { process: Name, task: EventId, attempt: Int, name: Name, input: Payload }
 

@@ -18,8 +18,9 @@ pub fn delivery(state: State, name: Name, process: Process) -> Delivery {
   Delivery {
     process: name,
     decision: process.last_delivery,
+    run: process.run,
     through: process.last_event,
-    page: format.Flat(page(state, name, 1, process.last_event)),
+    page: format.Flat(page(state, name, process.first_event, process.last_event)),
   }
 }
 

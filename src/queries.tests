@@ -19,7 +19,7 @@ test "a history has only its own process's events" with scenarios {
 
 test "the pages of a range have each of its events once, in order" {
   var state = State {}
-  event = events.Event.started(Started { input: "x".repeat(values.max_payload_size) })
+  event = events.Event.started(Started { run: 1, input: "x".repeat(values.max_payload_size) })
   for id in 1..=50 {
     state.history.insert(("p", id), Entry { at: Moment.epoch(), event })
   }

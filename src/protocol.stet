@@ -18,6 +18,7 @@ pub type Request =
   | start(Start)
   | signal(Signal)
   | history(History)
+  | status(Status)
   | poll_decision(Poll)
   | decide(Decide)
   | poll_task(Poll)
@@ -35,6 +36,7 @@ pub data Start {
 
 pub data Signal { process: Name, name: Name, input: Payload = "", key: Name? = none }
 pub data History { process: Name, from: EventId = 1, through: EventId? = none }
+pub data Status { process: Name }
 pub data Poll { queue: Name = default_queue, wait_ms: WaitMs = 0 }
 pub data Decide { process: Name, decision: Int, commands: Commands = [] }
 pub data CompleteTask { process: Name, task: EventId, attempt: Int, result: Payload = "" }
@@ -80,7 +82,15 @@ fn ends_only_last(commands: [Command]) -> Bool {
 
 // ## Replies
 
-pub type Reply = ok | empty | history(Page) | decision(Delivery) | task(Assignment) | error(Failure)
+pub type Reply =
+  | ok
+  | empty
+  | history(Page)
+  | open(Open)
+  | finished(Ended)
+  | decision(Delivery)
+  | task(Assignment)
+  | error(Failure)
 
 pub Reply is Json { tag = :member("type") }
 
@@ -88,6 +98,9 @@ pub data ShownEvent is Json { id: EventId, at: Moment, event: format.Flat<Event>
 
 // Each event is a ShownEvent. `next` is the id of the first one that didn't fit.
 pub data Page { events: List<json.RawJson>, next: EventId? }
+
+pub data Open { run: Int, last_event: Int, decision: Text, open_tasks: Int, open_timers: Int }
+pub data Ended { last_event: EventId, result: Payload }
 
 // `through` is the id of the last event that the worker has to replay.
 pub data Delivery {

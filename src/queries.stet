@@ -1,8 +1,8 @@
 // The requests that only read.
 import format
 import json
-import ./process { Process }
-import ./protocol { Assignment, Delivery, Page, ShownEvent }
+import ./process { Decision, Process }
+import ./protocol { Assignment, Delivery, Ended, Open, Page, Reply, ShownEvent }
 import ./refusal { Refusal }
 import ./state { Key, State }
 import ./task { Task }
@@ -11,6 +11,29 @@ import ./values { EventId, Name }
 pub fn history(state: State, request: protocol.History) -> Page {
   if not state.was_started(request.process) { fail Refusal.unknown_process }
   page(state, request.process, request.from, request.through else Int.max_value())
+}
+
+pub fn status(state: State, name: Name) -> Reply {
+  process = state.processes.get(name) else return :finished(ending(state, name))
+  :open(Open {
+    run: process.run,
+    last_event: process.last_event,
+    decision: describe(process.decision),
+    open_tasks: state.tasks.count_under(name),
+    open_timers: state.timers.count_under(name),
+  })
+}
+
+table describe(decision: Decision) -> Str {
+  :idle           => "idle"
+  :due(_)         => "due"
+  :outstanding(_) => "outstanding"
+}
+
+fn ending(state: State, name: Name) -> Ended {
+  last = state.history.all().under(name).reversed().first() else fail Refusal.unknown_process
+  :finished(finished) = last.value().event else panic("a process is open until it has finished")
+  Ended { last_event: last.key().1, result: finished.result }
 }
 
 // `process` is as it was when it was delivered, so the worker is shown nothing that came later.

@@ -1,10 +1,10 @@
 import server/scenarios
 import ./events { Entry, Started }
-import ./scene { history_of_p, ok, send, status, with_server }
+import ./scene { history_of_p, ok, send, with_server }
 
 test "a history has only its own process's events" with scenarios {
   with_server(() => {
-    expect status(send(`{"op":"history","process":"p"}`)) == "unknown_process"
+    expect scene.status(send(`{"op":"history","process":"p"}`)) == "unknown_process"
     expect send(`{"op":"start","process":"p","input":"for \"Ann\"\n"}`) == ok
     expect send(`{"op":"start","process":"pp"}`) == ok
 
@@ -14,6 +14,24 @@ test "a history has only its own process's events" with scenarios {
     expect send(`{"op":"history","process":"p","from":2}`) == `{"type":"history","events":[]}`
     expect send(`{"op":"history","process":"p","from":9,"through":1}`)
       == `{"type":"history","events":[]}`
+  })
+}
+
+test "a status follows a process from its start to its result" with scenarios {
+  with_server(() => {
+    request = `{"op":"status","process":"p"}`
+    expect scene.status(send(request)) == "unknown_process"
+
+    scene.start_p_with([scene.start_task("a"), scene.start_task("b"), scene.set_timer("t", 1h)])
+    expect send(request)
+      == `{"type":"open","run":1,"last_event":5,"decision":"idle","open_tasks":2,"open_timers":1}`
+    expect scene.signal("stop") == "ok"
+    expect send(request).contains(`"decision":"due"`)
+    expect scene.next_decision().ends_with("6 signal stop")
+    expect send(request).contains(`"decision":"outstanding"`)
+
+    expect scene.decide(2, [`{"type":"finish","result":"stopped"}`]) == "ok"
+    expect send(request) == `{"type":"finished","last_event":10,"result":"stopped"}`
   })
 }
 

@@ -52,6 +52,7 @@ fn respond(edit connection: listener.Connection, request: Request) -> Reply {
     :start(start) => confirm((state, now) => clients.start(edit state, start, now))
     :signal(signal) => confirm((state, now) => clients.signal(edit state, signal, now))
     :history(range) => :history(query(state => queries.history(state, range)))
+    :status(subject) => query(state => queries.status(state, subject.process))
     :poll_decision(poll) => {
       wait = Duration.from_ms(poll.wait_ms)
       lobby.wait_for_work(

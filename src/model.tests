@@ -1,0 +1,296 @@
+// Compares the real State with a plain model of one process, which calls none of the real code.
+// Two processes take their steps in turn, so that one's rows can be mistaken for the other's.
+import server/saved_state { fake_tx, run_rules }
+import ./clients
+import ./decisions
+import ./events { Event }
+import ./protocol { Command }
+import ./state { State }
+import ./timers
+import ./values { EventId, Name }
+import ./work
+
+type Few = Int where 0 <= it <= 2
+type Ending = go_on | roll_over | finish
+
+// A report names an attempt by how many have been handed out since, so that most reports are real.
+type Step =
+  | signal(key: Few)  // 0 is no key.
+  | poll_decision
+  | decide(is_late: Bool, tasks: Few, timers: Few, ending: Ending)
+  | poll_task
+  | complete(ago: Few)
+  | fail_task(ago: Few, retry: Bool)
+  | tick  // One second passes.
+
+const decision_timeout = 3
+const task_timeout = 2
+const timer_delay = 2
+const max_attempts = 2
+
+// ## The model
+
+// A task is running if it has `times_out_at`, and otherwise can be handed out from `ready_at` on.
+data ModelTask { id: Int, ready_at: Int, attempts: Int = 0, times_out_at: Int? = none }
+
+data Model {
+  now: Int = 0,
+  history: List<Text> = ["started 1"],
+  buffer: List<Text> = [],
+  keys: List<Int> = [],
+  tasks: List<ModelTask> = [],
+  timers: List<(Int, Int)> = [],
+  handed_out: List<(Int, Int)> = [],
+  seen: Int = 0,  // How much of the history needs no decision.
+  run: Int = 1,
+  run_start: Int = 1,
+  delivery: Int = 0,
+  held_until: Int? = none,
+}
+
+fn Model.is_finished(self) -> Bool { @history.last() == "finished" }
+
+fn Model.happen(edit self, event: Str) {
+  if @held_until is none { @history.push(event) } else { @buffer.push(event) }
+}
+
+fn Model.release(edit self) {
+  @held_until = none
+  @history.append(replace(edit @buffer, []))
+}
+
+fn Model.end_task(edit self, id: Int, outcome: Str) {
+  @tasks.retain(task => task.id != id)
+  @happen("{outcome} {id}")
+}
+
+fn Model.attempt(self, ago: Few) -> (Int, Int) {
+  @handed_out.get(@handed_out.size - 1 - ago) else (1, 1)
+}
+
+fn Model.step(edit self, step: Step) -> Text {
+  match step {
+    :signal(key) => {
+      if @keys.has(key) { return "ok" }
+      if @is_finished() { return "finished" }
+      if key != 0 { @keys.push(key) }
+      @happen("signal {key}")
+      "ok"
+    }
+    :poll_decision => {
+      if @is_finished() or @held_until is not none or @seen == @history.size { return "empty" }
+      @delivery += 1
+      @held_until = @now + decision_timeout
+      "decision {@delivery}: {@run_start} to {@history.size}"
+    }
+    :decide(is_late, tasks, timers, ending) => @decide(is_late, tasks, timers, ending)
+    :poll_task => {
+      ready = @tasks.filter(task => task.times_out_at is none and task.ready_at <= @now)
+      id = ready.min_by(task => task.ready_at)?.id else return "empty"
+      edit task = @tasks.first_where(each => each.id == id) else panic("it was just found")
+      task.attempts += 1
+      task.times_out_at = @now + task_timeout
+      @handed_out.push((id, task.attempts))
+      "task {id} attempt {task.attempts}"
+    }
+    :complete(ago) => {
+      (id, _) = @attempt(ago)
+      if id == 1 { return "unknown_task" }
+      if not @tasks.any(task => task.id == id) { return "task_ended" }
+      @end_task(id, "completed")
+      "ok"
+    }
+    :fail_task(ago, retry) => {
+      (id, attempt) = @attempt(ago)
+      if id == 1 { return "unknown_task" }
+      edit task = @tasks.first_where(each => each.id == id) else return "task_ended"
+      if task.times_out_at is none or task.attempts != attempt { return "stale_attempt" }
+      task.times_out_at = none
+      task.ready_at = @now + 1
+      if not retry or attempt == max_attempts { @end_task(id, "failed") }
+      "ok"
+    }
+    :tick => {
+      @tick()
+      "ok"
+    }
+  }
+}
+
+fn Model.decide(edit self, is_late: Bool, tasks: Few, timers: Few, ending: Ending) -> Text {
+  if @is_finished() { return "finished" }
+  if is_late or @held_until is none { return "stale_decision" }
+  if ending is :finish and @buffer.any(event => event.starts_with("signal")) {
+    @release()
+    return "unseen_signals"
+  }
+
+  @history.push("decided")
+  for _ in 0..tasks {
+    @history.push("scheduled")
+    @tasks.push(ModelTask { id: @history.size, ready_at: @now })
+  }
+
+  for _ in 0..timers {
+    @history.push("set")
+    @timers.push((@history.size, @now + timer_delay))
+  }
+
+  @seen = @history.size
+  if ending is :roll_over {
+    @run += 1
+    @history.append(["rolled over", "started {@run}"])
+    @run_start = @history.size
+  }
+
+  @release()
+  if ending is :finish {
+    for task in copy @tasks { @end_task(task.id, "canceled") }
+
+    @timers.clear()
+    @history.push("finished")
+  }
+
+  "ok"
+}
+
+fn Model.tick(edit self) {
+  @now += 1
+  if @held_until == @now { @release() }
+
+  for task in @tasks.filter(each => each.times_out_at == @now and each.attempts == max_attempts) {
+    @end_task(task.id, "timed out")
+  }
+
+  for edit task in @tasks {
+    if task.times_out_at == @now {
+      task = ModelTask { ..task, ready_at: @now, times_out_at: none }
+    }
+  }
+
+  for (id, _) in @timers.filter(timer => timer.1 == @now) { @happen("fired {id}") }
+}
+
+// ## The real thing
+
+// `model` only supplies the time, and the numbers that a worker would have been given.
+fn take_step(edit state: State, process: Name, step: Step, model: Model) -> Text {
+  now = Moment.from_seconds(model.now)
+  match step {
+    :signal(key) => {
+      name: Name = "{key}"
+      request = protocol.Signal { process, name, key: if key == 0 { none } else { name } }
+      clients.signal(edit state, request, now)
+    }
+    :poll_decision => {
+      (_, held) = decisions.deliver_next(edit state, process, now) else return "empty"
+      return "decision {held.last_delivery}: {held.first_event} to {held.last_event}"
+    }
+    :decide(is_late, task_count, timer_count, ending) => {
+      decision = if is_late { model.delivery - 1 } else { model.delivery }
+      commands = commands_for(task_count, timer_count, ending)
+      verdict = decisions.decide(edit state, protocol.Decide { process, decision, commands }, now)
+      if verdict is :unseen_signals { return "unseen_signals" }
+    }
+    :poll_task => {
+      ((_, id), task) = work.assign_next(edit state, process, now) else return "empty"
+      return "task {id} attempt {task.attempts}"
+    }
+    :complete(ago) => {
+      (task, attempt) = model.attempt(ago)
+      work.complete(edit state, protocol.CompleteTask { process, task, attempt }, now)
+    }
+    :fail_task(ago, retry) => {
+      (task, attempt) = model.attempt(ago)
+      work.fail_attempt(edit state, protocol.FailTask { process, task, attempt, retry }, now)
+    }
+    :tick => pass_deadlines(edit state, process, now + 1s)
+  }
+
+  "ok"
+}
+
+fn commands_for(task_count: Few, timer_count: Few, ending: Ending) -> List<Command> {
+  task = protocol.StartTask { name: "a", timeout_ms: task_timeout * 1_000, max_attempts }
+  timer = protocol.SetTimer { name: "t", delay_ms: timer_delay * 1_000 }
+  var commands = List.filled(task_count, Command.start_task(task))
+  commands.grow_by(timer_count, :set_timer(timer))
+  match ending {
+    :go_on => {}
+    :roll_over => commands.push(:roll_over(protocol.RollOver {}))
+    :finish => commands.push(:finish(protocol.Finish {}))
+  }
+
+  commands
+}
+
+fn pass_deadlines(edit state: State, process: Name, now: Moment) {
+  if state.processes.all_by(it => it.deadline.index).through(now).keys().has(process) {
+    decisions.withdraw(edit state, process, now)
+  }
+
+  for key in state.tasks.all_by(it => it.deadline.index).through(now).keys() {
+    if key.0 == process { work.pass_deadline(edit state, key, now) }
+  }
+
+  for key in state.timers.all_by(it => it.deadline.index).through(now).keys() {
+    if key.0 == process { timers.fire(edit state, key, now) }
+  }
+}
+
+fn in_words(event: Event) -> Text {
+  match event {
+    :started(started) => "started {started.run}"
+    :signal(signal) => "signal {signal.name}"
+    :decided => "decided"
+    :task_scheduled(_) => "scheduled"
+    :task_completed(outcome) => "completed {outcome.task}"
+    :task_failed(outcome) => "failed {outcome.task}"
+    :task_timed_out(outcome) => "timed out {outcome.task}"
+    :task_canceled(outcome) => "canceled {outcome.task}"
+    :timer_set(_) => "set"
+    :timer_fired(fired) => "fired {fired.timer}"
+    :rolled_over => "rolled over"
+    :finished(_) => "finished"
+  }
+}
+
+// ## The comparison
+
+const names: List<Name> = ["p", "pp"]
+
+// A process may finish only in the second half, or most runs would be over before they got far.
+fn delay_finish(step: Step, is_early: Bool) -> Step {
+  :decide(is_late, tasks, timers, :finish) = step else return step
+  :decide(is_late, tasks, timers, if is_early { :go_on } else { :finish })
+}
+
+test "the State agrees with the model, and no fair change breaks a rule" (steps: [Step; 200]) {
+  var state = State {}, models = [Model {}, Model {}]
+  for name in names {
+    decision_timeout_ms = decision_timeout * 1_000
+    start = protocol.Start { process: name, queue: name, decision_timeout_ms }
+    clients.start(edit state, start, Moment.epoch())
+  }
+
+  for index, drawn in steps {
+    name = names[index % 2]
+    edit model = models[index % 2]
+    step = delay_finish(drawn, index < steps.size / 2)
+
+    var draft = copy state, tx = fake_tx("", Moment.epoch())
+    reply = take_step(edit draft, name, step, model) catch refusal {
+      draft = copy state
+      copy refusal.name
+    }
+
+    run_rules(state, draft, edit tx)
+    expect tx.broken_rule is none
+    state = draft
+
+    expect reply == model.step(step)
+    expect state.history.all().under(name).values().map(entry => in_words(entry.event))
+      == model.history
+    expect state.buffer.all().under(name).values().map(event => in_words(event)) == model.buffer
+  }
+}

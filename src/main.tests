@@ -1,0 +1,97 @@
+// These tests run whole processes while things go wrong. `simulate` runs each one many times, with
+// a different fault: a crash, a power loss, a full disk or a failed sync, at each step in turn.
+import json
+import tasks
+import server/scenarios { set_disk_fault, wait }
+import ./scene { decide, history_of_p, next_decision, send, send_on, status, with_server }
+
+with scenarios
+
+// Plays a worker that finishes "p" at its next decision, after any that was lost has timed out.
+fn finish_p() {
+  scene.reconnect()
+  wait(31s)
+  reply = send(scene.poll_decision)
+  if status(reply) == "empty" { return }
+  expect decide(json.parse(reply).at("decision").int(), [scene.finish]) == "ok"
+}
+
+test "whatever fails, a finish loses no confirmed signal or result, and the past stays as it was" {
+  with_server(() => {
+    scene.start_p_with([scene.start_task("a"), scene.set_timer("now", 0s)])
+    expect scene.next_task() == "task 3 attempt 1"
+    expect next_decision().ends_with("5 timer_fired now")
+    past = send(`{"op":"history","process":"p"}`)
+
+    (signaled, completed, decided) = simulate(
+      () => tasks.all(
+        () => status(send_on("sender", scene.signal_request("s"))),
+        () => status(send_on("doer", scene.report_request("complete_task", 3, 1))),
+        () => status(send_on("decider", scene.decide_request(2, [scene.finish]))),
+      )
+    )
+    finish_p()
+
+    expect send(`{"op":"history","process":"p","through":5}`) == past
+    history = history_of_p()
+    expect history.ends_with("finished")
+    expect history.count("task_completed") + history.count("task_canceled") == 1
+    if completed == "ok" { expect history.contains("task_completed") }
+    if signaled == "ok" { expect history.count("signal s") == 1 }
+    if decided == "ok" { expect not history.contains("signal s") }
+
+    (_, after_signal) = history.cut_text("signal s")
+    if after_signal is some(rest) { expect rest.contains("decided") }
+  })
+}
+
+test "whatever fails, a decision's commands are carried out together or not at all" {
+  with_server(() => {
+    scene.start_p()
+    commands = [scene.start_task("a"), `{"type":"roll_over"}`]
+    reply = simulate(() => {
+      _ = send_on("decider", scene.poll_decision)
+      status(send_on("decider", scene.decide_request(1, commands)))
+    })
+
+    scene.reconnect()
+    wait(31s)
+    if history_of_p() == "1 started" {
+      expect reply != "ok"
+      expect next_decision().ends_with(": 1 started")
+      expect scene.next_task() == "empty"
+    } else {
+      expect history_of_p() == "1 started, 2 decided, 3 task_scheduled a, 4 rolled_over, 5 started"
+      expect next_decision() == "p #2: 5 started"
+      expect scene.next_task() == "task 3 attempt 1"
+    }
+  })
+}
+
+test "whatever fails, a timer fires once, and a task times out once" {
+  with_server(() => {
+    task = `{"type":"start_task","name":"a","timeout_ms":2000,"max_attempts":1}`
+    scene.start_p_with([task, scene.set_timer("t", 2s)])
+    expect scene.next_task() == "task 3 attempt 1"
+    simulate(() => wait(3s))
+
+    scene.reconnect()
+    wait(2m)
+    delivered = next_decision()
+    expect delivered.count("timer_fired") == 1 and delivered.count("task_timed_out") == 1
+  })
+}
+
+test "while the disk is full, writes and polls are refused, and reads go on" {
+  with_server(() => {
+    scene.start_p()
+    set_disk_fault(:full)
+    expect scene.signal("lost") == "unavailable"
+    expect next_decision() == "unavailable"
+    expect history_of_p() == "1 started"
+
+    set_disk_fault(:ok)
+    wait(5s)
+    expect next_decision() == "p #1: 1 started"
+  })
+}

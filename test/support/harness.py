@@ -1,0 +1,40 @@
+"""Starts the built server for a script. The test runner sets PROGRAM and PORT."""
+import contextlib
+import os
+import pathlib
+import subprocess
+import sys
+
+EXAMPLES = pathlib.Path(__file__).resolve().parents[2] / "examples"
+sys.path.insert(0, str(EXAMPLES))
+from onboarding import Server
+
+PORT = int(os.environ["PORT"])
+COMMAND = [os.environ["PROGRAM"], "--listen", f"127.0.0.1:{PORT}", "--data", "data"]
+
+
+@contextlib.contextmanager
+def running():
+    """Runs the server. Unless the block kills it, it has to stop cleanly on SIGTERM afterward."""
+    server = subprocess.Popen(COMMAND, stdout=subprocess.PIPE)
+    try:
+        assert server.stdout.readline().startswith(b"listening"), "the server didn't start"
+        yield server
+        if server.returncode is None:
+            server.terminate()
+            assert server.wait(30) == 0, "the server didn't stop cleanly"
+    finally:
+        server.kill()
+        server.wait()
+
+
+def connect():
+    client = Server(PORT)
+    client.socket.settimeout(120)
+    return client
+
+
+def expect(reply, kind):
+    """Checks a reply's type, or for an error, its name."""
+    assert reply.get("error", reply["type"]) == kind, str(reply)[:300]
+    return reply

@@ -22,6 +22,7 @@ pub fn signal(edit state: State, request: protocol.Signal, now: Moment) {
 
   _ = state.open_process(name)
   if state.buffer.count_under(name) >= max_buffered { fail Refusal.buffer_full }
+  state.reserve_buffer(name, request.input)
   if request.key is some(key) { state.signal_keys.insert((name, key), now) }
   state.add_news(name, :signal(Signal { name: request.name, input: request.input }), now)
 }

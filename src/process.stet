@@ -21,6 +21,9 @@ pub type Process {
 
   // Each delivery has the next number, which its worker has to give back with the commands.
   pub readonly last_delivery: Size = 0,
+
+  // The size of the payloads that have been buffered during the outstanding decision.
+  pub readonly buffered_bytes: Size = 0,
 }
 
 pub Process is store.Row, Equal
@@ -58,4 +61,9 @@ pub fn Process.is_held_by(self, delivery: Int) -> Bool {
   @is_outstanding() and delivery == @last_delivery
 }
 
-pub fn Process.end_decision(edit self) { @decision = :idle }
+pub fn Process.count_buffered(edit self, bytes: Size) { @buffered_bytes += bytes }
+
+pub fn Process.end_decision(edit self) {
+  @decision = :idle
+  @buffered_bytes = 0
+}

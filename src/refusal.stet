@@ -5,7 +5,7 @@ pub table Refusal | message: Str {
   finished        | "the process has finished"
   unseen_signals  | "signals arrived during the decision, so it will be delivered again"
   stale_decision  | "this decision isn't outstanding"
-  buffer_full     | "too many events are waiting for a decision to end, so try again later"
+  buffer_full     | "too much is waiting for a decision to end, so try again later"
   too_many_timers | "the process would have too many open timers"
   too_many_tasks  | "the process would have too many open tasks"
   unknown_task    | "there's no such task, or no such attempt at it"

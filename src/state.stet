@@ -5,9 +5,10 @@ import ./events { Entry, Event }
 import ./process { Process }
 import ./refusal { Refusal }
 import ./task { Task }
-import ./values { EventId, Name }
+import ./values { EventId, Name, Payload }
 
-const remembered_edits = 2_000  // for lobby.stet, which follows them
+const max_buffered_bytes = 4 << 20  // for one process
+const remembered_edits = 2_000      // for lobby.stet, which follows them
 
 // A process's name, and the id of one of its events, tasks or timers.
 pub type Key = (Name, EventId)
@@ -116,7 +117,7 @@ pub fn State.edit_process(edit self, name: Name, make_edit: fn(edit Process)) {
 }
 
 // Adds an event to the end of a history.
-pub fn State.record(edit self, name: Name, event: Event, now: Moment) -> EventId {
+pub fn State.record(edit self, name: Name, take event: Event, now: Moment) -> EventId {
   var process = @process(name)
   id = process.next_event_id()
   @processes.put(name, process)
@@ -124,9 +125,18 @@ pub fn State.record(edit self, name: Name, event: Event, now: Moment) -> EventId
   id
 }
 
+// One change has to record the whole buffer, and takes several times its size in memory. If that
+// didn't fit, the decision could never end. So call this before adding news that has a payload.
+pub fn State.reserve_buffer(edit self, name: Name, payload: Payload) {
+  process = @process(name)
+  if not process.is_outstanding() { return }
+  if process.buffered_bytes + payload.size > max_buffered_bytes { fail Refusal.buffer_full }
+  @edit_process(name, each => each.count_buffered(payload.size))
+}
+
 // Adds an event that a worker has to decide on. During a decision it's buffered, because it has to
 // come after that decision in the history, as it did for the worker.
-pub fn State.add_news(edit self, name: Name, event: Event, now: Moment) {
+pub fn State.add_news(edit self, name: Name, take event: Event, now: Moment) {
   if @process(name).is_outstanding() {
     return @buffer.insert((name, @buffer.count_under(name)), event)
   }

@@ -39,6 +39,7 @@ pub fn assign_next(edit state: State, queue: Name, now: Moment) -> (Key, Task)? 
 pub fn complete(edit state: State, report: protocol.CompleteTask, now: Moment) {
   protocol.CompleteTask { process, task: id, attempt, result } = report
   task = reported_task(state, (process, id), attempt)
+  state.reserve_buffer(process, result)
   outcome = Event.task_completed(TaskCompleted { task: id, name: task.name, attempt, result })
   end(edit state, (process, id), outcome, now)
 }
@@ -53,6 +54,7 @@ pub fn fail_attempt(edit state: State, report: protocol.FailTask, now: Moment) {
     task.rest(now)
     state.tasks.put((process, id), task)
   } else {
+    state.reserve_buffer(process, reason)
     outcome = Event.task_failed(TaskFailed { task: id, name: task.name, attempt, reason })
     end(edit state, (process, id), outcome, now)
   }
@@ -77,7 +79,7 @@ pub fn cancel_all(edit state: State, process: Name, now: Moment) {
   }
 }
 
-fn end(edit state: State, key: Key, outcome: Event, now: Moment) {
+fn end(edit state: State, key: Key, take outcome: Event, now: Moment) {
   state.tasks.remove(key)
   state.add_news(key.0, outcome, now)
 }

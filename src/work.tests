@@ -1,5 +1,7 @@
 import tasks
 import server/scenarios { wait }
+import ./clients
+import ./decisions
 import ./scene { decide, history_of_p, next_decision, next_task, ok, send, start_p_with }
 import ./scene { start_task, with_server }
 
@@ -76,6 +78,29 @@ test "a process may have 1,000 open tasks, and no more" {
     expect scene.complete(3, 1) == "ok"
     expect decide(2, [task]) == "ok"
   })
+}
+
+test "a payload that doesn't fit in the buffer is refused until the decision ends" {
+  now = Moment.epoch()
+  large: values.Payload = "x".repeat(values.max_payload_size)
+  var state = State {}
+  clients.start(edit state, protocol.Start { process: "p" }, now)
+  schedule(edit state, "p", protocol.StartTask { name: "a", max_attempts: 1 }, now)
+  _ = assign_next(edit state, "default", now)
+  _ = decisions.deliver_next(edit state, "default", now)
+
+  signal = protocol.Signal { process: "p", name: "s", input: large }
+  for _ in 0..256 { clients.signal(edit state, signal, now) }
+
+  result = protocol.CompleteTask { process: "p", task: 2, attempt: 1, result: "x" }
+  failure = protocol.FailTask { process: "p", task: 2, attempt: 1, reason: "x" }
+  expect clients.signal(edit state, signal, now) fails :buffer_full
+  expect complete(edit state, result, now) fails :buffer_full
+  expect fail_attempt(edit state, failure, now) fails :buffer_full
+
+  decisions.withdraw(edit state, "p", now)
+  _ = decisions.deliver_next(edit state, "default", now)
+  complete(edit state, result, now)
 }
 
 // ## Attempts

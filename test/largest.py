@@ -2,12 +2,14 @@
 """Sends the largest requests, and makes the largest change, that the limits allow."""
 import concurrent.futures
 import json
+import os
 import time
 
 from support.harness import connect, expect, running
 
 NAME = "n" * 200
 PAYLOAD = "x" * 16384
+SHARE = "x" * ((4 << 20) // 2000)  # With 2,000 of these, the buffer is full.
 
 
 def poll_decision(client):
@@ -21,7 +23,7 @@ def decide(client, delivery, commands):
 def send_large_signals(count):
     client = connect()
     for _ in range(count):
-        expect(client.call("signal", process=NAME, name=NAME, input=PAYLOAD), "ok")
+        expect(client.call("signal", process=NAME, name=NAME, input=SHARE), "ok")
 
 
 def check_longest_line():
@@ -53,7 +55,7 @@ def check_fullest_buffer():
     for _ in range(1000):
         attempt = expect(client.call("poll_task", queue=NAME), "task")
         expect(client.call("complete_task", process=NAME, task=attempt["task"], attempt=1,
-                           result=PAYLOAD), "ok")
+                           result=SHARE), "ok")
     while client.call("status", process=NAME)["open_timers"] > 0:
         time.sleep(0.1)
 
@@ -70,6 +72,7 @@ def check_fullest_buffer():
     assert client.call("status", process=NAME)["result"] == PAYLOAD
 
 
+os.environ["STET_MEMORY"] = str(128 << 20)  # Even a small server has to manage.
 with running():
     check_longest_line()
     check_fullest_buffer()

@@ -1,7 +1,7 @@
 // Hands a process's history to one worker, and carries out that worker's answer.
 import ./events { Finished, Started }
 import ./process { Process }
-import ./protocol
+import ./protocol { Command }
 import ./refusal { Refusal }
 import ./state { State }
 import ./timers
@@ -10,6 +10,14 @@ import ./work
 
 // Takes the process that has waited longest in this queue, if there is one.
 pub fn deliver_next(edit state: State, queue: Name, now: Moment) -> (Name, Process)? {
+  // A delivery is of a process that nobody holds, and has a higher number than the one before.
+  claim if result is some((delivered, held)) {
+    (old state).is_between_decisions(delivered)
+      and identical(state.processes.row(delivered), some(held))
+      and held.decision is :outstanding(_)
+      and (old state).processes.row(delivered)?.last_delivery == held.last_delivery - 1
+  }
+
   name = try state.processes.all_by(it => it.waiting).under(queue).limit(1).keys().first()
   state.edit_process(name, process => process.deliver(now))
   (name, state.process(name))
@@ -19,6 +27,13 @@ pub fn deliver_next(edit state: State, queue: Name, now: Moment) -> (Name, Proce
 pub type Verdict = accepted | unseen_signals
 
 pub fn decide(edit state: State, request: protocol.Decide, now: Moment) -> Verdict {
+  // Only the latest delivery can be answered, and only while it's outstanding.
+  claim if succeeds {
+    (old state).processes.row(request.process) is some(held)
+      and held.decision is :outstanding(_)
+      and held.last_delivery == request.decision
+  }
+
   name = request.process
   if not state.open_process(name).is_held_by(request.decision) { fail Refusal.stale_decision }
 
@@ -29,35 +44,52 @@ pub fn decide(edit state: State, request: protocol.Decide, now: Moment) -> Verdi
 
   state.edit_process(name, process => process.end_decision())
   _ = state.record(name, :decided, now)
-  for command in request.commands {
+  carry_out(edit state, name, request.commands, now)
+  state.flush_buffer(name, now)
+  if request.commands.last() is some(:finish(ending)) {
+    finish(edit state, name, ending.result, now)
+  }
+
+  :accepted
+}
+
+fn carry_out(edit state: State, name: Name, commands: [Command], now: Moment) {
+  proved require state.is_between_decisions(name)
+  claim if succeeds { state.only_adds_to(name, old state) }
+
+  for command in commands {
+    invariant state.only_adds_to(name, old state)
+
     match command {
       :start_task(task) => work.schedule(edit state, name, task, now)
       :set_timer(timer) => timers.set(edit state, name, timer, now)
       :roll_over(next) => roll_over(edit state, name, next.input, now)
-      :finish(ending) => {
-        finish(edit state, name, ending.result, now)
-        return :accepted
-      }
+      :finish(_) => {}  // That has to wait until the buffer has been recorded.
     }
   }
-
-  state.flush_buffer(name, now)
-  :accepted
 }
 
 fn has_unseen_signals(state: State, name: Name) -> Bool {
+  claim if not result {
+    every position: Int { state.buffer.row((name, position)) is not some(:signal(_)) }
+  }
+
   state.buffer.all().under(name).values().any(event => event is :signal(_))
 }
 
 // Tasks, timers and the buffer belong to the process and not to a run, so the fresh run gets them.
 fn roll_over(edit state: State, name: Name, input: Payload, now: Moment) {
+  proved require state.is_between_decisions(name)
+  claim state.only_adds_to(name, old state)
+
   _ = state.record(name, :rolled_over, now)
   state.edit_process(name, process => process.begin_next_run())
   state.add_news(name, :started(Started { run: state.process(name).run, input }), now)
 }
 
 fn finish(edit state: State, name: Name, result: Payload, now: Moment) {
-  state.flush_buffer(name, now)
+  proved require state.is_between_decisions(name)
+
   work.cancel_all(edit state, name, now)
   timers.drop_all(edit state, name)
   _ = state.record(name, :finished(Finished { result }), now)

@@ -74,28 +74,34 @@ pub State is saved_state.Stored {
   // This runs after every change, and nothing is saved if a rule is broken.
   fn rules(before: State, after: State, edit tx: saved_state.Tx) {
     history_is_fixed = after.history.all_old_rows(before.history, _ => false)
-    tx.guard_rule("a recorded event never changes", history_is_fixed)
+    kept_history_is_fixed = tx.keeps_rule("a recorded event never changes", history_is_fixed)
+    proved require kept_history_is_fixed
 
     one_at_a_time = after.processes.all_changes(before.processes, (_, was, is_now) => {
       (some(earlier), some(later)) = (was, is_now) else return true
       later.last_delivery == earlier.last_delivery or not earlier.is_outstanding()
     })
 
-    tx.guard_rule("a history isn't delivered while a decision is outstanding", one_at_a_time)
+    kept_one_at_a_time =
+      tx.keeps_rule("a history isn't delivered while a decision is outstanding", one_at_a_time)
+    proved require kept_one_at_a_time
 
-    history_stands_still = after.processes.all_changes(before.processes, (_, was, is_now) => {
-      (some(earlier), some(later)) = (was, is_now) else return true
-      later.last_event == earlier.last_event or not later.is_outstanding()
+    history_stands_still = after.history.all_changes(before.history, (key, _, _) => {
+      after.processes.get(key.0)?.decision is not some(:outstanding(_))
     })
 
-    tx.guard_rule("a history doesn't grow while a decision is outstanding", history_stands_still)
+    kept_history_stands_still =
+      tx.keeps_rule("a history doesn't grow while a decision is outstanding", history_stands_still)
+    proved require kept_history_stands_still
 
     no_unseen_signals = after.processes.all_changes(before.processes, (name, _, is_now) => {
       is_now is not none
-        or before.buffer.all().under(name).all(row => row.value() is not :signal(_))
+        or before.buffer.all().under(name).values().all(event => event is not :signal(_))
     })
 
-    tx.guard_rule("a process doesn't finish while a signal is buffered", no_unseen_signals)
+    kept_no_unseen_signals =
+      tx.keeps_rule("a process doesn't finish while a signal is buffered", no_unseen_signals)
+    proved require kept_no_unseen_signals
   }
 }
 
@@ -137,6 +143,8 @@ pub fn State.reserve_buffer(edit self, name: Name, payload: Payload) {
 // Adds an event that a worker has to decide on. During a decision it's buffered, because it has to
 // come after that decision in the history, as it did for the worker.
 pub fn State.add_news(edit self, name: Name, take event: Event, now: Moment) {
+  claim if (old self).is_between_decisions(name) { @only_adds_to(name, old self) }
+
   if @process(name).is_outstanding() {
     return @buffer.insert((name, @buffer.count_under(name)), event)
   }
@@ -147,9 +155,33 @@ pub fn State.add_news(edit self, name: Name, take event: Event, now: Moment) {
 
 // Records the events that were buffered during a decision that has now ended.
 pub fn State.flush_buffer(edit self, name: Name, now: Moment) {
+  proved require @is_between_decisions(name)
+  claim @only_adds_to(name, old self)
+
   for key in @buffer.keys_in(:under(name)) {
+    invariant @only_adds_to(name, old self)
+
     event = @buffer.get(key) else panic("each key is in the buffer once")
     @buffer.remove(key)
     @add_news(name, event, now)
   }
+}
+
+// ## Terms for proofs
+
+pub spec fn State.is_between_decisions(self, name: Name) -> Bool {
+  @processes.row(name) is some(process) and process.decision is not :outstanding(_)
+}
+
+// Since `earlier`, no recorded event has changed, no other process or history has, and this process
+// hasn't been delivered.
+pub spec fn State.only_adds_to(self, name: Name, earlier: State) -> Bool {
+  @history.has_same_origin(earlier.history)
+    and every key: Key {
+      identical(@history.row(key), earlier.history.row(key))
+        or (key.0 == name and earlier.history.row(key) is none)
+    }
+    and @processes.differs_only_at(earlier.processes, name)
+    and @is_between_decisions(name)
+    and @processes.row(name)?.last_delivery == earlier.processes.row(name)?.last_delivery
 }

@@ -8,6 +8,9 @@ import ./values { Name }
 const max_open_timers = 1_000  // for one process
 
 pub fn set(edit state: State, process: Name, command: protocol.SetTimer, now: Moment) {
+  proved require state.is_between_decisions(process)
+  claim if succeeds { state.only_adds_to(process, old state) }
+
   if state.timers.count_under(process) >= max_open_timers { fail Refusal.too_many_timers }
 
   protocol.SetTimer { name, delay_ms } = command

@@ -10,6 +10,9 @@ import ./values { EventId, Name }
 const max_open_tasks = 1_000  // for one process
 
 pub fn schedule(edit state: State, process: Name, command: protocol.StartTask, now: Moment) {
+  proved require state.is_between_decisions(process)
+  claim if succeeds { state.only_adds_to(process, old state) }
+
   if state.tasks.count_under(process) >= max_open_tasks { fail Refusal.too_many_tasks }
 
   name = command.name
@@ -73,7 +76,12 @@ pub fn pass_deadline(edit state: State, key: Key, now: Moment) {
 }
 
 pub fn cancel_all(edit state: State, process: Name, now: Moment) {
+  proved require state.is_between_decisions(process)
+  claim state.only_adds_to(process, old state)
+
   for key in state.tasks.keys_in(:under(process)) {
+    invariant state.only_adds_to(process, old state)
+
     outcome = Event.task_canceled(TaskCanceled { task: key.1, name: open_task(state, key).name })
     end(edit state, key, outcome, now)
   }

@@ -1,0 +1,49 @@
+// These tests break each of `State.rules` on purpose, which no request does.
+import server/saved_state { fake_tx, run_rules }
+import ./clients
+import ./decisions
+import ./protocol
+
+const now = Moment.epoch()
+
+// Returns the rule that an edit breaks. At first, "p" is with a worker and has a buffered signal.
+fn broken_rule(make_edit: fn(edit State)) -> Text {
+  var before = State {}
+  clients.start(edit before, protocol.Start { process: "p" }, now)
+  _ = decisions.deliver_next(edit before, "default", now)
+  clients.signal(edit before, protocol.Signal { process: "p", name: "s" }, now)
+
+  var after = copy before, tx = fake_tx("", now)
+  tx.skip_proof()
+  make_edit(edit after)
+  run_rules(before, after, edit tx)
+  if tx.broken_rule is some(failure) { "{failure.text()}" } else { "none" }
+}
+
+test "a fair change breaks no rule" {
+  expect broken_rule(state => decisions.withdraw(edit state, "p", now)) == "none"
+}
+
+test "a recorded event can't be replaced or removed" {
+  other = Entry { at: now, event: :decided }
+  expect broken_rule(state => state.history.put(("p", 1), other)).contains("never changes")
+  expect broken_rule(state => state.history.remove(("p", 1))).contains("never changes")
+}
+
+test "an outstanding decision can't be delivered again" {
+  rule = broken_rule(state => state.edit_process("p", process => {
+    process.end_decision()
+    process.mark_due(now)
+    process.deliver(now)
+  }))
+
+  expect rule.contains("isn't delivered")
+}
+
+test "nothing can be recorded during a decision" {
+  expect broken_rule(state => { _ = state.record("p", :decided, now) }).contains("doesn't grow")
+}
+
+test "a process can't finish with a buffered signal" {
+  expect broken_rule(state => state.processes.remove("p")).contains("doesn't finish")
+}

@@ -1,5 +1,6 @@
 // Hands a process's history to one worker, and carries out that worker's answer.
 import ./events { Finished, Started }
+import ./outcomes
 import ./process { Process }
 import ./protocol { Command }
 import ./refusal { Refusal }
@@ -56,9 +57,11 @@ pub fn decide(edit state: State, request: protocol.Decide, now: Moment) -> Verdi
 fn carry_out(edit state: State, name: Name, commands: [Command], now: Moment) {
   proved require state.is_between_decisions(name)
   claim if succeeds { state.only_adds_to(name, old state) }
+  claim if succeeds { outcomes.stay_sound(old state, state) }
 
   for command in commands {
     invariant state.only_adds_to(name, old state)
+    invariant outcomes.stay_sound(old state, state)
 
     match command {
       :start_task(task) => work.schedule(edit state, name, task, now)
@@ -81,6 +84,7 @@ fn has_unseen_signals(state: State, name: Name) -> Bool {
 fn roll_over(edit state: State, name: Name, input: Payload, now: Moment) {
   proved require state.is_between_decisions(name)
   claim state.only_adds_to(name, old state)
+  claim outcomes.stay_sound(old state, state)
 
   _ = state.record(name, :rolled_over, now)
   state.edit_process(name, process => process.begin_next_run())

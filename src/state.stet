@@ -2,6 +2,7 @@
 import server/saved_state
 import server/store
 import ./events { Entry, Event }
+import ./outcomes
 import ./process { Process }
 import ./refusal { Refusal }
 import ./task { Task }
@@ -102,6 +103,11 @@ pub State is saved_state.Stored {
     kept_no_unseen_signals =
       tx.keeps_rule("a process doesn't finish while a signal is buffered", no_unseen_signals)
     proved require kept_no_unseen_signals
+
+    // Each task gets exactly one outcome. This is too slow to test as the server runs.
+    if not tx.skips_proof {
+      proved require outcomes.stay_sound(before, after)
+    }
   }
 }
 
@@ -124,6 +130,8 @@ pub fn State.edit_process(edit self, name: Name, make_edit: fn(edit Process)) {
 
 // Adds an event to the end of a history.
 pub fn State.record(edit self, name: Name, take event: Event, now: Moment) -> EventId {
+  claim if not outcomes.is_about_a_task(old event) { outcomes.stay_sound(old self, self) }
+
   var process = @process(name)
   id = process.next_event_id()
   @processes.put(name, process)
@@ -143,7 +151,12 @@ pub fn State.reserve_buffer(edit self, name: Name, payload: Payload) {
 // Adds an event that a worker has to decide on. During a decision it's buffered, because it has to
 // come after that decision in the history, as it did for the worker.
 pub fn State.add_news(edit self, name: Name, take event: Event, now: Moment) {
+  claim outcomes.has_recorded(old self, self, name, old event)
+    or outcomes.has_buffered(old self, self, name, old event)
+  claim identical(@tasks, old @tasks)
+
   claim if (old self).is_between_decisions(name) { @only_adds_to(name, old self) }
+  claim if not outcomes.is_about_a_task(old event) { outcomes.stay_sound(old self, self) }
 
   if @process(name).is_outstanding() {
     return @buffer.insert((name, @buffer.count_under(name)), event)
@@ -157,14 +170,25 @@ pub fn State.add_news(edit self, name: Name, take event: Event, now: Moment) {
 pub fn State.flush_buffer(edit self, name: Name, now: Moment) {
   proved require @is_between_decisions(name)
   claim @only_adds_to(name, old self)
+  claim outcomes.stay_sound(old self, self)
 
   for key in @buffer.keys_in(:under(name)) {
     invariant @only_adds_to(name, old self)
 
-    event = @buffer.get(key) else panic("each key is in the buffer once")
-    @buffer.remove(key)
-    @add_news(name, event, now)
+    invariant outcomes.stay_sound(old self, self)
+
+    @record_buffered(name, key.1, now)
   }
+}
+
+fn State.record_buffered(edit self, name: Name, position: Int, now: Moment) {
+  proved require @is_between_decisions(name)
+  claim @only_adds_to(name, old self)
+  claim outcomes.stay_sound(old self, self)
+
+  event = @buffer.get((name, position)) else panic("each position is recorded once")
+  @buffer.remove((name, position))
+  @add_news(name, event, now)
 }
 
 // ## Terms for proofs

@@ -1,5 +1,6 @@
 // Sets timers, and fires them.
 import ./events { TimerFired, TimerSet }
+import ./outcomes
 import ./protocol
 import ./refusal { Refusal }
 import ./state { Key, State, Timer }
@@ -10,6 +11,7 @@ const max_open_timers = 1_000  // for one process
 pub fn set(edit state: State, process: Name, command: protocol.SetTimer, now: Moment) {
   proved require state.is_between_decisions(process)
   claim if succeeds { state.only_adds_to(process, old state) }
+  claim if succeeds { outcomes.stay_sound(old state, state) }
 
   if state.timers.count_under(process) >= max_open_timers { fail Refusal.too_many_timers }
 

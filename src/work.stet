@@ -1,6 +1,7 @@
 // Schedules tasks, hands them to workers, and records their outcomes. A task is open while it has a
 // row, and `end` is the only way to remove that.
 import ./events { Event, TaskCanceled, TaskCompleted, TaskFailed, TaskScheduled, TaskTimedOut }
+import ./outcomes
 import ./protocol
 import ./refusal { Refusal }
 import ./state { Key, State }
@@ -12,6 +13,7 @@ const max_open_tasks = 1_000  // for one process
 pub fn schedule(edit state: State, process: Name, command: protocol.StartTask, now: Moment) {
   proved require state.is_between_decisions(process)
   claim if succeeds { state.only_adds_to(process, old state) }
+  claim if succeeds { outcomes.stay_sound(old state, state) }
 
   if state.tasks.count_under(process) >= max_open_tasks { fail Refusal.too_many_tasks }
 
@@ -78,9 +80,11 @@ pub fn pass_deadline(edit state: State, key: Key, now: Moment) {
 pub fn cancel_all(edit state: State, process: Name, now: Moment) {
   proved require state.is_between_decisions(process)
   claim state.only_adds_to(process, old state)
+  claim outcomes.stay_sound(old state, state)
 
   for key in state.tasks.keys_in(:under(process)) {
     invariant state.only_adds_to(process, old state)
+    invariant outcomes.stay_sound(old state, state)
 
     outcome = Event.task_canceled(TaskCanceled { task: key.1, name: open_task(state, key).name })
     end(edit state, key, outcome, now)
@@ -88,8 +92,12 @@ pub fn cancel_all(edit state: State, process: Name, now: Moment) {
 }
 
 fn end(edit state: State, key: Key, take outcome: Event, now: Moment) {
+  proved require state.tasks.row(key) is not none and outcomes.ended_task(outcome) == key.1
+  claim outcomes.stay_sound(old state, state)
+
   state.tasks.remove(key)
   state.add_news(key.0, outcome, now)
+  proof outcomes.ending_is_sound(old state, state, key, old outcome)
 }
 
 fn open_task(state: State, key: Key) -> Task { state.tasks.get(key) else panic("the task is open") }

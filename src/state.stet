@@ -104,6 +104,23 @@ pub State is saved_state.Stored {
       tx.keeps_rule("a process doesn't finish while a signal is buffered", no_unseen_signals)
     proved require kept_no_unseen_signals
 
+    buffer_is_emptied = after.processes.all_changes(before.processes, (name, was, is_now) => {
+      has_ended =
+        was?.decision is some(:outstanding(_)) and is_now?.decision is not some(:outstanding(_))
+      not has_ended or after.buffer.count_under(name) == 0
+    })
+
+    kept_buffer_is_emptied =
+      tx.keeps_rule("a decision leaves nothing in the buffer", buffer_is_emptied)
+    proved require kept_buffer_is_emptied
+
+    no_task_is_left = after.processes.all_changes(before.processes, (name, _, is_now) => {
+      is_now is not none or after.tasks.count_under(name) == 0
+    })
+
+    kept_no_task_is_left = tx.keeps_rule("a finished process has no open task", no_task_is_left)
+    proved require kept_no_task_is_left
+
     // Each task gets exactly one outcome. This is too slow to test as the server runs.
     if not tx.skips_proof {
       proved require outcomes.stay_sound(before, after)
@@ -155,7 +172,10 @@ pub fn State.add_news(edit self, name: Name, take event: Event, now: Moment) {
     or outcomes.has_buffered(old self, self, name, old event)
   claim identical(@tasks, old @tasks)
 
-  claim if (old self).is_between_decisions(name) { @only_adds_to(name, old self) }
+  claim if (old self).is_between_decisions(name) {
+    @only_adds_to(name, old self) and identical(@buffer, old @buffer)
+  }
+
   claim if not outcomes.is_about_a_task(old event) { outcomes.stay_sound(old self, self) }
 
   if @process(name).is_outstanding() {
@@ -171,8 +191,11 @@ pub fn State.flush_buffer(edit self, name: Name, now: Moment) {
   proved require @is_between_decisions(name)
   claim @only_adds_to(name, old self)
   claim outcomes.stay_sound(old self, self)
+  claim @buffer.count_in(:under(name)) == 0
 
-  for key in @buffer.keys_in(:under(name)) {
+  keys = @buffer.keys_in(:under(name))
+  for done, key in keys {
+    invariant @buffer.count_in(:under(name)) == keys.size - done
     invariant @only_adds_to(name, old self)
 
     invariant outcomes.stay_sound(old self, self)
@@ -185,6 +208,7 @@ fn State.record_buffered(edit self, name: Name, position: Int, now: Moment) {
   proved require @is_between_decisions(name)
   claim @only_adds_to(name, old self)
   claim outcomes.stay_sound(old self, self)
+  claim @buffer.count_in(:under(name)) == old @buffer.count_in(:under(name)) - 1
 
   event = @buffer.get((name, position)) else panic("each position is recorded once")
   @buffer.remove((name, position))

@@ -3,15 +3,19 @@ import server/saved_state { fake_tx, run_rules }
 import ./clients
 import ./decisions
 import ./protocol
+import ./work
 
 const now = Moment.epoch()
 
-// Returns the rule that an edit breaks. At first, "p" is with a worker and has a buffered signal.
+// Returns the rule that an edit breaks. At first, "p" is with a worker and has a buffered signal,
+// and "q" has an open task.
 fn broken_rule(make_edit: fn(edit State)) -> Text {
   var before = State {}
   clients.start(edit before, protocol.Start { process: "p" }, now)
   _ = decisions.deliver_next(edit before, "default", now)
   clients.signal(edit before, protocol.Signal { process: "p", name: "s" }, now)
+  clients.start(edit before, protocol.Start { process: "q" }, now)
+  work.schedule(edit before, "q", protocol.StartTask { name: "a" }, now)
 
   var after = copy before, tx = fake_tx("", now)
   tx.skip_proof()
@@ -46,4 +50,13 @@ test "nothing can be recorded during a decision" {
 
 test "a process can't finish with a buffered signal" {
   expect broken_rule(state => state.processes.remove("p")).contains("doesn't finish")
+}
+
+test "a decision can't end and leave its buffer behind" {
+  expect broken_rule(state => state.edit_process("p", process => process.end_decision()))
+    .contains("leaves nothing")
+}
+
+test "a process can't finish with an open task" {
+  expect broken_rule(state => state.processes.remove("q")).contains("no open task")
 }

@@ -81,8 +81,12 @@ pub fn cancel_all(edit state: State, process: Name, now: Moment) {
   proved require state.is_between_decisions(process)
   claim state.only_adds_to(process, old state)
   claim outcomes.stay_sound(old state, state)
+  claim state.tasks.count_in(:under(process)) == 0 and identical(state.buffer, old state.buffer)
 
-  for key in state.tasks.keys_in(:under(process)) {
+  keys = state.tasks.keys_in(:under(process))
+  for done, key in keys {
+    invariant state.tasks.count_in(:under(process)) == keys.size - done
+    invariant identical(state.buffer, old state.buffer)
     invariant state.only_adds_to(process, old state)
     invariant outcomes.stay_sound(old state, state)
 

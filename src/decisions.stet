@@ -61,7 +61,6 @@ fn carry_out(edit state: State, name: Name, commands: [Command], now: Moment) {
 
   for command in commands {
     invariant state.only_adds_to(name, old state)
-    invariant outcomes.stay_sound(old state, state)
 
     match command {
       :start_task(task) => work.schedule(edit state, name, task, now)

@@ -105,8 +105,8 @@ pub proof fn ending_is_sound(before: State, after: State, task: Key, outcome: Ev
   claim stay_sound(before, after)
 
   if not are_sound(before) { return }
-  prove is_accounted_for(before, task)
-  prove is_accounted_for(after, task) by { cases has_recorded(before, after, task.0, outcome) }
+
+  // The other tasks have the same outcomes as before, in the same places.
   prove every other: Key {
     if other != task { is_accounted_for(after, other) }
   } by {

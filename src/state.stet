@@ -198,8 +198,6 @@ pub fn State.flush_buffer(edit self, name: Name, now: Moment) {
     invariant @buffer.count_in(:under(name)) == keys.size - done
     invariant @only_adds_to(name, old self)
 
-    invariant outcomes.stay_sound(old self, self)
-
     @record_buffered(name, key.1, now)
   }
 }

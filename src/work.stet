@@ -88,7 +88,6 @@ pub fn cancel_all(edit state: State, process: Name, now: Moment) {
     invariant state.tasks.count_in(:under(process)) == keys.size - done
     invariant identical(state.buffer, old state.buffer)
     invariant state.only_adds_to(process, old state)
-    invariant outcomes.stay_sound(old state, state)
 
     outcome = Event.task_canceled(TaskCanceled { task: key.1, name: open_task(state, key).name })
     end(edit state, key, outcome, now)

@@ -66,9 +66,9 @@ pub fn wait_for_work<T: Owned, E: Copy + Owned>(
 // they give work to. It runs until the server stops. A wake that's missed only makes a worker up to
 // a second late, since waiters also look for themselves.
 pub fn wake_workers() {
-  var seen = database.state()
+  var seen = Position.of(database.state())
   while not tasks.is_canceled() {
-    news = database.watch(state => has_edits_since(state, seen)) catch _ {
+    news = database.watch(state => Position.of(state) != seen) catch _ {
       _ = tasks.sleep(1s)
       continue
     }
@@ -78,22 +78,24 @@ pub fn wake_workers() {
     latest = database.state()
     for line in lines_with_new_work(latest, seen) { Lobby.wake(line.key(), line.supply(latest)) }
 
-    seen = latest
+    seen = Position.of(latest)
   }
 }
 
-fn has_edits_since(state: State, earlier: State) -> Bool {
-  state.processes.watch_position() != earlier.processes.watch_position()
-    or state.tasks.watch_position() != earlier.tasks.watch_position()
+// How many edits each table has had. Keeping a whole State would hold on to its rows and files.
+data Position { processes: Int, tasks: Int }
+
+fn Position.of(state: State) -> Position {
+  Position { processes: state.processes.watch_position(), tasks: state.tasks.watch_position() }
 }
 
-fn lines_with_new_work(state: State, earlier: State) -> Set<Line> {
+fn lines_with_new_work(state: State, since: Position) -> Set<Line> {
   var lines = Set<Line>()
-  _ = state.processes.edits_since(earlier.processes.watch_position(), (_, row) => {
+  _ = state.processes.edits_since(since.processes, (_, row) => {
     if row is some(process) and process.decision is :due(_) { lines.add(:decisions(process.queue)) }
   })
 
-  _ = state.tasks.edits_since(earlier.tasks.watch_position(), (_, row) => {
+  _ = state.tasks.edits_since(since.tasks, (_, row) => {
     if row is some(task) and task.stage is :ready(_) { lines.add(:tasks(task.queue)) }
   })
 

@@ -1,5 +1,5 @@
 // Tests of the connection itself, and of requests that aren't valid.
-import server/scenarios { checkpoint, send_sigterm, write_bytes }
+import server/scenarios { checkpoint, day, move_clock, send_sigterm, wait, write_bytes }
 import ./scene { ok, send, send_on, status, with_server }
 
 with scenarios
@@ -12,6 +12,12 @@ test "a bad request closes the connection, and the lines after it aren't run" {
     `{"op":"start"}`,
     `{"op":"start","process":""}`,
     `{"op":"start","process":"p","inptu":"typo"}`,
+    `{"op":"start","process":"\ud800"}`,
+    `{"op":"start","process":"p","decision_timeout_ms":0}`,
+    `{"op":"history","process":"p","from":0}`,
+    `{"op":"poll_task","wait_ms":60001}`,
+    scene.decide_request(1, [`{"type":"set_timer","name":"t","delay_ms":9223372036854775807}`]),
+    scene.decide_request(1, [`{"type":"start_task","name":"t","max_attempts":0}`]),
   )
   with_server(() => {
     start = `{"op":"start","process":"p"}`
@@ -36,6 +42,28 @@ fn start_with_sizes(name_size: Size, input_size: Size) -> Text {
     .put("process", "n".repeat(name_size))
     .put("input", "i".repeat(input_size))
   status(send_on("client-{name_size}", request.finish()))
+}
+
+test "names that differ only by odd characters are different processes" {
+  with_server(() => {
+    scene.start_p()
+    for name in ["p\u{0}", "p\u{0}\u{1}", "p/", "p\n", "P"] {
+      expect send(json.object().put("op", "start").put("process", name).finish()) == ok
+    }
+
+    expect scene.history_of_p() == "1 started"
+  })
+}
+
+test "the longest timeout and delay are accepted, and that timer waits over a year" {
+  with_server(() => {
+    expect send(`{"op":"start","process":"p","decision_timeout_ms":315360000000}`) == ok
+    expect scene.next_decision() == "p #1: 1 started"
+    expect scene.decide(1, [scene.set_timer("t", day * 3_650)]) == "ok"
+    move_clock(day * 365)
+    wait(5s)
+    expect scene.next_decision() == "empty"
+  })
 }
 
 test "a shutdown doesn't wait for an idle client" {

@@ -17,3 +17,14 @@ SPEC.md is silent on these. Each says what the server does today.
 5. Each task gets exactly one recorded outcome, however many attempts report back.
 6. Nothing that the server has confirmed is lost, even in a crash.
 7. Whatever happens to an open process is delivered to a worker, even if other workers die holding it.
+
+## Other rules
+- A queue hands out what has waited longest, to the worker that has waited longest. Ties within a millisecond go by the process's name, and then the task's id.
+- Decisions and tasks wait in separate lines, even if their queues have the same name.
+- A decision that times out, or is refused for unseen signals, leaves no event, and its process goes to the back of the queue. It's delivered again without limit.
+- An answer or a report that's past its deadline still counts if the server hasn't yet acted on that deadline.
+- A task's timeout starts when a worker takes it. Until then it waits indefinitely.
+- A signal that repeats a key gets `ok` and is dropped, whatever its name and input, even in a later run or after the finish.
+- A task that's started in the decision that finishes its process is canceled before any worker gets it.
+- A buffered task outcome or timer doesn't stop a finish. It's recorded, and no decision sees it.
+- Deadlines and event times follow the machine's clock, and time passes while the server is down. Timers that fall due together may fire in any order.

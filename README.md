@@ -1,5 +1,100 @@
 # Replayable workflow histories
-A TCP server that stores the history of each long-running process. SPEC.md says what it's for.
+A TCP server for processes that last for weeks, such as a customer's onboarding. It keeps an ordered history of each one's tasks, results, timers and signals. Whenever something new happens, it delivers the history to one worker, which replays it and answers with commands. Workers need no memory of their own, so they can come and go.
 
     stet build
     tmp/main --listen 127.0.0.1:7233 --data data
+
+In another terminal, this runs a whole onboarding. It's also a worker to start your own from.
+
+    python3 examples/onboarding.py 7233
+
+There's no sign-in and no TLS, so listen only where you trust everyone who can connect. Histories are kept on disk for good. Open processes, tasks and timers are also in memory. Allow at least 128 MB (`STET_MEMORY`, in bytes).
+
+## The protocol
+A request is one line of JSON, and so is its reply. A write is answered once it's on disk. Here `>` marks what's sent:
+
+    > {"op":"start","process":"ann","input":"ann@example.com"}
+    {"type":"ok"}
+    > {"op":"poll_decision"}
+    {"type":"decision","process":"ann","decision":1,"run":1,"through":1,"events":[{"type":"started","id":1,"at":"…","run":1,"input":"ann@example.com"}]}
+    > {"op":"decide","process":"ann","decision":1,"commands":[{"type":"start_task","name":"welcome"}]}
+    {"type":"ok"}
+    > {"op":"poll_task"}
+    {"type":"task","process":"ann","task":3,"attempt":1,"name":"welcome","input":""}
+    > {"op":"complete_task","process":"ann","task":3,"attempt":1,"result":"sent"}
+    {"type":"ok"}
+    > {"op":"status","process":"ann"}
+    {"type":"open","run":1,"last_event":4,"decision":"due","open_tasks":0,"open_timers":0}
+
+A field with `=` has that default, and one with `?` may be left out. An `input`, a `result` or a `reason` is any text, and is empty by default.
+
+| `op` | Fields | Reply's `type` |
+|-|-|-|
+| `start` | `process`, `input`, `queue="default"`, `decision_timeout_ms=30000` | `ok` |
+| `signal` | `process`, `name`, `input`, `key?` | `ok` |
+| `status` | `process` | `open`, or `finished` with the `result` |
+| `history` | `process`, `from=1`, `through?` | `history` |
+| `poll_decision` | `queue="default"`, `wait_ms=0` | `decision` or `empty` |
+| `decide` | `process`, `decision`, `commands=[]` | `ok` |
+| `poll_task` | `queue="default"`, `wait_ms=0` | `task` or `empty` |
+| `complete_task` | `process`, `task`, `attempt`, `result` | `ok` |
+| `fail_task` | `process`, `task`, `attempt`, `reason`, `retry=true` | `ok` |
+
+### Decisions
+A `decision` has the events of the process's current run. If they don't fit in one reply, it has `next`, as a `history` reply can too. Ask for `history` from there, `through` the delivery's last event, until a reply has no `next`.
+
+Events that arrive during a decision are buffered. An accepted answer records `decided`, then an event for each command, and then the buffer. So each `decided` comes right after the last event that its worker saw. If the answer doesn't come in time, the buffer is recorded and the history is delivered again.
+
+| Command's `type` | Fields | Records |
+|-|-|-|
+| `start_task` | `name`, `input`, `queue?` (the process's), `timeout_ms=60000`, `max_attempts=3`, `retry_delay_ms=1000` | `task_scheduled`, and later one outcome |
+| `set_timer` | `name`, `delay_ms` | `timer_set`, and later `timer_fired` |
+| `finish` | `result` | The buffer, `task_canceled` for each open task, and `finished`. Open timers are dropped |
+| `roll_over` | `input` | `rolled_over`, and the fresh run's `started`. The buffer, open tasks and timers carry over |
+
+`finish` or `roll_over` can only be the last command. The worker chooses when to roll over, and passes whatever the fresh run needs to know as its `input`.
+
+Every event has a `type`, the time `at` which it was recorded, and an `id`, which counts from 1 through all of a process's runs. The id of a `task_scheduled` or a `timer_set` is also that task's or timer's. Its outcome gives that id as `task` or `timer`, along with its `name`.
+
+### Tasks
+An attempt that fails is retried after `retry_delay_ms`, and one that times out at once, until there have been `max_attempts`. So a task may run more than once, and should be safe to repeat. Only its outcome is recorded:
+
+- `task_completed`, for the first `result` from any attempt, even one that had timed out
+- `task_failed`, with the `reason`, if the last attempt fails, or one fails with `"retry":false`
+- `task_timed_out`, if the last attempt times out
+- `task_canceled`, if its process finishes first
+
+### Errors and limits
+An error is `{"type":"error","error":"…","message":"…"}`. Only `unseen_signals` and `unavailable` may have changed anything.
+
+| `error` | Meaning |
+|-|-|
+| `bad_request` | The line isn't a request, or a value is out of range. The connection is then closed |
+| `unknown_process`, `unknown_task` | There's no such process, task or attempt |
+| `already_started`, `finished`, `task_ended` | The name is taken, the process is over, or the task has its outcome |
+| `stale_decision`, `stale_attempt` | That decision isn't outstanding, or that attempt has already failed or timed out |
+| `unseen_signals` | A `finish` was refused, along with the other commands. The history is delivered again, with the signals |
+| `buffer_full` | A signal found 1,000 events in the buffer, or a payload would take it past 4 MiB. Send it again after the decision |
+| `too_many_tasks`, `too_many_timers` | The process would have over 1,000 open. The decision is still outstanding |
+| `unavailable` | The disk or memory is full or failing, or there are too many connections |
+
+After `unavailable` or no reply, send the request again. No write is done twice, except a signal that has no `key`. A repeat may get an error that says it's too late, such as `already_started` or `task_ended`.
+
+A name or a key has 1 to 200 bytes, a payload up to 16 KiB, a line up to 1 MiB, and a decision up to 1,000 commands. A poll may wait for a minute, and a delay or a timeout may be 3,650 days. A connection that's idle for five minutes is closed.
+
+## What's proved
+These are proved of every change that a request or a deadline can make, assuming that the store library works as documented. They rely on a check at run time that each new row's key is unused, and the first four are also checked before each change is saved.
+
+- A recorded event is never changed or removed.
+- A process isn't delivered while it has a decision outstanding, and its history doesn't grow during one.
+- A process never finishes while a signal is buffered, and no decision ends with events left in the buffer.
+- A process never finishes with a task still open.
+- A task has no outcome while it's open, and exactly one once it isn't, whether in the history or in the buffer.
+- Each delivery has the next number, and only an answer with the outstanding one is accepted.
+
+The rest is only tested. That includes that valid requests are accepted, that a worker is sent the right events, the order of events, which report becomes a task's outcome, retries, timers, roll-overs, redelivery, and that confirmed writes survive a crash. The tests compare the server with a plain model, simulate crashes, disk faults and races, and run the built server at its limits and through kills.
+
+## How it's built
+- **main**, **talk** and **protocol** start the server, handle a connection, and declare the messages. **lobby** keeps polls waiting in line, and **deadlines** runs what falls due.
+- **clients**, **decisions**, **work**, **timers** and **queries** carry out the requests. Nothing in them waits.
+- **state** has the stored tables and the rules for every change. **process**, **task** and **events** are its rows, and **outcomes** defines "exactly one outcome" for the proofs.

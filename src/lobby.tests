@@ -47,6 +47,14 @@ test "work that a deadline makes wakes a worker too" {
   })
 }
 
+test "a reply isn't held back by a poll that was sent along with its request" {
+  with_server(() => {
+    start = `{"op":"start","process":"p"}`
+    poll = `{"op":"poll_task","wait_ms":60000}`
+    expect write_bytes("worker", "{start}\n{poll}\n", 1s).bytes() == "{ok}\n"
+  })
+}
+
 test "a worker that has disconnected is given nothing" {
   with_server(() => {
     begin_polling("gone")

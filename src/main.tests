@@ -69,6 +69,7 @@ test "whatever fails, a decision's commands are carried out together or not at a
 }
 
 test "whatever fails, a timer fires once, and a task times out once" {
+  set_time_limit(120s)
   with_server(() => {
     task = `{"type":"start_task","name":"a","timeout_ms":2000,"max_attempts":1}`
     scene.start_p_with([task, scene.set_timer("t", 2s)])

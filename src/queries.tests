@@ -1,4 +1,6 @@
 import server/scenarios
+import ./clients
+import ./decisions
 import ./events { Entry, Started }
 import ./scene { history_of_p, ok, send, with_server }
 
@@ -53,4 +55,44 @@ test "the pages of a range have each of its events once, in order" {
 
   expect ids == List.filled_by(43, i => i + 3)
   expect page_count == 3
+}
+
+fn ids_in(found: Page) -> List<Int> { found.events.map(shown => shown.decode<ShownEvent>().id) }
+
+// The reply is built after the delivery has been saved, so other changes can come in between.
+test "a delivery shows nothing that was recorded after it was made" {
+  now = Moment.epoch()
+  var state = State {}
+  clients.start(edit state, protocol.Start { process: "p" }, now)
+  (name, held) = decisions.deliver_next(edit state, "default", now) else panic("p is due")
+
+  clients.signal(edit state, protocol.Signal { process: "p", name: "later" }, now)
+  decisions.withdraw(edit state, "p", now)
+  _ = decisions.deliver_next(edit state, "default", now)
+
+  shown = delivery(state, name, held)
+  expect (shown.decision, shown.through) == (1, 1)
+  expect ids_in(shown.page.value) == [1]
+  expect shown.page.value.next is none
+}
+
+test "a worker that pages through a long delivery stops at its last event" with scenarios {
+  with_server(() => {
+    scene.start_p_with([`{"type":"roll_over"}`])
+    large = "x".repeat(16_384)
+    for _ in 0..18 {
+      expect send(`{"op":"signal","process":"p","name":"s","input":"` + large + `"}`) == ok
+    }
+
+    first = send(scene.poll_decision)
+    expect first.contains(`"through":22`) and first.ends_with(`"next":21}`)
+    expect scene.outline(first).starts_with("4 started, 5 signal s")
+    expect scene.outline(first).ends_with("20 signal s")
+
+    expect scene.signal("later") == "ok"
+    scenarios.wait(31s)
+    rest = send(`{"op":"history","process":"p","from":21,"through":22}`)
+    expect scene.outline(rest) == "21 signal s, 22 signal s"
+    expect not rest.contains(`"next"`)
+  })
 }

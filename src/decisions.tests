@@ -1,5 +1,6 @@
 import tasks
 import server/scenarios { power_loss, wait }
+import ./clients
 import ./scene { history_of_p, next_decision, ok, send, send_on, start_p, status, with_server }
 
 with scenarios
@@ -33,6 +34,33 @@ test "a queue delivers its own processes, in order of arrival" {
     expect next_decision() == "empty"
     expect status(send(`{"op":"poll_decision","queue":"default2"}`)) == "decision"
   })
+}
+
+test "more news keeps a process's place in line, and a withdrawn decision goes to the back" {
+  with_server(() => {
+    start_p()
+    expect send(`{"op":"start","process":"q"}`) == ok
+    expect scene.signal("a") == "ok"
+    expect next_decision() == "p #1: 1 started, 2 signal a"
+
+    expect scene.signal("b") == "ok"
+    if each(true, false) {
+      wait(31s)
+    } else {
+      expect scene.decide(1, [scene.finish]) == "unseen_signals"
+    }
+
+    expect next_decision() == "q #1: 1 started"
+    expect next_decision() == "p #2: 1 started, 2 signal a, 3 signal b"
+  })
+}
+
+test "processes that fall due in the same millisecond are delivered by name" {
+  now = Moment.epoch()
+  var state = State {}
+  clients.start(edit state, protocol.Start { process: "b" }, now)
+  clients.start(edit state, protocol.Start { process: "a" }, now)
+  expect deliver_next(edit state, "default", now) is some(("a", _))
 }
 
 test "when several workers poll at once, only one gets the decision" {
@@ -91,6 +119,32 @@ test "a decision that times out goes to another worker, and the first one's answ
     wait(10s)
     expect next_decision() == "empty"
   })
+}
+
+test "by default a worker has 30 seconds, and a decision is redelivered however often it's lost" {
+  with_server(() => {
+    start_p()
+    wait(1m)  // The time doesn't start until a worker takes it.
+    expect next_decision() == "p #1: 1 started"
+    for _ in 0..12 { expect scene.time_until_work("poll_decision") == 30s }
+
+    expect scene.decide(13) == "ok"
+    expect history_of_p() == "1 started, 2 decided"
+  })
+}
+
+test "an answer or a report that's past its deadline counts until the server acts on that" {
+  now = Moment.epoch()
+  var state = State {}
+  clients.start(edit state, protocol.Start { process: "p" }, now)
+  _ = deliver_next(edit state, "default", now)
+  task = Command.start_task(protocol.StartTask { name: "a" })
+  answer = protocol.Decide { process: "p", decision: 1, commands: [task] }
+  expect decide(edit state, answer, now + 1h) == :accepted
+
+  _ = work.assign_next(edit state, "default", now + 1h)
+  report = protocol.FailTask { process: "p", task: 3, attempt: 1 }
+  expect work.fail_attempt(edit state, report, now + 2h) succeeds
 }
 
 test "an outstanding decision, its buffer and its deadline survive a power failure" {
@@ -173,6 +227,17 @@ test "no command may follow a finish or a roll-over" {
   })
 }
 
+test "a decision may have 1,000 commands, and no more" {
+  with_server(() => {
+    start_p()
+    expect next_decision() == "p #1: 1 started"
+    timer = scene.set_timer("t", 1h)
+    commands = List.filled(1_000, timer[..]) + [scene.finish]
+    expect status(send_on("worker", scene.decide_request(1, commands))) == "bad_request"
+    expect scene.decide(1, commands[1..]) == "ok"
+  })
+}
+
 // ## Rolling over
 
 const roll_over_at_step_9 = `{"type":"roll_over","input":"step 9"}`
@@ -203,5 +268,18 @@ test "unseen signals, open tasks and timers all carry over to the fresh run" {
     wait(11s)
     expect next_decision()
       == "p #3: 8 started, 9 signal unseen, 10 task_completed a, 11 timer_fired t"
+  })
+}
+
+test "a signal that repeats a key is dropped, whatever it says, even in a later run" {
+  with_server(() => {
+    repeat = `{"op":"signal","process":"p","name":"other","input":"2","key":"k"}`
+    start_p()
+    expect next_decision() == "p #1: 1 started"
+    expect send(`{"op":"signal","process":"p","name":"first","input":"1","key":"k"}`) == ok
+    expect send(repeat) == ok
+    expect scene.decide(1, [roll_over_at_step_9]) == "ok"
+    expect send(repeat) == ok
+    expect next_decision() == "p #2: 4 started, 5 signal first"
   })
 }

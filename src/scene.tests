@@ -106,3 +106,12 @@ pub fn complete(task: Int, attempt: Int) -> Text {
 pub fn report_failure(task: Int, attempt: Int) -> Text {
   status(send(report_request("fail_task", task, attempt)))
 }
+
+// Waits for work, and returns how long after the previous reply it came. That's rounded down to
+// 100 ms, since the deadline's own change takes a few milliseconds to reach the disk.
+pub fn time_until_work(op: Str) -> Duration {
+  began = Clock.now()
+  reply = send(json.object().put("op", op).put("wait_ms", 60_000).finish())
+  expect status(reply) == op.trim_prefix("poll_")
+  Duration.from_ms((Clock.now() - began).ms() / 100 * 100)
+}

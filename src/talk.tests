@@ -66,6 +66,15 @@ test "the longest timeout and delay are accepted, and that timer waits over a ye
   })
 }
 
+test "a connection is closed once it has been idle for five minutes" {
+  with_server(() => {
+    scene.start_p()
+    wait(298s)
+    expect not write_bytes("client", "", 1s).is_closed()
+    expect write_bytes("client", "", 3s).is_closed()
+  })
+}
+
 test "a shutdown doesn't wait for an idle client" {
   with_server(() => {
     expect send(`{"op":"start","process":"p"}`) == ok

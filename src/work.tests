@@ -1,3 +1,4 @@
+import json
 import tasks
 import server/scenarios { wait }
 import ./clients
@@ -18,6 +19,31 @@ test "a task goes to a worker on its queue, and its result goes to the next deci
 
     expect send(`{"op":"complete_task","process":"p","task":3,"attempt":1,"result":"sent"}`) == ok
     expect send(scene.poll_decision).contains(`"task":3,"name":"mail","attempt":1,"result":"sent"`)
+  })
+}
+
+test "a queue hands out the oldest task, and a tie goes by process and then by id" {
+  now = Moment.epoch()
+  var state = State {}
+  arrivals: List<(Name, Moment)> = [("b", now + 1ms), ("a", now + 1ms), ("c", now)]
+  for (process, at) in arrivals {
+    clients.start(edit state, protocol.Start { process }, at)
+    for _ in 0..2 {
+      schedule(edit state, process, protocol.StartTask { name: "t" }, at)
+    }
+  }
+
+  for key in [("c", 2), ("c", 3), ("a", 2), ("a", 3), ("b", 2), ("b", 3)] {
+    ((process, id), _) = assign_next(edit state, "default", now + 1s) else panic("one is left")
+    expect (process[..], id) == key
+  }
+}
+
+test "a task that's started by a finishing decision is canceled, and no worker gets it" {
+  with_server(() => {
+    start_p_with([start_task("a"), scene.finish])
+    expect next_task() == "empty"
+    expect history_of_p().ends_with("3 task_scheduled a, 4 task_canceled a, 5 finished")
   })
 }
 
@@ -130,6 +156,32 @@ test "a failed attempt is retried after a delay, and only the last failure is re
     expect next_task() == "task 3 attempt 2"
     expect scene.report_failure(3, 2) == "ok"
     expect next_decision() == "p #2: 1 started, 2 decided, 3 task_scheduled a, 4 task_failed a"
+  })
+}
+
+test "a failed attempt rests for its own task's delay" {
+  with_server(() => {
+    delay = each(300ms, 7_500ms)
+    task = json.object().put("type", "start_task").put("name", "a")
+    start_p_with([task.put("retry_delay_ms", delay.ms()).finish()])
+    expect next_task() == "task 3 attempt 1"
+    for attempt in 1..=2 {
+      expect scene.report_failure(3, attempt) == "ok"
+      expect scene.time_until_work("poll_task") == delay
+    }
+  })
+}
+
+test "by default a task gets three attempts of a minute, and rests a second after a failure" {
+  with_server(() => {
+    start_p_with([start_task("a")])
+    wait(2m)  // Its timeout doesn't start until a worker takes it.
+    expect next_task() == "task 3 attempt 1"
+    expect scene.time_until_work("poll_task") == 1m
+    expect scene.report_failure(3, 2) == "ok"
+    expect scene.time_until_work("poll_task") == 1s
+    expect scene.report_failure(3, 3) == "ok"
+    expect history_of_p() == "1 started, 2 decided, 3 task_scheduled a, 4 task_failed a"
   })
 }
 

@@ -11,30 +11,40 @@ import ./values { EventId, Name }
 import ./work
 
 type Few = Int where 0 <= it <= 2
+type Small = Int where 1 <= it <= 3
 type Ending = go_on | roll_over | finish
+
+// What one decision gives each of its tasks and timers. The times are in seconds.
+data Settings { timeout: Small, max_attempts: Small, retry_delay: Small, timer_delay: Small }
+
+data Answer { is_late: Bool, tasks: Few, timers: Few, settings: Settings, ending: Ending }
 
 // A report names an attempt by how many have been handed out since, so that most reports are real.
 type Step =
   | signal(key: Few)  // 0 is no key.
   | poll_decision
-  | decide(is_late: Bool, tasks: Few, timers: Few, ending: Ending)
+  | decide(Answer)
   | poll_task
   | complete(ago: Few)
   | fail_task(ago: Few, retry: Bool)
   | tick  // One second passes.
 
 const decision_timeout = 3
-const task_timeout = 2
-const timer_delay = 2
-const max_attempts = 2
 
 // ## The model
 
 // A task is running if it has `times_out_at`, and otherwise can be handed out from `ready_at` on.
-data ModelTask { id: Int, ready_at: Int, attempts: Int = 0, times_out_at: Int? = none }
+data ModelTask {
+  id: Int,
+  settings: Settings,
+  ready_at: Int,
+  attempts: Int = 0,
+  times_out_at: Int? = none,
+}
 
 data Model {
   now: Int = 0,
+  signal_count: Int = 0,  // Each signal has this as its input, so that no two are alike.
   history: List<Text> = ["started 1"],
   buffer: List<Text> = [],
   keys: List<Int> = [],
@@ -74,7 +84,8 @@ fn Model.step(edit self, step: Step) -> Text {
       if @keys.has(key) { return "ok" }
       if @is_finished() { return "finished" }
       if key != 0 { @keys.push(key) }
-      @happen("signal {key}")
+      @happen("signal {key} with {@signal_count}")
+      @signal_count += 1
       "ok"
     }
     :poll_decision => {
@@ -83,21 +94,21 @@ fn Model.step(edit self, step: Step) -> Text {
       @held_until = @now + decision_timeout
       "decision {@delivery}: {@run_start} to {@history.size}"
     }
-    :decide(is_late, tasks, timers, ending) => @decide(is_late, tasks, timers, ending)
+    :decide(answer) => @decide(answer)
     :poll_task => {
       ready = @tasks.filter(task => task.times_out_at is none and task.ready_at <= @now)
       id = ready.min_by(task => task.ready_at)?.id else return "empty"
       edit task = @tasks.first_where(each => each.id == id) else panic("it was just found")
       task.attempts += 1
-      task.times_out_at = @now + task_timeout
+      task.times_out_at = @now + task.settings.timeout
       @handed_out.push((id, task.attempts))
       "task {id} attempt {task.attempts}"
     }
     :complete(ago) => {
-      (id, _) = @attempt(ago)
+      (id, attempt) = @attempt(ago)
       if id == 1 { return "unknown_task" }
       if not @tasks.any(task => task.id == id) { return "task_ended" }
-      @end_task(id, "completed")
+      @end_task(id, "attempt {attempt} completed")
       "ok"
     }
     :fail_task(ago, retry) => {
@@ -106,8 +117,11 @@ fn Model.step(edit self, step: Step) -> Text {
       edit task = @tasks.first_where(each => each.id == id) else return "task_ended"
       if task.times_out_at is none or task.attempts != attempt { return "stale_attempt" }
       task.times_out_at = none
-      task.ready_at = @now + 1
-      if not retry or attempt == max_attempts { @end_task(id, "failed") }
+      task.ready_at = @now + task.settings.retry_delay
+      if not retry or attempt == task.settings.max_attempts {
+        @end_task(id, "attempt {attempt} failed")
+      }
+
       "ok"
     }
     :tick => {
@@ -117,7 +131,8 @@ fn Model.step(edit self, step: Step) -> Text {
   }
 }
 
-fn Model.decide(edit self, is_late: Bool, tasks: Few, timers: Few, ending: Ending) -> Text {
+fn Model.decide(edit self, answer: Answer) -> Text {
+  Answer { is_late, tasks, timers, settings, ending } = answer
   if @is_finished() { return "finished" }
   if is_late or @held_until is none { return "stale_decision" }
   if ending is :finish and @buffer.any(event => event.starts_with("signal")) {
@@ -128,12 +143,12 @@ fn Model.decide(edit self, is_late: Bool, tasks: Few, timers: Few, ending: Endin
   @history.push("decided")
   for _ in 0..tasks {
     @history.push("scheduled")
-    @tasks.push(ModelTask { id: @history.size, ready_at: @now })
+    @tasks.push(ModelTask { id: @history.size, settings, ready_at: @now })
   }
 
   for _ in 0..timers {
     @history.push("set")
-    @timers.push((@history.size, @now + timer_delay))
+    @timers.push((@history.size, @now + settings.timer_delay))
   }
 
   @seen = @history.size
@@ -158,8 +173,9 @@ fn Model.tick(edit self) {
   @now += 1
   if @held_until == @now { @release() }
 
-  for task in @tasks.filter(each => each.times_out_at == @now and each.attempts == max_attempts) {
-    @end_task(task.id, "timed out")
+  for task in @tasks.filter(each => each.times_out_at == @now) {
+    if task.attempts < task.settings.max_attempts { continue }
+    @end_task(task.id, "attempt {task.attempts} timed out")
   }
 
   for edit task in @tasks {
@@ -179,16 +195,17 @@ fn take_step(edit state: State, process: Name, step: Step, model: Model) -> Text
   match step {
     :signal(key) => {
       name: Name = "{key}"
-      request = protocol.Signal { process, name, key: if key == 0 { none } else { name } }
+      input = "{model.signal_count}"
+      request = protocol.Signal { process, name, input, key: if key == 0 { none } else { name } }
       clients.signal(edit state, request, now)
     }
     :poll_decision => {
       (_, held) = decisions.deliver_next(edit state, process, now) else return "empty"
       return "decision {held.last_delivery}: {held.first_event} to {held.last_event}"
     }
-    :decide(is_late, task_count, timer_count, ending) => {
-      decision = if is_late { model.delivery - 1 } else { model.delivery }
-      commands = commands_for(task_count, timer_count, ending)
+    :decide(answer) => {
+      decision = if answer.is_late { model.delivery - 1 } else { model.delivery }
+      commands = commands_for(answer)
       verdict = decisions.decide(edit state, protocol.Decide { process, decision, commands }, now)
       if verdict is :unseen_signals { return "unseen_signals" }
     }
@@ -210,12 +227,19 @@ fn take_step(edit state: State, process: Name, step: Step, model: Model) -> Text
   "ok"
 }
 
-fn commands_for(task_count: Few, timer_count: Few, ending: Ending) -> List<Command> {
-  task = protocol.StartTask { name: "a", timeout_ms: task_timeout * 1_000, max_attempts }
+fn commands_for(answer: Answer) -> List<Command> {
+  Settings { timeout, max_attempts, retry_delay, timer_delay } = answer.settings
+  task = protocol.StartTask {
+    name: "a",
+    timeout_ms: timeout * 1_000,
+    max_attempts,
+    retry_delay_ms: retry_delay * 1_000,
+  }
+
   timer = protocol.SetTimer { name: "t", delay_ms: timer_delay * 1_000 }
-  var commands = List.filled(task_count, Command.start_task(task))
-  commands.grow_by(timer_count, :set_timer(timer))
-  match ending {
+  var commands = List.filled(answer.tasks, Command.start_task(task))
+  commands.grow_by(answer.timers, :set_timer(timer))
+  match answer.ending {
     :go_on => {}
     :roll_over => commands.push(:roll_over(protocol.RollOver {}))
     :finish => commands.push(:finish(protocol.Finish {}))
@@ -241,12 +265,12 @@ fn pass_deadlines(edit state: State, process: Name, now: Moment) {
 fn in_words(event: Event) -> Text {
   match event {
     :started(started) => "started {started.run}"
-    :signal(signal) => "signal {signal.name}"
+    :signal(signal) => "signal {signal.name} with {signal.input}"
     :decided => "decided"
     :task_scheduled(_) => "scheduled"
-    :task_completed(outcome) => "completed {outcome.task}"
-    :task_failed(outcome) => "failed {outcome.task}"
-    :task_timed_out(outcome) => "timed out {outcome.task}"
+    :task_completed(outcome) => "attempt {outcome.attempt} completed {outcome.task}"
+    :task_failed(outcome) => "attempt {outcome.attempt} failed {outcome.task}"
+    :task_timed_out(outcome) => "attempt {outcome.attempt} timed out {outcome.task}"
     :task_canceled(outcome) => "canceled {outcome.task}"
     :timer_set(_) => "set"
     :timer_fired(fired) => "fired {fired.timer}"
@@ -261,8 +285,12 @@ const names: List<Name> = ["p", "pp"]
 
 // A process may finish only in the second half, or most runs would be over before they got far.
 fn delay_finish(step: Step, is_early: Bool) -> Step {
-  :decide(is_late, tasks, timers, :finish) = step else return step
-  :decide(is_late, tasks, timers, if is_early { :go_on } else { :finish })
+  :decide(answer) = step else return step
+  if is_early and answer.ending is :finish {
+    :decide(Answer { ..answer, ending: :go_on })
+  } else {
+    step
+  }
 }
 
 test "the State agrees with the model, and no fair change breaks a rule" (steps: [Step; 200]) {
@@ -288,9 +316,12 @@ test "the State agrees with the model, and no fair change breaks a rule" (steps:
     expect tx.broken_rule is none
     state = draft
 
+    old_size = model.history.size
     expect reply == model.step(step)
-    expect state.history.all().under(name).values().map(entry => in_words(entry.event))
-      == model.history
+
+    entries = state.history.all().under(name).values()
+    expect entries.map(entry => in_words(entry.event)) == model.history
+    expect entries[old_size..].all(entry => entry.at == Moment.from_seconds(model.now))
     expect state.buffer.all().under(name).values().map(event => in_words(event)) == model.buffer
   }
 }

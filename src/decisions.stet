@@ -1,4 +1,5 @@
 // Hands a process's history to one worker, and carries out that worker's answer.
+import ./buffering
 import ./events { Finished, Started }
 import ./outcomes
 import ./process { Process }
@@ -35,6 +36,17 @@ pub fn decide(edit state: State, request: protocol.Decide, now: Moment) -> Verdi
       and held.last_delivery == request.decision
   }
 
+  // The rest is what `State.rules` needs to know.
+  claim if succeeds { state.has_released(request.process, old state) }
+  claim if succeeds { state.buffered_count(request.process) == 0 }
+  claim if succeeds and state.processes.row(request.process) is none {
+    not (old state).has_buffered_signal(request.process)
+      and state.tasks.count_in(:under(request.process)) == 0
+  }
+
+  claim if succeeds { outcomes.stay_sound(old state, state) }
+  claim if succeeds { buffering.is_kept(old state, state) }
+
   name = request.process
   if not state.open_process(name).is_held_by(request.decision) { fail Refusal.stale_decision }
 
@@ -46,11 +58,14 @@ pub fn decide(edit state: State, request: protocol.Decide, now: Moment) -> Verdi
   state.edit_process(name, process => process.end_decision())
   _ = state.record(name, :decided, now)
   carry_out(edit state, name, request.commands, now)
+  spec answered = state
   state.flush_buffer(name, now)
+  prove buffering.is_recorded_after(old state, state, name, answered.last_event(name))
   if request.commands.last() is some(:finish(ending)) {
     finish(edit state, name, ending.result, now)
   }
 
+  prove buffering.is_recorded_after(old state, state, name, answered.last_event(name))
   :accepted
 }
 
@@ -58,8 +73,10 @@ fn carry_out(edit state: State, name: Name, commands: [Command], now: Moment) {
   proved require state.is_between_decisions(name)
   claim if succeeds { state.only_adds_to(name, old state) }
   claim if succeeds { outcomes.stay_sound(old state, state) }
+  claim if succeeds { state.has_recorded_commands(name, old state) }
 
   for command in commands {
+    invariant state.has_recorded_commands(name, old state)
     invariant state.only_adds_to(name, old state)
 
     match command {
@@ -72,9 +89,7 @@ fn carry_out(edit state: State, name: Name, commands: [Command], now: Moment) {
 }
 
 fn has_unseen_signals(state: State, name: Name) -> Bool {
-  claim if not result {
-    every position: Int { state.buffer.row((name, position)) is not some(:signal(_)) }
-  }
+  claim result == state.has_buffered_signal(name)
 
   state.buffer.all().under(name).values().any(event => event is :signal(_))
 }
@@ -84,6 +99,7 @@ fn roll_over(edit state: State, name: Name, input: Payload, now: Moment) {
   proved require state.is_between_decisions(name)
   claim state.only_adds_to(name, old state)
   claim outcomes.stay_sound(old state, state)
+  claim state.has_recorded_commands(name, old state)
 
   _ = state.record(name, :rolled_over, now)
   state.edit_process(name, process => process.begin_next_run())
@@ -102,10 +118,13 @@ fn finish(edit state: State, name: Name, result: Payload, now: Moment) {
 // Takes a decision back from a worker that's late, or whose answer was refused. That leaves no
 // event, so workers that keep crashing don't make the history grow.
 pub fn withdraw(edit state: State, name: Name, now: Moment) {
+  claim buffering.is_kept(old state, state)
+
   state.edit_process(name, process => {
     process.end_decision()
     process.mark_due(now)
   })
 
   state.flush_buffer(name, now)
+  prove buffering.is_recorded_after(old state, state, name, (old state).last_event(name))
 }

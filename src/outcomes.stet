@@ -80,28 +80,12 @@ pub spec fn stay_sound(before: State, after: State) -> Bool {
 
 // ## Ending a task
 
-pub spec fn has_recorded(before: State, after: State, name: Name, event: Event) -> Bool {
-  identical(after.buffer, before.buffer) and any id: EventId {
-    after.history.differs_only_at(before.history, (name, id))
-      and before.history.row((name, id)) is none
-      and identical(after.history.row((name, id))?.event, some(event))
-  }
-}
-
-pub spec fn has_buffered(before: State, after: State, name: Name, event: Event) -> Bool {
-  identical(after.history, before.history) and any position: Int {
-    after.buffer.differs_only_at(before.buffer, (name, position))
-      and before.buffer.row((name, position)) is none
-      and identical(after.buffer.row((name, position)), some(event))
-  }
-}
-
 pub proof fn ending_is_sound(before: State, after: State, task: Key, outcome: Event) {
   require ended_task(outcome) == task.1
   require before.tasks.row(task) is not none and after.tasks.row(task) is none
   require after.tasks.differs_only_at(before.tasks, task)
-  require has_recorded(before, after, task.0, outcome)
-    or has_buffered(before, after, task.0, outcome)
+  require (after.has_appended(task.0, outcome, before) and identical(after.buffer, before.buffer))
+    or after.has_buffered(task.0, outcome, before)
   claim stay_sound(before, after)
 
   if not are_sound(before) { return }

@@ -1,12 +1,15 @@
 // The stored data, and the rules that every change to it has to follow.
 import server/saved_state
 import server/store
+import ./buffering
 import ./events { Entry, Event }
 import ./outcomes
 import ./process { Process }
 import ./refusal { Refusal }
 import ./task { Task }
 import ./values { EventId, Name, Payload }
+
+part state_terms
 
 const max_buffered_bytes = 4 << 20  // for one process
 const remembered_edits = 2_000      // for lobby.stet, which follows them
@@ -121,9 +124,13 @@ pub State is saved_state.Stored {
     kept_no_task_is_left = tx.keeps_rule("a finished process has no open task", no_task_is_left)
     proved require kept_no_task_is_left
 
-    // Each task gets exactly one outcome. This is too slow to test as the server runs.
+    // These are too slow to test as the server runs.
     if not tx.skips_proof {
+      // Each task gets exactly one outcome.
       proved require outcomes.stay_sound(before, after)
+
+      // Each buffered event is recorded once, in order, when its decision ends.
+      proved require buffering.is_kept(before, after)
     }
   }
 }
@@ -168,12 +175,14 @@ pub fn State.reserve_buffer(edit self, name: Name, payload: Payload) {
 // Adds an event that a worker has to decide on. During a decision it's buffered, because it has to
 // come after that decision in the history, as it did for the worker.
 pub fn State.add_news(edit self, name: Name, take event: Event, now: Moment) {
-  claim outcomes.has_recorded(old self, self, name, old event)
-    or outcomes.has_buffered(old self, self, name, old event)
   claim identical(@tasks, old @tasks)
 
   claim if (old self).is_between_decisions(name) {
-    @only_adds_to(name, old self) and identical(@buffer, old @buffer)
+    @only_adds_to(name, old self)
+      and identical(@buffer, old @buffer)
+      and @has_appended(name, old event, old self)
+  } else {
+    @has_buffered(name, old event, old self)
   }
 
   claim if not outcomes.is_about_a_task(old event) { outcomes.stay_sound(old self, self) }
@@ -192,13 +201,14 @@ pub fn State.flush_buffer(edit self, name: Name, now: Moment) {
   claim @only_adds_to(name, old self)
   claim outcomes.stay_sound(old self, self)
   claim @buffer.count_in(:under(name)) == 0
+  claim @has_moved_buffer(name, (old self).buffered_count(name), old self)
 
-  keys = @buffer.keys_in(:under(name))
-  for done, key in keys {
-    invariant @buffer.count_in(:under(name)) == keys.size - done
+  count = @buffer.count_under(name)
+  for position in 0..count {
+    invariant @has_moved_buffer(name, position, old self)
     invariant @only_adds_to(name, old self)
 
-    @record_buffered(name, key.1, now)
+    @record_buffered(name, position, now)
   }
 }
 
@@ -207,27 +217,12 @@ fn State.record_buffered(edit self, name: Name, position: Int, now: Moment) {
   claim @only_adds_to(name, old self)
   claim outcomes.stay_sound(old self, self)
   claim @buffer.count_in(:under(name)) == old @buffer.count_in(:under(name)) - 1
+  claim @buffer.differs_only_at(old @buffer, (name, position))
+    and @buffer.row((name, position)) is none
+  claim (old self).buffer.row((name, position)) is some(moved)
+    and @has_appended(name, moved, old self)
 
   event = @buffer.get((name, position)) else panic("each position is recorded once")
   @buffer.remove((name, position))
   @add_news(name, event, now)
-}
-
-// ## Terms for proofs
-
-pub spec fn State.is_between_decisions(self, name: Name) -> Bool {
-  @processes.row(name) is some(process) and process.decision is not :outstanding(_)
-}
-
-// Since `earlier`, no recorded event has changed, no other process or history has, and this process
-// hasn't been delivered.
-pub spec fn State.only_adds_to(self, name: Name, earlier: State) -> Bool {
-  @history.has_same_origin(earlier.history)
-    and every key: Key {
-      identical(@history.row(key), earlier.history.row(key))
-        or (key.0 == name and earlier.history.row(key) is none)
-    }
-    and @processes.differs_only_at(earlier.processes, name)
-    and @is_between_decisions(name)
-    and @processes.row(name)?.last_delivery == earlier.processes.row(name)?.last_delivery
 }

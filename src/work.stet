@@ -14,6 +14,7 @@ pub fn schedule(edit state: State, process: Name, command: protocol.StartTask, n
   proved require state.is_between_decisions(process)
   claim if succeeds { state.only_adds_to(process, old state) }
   claim if succeeds { outcomes.stay_sound(old state, state) }
+  claim if succeeds { state.has_recorded_commands(process, old state) }
 
   if state.tasks.count_under(process) >= max_open_tasks { fail Refusal.too_many_tasks }
 
@@ -82,15 +83,23 @@ pub fn cancel_all(edit state: State, process: Name, now: Moment) {
   claim state.only_adds_to(process, old state)
   claim outcomes.stay_sound(old state, state)
   claim state.tasks.count_in(:under(process)) == 0 and identical(state.buffer, old state.buffer)
+  claim has_only_canceled(old state, state, process)
 
   keys = state.tasks.keys_in(:under(process))
   for done, key in keys {
+    invariant has_only_canceled(old state, state, process)
     invariant state.tasks.count_in(:under(process)) == keys.size - done
     invariant identical(state.buffer, old state.buffer)
     invariant state.only_adds_to(process, old state)
 
     outcome = Event.task_canceled(TaskCanceled { task: key.1, name: open_task(state, key).name })
     end(edit state, key, outcome, now)
+  }
+}
+
+spec fn has_only_canceled(before: State, after: State, process: Name) -> Bool {
+  after.has_extended(process, before) and every key: Key {
+    after.new_event(key, before) is none | some(:task_canceled(_))
   }
 }
 

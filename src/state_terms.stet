@@ -1,0 +1,116 @@
+// The terms in which claims describe a State, and how it has changed. Only proofs use them.
+part of state
+
+pub spec fn State.is_held(self, name: Name) -> Bool {
+  @processes.row(name) is some(process) and process.decision is :outstanding(_)
+}
+
+pub spec fn State.is_between_decisions(self, name: Name) -> Bool {
+  @processes.row(name) is some(process) and process.decision is not :outstanding(_)
+}
+
+pub spec fn State.last_event(self, name: Name) -> Int { @processes.row(name)?.last_event else 0 }
+
+// Returns the event with this id, if it has been recorded since `earlier`.
+pub spec fn State.new_event(self, key: Key, earlier: State) -> Event? {
+  if earlier.history.row(key) is none { @history.row(key)?.event } else { none }
+}
+
+pub spec fn State.buffered_at(self, name: Name, position: Int) -> Event? {
+  if 0 <= position <= Int.max_value() { @buffer.row((name, position)) } else { none }
+}
+
+pub spec fn State.buffered_count(self, name: Name) -> Int { @buffer.count_in(:under(name)) }
+
+pub spec fn State.has_buffered_signal(self, name: Name) -> Bool {
+  any key: (Name, Int) { key.0 == name and @buffer.row(key) is some(:signal(_)) }
+}
+
+// ## Changes
+
+// Since `earlier`, this event has been recorded under its process's next id, and no other has.
+pub spec fn State.has_appended(self, name: Name, event: Event, earlier: State) -> Bool {
+  id = @last_event(name)
+  id == earlier.last_event(name) + 1
+    and @history.differs_only_at(earlier.history, (name, id))
+    and earlier.history.row((name, id)) is none
+    and identical(@history.row((name, id))?.event, some(event))
+}
+
+// Since `earlier`, this event has joined the end of the buffer of a process that a worker holds.
+pub spec fn State.has_buffered(self, name: Name, event: Event, earlier: State) -> Bool {
+  position = earlier.buffered_count(name)
+  earlier.is_held(name)
+    and position <= Int.max_value()
+    and identical(@history, earlier.history)
+    and identical(@processes, earlier.processes)
+    and @buffer.differs_only_at(earlier.buffer, (name, position))
+    and earlier.buffer.row((name, position)) is none
+    and identical(@buffer.row((name, position)), some(event))
+}
+
+// Since `earlier`, the only new events are this process's, and they've taken its next ids.
+pub spec fn State.has_extended(self, name: Name, earlier: State) -> Bool {
+  @last_event(name) >= earlier.last_event(name) and every key: Key {
+    if key.0 == name and earlier.last_event(name) < key.1 <= @last_event(name) {
+      @new_event(key, earlier) is not none
+    } else {
+      identical(@history.row(key), earlier.history.row(key))
+    }
+  }
+}
+
+// The same, where each of them is an event that a command records.
+pub spec fn State.has_recorded_commands(self, name: Name, earlier: State) -> Bool {
+  @has_extended(name, earlier) and identical(@buffer, earlier.buffer) and every key: Key {
+    if @new_event(key, earlier) is some(event) {
+      event is :task_scheduled(_) | :timer_set(_) | :rolled_over | :started(_)
+    }
+  }
+}
+
+// Since `earlier`, the first `count` events of this process's buffer have moved to the end of its
+// history, in order, and nothing else has been recorded or has left a buffer.
+pub spec fn State.has_moved_buffer(self, name: Name, count: Int, earlier: State) -> Bool {
+  first = earlier.last_event(name) + 1
+  @last_event(name) == earlier.last_event(name) + count
+    and every key: Key {
+      if key.0 == name and first <= key.1 < first + count {
+        earlier.history.row(key) is none
+          and @history.row(key) is some(entry)
+          and identical(earlier.buffered_at(name, key.1 - first), some(entry.event))
+      } else {
+        identical(@history.row(key), earlier.history.row(key))
+      }
+    }
+    and every key: (Name, Int) {
+      if key.0 == name and 0 <= key.1 < count {
+        @buffer.row(key) is none
+      } else {
+        identical(@buffer.row(key), earlier.buffer.row(key))
+      }
+    }
+    and every other: Name {
+      @buffered_count(other)
+        == earlier.buffered_count(other) - (if other == name { count } else { 0 })
+    }
+}
+
+// Since `earlier`, no recorded event has changed, no other process or history has, and this process
+// hasn't been delivered. Nobody holds it now, and it may have finished.
+pub spec fn State.has_released(self, name: Name, earlier: State) -> Bool {
+  @history.has_same_origin(earlier.history)
+    and every key: Key {
+      identical(@history.row(key), earlier.history.row(key))
+        or (key.0 == name and earlier.history.row(key) is none)
+    }
+    and @processes.differs_only_at(earlier.processes, name)
+    and not @is_held(name)
+    and (@processes.row(name) is none
+      or @processes.row(name)?.last_delivery == earlier.processes.row(name)?.last_delivery)
+}
+
+// The same, of a process that's still open.
+pub spec fn State.only_adds_to(self, name: Name, earlier: State) -> Bool {
+  @has_released(name, earlier) and @is_between_decisions(name)
+}

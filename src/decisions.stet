@@ -3,8 +3,9 @@ import ./buffering
 import ./events { Finished, Started }
 import ./outcomes
 import ./process { Process }
-import ./protocol { Command }
+import ./protocol { Commands }
 import ./refusal { Refusal }
+import ./replay
 import ./state { State }
 import ./timers
 import ./values { Name, Payload }
@@ -36,6 +37,18 @@ pub fn decide(edit state: State, request: protocol.Decide, now: Moment) -> Verdi
       and held.last_delivery == request.decision
   }
 
+  // An answer that's accepted is recorded. One that's refused records only the buffer.
+  claim if succeeds {
+    match result {
+      :accepted => state.has_decided(request.process, old state)
+      :unseen_signals => state.has_moved_buffer(
+        request.process,
+        (old state).buffered_count(request.process),
+        old state,
+      )
+    }
+  }
+
   // The rest is what `State.rules` needs to know.
   claim if succeeds { state.has_released(request.process, old state) }
   claim if succeeds { state.buffered_count(request.process) == 0 }
@@ -46,6 +59,7 @@ pub fn decide(edit state: State, request: protocol.Decide, now: Moment) -> Verdi
 
   claim if succeeds { outcomes.stay_sound(old state, state) }
   claim if succeeds { buffering.is_kept(old state, state) }
+  claim if succeeds { replay.is_kept(old state, state) }
 
   name = request.process
   if not state.open_process(name).is_held_by(request.decision) { fail Refusal.stale_decision }
@@ -69,13 +83,18 @@ pub fn decide(edit state: State, request: protocol.Decide, now: Moment) -> Verdi
   :accepted
 }
 
-fn carry_out(edit state: State, name: Name, commands: [Command], now: Moment) {
+fn carry_out(edit state: State, name: Name, commands: Commands, now: Moment) {
   proved require state.is_between_decisions(name)
   claim if succeeds { state.only_adds_to(name, old state) }
   claim if succeeds { outcomes.stay_sound(old state, state) }
   claim if succeeds { state.has_recorded_commands(name, old state) }
+  claim if succeeds {
+    state.is_in_same_run(name, old state) or state.has_begun_run(name, old state)
+  }
 
-  for command in commands {
+  for done, command in commands {
+    invariant state.is_in_same_run(name, old state)
+      or (done == commands.size and state.has_begun_run(name, old state))
     invariant state.has_recorded_commands(name, old state)
     invariant state.only_adds_to(name, old state)
 
@@ -100,6 +119,7 @@ fn roll_over(edit state: State, name: Name, input: Payload, now: Moment) {
   claim state.only_adds_to(name, old state)
   claim outcomes.stay_sound(old state, state)
   claim state.has_recorded_commands(name, old state)
+  claim state.has_begun_run(name, old state)
 
   _ = state.record(name, :rolled_over, now)
   state.edit_process(name, process => process.begin_next_run())
@@ -118,7 +138,10 @@ fn finish(edit state: State, name: Name, result: Payload, now: Moment) {
 // Takes a decision back from a worker that's late, or whose answer was refused. That leaves no
 // event, so workers that keep crashing don't make the history grow.
 pub fn withdraw(edit state: State, name: Name, now: Moment) {
+  // It records the buffer, and nothing else.
+  claim state.has_moved_buffer(name, (old state).buffered_count(name), old state)
   claim buffering.is_kept(old state, state)
+  claim replay.is_kept(old state, state)
 
   state.edit_process(name, process => {
     process.end_decision()

@@ -138,7 +138,7 @@ test "an answer or a report that's past its deadline counts until the server act
   var state = State {}
   clients.start(edit state, protocol.Start { process: "p" }, now)
   _ = deliver_next(edit state, "default", now)
-  task = Command.start_task(protocol.StartTask { name: "a" })
+  task = protocol.Command.start_task(protocol.StartTask { name: "a" })
   answer = protocol.Decide { process: "p", decision: 1, commands: [task] }
   expect decide(edit state, answer, now + 1h) == :accepted
 

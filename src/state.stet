@@ -6,6 +6,7 @@ import ./events { Entry, Event }
 import ./outcomes
 import ./process { Process }
 import ./refusal { Refusal }
+import ./replay
 import ./task { Task }
 import ./values { EventId, Name, Payload }
 
@@ -131,6 +132,9 @@ pub State is saved_state.Stored {
 
       // Each buffered event is recorded once, in order, when its decision ends.
       proved require buffering.is_kept(before, after)
+
+      // Each `decided` comes right after the last event that was delivered.
+      proved require replay.is_kept(before, after)
     }
   }
 }
@@ -176,6 +180,7 @@ pub fn State.reserve_buffer(edit self, name: Name, payload: Payload) {
 // come after that decision in the history, as it did for the worker.
 pub fn State.add_news(edit self, name: Name, take event: Event, now: Moment) {
   claim identical(@tasks, old @tasks)
+  claim @first_event(name) == (old self).first_event(name)
 
   claim if (old self).is_between_decisions(name) {
     @only_adds_to(name, old self)
@@ -201,12 +206,14 @@ pub fn State.flush_buffer(edit self, name: Name, now: Moment) {
   claim @only_adds_to(name, old self)
   claim outcomes.stay_sound(old self, self)
   claim @buffer.count_in(:under(name)) == 0
+  claim @first_event(name) == (old self).first_event(name)
   claim @has_moved_buffer(name, (old self).buffered_count(name), old self)
 
   count = @buffer.count_under(name)
   for position in 0..count {
     invariant @has_moved_buffer(name, position, old self)
     invariant @only_adds_to(name, old self)
+    invariant @first_event(name) == (old self).first_event(name)
 
     @record_buffered(name, position, now)
   }
@@ -217,6 +224,7 @@ fn State.record_buffered(edit self, name: Name, position: Int, now: Moment) {
   claim @only_adds_to(name, old self)
   claim outcomes.stay_sound(old self, self)
   claim @buffer.count_in(:under(name)) == old @buffer.count_in(:under(name)) - 1
+  claim @first_event(name) == (old self).first_event(name)
   claim @buffer.differs_only_at(old @buffer, (name, position))
     and @buffer.row((name, position)) is none
   claim (old self).buffer.row((name, position)) is some(moved)

@@ -9,6 +9,14 @@ pub spec fn State.is_between_decisions(self, name: Name) -> Bool {
   @processes.row(name) is some(process) and process.decision is not :outstanding(_)
 }
 
+pub spec fn State.has_finished(self, name: Name) -> Bool {
+  @processes.row(name) is none and @history.row((name, 1)) is not none
+}
+
+pub spec fn State.first_event(self, name: Name) -> EventId {
+  @processes.row(name)?.first_event else 1
+}
+
 pub spec fn State.last_event(self, name: Name) -> Int { @processes.row(name)?.last_event else 0 }
 
 // Returns the event with this id, if it has been recorded since `earlier`.
@@ -66,6 +74,24 @@ pub spec fn State.has_recorded_commands(self, name: Name, earlier: State) -> Boo
     if @new_event(key, earlier) is some(event) {
       event is :task_scheduled(_) | :timer_set(_) | :rolled_over | :started(_)
     }
+  }
+}
+
+// The first event that this process has recorded since `earlier` is a `decided`.
+pub spec fn State.has_decided(self, name: Name, earlier: State) -> Bool {
+  @new_event((name, earlier.last_event(name) + 1), earlier) is some(:decided)
+}
+
+pub spec fn State.is_in_same_run(self, name: Name, earlier: State) -> Bool {
+  @first_event(name) == earlier.first_event(name)
+    and every key: Key { @new_event(key, earlier) is not some(:started(_)) }
+}
+
+// Since `earlier`, this process has begun just one run, whose `started` is its last event.
+pub spec fn State.has_begun_run(self, name: Name, earlier: State) -> Bool {
+  first = @first_event(name)
+  first == @last_event(name) and first > earlier.last_event(name) and every key: Key {
+    (@new_event(key, earlier) is some(:started(_))) == (key == (name, first))
   }
 }
 

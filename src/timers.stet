@@ -13,6 +13,7 @@ pub fn set(edit state: State, process: Name, command: protocol.SetTimer, now: Mo
   claim if succeeds { state.only_adds_to(process, old state) }
   claim if succeeds { outcomes.stay_sound(old state, state) }
   claim if succeeds { state.has_recorded_commands(process, old state) }
+  claim if succeeds { state.is_in_same_run(process, old state) }
 
   if state.timers.count_under(process) >= max_open_timers { fail Refusal.too_many_timers }
 

@@ -15,6 +15,7 @@ pub fn schedule(edit state: State, process: Name, command: protocol.StartTask, n
   claim if succeeds { state.only_adds_to(process, old state) }
   claim if succeeds { outcomes.stay_sound(old state, state) }
   claim if succeeds { state.has_recorded_commands(process, old state) }
+  claim if succeeds { state.is_in_same_run(process, old state) }
 
   if state.tasks.count_under(process) >= max_open_tasks { fail Refusal.too_many_tasks }
 

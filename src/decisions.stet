@@ -1,6 +1,7 @@
 // Hands a process's history to one worker, and carries out that worker's answer.
 import ./buffering
 import ./events { Finished, Started }
+import ./news
 import ./outcomes
 import ./process { Process }
 import ./protocol { Commands }
@@ -60,6 +61,7 @@ pub fn decide(edit state: State, request: protocol.Decide, now: Moment) -> Verdi
   claim if succeeds { outcomes.stay_sound(old state, state) }
   claim if succeeds { buffering.is_kept(old state, state) }
   claim if succeeds { replay.is_kept(old state, state) }
+  claim if succeeds { news.is_kept(old state, state) }
 
   name = request.process
   if not state.open_process(name).is_held_by(request.decision) { fail Refusal.stale_decision }
@@ -142,6 +144,7 @@ pub fn withdraw(edit state: State, name: Name, now: Moment) {
   claim state.has_moved_buffer(name, (old state).buffered_count(name), old state)
   claim buffering.is_kept(old state, state)
   claim replay.is_kept(old state, state)
+  claim news.is_kept(old state, state)
 
   state.edit_process(name, process => {
     process.end_decision()

@@ -3,6 +3,7 @@ import server/saved_state
 import server/store
 import ./buffering
 import ./events { Entry, Event }
+import ./news
 import ./outcomes
 import ./process { Process }
 import ./refusal { Refusal }
@@ -135,6 +136,9 @@ pub State is saved_state.Stored {
 
       // Each `decided` comes right after the last event that was delivered.
       proved require replay.is_kept(before, after)
+
+      // An open process with news isn't idle, and a finished one was shown each of its signals.
+      proved require news.is_kept(before, after)
     }
   }
 }
@@ -186,6 +190,7 @@ pub fn State.add_news(edit self, name: Name, take event: Event, now: Moment) {
     @only_adds_to(name, old self)
       and identical(@buffer, old @buffer)
       and @has_appended(name, old event, old self)
+      and @is_due(name)
   } else {
     @has_buffered(name, old event, old self)
   }
@@ -206,6 +211,7 @@ pub fn State.flush_buffer(edit self, name: Name, now: Moment) {
   claim @only_adds_to(name, old self)
   claim outcomes.stay_sound(old self, self)
   claim @buffer.count_in(:under(name)) == 0
+  claim @is_due(name) == ((old self).is_due(name) or (old self).buffered_count(name) > 0)
   claim @first_event(name) == (old self).first_event(name)
   claim @has_moved_buffer(name, (old self).buffered_count(name), old self)
 
@@ -213,6 +219,7 @@ pub fn State.flush_buffer(edit self, name: Name, now: Moment) {
   for position in 0..count {
     invariant @has_moved_buffer(name, position, old self)
     invariant @only_adds_to(name, old self)
+    invariant @is_due(name) == ((old self).is_due(name) or position > 0)
     invariant @first_event(name) == (old self).first_event(name)
 
     @record_buffered(name, position, now)
@@ -224,6 +231,7 @@ fn State.record_buffered(edit self, name: Name, position: Int, now: Moment) {
   claim @only_adds_to(name, old self)
   claim outcomes.stay_sound(old self, self)
   claim @buffer.count_in(:under(name)) == old @buffer.count_in(:under(name)) - 1
+  claim @is_due(name)
   claim @first_event(name) == (old self).first_event(name)
   claim @buffer.differs_only_at(old @buffer, (name, position))
     and @buffer.row((name, position)) is none

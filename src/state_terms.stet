@@ -5,6 +5,10 @@ pub spec fn State.is_held(self, name: Name) -> Bool {
   @processes.row(name) is some(process) and process.decision is :outstanding(_)
 }
 
+pub spec fn State.is_due(self, name: Name) -> Bool {
+  @processes.row(name) is some(process) and process.decision is :due(_)
+}
+
 pub spec fn State.is_between_decisions(self, name: Name) -> Bool {
   @processes.row(name) is some(process) and process.decision is not :outstanding(_)
 }
@@ -90,9 +94,12 @@ pub spec fn State.is_in_same_run(self, name: Name, earlier: State) -> Bool {
 // Since `earlier`, this process has begun just one run, whose `started` is its last event.
 pub spec fn State.has_begun_run(self, name: Name, earlier: State) -> Bool {
   first = @first_event(name)
-  first == @last_event(name) and first > earlier.last_event(name) and every key: Key {
-    (@new_event(key, earlier) is some(:started(_))) == (key == (name, first))
-  }
+  @is_due(name)
+    and first == @last_event(name)
+    and first > earlier.last_event(name)
+    and every key: Key {
+      (@new_event(key, earlier) is some(:started(_))) == (key == (name, first))
+    }
 }
 
 // Since `earlier`, the first `count` events of this process's buffer have moved to the end of its

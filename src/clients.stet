@@ -17,6 +17,20 @@ pub fn start(edit state: State, request: protocol.Start, now: Moment) {
 
 // A signal that repeats an earlier one's key succeeds and does nothing, so it's safe to send again.
 pub fn signal(edit state: State, request: protocol.Signal, now: Moment) {
+  // Any other signal that's accepted is kept, once, as it was sent.
+  claim if is_repeat(old state, request) {
+    succeeds and identical(state, old state)
+  } else if succeeds {
+    sent = Signal { name: request.name, input: request.input }
+    state.has_gained(request.process, :signal(sent), old state)
+  }
+
+  claim if succeeds and request.key is not none { is_repeat(state, request) }
+  claim if (old state).is_between_decisions(request.process)
+      and (old state).buffered_count(request.process) == 0 {
+    succeeds
+  }
+
   name = request.process
   if request.key is some(key) and state.signal_keys.has((name, key)) { return }
 
@@ -25,4 +39,8 @@ pub fn signal(edit state: State, request: protocol.Signal, now: Moment) {
   state.reserve_buffer(name, request.input)
   if request.key is some(key) { state.signal_keys.insert((name, key), now) }
   state.add_news(name, :signal(Signal { name: request.name, input: request.input }), now)
+}
+
+pub spec fn is_repeat(state: State, request: protocol.Signal) -> Bool {
+  request.key is some(key) and state.signal_keys.row((request.process, key)) is not none
 }

@@ -22,6 +22,12 @@ pub fn deliver_next(edit state: State, queue: Name, now: Moment) -> (Name, Proce
       and (old state).processes.row(delivered)?.last_delivery == held.last_delivery - 1
   }
 
+  // A worker gets only its own queue's processes, and gets one whenever one is due.
+  claim match result {
+    some((delivered, _)) => (old state).is_due_in(queue, delivered)
+    none => every waiting: Name { not (old state).is_due_in(queue, waiting) }
+  }
+
   name = try state.processes.all_by(it => it.waiting).under(queue).limit(1).keys().first()
   state.edit_process(name, process => process.deliver(now))
   (name, state.process(name))
@@ -36,6 +42,13 @@ pub fn decide(edit state: State, request: protocol.Decide, now: Moment) -> Verdi
     (old state).processes.row(request.process) is some(held)
       and held.decision is :outstanding(_)
       and held.last_delivery == request.decision
+  }
+
+  // A signal that's waiting stops a finish, and stops nothing else.
+  claim if succeeds {
+    (result is :unseen_signals)
+      == (request.commands.last() is some(:finish(_))
+        and (old state).has_buffered_signal(request.process))
   }
 
   // An answer that's accepted is recorded. One that's refused records only the buffer.

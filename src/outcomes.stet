@@ -84,8 +84,7 @@ pub proof fn ending_is_sound(before: State, after: State, task: Key, outcome: Ev
   require ended_task(outcome) == task.1
   require before.tasks.row(task) is not none and after.tasks.row(task) is none
   require after.tasks.differs_only_at(before.tasks, task)
-  require (after.has_appended(task.0, outcome, before) and identical(after.buffer, before.buffer))
-    or after.has_buffered(task.0, outcome, before)
+  require after.has_gained(task.0, outcome, before)
   claim stay_sound(before, after)
 
   if not are_sound(before) { return }

@@ -192,7 +192,7 @@ pub fn State.add_news(edit self, name: Name, take event: Event, now: Moment) {
       and @has_appended(name, old event, old self)
       and @is_due(name)
   } else {
-    @has_buffered(name, old event, old self)
+    @has_buffered(name, old event, old self) and identical(@processes, old @processes)
   }
 
   claim if not outcomes.is_about_a_task(old event) { outcomes.stay_sound(old self, self) }

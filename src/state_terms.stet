@@ -9,6 +9,10 @@ pub spec fn State.is_due(self, name: Name) -> Bool {
   @processes.row(name) is some(process) and process.decision is :due(_)
 }
 
+pub spec fn State.is_due_in(self, queue: Name, name: Name) -> Bool {
+  @is_due(name) and @processes.row(name)?.queue == queue
+}
+
 pub spec fn State.is_between_decisions(self, name: Name) -> Bool {
   @processes.row(name) is some(process) and process.decision is not :outstanding(_)
 }
@@ -55,10 +59,15 @@ pub spec fn State.has_buffered(self, name: Name, event: Event, earlier: State) -
   earlier.is_held(name)
     and position <= Int.max_value()
     and identical(@history, earlier.history)
-    and identical(@processes, earlier.processes)
     and @buffer.differs_only_at(earlier.buffer, (name, position))
     and earlier.buffer.row((name, position)) is none
     and identical(@buffer.row((name, position)), some(event))
+}
+
+// Since `earlier`, this event has been recorded or buffered, and no other has.
+pub spec fn State.has_gained(self, name: Name, event: Event, earlier: State) -> Bool {
+  (@has_appended(name, event, earlier) and identical(@buffer, earlier.buffer))
+    or @has_buffered(name, event, earlier)
 }
 
 // Since `earlier`, the only new events are this process's, and they've taken its next ids.

@@ -23,6 +23,14 @@ pub fn set(edit state: State, process: Name, command: protocol.SetTimer, now: Mo
 }
 
 pub fn fire(edit state: State, key: Key, now: Moment) {
+  claim state.timers.row(key) is none
+  claim (old state).timers.row(key) is some(due)
+    and state.has_gained(
+      key.0,
+      :timer_fired(TimerFired { timer: key.1, name: due.name }),
+      old state,
+    )
+
   timer = state.timers.get(key) else panic("a timer that's due is there")
   state.timers.remove(key)
 

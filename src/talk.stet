@@ -10,6 +10,7 @@ import server/store
 import ./clients
 import ./decisions
 import ./lobby
+import ./process { Process }
 import ./protocol { error_reply, Reply, Request }
 import ./queries
 import ./refusal { Refusal }
@@ -78,6 +79,11 @@ fn respond(edit connection: listener.Connection, request: Request) -> Reply {
 
 // Returns none if another worker got there first.
 fn take_decision(queue: Name) -> Reply? {
+  // The reply is built from the process as it was delivered, and not as it may have become since.
+  claim before queries.delivery(_, shown_name, shown) {
+    last change<(Name, Process)?>(_) returned taken and identical(taken, some((shown_name, shown)))
+  }
+
   (name, process) = try change((state, now) => decisions.deliver_next(edit state, queue, now))
 
   // This is outside the change, so that other writers don't wait for it.

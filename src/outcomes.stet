@@ -93,7 +93,6 @@ pub proof fn ending_is_sound(before: State, after: State, task: Key, outcome: Ev
   prove every other: Key {
     if other != task { is_accounted_for(after, other) }
   } by {
-    prove is_accounted_for(before, other)
     prove every id: EventId {
       is_recorded_at(after, other, id) == is_recorded_at(before, other, id)
     }

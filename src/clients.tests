@@ -2,6 +2,9 @@ import tasks
 import server/scenarios { power_loss }
 import ./decisions
 import ./scene { history_of_p, ok, send, send_on, status, with_server }
+import ./values
+import ./work
+import ./timers
 
 const start_p = `{"op":"start","process":"p"}`
 
@@ -66,4 +69,24 @@ test "signals are refused while the buffer is full, and accepted again after the
   _ = decisions.decide(edit state, protocol.Decide { process: "p", decision: 1 }, now)
   signal(edit state, ping, now)
   expect state.process("p").last_event == 1_003
+}
+
+test "a process that's at its limits uses up none of another's" {
+  now = Moment.epoch()
+  var state = State {}
+  names: List<values.Name> = ["p", "pp"]
+  for process in names {
+    start(edit state, protocol.Start { process }, now)
+    for _ in 0..1_000 {
+      work.schedule(edit state, process, protocol.StartTask { name: "a" }, now)
+      timers.set(edit state, process, protocol.SetTimer { name: "t", delay_ms: 1 }, now)
+    }
+
+    _ = decisions.deliver_next(edit state, "default", now)
+    for _ in 0..1_000 {
+      signal(edit state, protocol.Signal { process, name: "ping" }, now)
+    }
+
+    expect state.buffer.count_under(process) == 1_000
+  }
 }

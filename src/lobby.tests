@@ -4,8 +4,8 @@ import ./scene { next_decision, ok, send, start_p, status, with_server }
 
 with scenarios
 
-fn begin_polling(worker: Str, op: Str = "poll_decision") {
-  poll = json.object().put("op", op).put("wait_ms", 60_000).finish()
+fn begin_polling(worker: Str, op: Str = "poll_decision", queue: Str = "default") {
+  poll = json.object().put("op", op).put("queue", queue).put("wait_ms", 60_000).finish()
   expect write_bytes(worker, "{poll}\n", 10ms).bytes() == ""
 }
 
@@ -33,6 +33,28 @@ test "new tasks wake as many workers as there are tasks" {
 
     scene.start_p_with([scene.start_task("a"), scene.start_task("b")])
     expect workers.map(worker => answer_to(worker)) == ["task", "task", "no reply"]
+  })
+}
+
+test "a worker isn't held up by one that waits for another queue, or for the other kind of work" {
+  with_server(() => {
+    begin_polling("other decider", queue: "other")
+    begin_polling("other doer", op: "poll_task", queue: "other")
+    begin_polling("doer", op: "poll_task")
+    begin_polling("decider")
+
+    start_p()
+    expect answer_to("decider") == "decision"
+    expect scene.decide(1, [scene.start_task("a")]) == "ok"
+    expect answer_to("doer") == "task"
+    for worker in ["other decider", "other doer"] { expect answer_to(worker) == "no reply" }
+  })
+}
+
+test "by default a poll doesn't wait" {
+  with_server(() => {
+    poll = each(scene.poll_decision, `{"op":"poll_task"}`)
+    expect status(write_bytes("worker", "{poll}\n", 10ms).bytes().utf8_lossy()) == "empty"
   })
 }
 

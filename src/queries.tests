@@ -37,6 +37,18 @@ test "a status follows a process from its start to its result" with scenarios {
   })
 }
 
+test "a status has its own process's run, tasks and timers" with scenarios {
+  with_server(() => {
+    scene.start_p_with([scene.start_task("a"), scene.set_timer("t", 1h), `{"type":"roll_over"}`])
+    expect send(`{"op":"start","process":"pp"}`) == ok
+
+    expect send(`{"op":"status","process":"p"}`)
+      == `{"type":"open","run":2,"last_event":6,"decision":"due","open_tasks":1,"open_timers":1}`
+    expect send(`{"op":"status","process":"pp"}`)
+      == `{"type":"open","run":1,"last_event":1,"decision":"due","open_tasks":0,"open_timers":0}`
+  })
+}
+
 test "the pages of a range have each of its events once, in order" {
   var state = State {}
   event = events.Event.started(Started { run: 1, input: "x".repeat(values.max_payload_size) })

@@ -83,18 +83,41 @@ After `unavailable` or no reply, send the request again. No write is done twice,
 A name or a key has 1 to 200 bytes, a payload up to 16 KiB, a line up to 1 MiB, and a decision up to 1,000 commands. A poll may wait for a minute, and a delay or a timeout may be 3,650 days. A connection that's idle for five minutes is closed.
 
 ## What's proved
-These are proved of every change that a request or a deadline can make, assuming that the store library works as documented. They rely on a check at run time that each new row's key is unused, and the first four are also checked before each change is saved.
+The proofs assume that the store library works as documented. They rely on checks at run time that each new row's key is unused, and that a row is there when the code expects it. If one of those fails, its change saves nothing.
 
+**Of every change that a request or a deadline can make,** these are proved, and also checked before it's saved:
 - A recorded event is never changed or removed.
 - A process isn't delivered while it has a decision outstanding, and its history doesn't grow during one.
 - A process never finishes while a signal is buffered, and no decision ends with events left in the buffer.
 - A process never finishes with a task still open.
-- A task has no outcome while it's open, and exactly one once it isn't, whether in the history or in the buffer.
-- Each delivery has the next number, and only an answer with the outstanding one is accepted.
 
-The rest is only tested. That includes that valid requests are accepted, that a worker is sent the right events, the order of events, which report becomes a task's outcome, retries, timers, roll-overs, redelivery, and that confirmed writes survive a crash. The tests compare the server with a plain model, simulate crashes, disk faults and races, and run the built server at its limits and through kills.
+These are proved of every change too, starting from an empty store. Nothing checks them at run time.
+- A task has no outcome while it's open, and exactly one once it isn't, whether in the history or in the buffer.
+- A buffered event keeps its place until the decision ends, however it ends. Then each one is recorded once, unchanged and in order of arrival.
+- An open process's event ids have no gaps, and a delivery runs from its latest `started` through its last event. Each `decided` comes right after the last event that was delivered.
+- An open process is never idle while it has a start, a signal, a task's outcome or a fired timer that no decision has followed. The first decision to follow one was made on a delivery that included it, even across a roll-over.
+- A process closes only by recording `finished`, and its history then never grows. Each of its signals was in a delivery whose answer was accepted.
+
+**Of single steps,** it's proved that:
+- An accepted signal is recorded or buffered once, with the name and input that were sent, unless its key is already on record. Then it changes nothing.
+- A timer that fires is removed, and its `timer_fired` is recorded or buffered once.
+- A poll that looks in a queue gets one of that queue's processes, whenever one is due.
+- Each delivery has the next number, and only an answer with the outstanding one is accepted.
+- `unseen_signals` is given only to a finish, and only when a signal is buffered. That refusal and a timeout record nothing but the buffer.
+- A page of a delivery has the first of its events, in order, and none past `through`. If it leaves some out, `next` is the first of those. So it is with each `history` page that asks for the rest.
+
+**Where the proofs stop.** They don't show that anything ever happens, and a server that refused everything would keep the rules about every change. So these are only tested:
+- that valid requests are accepted, with the defaults and limits above
+- that deadlines are acted on in time, so that timers fire, tasks are retried and a lost decision is delivered again
+- that a waiting poll is woken, and the order of queues
+- that commands are carried out, which report becomes a task's outcome, each event's time, and the fields of events other than `signal` and `timer_fired`
+- reading requests and writing replies, including each event's JSON
+- that confirmed writes survive a crash
+
+The tests compare the server with a plain model, read every field of every kind of event, simulate crashes, disk faults and races, and run the built server at its limits and through kills. Nothing checks that a worker has read all of a delivery's pages before it answers.
 
 ## How it's built
 - **main**, **talk** and **protocol** start the server, handle a connection, and declare the messages. **lobby** keeps polls waiting in line, and **deadlines** runs what falls due.
 - **clients**, **decisions**, **work**, **timers** and **queries** carry out the requests. Nothing in them waits.
-- **state** has the stored tables and the rules for every change. **process**, **task** and **events** are its rows, and **outcomes** defines "exactly one outcome" for the proofs.
+- **state** has the stored tables and the rules for every change. **process**, **task** and **events** are its rows.
+- **outcomes**, **buffering**, **replay** and **news** define the rules that are only proved, in the terms of **state_terms**.

@@ -1,34 +1,112 @@
 #!/usr/bin/env python3
-"""Fills a small server with processes, and checks that those it has accepted can still go on."""
+"""Fills a small server with each thing that it keeps in memory, until it refuses more.
+
+However it was filled, the work that it has accepted has to go on, and finishing has to make room.
+"""
 import concurrent.futures
 import itertools
 import os
+import shutil
 
 from support.harness import connect, expect, running
 
 PAYLOAD = "x" * 16384
 BUFFERED = (4 << 20) // len(PAYLOAD)
+HOUR = 3_600_000
+FINISH = {"type": "finish"}
 
 
-def start_until_refused(sender):
-    client = connect()
-    for number in itertools.count():
-        reply = client.call("start", process=f"{sender}-{number}".ljust(200), queue="q" * 200)
-        if reply["type"] != "ok":
-            return expect(reply, "unavailable")
+def task(name):
+    return {"type": "start_task", "name": name, "timeout_ms": HOUR}
+
+
+def timer(name):
+    return {"type": "set_timer", "name": name, "delay_ms": HOUR}
+
+
+def in_parallel(count, send):
+    with concurrent.futures.ThreadPoolExecutor(count) as pool:
+        list(pool.map(lambda number: send(connect(), number), range(count)))
+
+
+def hold(client, process):
+    """Starts a process on a queue of its own, and takes its first decision."""
+    expect(client.call("start", process=process, queue=process, decision_timeout_ms=HOUR), "ok")
+    expect(client.call("poll_decision", queue=process), "decision")
+
+
+def decide(client, process, commands, decision=1):
+    return client.call("decide", process=process, decision=decision, commands=commands)
+
+
+def hold_p_with_full_buffer():
+    def send_signals(client, _):
+        for _ in range(BUFFERED // 16):
+            expect(client.call("signal", process="p", name="s", input=PAYLOAD), "ok")
+
+    hold(connect(), "p")
+    in_parallel(16, send_signals)
+
+
+def finish_p(client):
+    delivery = expect(client.call("poll_decision", queue="p"), "decision")
+    assert [event["type"] for event in client.events_of(delivery)].count("signal") == BUFFERED
+    expect(decide(client, "p", [FINISH], delivery["decision"]), "ok")
+
+
+def check_full_of_processes(name):
+    def start_until_refused(client, sender):
+        for number in itertools.count():
+            reply = client.call("start", process=f"{sender}-{number}".ljust(len(name)), queue=name)
+            if reply["type"] != "ok":
+                return expect(reply, "unavailable")
+
+    with running():
+        hold_p_with_full_buffer()
+        in_parallel(32, start_until_refused)
+
+        client = connect()
+        expect(decide(client, "p", [task(name), timer(name)]), "ok")
+        expect(client.call("poll_task", queue="p"), "task")
+        expect(client.call("complete_task", process="p", task=3, attempt=1, result=PAYLOAD), "ok")
+        finish_p(client)
+
+        delivery = expect(client.call("poll_decision", queue=name), "decision")
+        expect(decide(client, delivery["process"], [FINISH]), "ok")
+        expect(client.call("start", process=name, queue=name), "ok")
+
+
+def check_full_of(command, name):
+    fillers = [str(number).ljust(len(name)) for number in range(2_048)]
+    commands = [command(name)] * 1000
+
+    with running():
+        hold_p_with_full_buffer()
+        in_parallel(32, lambda client, first: [hold(client, each) for each in fillers[first::32]])
+
+        client = connect()
+        for refused in fillers:
+            if (reply := decide(client, refused, commands))["type"] != "ok":
+                break
+        expect(reply, "unavailable")
+
+    with running():  # It's just as full after a restart.
+        client = connect()
+        expect(decide(client, "p", [FINISH]), "unseen_signals")
+        expect(decide(client, refused, commands), "unavailable")
+        finish_p(client)
+
+        expect(decide(client, fillers[-1], commands[1:] + [FINISH]), "ok")
+        expect(client.call("signal", process=fillers[0], name="stop"), "ok")
+        expect(client.call("poll_decision", queue=fillers[0]), "decision")
+        expect(decide(client, fillers[0], [FINISH], decision=2), "ok")
+        expect(decide(client, refused, commands), "ok")
 
 
 os.environ["STET_MEMORY"] = str(128 << 20)
-with running():
-    client = connect()
-    expect(client.call("start", process="p", decision_timeout_ms=600_000), "ok")
-    expect(client.call("poll_decision"), "decision")
-    for _ in range(BUFFERED):
-        expect(client.call("signal", process="p", name="s", input=PAYLOAD), "ok")
-
-    with concurrent.futures.ThreadPoolExecutor(40) as pool:
-        list(pool.map(start_until_refused, range(40)))
-
-    task = {"type": "start_task", "name": "t"}
-    expect(client.call("decide", process="p", decision=1, commands=[task]), "ok")
-    assert client.call("status", process="p")["last_event"] == 3 + BUFFERED
+for name in ["n" * 20, "n" * 200]:
+    check_full_of_processes(name)
+    shutil.rmtree("data")
+    for command in [task, timer]:
+        check_full_of(command, name)
+        shutil.rmtree("data")

@@ -7,6 +7,7 @@ SPEC.md is silent on these. Each says what the server does today.
 - **Do unseen signals also stop a roll-over?** No. They go to the fresh run, and so do open tasks and timers. A process with a steady stream of signals is the one that most needs to roll over.
 - **Does a late result count, from an attempt that has timed out?** Yes, if the task has no outcome yet, since the work was done. A late failure doesn't.
 - **Can a finished process's name be used again?** No, so a repeated `start` never runs a process twice. Nothing removes an old history.
+- **How much open work should a server take?** What fits in a share of its memory (README.md has the sizes). All callers share that, and if long timers fill it, no new task starts until some fire or `STET_MEMORY` is raised. The alternative is to keep open work on disk, which needs no limit, but is slower and can't be rolled back without a backup.
 - **Who may connect?** Anyone who can reach the address. There's no sign-in and no TLS.
 
 ## Rules that must always hold

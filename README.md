@@ -8,7 +8,7 @@ In another terminal, this runs a whole onboarding. It's also a worker to start y
 
     python3 examples/onboarding.py 7233
 
-There's no sign-in and no TLS, so listen only where you trust everyone who can connect. Histories are kept on disk for good. Open processes, tasks and timers are also in memory. Allow at least 128 MB (`STET_MEMORY`, in bytes).
+There's no sign-in and no TLS, so listen only where you trust everyone who can connect. Histories are kept on disk for good. Open processes, tasks and timers are also in memory. Allow at least 256 MB (`STET_MEMORY`, in bytes). By default the server may use all of the machine's.
 
 ## The protocol
 A request is one line of JSON, and so is its reply. A write is answered once it's on disk. Here `>` marks what's sent:
@@ -76,11 +76,13 @@ An error is `{"type":"error","error":"…","message":"…"}`. Only `unseen_signa
 | `unseen_signals` | A `finish` was refused, along with the other commands. The history is delivered again, with the signals |
 | `buffer_full` | A signal found 1,000 events in the buffer, or a payload would take it past 4 MiB. Send it again after the decision |
 | `too_many_tasks`, `too_many_timers` | The process would have over 1,000 open. The decision is still outstanding |
-| `unavailable` | The disk or memory is full or failing, or there are too many connections |
+| `unavailable` | There's no room for more open work, the disk or memory is full or failing, or there are too many connections |
 
 After `unavailable` or no reply, send the request again. No write is done twice, except a signal that has no `key`. A repeat may get an error that says it's too late, such as `already_started` or `task_ended`.
 
 A name or a key has 1 to 200 bytes, a payload up to 16 KiB, a line up to 1 MiB, and a decision up to 1,000 commands. A poll may wait for a minute, and a delay or a timeout may be 3,650 days. A connection that's idle for five minutes is closed.
+
+Open processes, tasks and timers have room of half the memory less 80 MB, or an eighth of it if that's more. With names of 20 bytes, each counts as about 250 bytes. A `start` is refused once a third of that room is taken, so that the processes already open can go on: about 70,000 of them at 256 MB. A decision whose tasks and timers wouldn't fit in the rest is refused, and is still outstanding. Polls, signals, reports and finishes need none of that room.
 
 ## What's proved
 The proofs assume that the store library works as documented. They rely on checks at run time that each new row's key is unused, and that a row is there when the code expects it. If one of those fails, its change saves nothing.
@@ -104,6 +106,7 @@ These are proved of every change too, starting from an empty store. Nothing chec
 - A poll that looks in a queue gets one of that queue's processes, whenever one is due.
 - Each delivery has the next number, and only an answer with the outstanding one is accepted.
 - `unseen_signals` is given only to a finish, and only when a signal is buffered. That refusal and a timeout record nothing but the buffer.
+- The check for room passes nothing that would take open work past its room, and refuses nothing that takes no more.
 - A page of a delivery has the first of its events, in order, and none past `through`. If it leaves some out, `next` is the first of those. So it is with each `history` page that asks for the rest.
 
 **Where the proofs stop.** They don't show that anything ever happens, and a server that refused everything would keep the rules about every change. So these are only tested:
@@ -112,6 +115,7 @@ These are proved of every change too, starting from an empty store. Nothing chec
 - that a waiting poll is woken, and the order of queues
 - that commands are carried out, which report becomes a task's outcome, each event's time, and the fields of events other than `signal` and `timer_fired`
 - reading requests and writing replies, including each event's JSON
+- that requests are checked for room, how it's counted, and that it leaves enough memory for a decision to end
 - that confirmed writes survive a crash
 
 The tests compare the server with a plain model, read every field of every kind of event, simulate crashes, disk faults and races, and run the built server at its limits and through kills. Nothing checks that a worker has read all of a delivery's pages before it answers.
@@ -119,5 +123,5 @@ The tests compare the server with a plain model, read every field of every kind 
 ## How it's built
 - **main**, **talk** and **protocol** start the server, handle a connection, and declare the messages. **lobby** keeps polls waiting in line, and **deadlines** runs what falls due.
 - **clients**, **decisions**, **work**, **timers** and **queries** carry out the requests. Nothing in them waits.
-- **state** has the stored tables and the rules for every change. **process**, **task** and **events** are its rows.
+- **state** has the stored tables and the rules for every change. **process**, **task** and **events** are its rows, and **room** limits the memory that they take.
 - **outcomes**, **buffering**, **replay** and **news** define the rules that are only proved, in the terms of **state_terms**.

@@ -1,5 +1,6 @@
 // What the outside world can do to a process.
 import ./events { Signal, Started }
+import ./news
 import ./process { Process }
 import ./protocol
 import ./refusal { Refusal }
@@ -30,6 +31,8 @@ pub fn signal(edit state: State, request: protocol.Signal, now: Moment) {
       and (old state).buffered_count(request.process) == 0 {
     succeeds
   }
+
+  claim if succeeds { news.is_kept(old state, state) }
 
   name = request.process
   if request.key is some(key) and state.signal_keys.has((name, key)) { return }

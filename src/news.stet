@@ -67,3 +67,20 @@ spec fn closes_only_by_finishing(before: State, after: State) -> Bool {
     }
   }
 }
+
+// ## An event arrives
+
+pub proof fn arrival_is_kept(before: State, after: State, name: Name) {
+  require after.has_extended(name, before)
+  require every key: Key {
+    if after.new_event(key, before) is some(event) { buffering.is_arrival(event) }
+  }
+
+  require before.processes.row(name) is not none
+  require after.processes.differs_only_at(before.processes, name)
+  require after.is_due(name) or after.is_held(name)
+  require after.first_event(name) == before.first_event(name)
+  claim is_kept(before, after)
+
+  prove every key: Key { is_decided_on(after, key) == is_decided_on(before, key) }
+}

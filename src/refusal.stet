@@ -11,4 +11,5 @@ pub table Refusal | message: Str {
   unknown_task    | "there's no such task, or no such attempt at it"
   task_ended      | "the task already has an outcome"
   stale_attempt   | "this attempt has already failed or timed out"
+  unavailable     | "the server has no room for more open work, so try again later"
 }

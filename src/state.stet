@@ -8,6 +8,7 @@ import ./outcomes
 import ./process { Process }
 import ./refusal { Refusal }
 import ./replay
+import ./room
 import ./task { Task }
 import ./values { EventId, Name, Payload }
 
@@ -19,11 +20,15 @@ const remembered_edits = 2_000      // for lobby.stet, which follows them
 // A process's name, and the id of one of its events, tasks or timers.
 pub type Key = (Name, EventId)
 
+// An index in which every row gives an amount for the key 0, so the store keeps their sum.
+pub type Total = store.Index<Int>
+
 // `waiting` has the processes that need a decision, by their queue and then in order of arrival.
-pub data ProcessIndexes { waiting: store.Index<(Text, Moment)>, deadline: store.Due }
+pub data ProcessIndexes { waiting: store.Index<(Text, Moment)>, deadline: store.Due, bytes: Total }
 
 pub ProcessIndexes is store.Indexes<Name, Process> {
-  fn add_keys(edit self, _name: Name, process: Process) {
+  fn add_keys(edit self, name: Name, process: Process) {
+    @bytes.add_amount(0, room.row_size(name.size, process.queue.size))
     match process.decision {
       :idle => {}
       :due(since) => @waiting.add((process.queue, since))
@@ -32,10 +37,11 @@ pub ProcessIndexes is store.Indexes<Name, Process> {
   }
 }
 
-pub data TaskIndexes { waiting: store.Index<(Text, Moment)>, deadline: store.Due }
+pub data TaskIndexes { waiting: store.Index<(Text, Moment)>, deadline: store.Due, bytes: Total }
 
 pub TaskIndexes is store.Indexes<Key, Task> {
-  fn add_keys(edit self, _key: Key, task: Task) {
+  fn add_keys(edit self, key: Key, task: Task) {
+    @bytes.add_amount(0, room.row_size(key.0.size, task.name.size + task.queue.size))
     match task.stage {
       :ready(since) => @waiting.add((task.queue, since))
       :running(deadline) | :resting(deadline) => @deadline.add(deadline)
@@ -44,10 +50,13 @@ pub TaskIndexes is store.Indexes<Key, Task> {
 }
 
 pub data Timer { name: Name, fires_at: Moment }
-pub data TimerIndexes { deadline: store.Due }
+pub data TimerIndexes { deadline: store.Due, bytes: Total }
 
 pub TimerIndexes is store.Indexes<Key, Timer> {
-  fn add_keys(edit self, _key: Key, timer: Timer) { @deadline.add(timer.fires_at) }
+  fn add_keys(edit self, key: Key, timer: Timer) {
+    @bytes.add_amount(0, room.row_size(key.0.size, timer.name.size))
+    @deadline.add(timer.fires_at)
+  }
 }
 
 pub type State {

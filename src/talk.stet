@@ -14,6 +14,7 @@ import ./process { Process }
 import ./protocol { error_reply, Reply, Request }
 import ./queries
 import ./refusal { Refusal }
+import ./room
 import ./state { database, State }
 import ./values { Name }
 import ./work
@@ -100,12 +101,18 @@ fn confirm(apply: pure fn(edit State, Moment) fails Refusal allowing marks.Rows)
   :ok
 }
 
-// Runs `apply` on a draft of the State, and waits until its edits are on disk. If it fails, they're
-// discarded.
+// Runs `apply` on a draft of the State, and waits until its edits are on disk. If it fails, or
+// there's no room for what it adds, they're discarded.
 fn change<T: Copy + Owned>(
   apply: pure fn(edit State, Moment) -> T fails Refusal allowing marks.Rows,
 ) -> T {
-  database.change(rules.no_caller(), (state, tx) => apply(edit state, tx.now))
+  capacity = room.capacity()
+  database.change(rules.no_caller(), (state, tx) => {
+    before = room.Usage.of(state)
+    answer = apply(edit state, tx.now)
+    if not room.allows(before, room.Usage.of(state), capacity) { fail Refusal.unavailable }
+    answer
+  })
 }
 
 fn query<T: Copy + Owned>(find: pure fn(State) -> T fails Refusal allowing marks.Rows) -> T {

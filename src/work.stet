@@ -1,6 +1,7 @@
 // Schedules tasks, hands them to workers, and records their outcomes. A task is open while it has a
 // row, and `end` is the only way to remove that.
 import ./events { Event, TaskCanceled, TaskCompleted, TaskFailed, TaskScheduled, TaskTimedOut }
+import ./news
 import ./outcomes
 import ./protocol
 import ./refusal { Refusal }
@@ -44,15 +45,20 @@ pub fn assign_next(edit state: State, queue: Name, now: Moment) -> (Key, Task)? 
 
 // The first result wins, even from an attempt that has timed out, since the work has been done.
 pub fn complete(edit state: State, report: protocol.CompleteTask, now: Moment) {
+  claim if succeeds { news.is_kept(old state, state) }
+
   protocol.CompleteTask { process, task: id, attempt, result } = report
   task = reported_task(state, (process, id), attempt)
   state.reserve_buffer(process, result)
   outcome = Event.task_completed(TaskCompleted { task: id, name: task.name, attempt, result })
   end(edit state, (process, id), outcome, now)
+  proof news.arrival_is_kept(old state, state, process)
 }
 
 // Only the running attempt can fail, or a late report would spoil the attempt that replaced it.
 pub fn fail_attempt(edit state: State, report: protocol.FailTask, now: Moment) {
+  claim if succeeds { news.is_kept(old state, state) }
+
   protocol.FailTask { process, task: id, attempt, reason, retry } = report
   var task = reported_task(state, (process, id), attempt)
   if not task.is_running(attempt) { fail Refusal.stale_attempt }
@@ -64,6 +70,7 @@ pub fn fail_attempt(edit state: State, report: protocol.FailTask, now: Moment) {
     state.reserve_buffer(process, reason)
     outcome = Event.task_failed(TaskFailed { task: id, name: task.name, attempt, reason })
     end(edit state, (process, id), outcome, now)
+    proof news.arrival_is_kept(old state, state, process)
   }
 }
 

@@ -34,9 +34,8 @@ def check_longest_line():
         expect(json.loads(client.lines.readline()), error)
 
 
-def check_fullest_buffer():
-    """Buffers 1,000 each of signals, results and timers, which one change then has to record."""
-    client = connect()
+def fill_buffer(client):
+    """Buffers 1,000 each of signals, results and timers. Returns the delivery that they wait for."""
     expect(client.call("start", process=NAME, queue=NAME, decision_timeout_ms=600_000), "ok")
     task = {"type": "start_task", "name": NAME, "input": "i" * 700, "timeout_ms": 600_000}
     expect(decide(client, poll_decision(client), [task] * 1000), "ok")
@@ -58,7 +57,12 @@ def check_fullest_buffer():
                            result=SHARE), "ok")
     while client.call("status", process=NAME)["open_timers"] > 0:
         time.sleep(0.1)
+    return delivery
 
+
+def check_fullest_buffer():
+    client = connect()
+    delivery = fill_buffer(client)
     began = time.monotonic()
     expect(decide(client, delivery, [{"type": "finish"}]), "unseen_signals")
     print(f"recorded the buffer in {time.monotonic() - began:.2f} s")
@@ -72,7 +76,8 @@ def check_fullest_buffer():
     assert client.call("status", process=NAME)["result"] == PAYLOAD
 
 
-os.environ["STET_MEMORY"] = str(128 << 20)  # Even a small server has to manage.
-with running():
-    check_longest_line()
-    check_fullest_buffer()
+if __name__ == "__main__":
+    os.environ["STET_MEMORY"] = str(128 << 20)  # Even a small server has to manage.
+    with running():
+        check_longest_line()
+        check_fullest_buffer()

@@ -91,7 +91,9 @@ The proofs assume that the store library works as documented. They rely on check
 - A recorded event is never changed or removed.
 - A process isn't delivered while it has a decision outstanding, and its history doesn't grow during one.
 - A process never finishes while a signal is buffered, and no decision ends with events left in the buffer.
-- A process never finishes with a task still open.
+- A process never finishes with a task or a timer still open.
+- A process's decision number goes up by one at each delivery, and changes at no other time.
+- A signal's key is never forgotten.
 
 These are proved of every change too, starting from an empty store. Nothing checks them at run time.
 - A task has no outcome while it's open, and exactly one once it isn't, whether in the history or in the buffer.

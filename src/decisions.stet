@@ -69,6 +69,7 @@ pub fn decide(edit state: State, request: protocol.Decide, now: Moment) -> Verdi
   claim if succeeds and state.processes.row(request.process) is none {
     not (old state).has_buffered_signal(request.process)
       and state.tasks.count_in(:under(request.process)) == 0
+      and state.timers.count_in(:under(request.process)) == 0
   }
 
   claim if succeeds { outcomes.stay_sound(old state, state) }

@@ -101,6 +101,16 @@ pub State is saved_state.Stored {
       tx.keeps_rule("a history isn't delivered while a decision is outstanding", one_at_a_time)
     proved require kept_one_at_a_time
 
+    // Otherwise a worker whose decision was taken back could answer a later one.
+    numbers_only_rise = after.processes.all_changes(before.processes, (_, was, is_now) => {
+      (some(earlier), some(later)) = (was, is_now) else return true
+      is_delivered = later.is_outstanding() and not earlier.is_outstanding()
+      later.last_delivery - earlier.last_delivery == (if is_delivered { 1 } else { 0 })
+    })
+
+    kept_numbers_only_rise = tx.keeps_rule("each delivery has a new number", numbers_only_rise)
+    proved require kept_numbers_only_rise
+
     history_stands_still = after.history.all_changes(before.history, (key, _, _) => {
       after.processes.get(key.0)?.decision is not some(:outstanding(_))
     })
@@ -134,6 +144,17 @@ pub State is saved_state.Stored {
 
     kept_no_task_is_left = tx.keeps_rule("a finished process has no open task", no_task_is_left)
     proved require kept_no_task_is_left
+
+    no_timer_is_left = after.processes.all_changes(before.processes, (name, _, is_now) => {
+      is_now is not none or after.timers.count_under(name) == 0
+    })
+
+    kept_no_timer_is_left = tx.keeps_rule("a finished process has no open timer", no_timer_is_left)
+    proved require kept_no_timer_is_left
+
+    keys_are_fixed = after.signal_keys.all_old_rows(before.signal_keys, _ => false)
+    kept_keys_are_fixed = tx.keeps_rule("a signal's key is never forgotten", keys_are_fixed)
+    proved require kept_keys_are_fixed
 
     // These are too slow to test as the server runs.
     if not tx.skips_proof {

@@ -3,17 +3,22 @@ import server/saved_state { fake_tx, run_rules }
 import ./clients
 import ./decisions
 import ./protocol
+import ./timers
 import ./work
 
 const now = Moment.epoch()
 
 // Returns the rule that an edit breaks. At first, "p" is with a worker and has a buffered signal,
-// and "q" has an open task.
+// "q" has an open task, and "r" has an open timer and has had a decision taken back.
 fn broken_rule(make_edit: fn(edit State)) -> Text {
   var before = State {}
   clients.start(edit before, protocol.Start { process: "p" }, now)
   _ = decisions.deliver_next(edit before, "default", now)
-  clients.signal(edit before, protocol.Signal { process: "p", name: "s" }, now)
+  clients.signal(edit before, protocol.Signal { process: "p", name: "s", key: "k" }, now)
+  clients.start(edit before, protocol.Start { process: "r" }, now)
+  _ = decisions.deliver_next(edit before, "default", now)
+  decisions.withdraw(edit before, "r", now)
+  timers.set(edit before, "r", protocol.SetTimer { name: "t", delay_ms: 1 }, now)
   clients.start(edit before, protocol.Start { process: "q" }, now)
   work.schedule(edit before, "q", protocol.StartTask { name: "a" }, now)
 
@@ -59,4 +64,17 @@ test "a decision can't end and leave its buffer behind" {
 
 test "a process can't finish with an open task" {
   expect broken_rule(state => state.processes.remove("q")).contains("no open task")
+}
+
+test "a process can't finish with an open timer" {
+  expect broken_rule(state => state.processes.remove("r")).contains("no open timer")
+}
+
+test "a process's deliveries can't be numbered afresh" {
+  fresh = Process("default", 30s)
+  expect broken_rule(state => state.processes.put("r", fresh)).contains("new number")
+}
+
+test "a signal's key can't be removed" {
+  expect broken_rule(state => state.signal_keys.remove(("p", "k"))).contains("never forgotten")
 }

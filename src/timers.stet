@@ -38,4 +38,13 @@ pub fn fire(edit state: State, key: Key, now: Moment) {
   state.add_news(process, :timer_fired(TimerFired { timer: id, name: timer.name }), now)
 }
 
-pub fn drop_all(edit state: State, process: Name) { _ = state.timers.remove_range(:under(process)) }
+pub fn drop_all(edit state: State, process: Name) {
+  claim state.timers.count_in(:under(process)) == 0
+
+  keys = state.timers.keys_in(:under(process))
+  for done, key in keys {
+    invariant state.timers.count_in(:under(process)) == keys.size - done
+
+    state.timers.remove(key)
+  }
+}

@@ -96,3 +96,24 @@ test "while the disk is full, writes and polls are refused, and reads go on" {
     expect next_decision() == "p #1: 1 started"
   })
 }
+
+// A repeat saves nothing itself, but its sender takes the reply to mean that the first one is safe.
+test "whatever fails, a repeat is told that it's too late only once the first is on disk" {
+  set_time_limit(120s)
+  (request, too_late, process, event) = each(
+    (`{"op":"start","process":"q"}`, "already_started", "q", `"started"`),
+    (`{"op":"signal","process":"p","name":"s","key":"k"}`, "ok", "p", `"signal"`),
+    (`{"op":"complete_task","process":"p","task":3,"attempt":1}`, "task_ended", "p", "completed"),
+  )
+  with_server(() => {
+    scene.start_p_with([scene.start_task("a")])
+    expect scene.next_task() == "task 3 attempt 1"
+    replies = simulate(() => tasks.map_index(2, i => status(send_on("sender-{i}", request))))
+
+    scene.reconnect()
+    wait(5s)
+    history = send(json.object().put("op", "history").put("process", process).finish())
+    expect history.count(event) <= 1
+    if replies.any(reply => reply == "ok" or reply == too_late) { expect history.contains(event) }
+  })
+}

@@ -105,7 +105,7 @@ These are proved of every change too, starting from an empty store. Nothing chec
 **Of single steps,** it's proved that:
 - An accepted signal is recorded or buffered once, with the name and input that were sent, unless its key is already on record. Then it changes nothing.
 - A timer that fires is removed, and its `timer_fired` is recorded or buffered once.
-- A poll that looks in a queue gets one of that queue's processes, whenever one is due.
+- A poll that looks in a queue gets one of that queue's processes whenever one is due, or one of its tasks whenever one is ready. It never gets a task that's running or waiting for a retry, and its attempt has the next number.
 - Each delivery has the next number, and only an answer with the outstanding one is accepted.
 - `unseen_signals` is given only to a finish, and only when a signal is buffered. That refusal and a timeout record nothing but the buffer.
 - The check for room passes nothing that would take open work past its room, and refuses nothing that takes no more.

@@ -36,11 +36,28 @@ pub fn schedule(edit state: State, process: Name, command: protocol.StartTask, n
 
 // Begins an attempt at the task that has waited longest in this queue, if there is one.
 pub fn assign_next(edit state: State, queue: Name, now: Moment) -> (Key, Task)? {
+  // A worker gets only its own queue's ready tasks, and gets one whenever there is one.
+  claim match result {
+    some((assigned, _)) => is_ready_in(old state, queue, assigned)
+    none => every waiting: Key { not is_ready_in(old state, queue, waiting) }
+  }
+
+  // The attempt has the next number, and the task is then no longer ready for another worker.
+  claim if result is some((assigned, held)) {
+    identical(state.tasks.row(assigned), some(held))
+      and held.stage is :running(_)
+      and (old state).tasks.row(assigned)?.attempts == held.attempts - 1
+  }
+
   key = try state.tasks.all_by(it => it.waiting).under(queue).limit(1).keys().first()
   var task = open_task(state, key)
   task.begin_attempt(now)
   state.tasks.put(key, task)
   (key, task)
+}
+
+pub spec fn is_ready_in(state: State, queue: Name, key: Key) -> Bool {
+  state.tasks.row(key) is some(task) and task.stage is :ready(_) and task.queue == queue
 }
 
 // The first result wins, even from an attempt that has timed out, since the work has been done.

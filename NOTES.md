@@ -3,11 +3,14 @@
 ## Open questions
 SPEC.md is silent on these. Each says what the server does today.
 
+- **Has a worker seen a signal on a page that it never asked for?** The server takes it that it has. So a worker that ignores `next` can finish a run of over 256 KiB without reading its last signals. The alternative is for `decide` to name the last event that was read, which every worker would have to add.
+- **Should a task time out while its report is refused with `buffer_full`?** It does. So if 4 MiB arrives during one decision, a result that came in time can end as `task_timed_out`, and a failure with `"retry":false` can be retried. A report with no text always fits. The alternative is to put off the timeout until after the decision, which delays the retry if that worker dies.
 - **What becomes of a task that's still open when its process finishes?** It gets the outcome `task_canceled`, so that it too has exactly one. Refusing to finish would trap a process whose task no worker ever takes.
 - **Do unseen signals also stop a roll-over?** No. They go to the fresh run, and so do open tasks and timers. A process with a steady stream of signals is the one that most needs to roll over.
 - **Does a late result count, from an attempt that has timed out?** Yes, if the task has no outcome yet, since the work was done. A late failure doesn't.
 - **Can a finished process's name be used again?** No, so a repeated `start` never runs a process twice. Nothing removes an old history.
 - **How much open work should a server take?** What fits in a share of its memory (README.md has the sizes). All callers share that, and if long timers fill it, no new task starts until some fire or `STET_MEMORY` is raised. The alternative is to keep open work on disk, which needs no limit, but is slower and can't be rolled back without a backup.
+- **Can anyone but a worker end a process?** No. If the worker that holds it dies, it waits out its `decision_timeout_ms`, however long that is. The alternative is a request that cancels a process, or takes its decision back.
 - **Who may connect?** Anyone who can reach the address. There's no sign-in and no TLS.
 
 ## Rules that must always hold
@@ -25,7 +28,9 @@ SPEC.md is silent on these. Each says what the server does today.
 - A decision that times out, or is refused for unseen signals, leaves no event, and its process goes to the back of the queue. It's delivered again without limit.
 - An answer or a report that's past its deadline still counts if the server hasn't yet acted on that deadline.
 - A task's timeout starts when a worker takes it. Until then it waits indefinitely.
+- A poll whose reply is lost has still used up an attempt, so a task can time out without any worker having seen it.
+- A poll that has to wait gets no reply if its client has closed its sending side.
 - A signal that repeats a key gets `ok` and is dropped, whatever its name and input, even in a later run or after the finish.
 - A task that's started in the decision that finishes its process is canceled before any worker gets it.
 - A buffered task outcome or timer doesn't stop a finish. It's recorded, and no decision sees it.
-- Deadlines and event times follow the machine's clock, and time passes while the server is down. Timers that fall due together may fire in any order.
+- Deadlines and event times follow the machine's clock, and time passes while the server is down. Timers that fall due together may fire in any order, and just after a restart a new signal may be recorded before a timer that's overdue.

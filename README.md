@@ -80,7 +80,7 @@ An error is `{"type":"error","error":"…","message":"…"}`. Only `unseen_signa
 
 After `unavailable` or no reply, send the request again. No write is done twice, except a signal that has no `key`. A repeat may get an error that says it's too late, such as `already_started` or `task_ended`.
 
-A name or a key has 1 to 200 bytes, a payload up to 16 KiB, a line up to 1 MiB, and a decision up to 1,000 commands. A poll may wait for a minute, and a delay or a timeout may be 3,650 days. A connection that's idle for five minutes is closed.
+A name or a key has 1 to 200 bytes, a payload up to 16 KiB, a line up to 1 MiB, and a decision up to 1,000 commands. A poll may wait for a minute, and a delay or a timeout may be 3,650 days. A connection that's idle for five minutes is closed. There may be one connection for each 2 MB of memory, and a waiting poll holds one.
 
 Open processes, tasks and timers have room of half the memory less 80 MB, or an eighth of it if that's more. With names of 20 bytes, each counts as about 250 bytes. A `start` is refused once a third of that room is taken, so that the processes already open can go on: about 70,000 of them at 256 MB. A decision whose tasks and timers wouldn't fit in the rest is refused, and is still outstanding. Polls, signals, reports and finishes need none of that room.
 

@@ -129,6 +129,32 @@ test "a payload that doesn't fit in the buffer is refused until the decision end
   complete(edit state, result, now)
 }
 
+test "an attempt's time runs on while its result is refused, but an empty result always fits" {
+  with_server(() => {
+    task = `{"type":"start_task","name":"a","timeout_ms":5000,"max_attempts":1}`
+    expect send(`{"op":"start","process":"p","decision_timeout_ms":600000}`) == ok
+    expect next_decision() == "p #1: 1 started"
+    expect decide(1, [task, task]) == "ok"
+    expect scene.signal("go") == "ok"
+    expect next_decision().ends_with("5 signal go")
+
+    input = "x".repeat(values.max_payload_size)
+    signal = `{"op":"signal","process":"p","name":"s","input":"` + input + `"}`
+    for _ in 0..256 { expect send(signal) == ok }
+
+    for id in [3, 4] { expect next_task() == "task {id} attempt 1" }
+    result = `{"op":"complete_task","process":"p","task":3,"attempt":1,"result":"paid"}`
+    expect scene.status(send(result)) == "buffer_full"
+    expect scene.complete(4, 1) == "ok"
+
+    wait(6s)
+    expect decide(2) == "ok"
+    expect scene.status(send(result)) == "task_ended"
+    expect scene.outline(send(`{"op":"history","process":"p","from":263}`))
+      == "263 task_completed a, 264 task_timed_out a"
+  })
+}
+
 // ## Attempts
 
 const tried_twice = `{"type":"start_task","name":"a","timeout_ms":5000,"max_attempts":2}`

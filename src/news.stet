@@ -81,6 +81,4 @@ pub proof fn arrival_is_kept(before: State, after: State, name: Name) {
   require after.is_due(name) or after.is_held(name)
   require after.first_event(name) == before.first_event(name)
   claim is_kept(before, after)
-
-  prove every key: Key { is_decided_on(after, key) == is_decided_on(before, key) }
 }

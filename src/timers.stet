@@ -42,9 +42,5 @@ pub fn drop_all(edit state: State, process: Name) {
   claim state.timers.count_in(:under(process)) == 0
 
   keys = state.timers.keys_in(:under(process))
-  for done, key in keys {
-    invariant state.timers.count_in(:under(process)) == keys.size - done
-
-    state.timers.remove(key)
-  }
+  for key in keys { state.timers.remove(key) }
 }

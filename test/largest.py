@@ -10,6 +10,7 @@ from support.harness import connect, expect, running
 NAME = "n" * 200
 PAYLOAD = "x" * 16384
 SHARE = "x" * ((4 << 20) // 2000)  # With 2,000 of these, the buffer is full.
+TASK = {"type": "start_task", "name": NAME, "input": "i" * 700, "timeout_ms": 600_000}
 
 
 def poll_decision(client):
@@ -37,8 +38,7 @@ def check_longest_line():
 def fill_buffer(client):
     """Buffers 1,000 each of signals, results and timers. Returns the delivery that they wait for."""
     expect(client.call("start", process=NAME, queue=NAME, decision_timeout_ms=600_000), "ok")
-    task = {"type": "start_task", "name": NAME, "input": "i" * 700, "timeout_ms": 600_000}
-    expect(decide(client, poll_decision(client), [task] * 1000), "ok")
+    expect(decide(client, poll_decision(client), [TASK] * 1000), "ok")
 
     expect(client.call("signal", process=NAME, name="go"), "ok")
     timer = {"type": "set_timer", "name": NAME, "delay_ms": 15_000}
@@ -72,7 +72,7 @@ def check_fullest_buffer():
     assert [event["id"] for event in events] == list(range(1, 5006))
     kinds = [event["type"] for event in events[2005:]]
     assert sorted(kinds) == sorted(["signal", "task_completed", "timer_fired"] * 1000)
-    expect(decide(client, delivery, [task] * 999 + [{"type": "finish", "result": PAYLOAD}]), "ok")
+    expect(decide(client, delivery, [TASK] * 999 + [{"type": "finish", "result": PAYLOAD}]), "ok")
     assert client.call("status", process=NAME)["result"] == PAYLOAD
 
 

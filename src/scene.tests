@@ -51,6 +51,12 @@ pub fn signal_request(name: Str) -> Text {
 
 pub fn signal(name: Str) -> Text { status(send(signal_request(name))) }
 
+// Sends signals named "doc", each with the largest input.
+pub fn send_large_signals(count: Int) {
+  request = `{"op":"signal","process":"p","name":"doc","input":"` + "x".repeat(16_384) + `"}`
+  for _ in 0..count { expect send(request) == ok }
+}
+
 pub const poll_decision = `{"op":"poll_decision"}`
 
 // Polls for a decision, and returns it in short, as in "p #1: 1 started".

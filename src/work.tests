@@ -129,32 +129,6 @@ test "a payload that doesn't fit in the buffer is refused until the decision end
   complete(edit state, result, now)
 }
 
-test "an attempt's time runs on while its result is refused, but an empty result always fits" {
-  with_server(() => {
-    task = `{"type":"start_task","name":"a","timeout_ms":5000,"max_attempts":1}`
-    expect send(`{"op":"start","process":"p","decision_timeout_ms":600000}`) == ok
-    expect next_decision() == "p #1: 1 started"
-    expect decide(1, [task, task]) == "ok"
-    expect scene.signal("go") == "ok"
-    expect next_decision().ends_with("5 signal go")
-
-    input = "x".repeat(values.max_payload_size)
-    signal = `{"op":"signal","process":"p","name":"s","input":"` + input + `"}`
-    for _ in 0..256 { expect send(signal) == ok }
-
-    for id in [3, 4] { expect next_task() == "task {id} attempt 1" }
-    result = `{"op":"complete_task","process":"p","task":3,"attempt":1,"result":"paid"}`
-    expect scene.status(send(result)) == "buffer_full"
-    expect scene.complete(4, 1) == "ok"
-
-    wait(6s)
-    expect decide(2) == "ok"
-    expect scene.status(send(result)) == "task_ended"
-    expect scene.outline(send(`{"op":"history","process":"p","from":263}`))
-      == "263 task_completed a, 264 task_timed_out a"
-  })
-}
-
 // ## Attempts
 
 const tried_twice = `{"type":"start_task","name":"a","timeout_ms":5000,"max_attempts":2}`
@@ -257,5 +231,99 @@ test "when several attempts report at once, the one that's accepted is the one t
     recorded = send(`{"op":"history","process":"p","from":4}`)
     expect scene.outline(recorded) == "4 {outcome} a"
     expect recorded.contains("\"attempt\":{attempt}")
+  })
+}
+
+// ## Reports that don't fit in the buffer
+
+const paid = `{"op":"complete_task","process":"p","task":3,"attempt":1,"result":"paid"}`
+
+const stolen_card =
+  `{"op":"fail_task","process":"p","task":3,"attempt":1,"reason":"stolen card","retry":false}`
+
+// Leaves decision 2 outstanding with a full buffer, and tasks 3 and 4 on their first attempts.
+fn take_tasks_with_full_buffer(timeout: Duration = 2s, max_attempts: Int = 3) {
+  task = json.object()
+    .put("type", "start_task")
+    .put("name", "a")
+    .put("timeout_ms", timeout.ms())
+    .put("max_attempts", max_attempts)
+    .finish()
+
+  expect send(`{"op":"start","process":"p","decision_timeout_ms":600000}`) == ok
+  expect next_decision() == "p #1: 1 started"
+  expect decide(1, [task, task]) == "ok"
+  expect scene.signal("go") == "ok"
+  expect next_decision().ends_with("5 signal go")
+  scene.send_large_signals(256)
+  for id in [3, 4] { expect next_task() == "task {id} attempt 1" }
+}
+
+fn is_refused(report: Str) -> Bool { scene.status(send(report)) == "buffer_full" }
+
+fn events_after_buffer() -> Text { send(`{"op":"history","process":"p","from":263}`) }
+
+test "a result that's sent again until it fits is recorded, while a quiet attempt times out" {
+  with_server(() => {
+    take_tasks_with_full_buffer(max_attempts: 1)
+    for _ in 0..4 {
+      expect is_refused(paid)
+      wait(1s)
+    }
+
+    expect decide(2) == "ok"
+    expect send(paid) == ok
+    recorded = events_after_buffer()
+    expect scene.outline(recorded) == "263 task_timed_out a, 264 task_completed a"
+    expect recorded.contains(`"task":4,"name":"a","attempt":1}`)
+    expect recorded.contains(`"task":3,"name":"a","attempt":1,"result":"paid"`)
+  })
+}
+
+test "a final failure that's sent again until it fits isn't retried" {
+  with_server(() => {
+    take_tasks_with_full_buffer()
+    for _ in 0..4 {
+      expect is_refused(stolen_card)
+      wait(1s)
+    }
+
+    expect next_task() == "task 4 attempt 2"
+    expect next_task() == "empty"
+    expect decide(2) == "ok"
+    expect send(stolen_card) == ok
+    recorded = events_after_buffer()
+    expect scene.outline(recorded) == "263 task_failed a"
+    expect recorded.contains(`"task":3,"name":"a","attempt":1,"reason":"stolen card"`)
+  })
+}
+
+test "a refusal gives an attempt ten seconds, or what it had if that's more, even across a crash" {
+  (timeout, time_left) = each((2s, 10s), (1m, 1m))
+  with_server(() => {
+    take_tasks_with_full_buffer(timeout)
+    expect scene.complete(4, 1) == "ok"  // An empty result always fits.
+    expect is_refused(paid)
+    refused_at = Clock.now()
+
+    if each(true, false) { scenarios.kill() } else { scenarios.power_loss() }
+    scenarios.start([])
+    scene.reconnect()
+    wait(refused_at + time_left - 1s - Clock.now())
+    expect next_task() == "empty"
+    wait(2s)
+    expect next_task() == "task 3 attempt 2"
+  })
+}
+
+test "a refused result from an attempt that has timed out gives the next one no more time" {
+  with_server(() => {
+    take_tasks_with_full_buffer()
+    expect scene.complete(4, 1) == "ok"
+    wait(2s)
+    expect next_task() == "task 3 attempt 2"
+    expect is_refused(paid)
+    wait(3s)
+    expect next_task() == "task 3 attempt 3"
   })
 }

@@ -6,8 +6,9 @@ import ./decisions
 import ./events { Event }
 import ./protocol { Command }
 import ./state { State }
+import ./task { Task }
 import ./timers
-import ./values { EventId, Name }
+import ./values { EventId, Name, Payload }
 import ./work
 
 type Few = Int where 0 <= it <= 2
@@ -25,9 +26,10 @@ type Step =
   | poll_decision
   | decide(Answer)
   | poll_task
-  | complete(ago: Few)
-  | fail_task(ago: Few, retry: Bool)
-  | tick  // One second passes.
+  | complete(ago: Few, has_text: Bool)
+  | fail_task(ago: Few, has_text: Bool, retry: Bool)
+  | fill_buffer  // This stands for 4 MiB of payloads, if a decision is outstanding.
+  | tick         // One second passes.
 
 const decision_timeout = 3
 
@@ -47,6 +49,7 @@ data Model {
   signal_count: Int = 0,  // Each signal has this as its input, so that no two are alike.
   history: List<Text> = ["started 1"],
   buffer: List<Text> = [],
+  is_full: Bool = false,
   keys: List<Int> = [],
   tasks: List<ModelTask> = [],
   timers: List<(Int, Int)> = [],
@@ -66,12 +69,24 @@ fn Model.happen(edit self, event: Str) {
 
 fn Model.release(edit self) {
   @held_until = none
+  @is_full = false
   @history.append(replace(edit @buffer, []))
 }
 
 fn Model.end_task(edit self, id: Int, outcome: Str) {
   @tasks.retain(task => task.id != id)
   @happen("{outcome} {id}")
+}
+
+// A running attempt's deadline becomes 10 seconds after the refusal, unless it's already later.
+fn Model.refuse_report(edit self, id: Int, attempt: Int) -> Text {
+  for edit task in @tasks {
+    if task.id == id and task.attempts == attempt and task.times_out_at is some(deadline) {
+      task.times_out_at = max(deadline, @now + 10)
+    }
+  }
+
+  "buffer_full"
 }
 
 fn Model.attempt(self, ago: Few) -> (Int, Int) {
@@ -83,6 +98,7 @@ fn Model.step(edit self, step: Step) -> Text {
     :signal(key) => {
       if @keys.has(key) { return "ok" }
       if @is_finished() { return "finished" }
+      if @is_full { return "buffer_full" }
       if key != 0 { @keys.push(key) }
       @happen("signal {key} with {@signal_count}")
       @signal_count += 1
@@ -104,24 +120,28 @@ fn Model.step(edit self, step: Step) -> Text {
       @handed_out.push((id, task.attempts))
       "task {id} attempt {task.attempts}"
     }
-    :complete(ago) => {
+    :complete(ago, has_text) => {
       (id, attempt) = @attempt(ago)
       if id == 1 { return "unknown_task" }
       if not @tasks.any(task => task.id == id) { return "task_ended" }
+      if has_text and @is_full { return @refuse_report(id, attempt) }
       @end_task(id, "attempt {attempt} completed")
       "ok"
     }
-    :fail_task(ago, retry) => {
+    :fail_task(ago, has_text, retry) => {
       (id, attempt) = @attempt(ago)
       if id == 1 { return "unknown_task" }
       edit task = @tasks.first_where(each => each.id == id) else return "task_ended"
       if task.times_out_at is none or task.attempts != attempt { return "stale_attempt" }
+      is_final = not retry or attempt == task.settings.max_attempts
+      if is_final and has_text and @is_full { return @refuse_report(id, attempt) }
       task.times_out_at = none
       task.ready_at = @now + task.settings.retry_delay
-      if not retry or attempt == task.settings.max_attempts {
-        @end_task(id, "attempt {attempt} failed")
-      }
-
+      if is_final { @end_task(id, "attempt {attempt} failed") }
+      "ok"
+    }
+    :fill_buffer => {
+      @is_full = @held_until is not none
       "ok"
     }
     :tick => {
@@ -213,18 +233,27 @@ fn take_step(edit state: State, process: Name, step: Step, model: Model) -> Text
       ((_, id), task) = work.assign_next(edit state, process, now) else return "empty"
       return "task {id} attempt {task.attempts}"
     }
-    :complete(ago) => {
+    :complete(ago, has_text) => {
       (task, attempt) = model.attempt(ago)
-      work.complete(edit state, protocol.CompleteTask { process, task, attempt }, now)
+      report = protocol.CompleteTask { process, task, attempt, result: text_if(has_text) }
+      work.complete(edit state, report, now)
     }
-    :fail_task(ago, retry) => {
+    :fail_task(ago, has_text, retry) => {
       (task, attempt) = model.attempt(ago)
-      work.fail_attempt(edit state, protocol.FailTask { process, task, attempt, retry }, now)
+      report = protocol.FailTask { process, task, attempt, reason: text_if(has_text), retry }
+      work.fail_attempt(edit state, report, now)
+    }
+    :fill_buffer => if state.processes.get(process) is some(held) and held.is_outstanding() {
+      state.edit_process(process, each => each.count_buffered((4 << 20) - held.buffered_bytes))
     }
     :tick => pass_deadlines(edit state, process, now + 1s)
   }
 
   "ok"
+}
+
+fn text_if(has_text: Bool) -> Payload {
+  if has_text { "x" } else { "" }
 }
 
 fn commands_for(answer: Answer) -> List<Command> {
@@ -260,6 +289,10 @@ fn pass_deadlines(edit state: State, process: Name, now: Moment) {
   for key in state.timers.all_by(it => it.deadline.index).through(now).keys() {
     if key.0 == process { timers.fire(edit state, key, now) }
   }
+}
+
+fn deadline_of(task: Task) -> Int? {
+  if task.stage is :running(deadline) { deadline.seconds() } else { none }
 }
 
 fn in_words(event: Event) -> Text {
@@ -323,5 +356,7 @@ test "the State agrees with the model, and no fair change breaks a rule" (steps:
     expect entries.map(entry => in_words(entry.event)) == model.history
     expect entries[old_size..].all(entry => entry.at == Moment.from_seconds(model.now))
     expect state.buffer.all().under(name).values().map(event => in_words(event)) == model.buffer
+    expect state.tasks.all().under(name).values().map(task => deadline_of(task))
+      == model.tasks.map(task => task.times_out_at)
   }
 }

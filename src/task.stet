@@ -17,6 +17,10 @@ pub type Task {
   pub readonly stage: Stage,
   pub readonly attempts: Size = 0,  // How many have been handed out. They're numbered from 1.
 }
+  // A running attempt never loses time that it has been given.
+  claim every method {
+    if old @stage is :running(earlier) and @stage is :running(later) { later >= earlier }
+  }
 
 pub Task is store.Row, Equal
 

@@ -62,6 +62,10 @@ pub spec fn is_ready_in(state: State, queue: Name, key: Key) -> Bool {
 
 // The first result wins, even from an attempt that has timed out, since the work has been done.
 pub fn complete(edit state: State, report: protocol.CompleteTask, now: Moment) {
+  claim if is_running(old state, (report.process, report.task), report.attempt) {
+    succeeds and is_safe_until(state, (report.process, report.task), now + 10s)
+  }
+
   claim if succeeds { news.is_kept(old state, state) }
 
   protocol.CompleteTask { process, task: id, attempt, result } = report
@@ -74,6 +78,10 @@ pub fn complete(edit state: State, report: protocol.CompleteTask, now: Moment) {
 
 // Only the running attempt can fail, or a late report would spoil the attempt that replaced it.
 pub fn fail_attempt(edit state: State, report: protocol.FailTask, now: Moment) {
+  claim if is_running(old state, (report.process, report.task), report.attempt) {
+    succeeds and is_safe_until(state, (report.process, report.task), now + 10s)
+  }
+
   claim if succeeds { news.is_kept(old state, state) }
 
   protocol.FailTask { process, task: id, attempt, reason, retry } = report
@@ -89,6 +97,16 @@ pub fn fail_attempt(edit state: State, report: protocol.FailTask, now: Moment) {
     end(edit state, (process, id), outcome, now)
     proof news.arrival_is_kept(old state, state, process)
   }
+}
+
+pub spec fn is_running(state: State, key: Key, attempt: Int) -> Bool {
+  state.tasks.row(key) is some(task) and task.stage is :running(_) and 1 <= attempt == task.attempts
+}
+
+// The task has no attempt that could time out before `time`. So a worker that has reported on its
+// running attempt has either been heard, or has until then to report again.
+pub spec fn is_safe_until(state: State, key: Key, time: Moment) -> Bool {
+  if state.tasks.row(key)?.stage is some(:running(deadline)) { deadline >= time }
 }
 
 // The running attempt has timed out, or the rest after a failed one is over.

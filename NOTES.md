@@ -4,7 +4,6 @@
 SPEC.md is silent on these. Each says what the server does today.
 
 - **Has a worker seen a signal on a page that it never asked for?** The server takes it that it has. So a worker that ignores `next` can finish a run of over 256 KiB without reading its last signals. The alternative is for `decide` to name the last event that was read, which every worker would have to add.
-- **Should a task time out while its report is refused with `buffer_full`?** It does. So if 4 MiB arrives during one decision, a result that came in time can end as `task_timed_out`, and a failure with `"retry":false` can be retried. A report with no text always fits. The alternative is to put off the timeout until after the decision, which delays the retry if that worker dies.
 - **What becomes of a task that's still open when its process finishes?** It gets the outcome `task_canceled`, so that it too has exactly one. Refusing to finish would trap a process whose task no worker ever takes.
 - **Do unseen signals also stop a roll-over?** No. They go to the fresh run, and so do open tasks and timers. A process with a steady stream of signals is the one that most needs to roll over.
 - **Does a late result count, from an attempt that has timed out?** Yes, if the task has no outcome yet, since the work was done. A late failure doesn't.
@@ -21,6 +20,7 @@ SPEC.md is silent on these. Each says what the server does today.
 5. Each task gets exactly one recorded outcome, however many attempts report back.
 6. Nothing that the server has confirmed is lost, even in a crash.
 7. Whatever happens to an open process is delivered to a worker, even if other workers die holding it.
+8. An attempt that's reported before its deadline, and again within 10 seconds of each `buffer_full`, never times out.
 
 ## Other rules
 - A queue hands out what has waited longest, to the worker that has waited longest. Ties within a millisecond go by the process's name, and then the task's id.
@@ -28,6 +28,8 @@ SPEC.md is silent on these. Each says what the server does today.
 - A decision that times out, or is refused for unseen signals, leaves no event, and its process goes to the back of the queue. It's delivered again without limit.
 - An answer or a report that's past its deadline still counts if the server hasn't yet acted on that deadline.
 - A task's timeout starts when a worker takes it. Until then it waits indefinitely.
+- The 10 seconds after a `buffer_full` count from when the server refuses the report, and not from when its reply arrives. A report that gets `unavailable` or no reply may have gained no time.
+- A task whose report is still being refused is open, so a finish cancels it.
 - A poll whose reply is lost has still used up an attempt, so a task can time out without any worker having seen it.
 - A poll that has to wait gets no reply if its client has closed its sending side.
 - A signal that repeats a key gets `ok` and is dropped, whatever its name and input, even in a later run or after the finish.

@@ -64,8 +64,10 @@ An attempt that fails is retried after `retry_delay_ms`, and one that times out 
 - `task_timed_out`, if the last attempt times out
 - `task_canceled`, if its process finishes first
 
+If a report gets `buffer_full`, **send it again within 10 seconds,** and keep doing so until it fits. Once a second leaves time for a slow reply or a restart. Each such refusal moves the running attempt's deadline to 10 seconds later, unless it's already later than that. If the worker goes quiet, the attempt times out then. An attempt that has already failed or timed out gets no more time.
+
 ### Errors and limits
-An error is `{"type":"error","error":"…","message":"…"}`. Only `unseen_signals` and `unavailable` may have changed anything.
+An error is `{"type":"error","error":"…","message":"…"}`. Only `unseen_signals` and `unavailable` may have changed anything, except that `buffer_full` can put off an attempt's deadline.
 
 | `error` | Meaning |
 |-|-|
@@ -74,7 +76,7 @@ An error is `{"type":"error","error":"…","message":"…"}`. Only `unseen_signa
 | `already_started`, `finished`, `task_ended` | The name is taken, the process is over, or the task has its outcome |
 | `stale_decision`, `stale_attempt` | That decision isn't outstanding, or that attempt has already failed or timed out |
 | `unseen_signals` | A `finish` was refused, along with the other commands. The history is delivered again, with the signals |
-| `buffer_full` | A signal found 1,000 events in the buffer, or a payload would take it past 4 MiB. Send it again after the decision |
+| `buffer_full` | A signal found 1,000 events in the buffer, or a payload would take it past 4 MiB. Send a signal again after the decision, and a report within 10 seconds |
 | `too_many_tasks`, `too_many_timers` | The process would have over 1,000 open. The decision is still outstanding |
 | `unavailable` | There's no room for more open work, the disk or memory is full or failing, or there are too many connections |
 

@@ -144,7 +144,7 @@ test "an answer or a report that's past its deadline counts until the server act
 
   _ = work.assign_next(edit state, "default", now + 1h)
   report = protocol.FailTask { process: "p", task: 3, attempt: 1 }
-  expect work.fail_attempt(edit state, report, now + 2h) succeeds
+  expect work.fail_attempt(edit state, report, now + 2h) == :accepted
 }
 
 test "an outstanding decision, its buffer and its deadline survive a power failure" {

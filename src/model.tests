@@ -236,12 +236,12 @@ fn take_step(edit state: State, process: Name, step: Step, model: Model) -> Text
     :complete(ago, has_text) => {
       (task, attempt) = model.attempt(ago)
       report = protocol.CompleteTask { process, task, attempt, result: text_if(has_text) }
-      work.complete(edit state, report, now)
+      if work.complete(edit state, report, now) is :buffer_full { return "buffer_full" }
     }
     :fail_task(ago, has_text, retry) => {
       (task, attempt) = model.attempt(ago)
       report = protocol.FailTask { process, task, attempt, reason: text_if(has_text), retry }
-      work.fail_attempt(edit state, report, now)
+      if work.fail_attempt(edit state, report, now) is :buffer_full { return "buffer_full" }
     }
     :fill_buffer => if state.processes.get(process) is some(held) and held.is_outstanding() {
       state.edit_process(process, each => each.count_buffered((4 << 20) - held.buffered_bytes))

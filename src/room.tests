@@ -35,10 +35,10 @@ test "a row takes the same room at every stage, and gives it back when it ends" 
   expect Usage.of(state) == busy
   _ = work.assign_next(edit state, "q", now)
   expect Usage.of(state) == busy
-  work.fail_attempt(edit state, protocol.FailTask { process: "p", task: 3, attempt: 1 }, now)
+  _ = work.fail_attempt(edit state, protocol.FailTask { process: "p", task: 3, attempt: 1 }, now)
   expect Usage.of(state) == busy
 
-  work.complete(edit state, protocol.CompleteTask { process: "p", task: 3, attempt: 1 }, now)
+  _ = work.complete(edit state, protocol.CompleteTask { process: "p", task: 3, attempt: 1 }, now)
   timers.fire(edit state, ("p", 4), now)
   expect Usage.of(state).bytes == 133
 }

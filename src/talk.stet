@@ -73,8 +73,8 @@ fn respond(edit connection: listener.Connection, request: Request) -> Reply {
       lobby.wait_for_work(edit connection, :tasks(poll.queue), wait, () => take_task(poll.queue))
         else :empty
     }
-    :complete_task(report) => confirm((state, now) => work.complete(edit state, report, now))
-    :fail_task(report) => confirm((state, now) => work.fail_attempt(edit state, report, now))
+    :complete_task(report) => confirm_report((state, now) => work.complete(edit state, report, now))
+    :fail_task(report) => confirm_report((state, now) => work.fail_attempt(edit state, report, now))
   }
 }
 
@@ -99,6 +99,15 @@ fn take_task(queue: Name) -> Reply? {
 fn confirm(apply: pure fn(edit State, Moment) fails Refusal allowing marks.Rows) -> Reply {
   change(apply)
   :ok
+}
+
+fn confirm_report(
+  apply: pure fn(edit State, Moment) -> work.Verdict fails Refusal allowing marks.Rows,
+) -> Reply {
+  match change(apply) {
+    :accepted => :ok
+    :buffer_full => fail Refusal.buffer_full
+  }
 }
 
 // Runs `apply` on a draft of the State, and waits until its edits are on disk. If it fails, or

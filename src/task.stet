@@ -43,6 +43,12 @@ pub fn Task.begin_attempt(edit self, now: Moment) {
   @attempts += 1
 }
 
+// Gives the running attempt until `time`, unless it already has longer.
+pub fn Task.extend_to(edit self, time: Moment) {
+  :running(deadline) = @stage else panic("an attempt is running")
+  @stage = :running(max(deadline, time))
+}
+
 pub fn Task.rest(edit self, now: Moment) {
   require @has_attempts_left()
 

@@ -10,6 +10,7 @@ import ./task { Policy, Task }
 import ./values { EventId, Name }
 
 const max_open_tasks = 1_000  // for one process
+const time_to_resend = 10s    // after a report is refused with `buffer_full`
 
 pub fn schedule(edit state: State, process: Name, command: protocol.StartTask, now: Moment) {
   proved require state.is_between_decisions(process)
@@ -60,8 +61,11 @@ pub spec fn is_ready_in(state: State, queue: Name, key: Key) -> Bool {
   state.tasks.row(key) is some(task) and task.stage is :ready(_) and task.queue == queue
 }
 
+// A refusal for a full buffer is a result and not a failure, because it may have an edit to save.
+pub type Verdict = accepted | buffer_full
+
 // The first result wins, even from an attempt that has timed out, since the work has been done.
-pub fn complete(edit state: State, report: protocol.CompleteTask, now: Moment) {
+pub fn complete(edit state: State, report: protocol.CompleteTask, now: Moment) -> Verdict {
   claim if is_running(old state, (report.process, report.task), report.attempt) {
     succeeds and is_safe_until(state, (report.process, report.task), now + 10s)
   }
@@ -70,14 +74,18 @@ pub fn complete(edit state: State, report: protocol.CompleteTask, now: Moment) {
 
   protocol.CompleteTask { process, task: id, attempt, result } = report
   task = reported_task(state, (process, id), attempt)
-  state.reserve_buffer(process, result)
+  state.reserve_buffer(process, result) catch :buffer_full {
+    return put_off(edit state, (process, id), attempt, now)
+  }
+
   outcome = Event.task_completed(TaskCompleted { task: id, name: task.name, attempt, result })
   end(edit state, (process, id), outcome, now)
   proof news.arrival_is_kept(old state, state, process)
+  :accepted
 }
 
 // Only the running attempt can fail, or a late report would spoil the attempt that replaced it.
-pub fn fail_attempt(edit state: State, report: protocol.FailTask, now: Moment) {
+pub fn fail_attempt(edit state: State, report: protocol.FailTask, now: Moment) -> Verdict {
   claim if is_running(old state, (report.process, report.task), report.attempt) {
     succeeds and is_safe_until(state, (report.process, report.task), now + 10s)
   }
@@ -92,11 +100,28 @@ pub fn fail_attempt(edit state: State, report: protocol.FailTask, now: Moment) {
     task.rest(now)
     state.tasks.put((process, id), task)
   } else {
-    state.reserve_buffer(process, reason)
+    state.reserve_buffer(process, reason) catch :buffer_full {
+      return put_off(edit state, (process, id), attempt, now)
+    }
+
     outcome = Event.task_failed(TaskFailed { task: id, name: task.name, attempt, reason })
     end(edit state, (process, id), outcome, now)
     proof news.arrival_is_kept(old state, state, process)
   }
+
+  :accepted
+}
+
+// Refuses a report that doesn't fit in the buffer. That's no fault of its worker's, so if the
+// attempt is still running, it gets time for the report to be sent again.
+fn put_off(edit state: State, key: Key, attempt: Int, now: Moment) -> Verdict {
+  var task = open_task(state, key)
+  if task.is_running(attempt) {
+    task.extend_to(now + time_to_resend)
+    state.tasks.put(key, task)
+  }
+
+  :buffer_full
 }
 
 pub spec fn is_running(state: State, key: Key, attempt: Int) -> Bool {

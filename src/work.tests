@@ -121,12 +121,12 @@ test "a payload that doesn't fit in the buffer is refused until the decision end
   result = protocol.CompleteTask { process: "p", task: 2, attempt: 1, result: "x" }
   failure = protocol.FailTask { process: "p", task: 2, attempt: 1, reason: "x" }
   expect clients.signal(edit state, signal, now) fails :buffer_full
-  expect complete(edit state, result, now) fails :buffer_full
-  expect fail_attempt(edit state, failure, now) fails :buffer_full
+  expect complete(edit state, result, now) == :buffer_full
+  expect fail_attempt(edit state, failure, now) == :buffer_full
 
   decisions.withdraw(edit state, "p", now)
   _ = decisions.deliver_next(edit state, "default", now)
-  complete(edit state, result, now)
+  expect complete(edit state, result, now) == :accepted
 }
 
 // ## Attempts

@@ -327,3 +327,25 @@ test "a refused result from an attempt that has timed out gives the next one no 
     expect next_task() == "task 3 attempt 3"
   })
 }
+
+// The new deadline is still on its way to the disk when the old one falls due.
+test "attempts that are refused together, just before their deadlines, don't time out" {
+  with_server(() => {
+    take_tasks_with_full_buffer()
+    wait(1s)
+    scenarios.set_disk_fault(:slow(2s))
+    reports = [stolen_card, paid.replace(`"task":3`, `"task":4`)]
+    statuses = simulate(only: [], () => {
+      tasks.map_index(2, i => scene.status(scene.send_on("worker-{i}", reports[i])))
+    })
+
+    expect statuses == ["buffer_full", "buffer_full"]
+    scenarios.set_disk_fault(:ok)
+    wait(4s)
+    expect next_task() == "empty"
+    expect decide(2) == "ok"
+    for report in reports { expect send(report) == ok }
+
+    expect scene.outline(events_after_buffer()) == "263 task_failed a, 264 task_completed a"
+  })
+}

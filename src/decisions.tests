@@ -283,3 +283,100 @@ test "a signal that repeats a key is dropped, whatever it says, even in a later 
     expect next_decision() == "p #2: 4 started, 5 signal first"
   })
 }
+
+// ## Deliveries of more than one page
+
+// Leaves decision 1 outstanding, with its last event on a second page.
+fn deliver_two_pages() {
+  start_p()
+  scene.send_large_signals(16)
+  expect scene.signal("withdraw_consent") == "ok"
+  reply = send(scene.poll_decision)
+  expect reply.contains(`"decision":1,"run":1,"through":18`) and reply.ends_with(`"next":18}`)
+}
+
+fn decide_having_seen(seen: Int, decision: Int, commands: [Str] = []) -> Text {
+  status(send(scene.decide_request(decision, commands).trim_suffix("}") + ",\"seen\":{seen}}"))
+}
+
+test "an answer to a long delivery has to name its last event, even after a restart" {
+  with_server(() => {
+    deliver_two_pages()
+    expect scene.decide(1, [scene.finish]) == "unread_events"
+    for seen in [17, 19] {
+      expect decide_having_seen(seen, 1, [scene.finish]) == "unread_events"
+    }
+
+    expect scene.decide(1) == "unread_events"
+    power_loss()
+    scenarios.start([])
+    scene.reconnect()
+    expect scene.decide(1) == "unread_events"
+    expect send(`{"op":"status","process":"p"}`)
+      .contains(`"last_event":18,"decision":"outstanding"`)
+
+    expect decide_having_seen(18, 1, [scene.finish]) == "ok"
+    expect scene.outline(send(`{"op":"history","process":"p","from":18}`))
+      == "18 signal withdraw_consent, 19 decided, 20 finished"
+    expect scene.decide(1) == "finished"
+  })
+}
+
+test "unread events come after a stale decision, and before unseen signals" {
+  with_server(() => {
+    deliver_two_pages()
+    expect scene.signal("more") == "ok"
+    expect scene.decide(1, [scene.finish]) == "unread_events"
+    expect send(`{"op":"status","process":"p"}`).contains(`"decision":"outstanding"`)
+    expect decide_having_seen(18, 1, [scene.finish]) == "unseen_signals"
+    expect scene.decide(1) == "stale_decision"
+  })
+}
+
+test "unread events come before the limits on tasks and timers" {
+  (command, limit) =
+    each((scene.start_task("a"), "too_many_tasks"), (scene.set_timer("t", 1h), "too_many_timers"))
+  with_server(() => {
+    scene.start_p_with(List.filled(1_000, command[..]))
+    expect scene.signal("more") == "ok"
+    expect next_decision().ends_with("1003 signal more")
+    expect decide_having_seen(1_002, 2, [command]) == "unread_events"
+    expect decide_having_seen(1_003, 2, [command]) == limit
+  })
+}
+
+test "a refusal for unread events leaves the decision's deadline as it was" {
+  with_server(() => {
+    deliver_two_pages()
+    wait(20s)
+    expect scene.decide(1) == "unread_events"
+    wait(9s)
+    expect next_decision() == "empty"
+    wait(1s)
+    expect next_decision().starts_with("p #2")
+  })
+}
+
+test "a roll-over has to name the last event too, and the fresh run is then a short one" {
+  with_server(() => {
+    deliver_two_pages()
+    expect scene.decide(1, [roll_over_at_step_9]) == "unread_events"
+    expect decide_having_seen(18, 1, [roll_over_at_step_9]) == "ok"
+
+    reply = send(scene.poll_decision)
+    expect reply.contains(`"decision":2,"run":2,"through":21`) and not reply.contains(`"next"`)
+    expect decide_having_seen(20, 2) == "unread_events"
+    expect scene.decide(2) == "ok"
+  })
+}
+
+test "a delivery that has its whole run needs no `seen`, even if it's over a page's size" {
+  with_server(() => {
+    start_p()
+    scene.send_large_signals(16)
+    reply = send(scene.poll_decision)
+    expect reply.size > 256 << 10
+    expect reply.contains(`"through":17`) and not reply.contains(`"next"`)
+    expect scene.decide(1, [scene.finish]) == "ok"
+  })
+}

@@ -15,6 +15,7 @@ test "a bad request closes the connection, and the lines after it aren't run" {
     `{"op":"start","process":"\ud800"}`,
     `{"op":"start","process":"p","decision_timeout_ms":0}`,
     `{"op":"history","process":"p","from":0}`,
+    `{"op":"decide","process":"p","decision":1,"seen":0}`,
     `{"op":"poll_task","wait_ms":60001}`,
     scene.decide_request(1, [`{"type":"set_timer","name":"t","delay_ms":9223372036854775807}`]),
     scene.decide_request(1, [scene.set_timer("t", day * 3_650 + 1ms)]),

@@ -5,6 +5,7 @@ import ./news
 import ./outcomes
 import ./process { Process }
 import ./protocol { Commands }
+import ./queries
 import ./refusal { Refusal }
 import ./replay
 import ./state { State }
@@ -43,6 +44,9 @@ pub fn decide(edit state: State, request: protocol.Decide, now: Moment) -> Verdi
       and held.decision is :outstanding(_)
       and held.last_delivery == request.decision
   }
+
+  // No answer counts unless its worker has the whole run.
+  claim if succeeds and replay.is_valid(old state) { has_whole_run(old state, request) }
 
   // A signal that's waiting stops a finish, and stops nothing else.
   claim if succeeds {
@@ -97,6 +101,16 @@ pub fn decide(edit state: State, request: protocol.Decide, now: Moment) -> Verdi
 
   prove buffering.is_recorded_after(old state, state, name, answered.last_event(name))
   :accepted
+}
+
+// The worker says that it replayed through the delivery's last event, or else says nothing, and the
+// delivery itself had every event.
+spec fn has_whole_run(state: State, answer: protocol.Decide) -> Bool {
+  name = answer.process
+  match answer.seen {
+    some(id) => id == state.last_event(name)
+    none => queries.fits_in_page(state, name, state.first_event(name), state.last_event(name))
+  }
 }
 
 fn carry_out(edit state: State, name: Name, commands: Commands, now: Moment) {

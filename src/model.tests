@@ -13,6 +13,7 @@ import ./work
 
 type Few = Int where 0 <= it <= 2
 type Small = Int where 1 <= it <= 3
+type Offset = Int where -1 <= it <= 1
 type Ending = go_on | roll_over | finish
 
 // What one decision gives each of its tasks and timers. The times are in seconds.
@@ -23,8 +24,10 @@ data Answer { is_late: Bool, tasks: Few, timers: Few, settings: Settings, ending
 // A report names an attempt by how many have been handed out since, so that most reports are real.
 type Step =
   | signal(key: Few)  // 0 is no key.
+  | large_signal
   | poll_decision
-  | decide(Answer)
+  | decide(Answer)                          // Its `seen` is right.
+  | decide_unsure(Answer, offset: Offset?)  // Its `seen` is off by this much, or is left out.
   | poll_task
   | complete(ago: Few, has_text: Bool)
   | fail_task(ago: Few, has_text: Bool, retry: Bool)
@@ -32,6 +35,9 @@ type Step =
   | tick         // One second passes.
 
 const decision_timeout = 3
+
+// This is 96 KiB in JSON. So three of them fill a page, and two with all the other events don't.
+const large_input: Payload = "\u{1}".repeat(16_384)
 
 // ## The model
 
@@ -93,6 +99,13 @@ fn Model.attempt(self, ago: Few) -> (Int, Int) {
   @handed_out.get(@handed_out.size - 1 - ago) else (1, 1)
 }
 
+fn Model.seen_id(self, offset: Offset?) -> EventId? { EventId.of(@history.size + try offset) }
+
+// Whether a page is full before the run's last event.
+fn Model.has_next(self) -> Bool {
+  @history[@run_start - 1..@history.size - 1].count(event => event == "signal large") >= 3
+}
+
 fn Model.step(edit self, step: Step) -> Text {
   match step {
     :signal(key) => {
@@ -104,13 +117,20 @@ fn Model.step(edit self, step: Step) -> Text {
       @signal_count += 1
       "ok"
     }
+    :large_signal => {
+      if @is_finished() { return "finished" }
+      if @is_full { return "buffer_full" }
+      @happen("signal large")
+      "ok"
+    }
     :poll_decision => {
       if @is_finished() or @held_until is not none or @seen == @history.size { return "empty" }
       @delivery += 1
       @held_until = @now + decision_timeout
       "decision {@delivery}: {@run_start} to {@history.size}"
     }
-    :decide(answer) => @decide(answer)
+    :decide(answer) => @decide(answer, @seen_id(0))
+    :decide_unsure(answer, offset) => @decide(answer, @seen_id(offset))
     :poll_task => {
       ready = @tasks.filter(task => task.times_out_at is none and task.ready_at <= @now)
       id = ready.min_by(task => task.ready_at)?.id else return "empty"
@@ -151,10 +171,12 @@ fn Model.step(edit self, step: Step) -> Text {
   }
 }
 
-fn Model.decide(edit self, answer: Answer) -> Text {
+fn Model.decide(edit self, answer: Answer, seen: EventId?) -> Text {
   Answer { is_late, tasks, timers, settings, ending } = answer
   if @is_finished() { return "finished" }
   if is_late or @held_until is none { return "stale_decision" }
+  if seen is some(id) and id != @history.size { return "unread_events" }
+  if seen is none and @has_next() { return "unread_events" }
   if ending is :finish and @buffer.any(event => event.starts_with("signal")) {
     @release()
     return "unseen_signals"
@@ -219,16 +241,16 @@ fn take_step(edit state: State, process: Name, step: Step, model: Model) -> Text
       request = protocol.Signal { process, name, input, key: if key == 0 { none } else { name } }
       clients.signal(edit state, request, now)
     }
+    :large_signal => {
+      request = protocol.Signal { process, name: "large", input: large_input }
+      clients.signal(edit state, request, now)
+    }
     :poll_decision => {
       (_, held) = decisions.deliver_next(edit state, process, now) else return "empty"
       return "decision {held.last_delivery}: {held.first_event} to {held.last_event}"
     }
-    :decide(answer) => {
-      decision = if answer.is_late { model.delivery - 1 } else { model.delivery }
-      commands = commands_for(answer)
-      verdict = decisions.decide(edit state, protocol.Decide { process, decision, commands }, now)
-      if verdict is :unseen_signals { return "unseen_signals" }
-    }
+    :decide(answer) => return send_answer(edit state, process, answer, 0, model)
+    :decide_unsure(answer, offset) => return send_answer(edit state, process, answer, offset, model)
     :poll_task => {
       ((_, id), task) = work.assign_next(edit state, process, now) else return "empty"
       return "task {id} attempt {task.attempts}"
@@ -250,6 +272,24 @@ fn take_step(edit state: State, process: Name, step: Step, model: Model) -> Text
   }
 
   "ok"
+}
+
+fn send_answer(
+  edit state: State,
+  process: Name,
+  answer: Answer,
+  offset: Offset?,
+  model: Model,
+) -> Text {
+  request = protocol.Decide {
+    process,
+    decision: if answer.is_late { model.delivery - 1 } else { model.delivery },
+    seen: model.seen_id(offset),
+    commands: commands_for(answer),
+  }
+
+  verdict = decisions.decide(edit state, request, Moment.from_seconds(model.now))
+  if verdict is :unseen_signals { "unseen_signals" } else { "ok" }
 }
 
 fn text_if(has_text: Bool) -> Payload {
@@ -298,6 +338,7 @@ fn deadline_of(task: Task) -> Int? {
 fn in_words(event: Event) -> Text {
   match event {
     :started(started) => "started {started.run}"
+    :signal(signal) if signal.input == large_input => "signal large"
     :signal(signal) => "signal {signal.name} with {signal.input}"
     :decided => "decided"
     :task_scheduled(_) => "scheduled"
@@ -318,15 +359,18 @@ const names: List<Name> = ["p", "pp"]
 
 // A process may finish only in the second half, or most runs would be over before they got far.
 fn delay_finish(step: Step, is_early: Bool) -> Step {
-  :decide(answer) = step else return step
-  if is_early and answer.ending is :finish {
-    :decide(Answer { ..answer, ending: :go_on })
-  } else {
-    step
+  match step {
+    :decide(answer) if is_early => :decide(without_finish(answer))
+    :decide_unsure(answer, offset) if is_early => :decide_unsure(without_finish(answer), offset)
+    else => step
   }
 }
 
-test "the State agrees with the model, and no fair change breaks a rule" (steps: [Step; 200]) {
+fn without_finish(answer: Answer) -> Answer {
+  if answer.ending is :finish { Answer { ..answer, ending: :go_on } } else { answer }
+}
+
+test "the State agrees with the model, and no fair change breaks a rule" (steps: [Step; 280]) {
   var state = State {}, models = [Model {}, Model {}]
   for name in names {
     decision_timeout_ms = decision_timeout * 1_000

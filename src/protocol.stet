@@ -38,7 +38,10 @@ pub data Signal { process: Name, name: Name, input: Payload = "", key: Name? = n
 pub data History { process: Name, from: EventId = 1, through: EventId? = none }
 pub data Status { process: Name }
 pub data Poll { queue: Name = default_queue, wait_ms: WaitMs = 0 }
-pub data Decide { process: Name, decision: Int, commands: Commands = [] }
+
+// `seen` is the id of the last event that the worker replayed.
+pub data Decide { process: Name, decision: Int, seen: EventId? = none, commands: Commands = [] }
+
 pub data CompleteTask { process: Name, task: EventId, attempt: Int, result: Payload = "" }
 
 pub data FailTask {

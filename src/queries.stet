@@ -51,6 +51,8 @@ pub fn delivery(state: State, name: Name, process: Process) -> Delivery {
     and result.through == process.last_event
   claim if has_events(state, name, process.first_event, process.last_event) {
     is_page_of(state, name, process.first_event, process.last_event, result.page.value)
+      and (result.page.value.next is none)
+        == fits_in_page(state, name, process.first_event, process.last_event)
   }
 
   Delivery {
@@ -73,6 +75,9 @@ pub fn assignment(state: State, key: Key, task: Task) -> Assignment {
 // Returns the events in a range, or as many of the first ones as fill a page.
 fn page(state: State, name: Name, from: EventId, through: EventId) -> Page {
   claim if has_events(state, name, from, through) { is_page_of(state, name, from, through, result) }
+  claim if has_events(state, name, from, through) {
+    (result.next is none) == fits_in_page(state, name, from, through)
+  }
 
   spec is_whole = has_events(state, name, from, through)
   var events = List<json.RawJson>(), size = 0
@@ -80,6 +85,11 @@ fn page(state: State, name: Name, from: EventId, through: EventId) -> Page {
     invariant if events.is_empty() { size == 0 }
     invariant if is_whole {
       from + events.size <= through + 1 and are_shown(state, name, from, events)
+    }
+
+    invariant if is_whole {
+      size == size_before(state, name, from, from + events.size)
+        and fits_in_page(state, name, from, from + events.size - 1)
     }
 
     invariant if is_whole {
@@ -130,6 +140,23 @@ spec fn is_page_of(state: State, name: Name, from: Int, through: Int, found: Pag
     } else {
       last == through
     }
+}
+
+// A page of this range isn't yet full when it comes to any of its events.
+pub spec fn fits_in_page(state: State, name: Name, from: Int, through: Int) -> Bool {
+  every id: Int {
+    if from <= id <= through { size_before(state, name, from, id) < protocol.page_size }
+  }
+}
+
+// How many bytes the events from `from` take in a page, up to the event `id`.
+spec fn size_before(state: State, name: Name, from: Int, id: Int) -> Int {
+  decreases max(id - from, 0)
+
+  if id <= from { return 0 }
+  previous = EventId.of(id - 1) else return 0
+  entry = state.history.row((name, previous)) else return 0
+  size_before(state, name, from, previous) + show(previous, entry).text().size
 }
 
 spec fn are_shown(state: State, name: Name, from: Int, shown: [json.RawJson]) -> Bool {

@@ -3,7 +3,6 @@
 ## Open questions
 SPEC.md is silent on these. Each says what the server does today.
 
-- **Has a worker seen a signal on a page that it never asked for?** The server takes it that it has. So a worker that ignores `next` can finish a run of over 256 KiB without reading its last signals. The alternative is for `decide` to name the last event that was read, which every worker would have to add.
 - **What becomes of a task that's still open when its process finishes?** It gets the outcome `task_canceled`, so that it too has exactly one. Refusing to finish would trap a process whose task no worker ever takes.
 - **Do unseen signals also stop a roll-over?** No. They go to the fresh run, and so do open tasks and timers. A process with a steady stream of signals is the one that most needs to roll over.
 - **Does a late result count, from an attempt that has timed out?** Yes, if the task has no outcome yet, since the work was done. A late failure doesn't.
@@ -21,11 +20,13 @@ SPEC.md is silent on these. Each says what the server does today.
 6. Nothing that the server has confirmed is lost, even in a crash.
 7. Whatever happens to an open process is delivered to a worker, even if other workers die holding it.
 8. An attempt that's reported before its deadline, and again within 10 seconds of each `buffer_full`, never times out.
+9. No answer is accepted unless its whole run fitted in the delivery, or its worker says that it replayed through the delivery's last event.
 
 ## Other rules
 - A queue hands out what has waited longest, to the worker that has waited longest. Ties within a millisecond go by the process's name, and then the task's id.
 - Decisions and tasks wait in separate lines, even if their queues have the same name.
 - A decision that times out, or is refused for unseen signals, leaves no event, and its process goes to the back of the queue. It's delivered again without limit.
+- An answer gets `unknown_process`, `finished` or `stale_decision` before `unread_events`, and that before `unseen_signals` or a limit on tasks, timers or room.
 - An answer or a report that's past its deadline still counts if the server hasn't yet acted on that deadline.
 - A task's timeout starts when a worker takes it. Until then it waits indefinitely.
 - The 10 seconds after a `buffer_full` count from when the server refuses the report, and not from when its reply arrives. A report that gets `unavailable` or no reply may have gained no time.

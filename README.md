@@ -17,7 +17,7 @@ A request is one line of JSON, and so is its reply. A write is answered once it'
     {"type":"ok"}
     > {"op":"poll_decision"}
     {"type":"decision","process":"ann","decision":1,"run":1,"through":1,"events":[{"type":"started","id":1,"at":"…","run":1,"input":"ann@example.com"}]}
-    > {"op":"decide","process":"ann","decision":1,"commands":[{"type":"start_task","name":"welcome"}]}
+    > {"op":"decide","process":"ann","decision":1,"seen":1,"commands":[{"type":"start_task","name":"welcome"}]}
     {"type":"ok"}
     > {"op":"poll_task"}
     {"type":"task","process":"ann","task":3,"attempt":1,"name":"welcome","input":""}
@@ -35,13 +35,15 @@ A field with `=` has that default, and one with `?` may be left out. An `input`,
 | `status` | `process` | `open`, or `finished` with the `result` |
 | `history` | `process`, `from=1`, `through?` | `history` |
 | `poll_decision` | `queue="default"`, `wait_ms=0` | `decision` or `empty` |
-| `decide` | `process`, `decision`, `commands=[]` | `ok` |
+| `decide` | `process`, `decision`, `seen?`, `commands=[]` | `ok` |
 | `poll_task` | `queue="default"`, `wait_ms=0` | `task` or `empty` |
 | `complete_task` | `process`, `task`, `attempt`, `result` | `ok` |
 | `fail_task` | `process`, `task`, `attempt`, `reason`, `retry=true` | `ok` |
 
 ### Decisions
 A `decision` has the events of the process's current run. If they don't fit in one reply, it has `next`, as a `history` reply can too. Ask for `history` from there, `through` the delivery's last event, until a reply has no `next`.
+
+In the answer, `seen` is the id of the last event that the worker replayed, and has to equal `through`. It may be left out only if the delivery had no `next`. **The server takes the worker's word for it,** so take it from the last event that you really read, and don't copy `through`.
 
 Events that arrive during a decision are buffered. An accepted answer records `decided`, then an event for each command, and then the buffer. So each `decided` comes right after the last event that its worker saw. If the answer doesn't come in time, the buffer is recorded and the history is delivered again.
 
@@ -75,6 +77,7 @@ An error is `{"type":"error","error":"…","message":"…"}`. Only `unseen_signa
 | `unknown_process`, `unknown_task` | There's no such process, task or attempt |
 | `already_started`, `finished`, `task_ended` | The name is taken, the process is over, or the task has its outcome |
 | `stale_decision`, `stale_attempt` | That decision isn't outstanding, or that attempt has already failed or timed out |
+| `unread_events` | An answer's `seen` isn't the delivery's `through`, or is left out though the delivery had `next`. The decision is still outstanding, with the same deadline. Replay every page, and answer again |
 | `unseen_signals` | A `finish` was refused, along with the other commands. The history is delivered again, with the signals |
 | `buffer_full` | A signal found 1,000 events in the buffer, or a payload would take it past 4 MiB. Send a signal again after the decision, and a report within 10 seconds |
 | `too_many_tasks`, `too_many_timers` | The process would have over 1,000 open. The decision is still outstanding |
@@ -122,7 +125,7 @@ These are proved of every change too, starting from an empty store. Nothing chec
 - that requests are checked for room, how it's counted, and that it leaves enough memory for a decision to end
 - that confirmed writes survive a crash
 
-The tests compare the server with a plain model, read every field of every kind of event, simulate crashes, disk faults and races, and run the built server at its limits and through kills. Nothing checks that a worker has read all of a delivery's pages before it answers.
+The tests compare the server with a plain model, read every field of every kind of event, simulate crashes, disk faults and races, and run the built server at its limits and through kills. Nothing checks that a worker has really read the events that its `seen` covers.
 
 ## How it's built
 - **main**, **talk** and **protocol** start the server, handle a connection, and declare the messages. **lobby** keeps polls waiting in line, and **deadlines** runs what falls due.

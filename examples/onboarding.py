@@ -60,9 +60,10 @@ def next_commands(events):
 def make_decision(server):
     delivery = server.call("poll_decision", queue=QUEUE, wait_ms=100)
     if delivery["type"] == "decision":
+        events = server.events_of(delivery)
         # If this is refused, the process is delivered again, so the reply needs no handling.
         server.call("decide", process=delivery["process"], decision=delivery["decision"],
-                    commands=next_commands(server.events_of(delivery)))
+                    seen=events[-1]["id"], commands=next_commands(events))
 
 
 def do_task(server):

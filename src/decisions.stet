@@ -83,6 +83,7 @@ pub fn decide(edit state: State, request: protocol.Decide, now: Moment) -> Verdi
 
   name = request.process
   if not state.open_process(name).is_held_by(request.decision) { fail Refusal.stale_decision }
+  if has_unread_events(state, request) { fail Refusal.unread_events }
 
   if request.commands.last() is some(:finish(_)) and has_unseen_signals(state, name) {
     withdraw(edit state, name, now)
@@ -135,6 +136,17 @@ fn carry_out(edit state: State, name: Name, commands: Commands, now: Moment) {
       :finish(_) => {}  // That has to wait until the buffer has been recorded.
     }
   }
+}
+
+// A run stands still during its decision, so it has the same pages now as when it was delivered.
+fn has_unread_events(state: State, answer: protocol.Decide) -> Bool {
+  claim if replay.is_valid(state) and state.is_held(answer.process) {
+    result == not has_whole_run(state, answer)
+  }
+
+  process = state.process(answer.process)
+  if answer.seen is some(id) { return id != process.last_event }
+  queries.delivery(state, answer.process, process).page.value.next is not none
 }
 
 fn has_unseen_signals(state: State, name: Name) -> Bool {

@@ -5,6 +5,7 @@ pub table Refusal | message: Str {
   finished        | "the process has finished"
   unseen_signals  | "signals arrived during the decision, so it will be delivered again"
   stale_decision  | "this decision isn't outstanding"
+  unread_events   | "replay every page, then answer again with `seen` set to the last event's id"
   buffer_full     | "too much is waiting for a decision to end, so try again later"
   too_many_timers | "the process would have too many open timers"
   too_many_tasks  | "the process would have too many open tasks"

@@ -3,10 +3,22 @@
 import subprocess
 import sys
 
-from support.harness import EXAMPLES, PORT, running
+from support.harness import EXAMPLES, PORT, connect, expect, running
+from onboarding import QUEUE, make_decision
+
+
+def check_long_run():
+    client = connect()
+    expect(client.call("start", process="p", queue=QUEUE), "ok")
+    for _ in range(40):  # That's three pages.
+        expect(client.call("signal", process="p", name="doc", input="x" * 16384), "ok")
+    make_decision(client)
+    assert client.call("status", process="p")["open_tasks"] == 1
+
 
 with running():
     command = [sys.executable, EXAMPLES / "onboarding.py", str(PORT)]
     output = subprocess.run(command, check=True, capture_output=True, text=True, timeout=60).stdout
+    check_long_run()
 
 assert output == "create_account for Ann\nsend_reminder for Ann\nAnn is on board\n", output

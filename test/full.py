@@ -35,8 +35,8 @@ def hold(client, process):
     expect(client.call("poll_decision", queue=process), "decision")
 
 
-def decide(client, process, commands, decision=1):
-    return client.call("decide", process=process, decision=decision, commands=commands)
+def decide(client, process, commands, decision=1, **fields):
+    return client.call("decide", process=process, decision=decision, commands=commands, **fields)
 
 
 def hold_p_with_full_buffer():
@@ -50,8 +50,9 @@ def hold_p_with_full_buffer():
 
 def finish_p(client):
     delivery = expect(client.call("poll_decision", queue="p"), "decision")
-    assert [event["type"] for event in client.events_of(delivery)].count("signal") == BUFFERED
-    expect(decide(client, "p", [FINISH], delivery["decision"]), "ok")
+    events = client.events_of(delivery)
+    assert [event["type"] for event in events].count("signal") == BUFFERED
+    expect(decide(client, "p", [FINISH], delivery["decision"], seen=events[-1]["id"]), "ok")
 
 
 def check_full_of_processes(name):
@@ -94,12 +95,14 @@ def check_full_of(command, name):
         client = connect()
         expect(decide(client, "p", [FINISH]), "unseen_signals")
         expect(decide(client, refused, commands), "unavailable")
+        expect(decide(client, refused, commands, seen=2), "unread_events")
         finish_p(client)
 
         expect(decide(client, fillers[-1], commands[1:] + [FINISH]), "ok")
         expect(client.call("signal", process=fillers[0], name="stop"), "ok")
-        expect(client.call("poll_decision", queue=fillers[0]), "decision")
-        expect(decide(client, fillers[0], [FINISH], decision=2), "ok")
+        delivery = expect(client.call("poll_decision", queue=fillers[0]), "decision")
+        seen = client.events_of(delivery)[-1]["id"]
+        expect(decide(client, fillers[0], [FINISH], decision=2, seen=seen), "ok")
         expect(decide(client, refused, commands), "ok")
 
 

@@ -18,7 +18,8 @@ def poll_decision(client):
 
 
 def decide(client, delivery, commands):
-    return client.call("decide", process=NAME, decision=delivery["decision"], commands=commands)
+    return client.call("decide", process=NAME, decision=delivery["decision"],
+                       seen=delivery["through"], commands=commands)
 
 
 def send_large_signals(count):
@@ -63,6 +64,7 @@ def fill_buffer(client):
 def check_fullest_buffer():
     client = connect()
     delivery = fill_buffer(client)
+    expect(client.call("decide", process=NAME, decision=delivery["decision"]), "unread_events")
     began = time.monotonic()
     expect(decide(client, delivery, [{"type": "finish"}]), "unseen_signals")
     print(f"recorded the buffer in {time.monotonic() - began:.2f} s")

@@ -377,6 +377,30 @@ test "a delivery that has its whole run needs no `seen`, even if it's over a pag
     reply = send(scene.poll_decision)
     expect reply.size > 256 << 10
     expect reply.contains(`"through":17`) and not reply.contains(`"next"`)
+    if each(true, false) { scene.reconnect() }
     expect scene.decide(1, [scene.finish]) == "ok"
+  })
+}
+
+test "a short delivery of another process doesn't excuse a long one's `seen`" {
+  with_server(() => {
+    deliver_two_pages()
+    expect send(`{"op":"start","process":"q"}`) == ok
+    for _ in 0..17 {
+      expect send(`{"op":"signal","process":"q","name":"s"}`) == ok
+    }
+
+    expect send(scene.poll_decision).contains(`"process":"q","decision":1,"run":1,"through":18`)
+    expect scene.decide(1) == "unread_events"
+  })
+}
+
+test "an answer is judged by its own delivery, and not by an earlier one on its connection" {
+  (signals, verdict) = each((1, "ok"), (17, "unread_events"))
+  with_server(() => {
+    scene.start_p_with([])
+    scene.send_large_signals(signals)
+    expect status(send_on("poller", scene.poll_decision)) == "decision"
+    expect scene.decide(2) == verdict
   })
 }

@@ -16,7 +16,7 @@ import ./queries
 import ./refusal { Refusal }
 import ./room
 import ./state { database, State }
-import ./values { Name }
+import ./values { EventId, Name }
 import ./work
 
 pub const options: listener.Options = listener.Options {
@@ -28,14 +28,17 @@ pub const options: listener.Options = listener.Options {
 }
 
 pub fn handle_connection(edit connection: listener.Connection) {
+  var last_whole: WholeDelivery? = none
   loop {
     connection.mark_idle()  // A shutdown doesn't wait for a connection that is between requests.
     line = connection.read_line(protocol.max_request_size)
 
     // The client may be speaking another protocol, so its later lines mustn't run as requests.
-    request = json.decode_strict<Request>(line) catch e {
+    var request = json.decode_strict<Request>(line) catch e {
       return connection.send(as_line(error_reply("bad_request", "{e}")))
     }
+
+    if edit request is :decide(answer) { fill_in_seen(edit answer, last_whole) }
 
     reply = respond(edit connection, request) catch e {
       match e {
@@ -45,7 +48,25 @@ pub fn handle_connection(edit connection: listener.Connection) {
       }
     }
 
+    if reply is :decision(delivery) { last_whole = WholeDelivery.of(delivery) }
     connection.send(as_line(reply))
+  }
+}
+
+// A delivery that had no `next`.
+data WholeDelivery { process: Name, decision: Int, through: EventId }
+
+fn WholeDelivery.of(delivery: protocol.Delivery) -> WholeDelivery? {
+  protocol.Delivery { process, decision, through, page, .. } = delivery
+  if page.value.next is none { WholeDelivery { process, decision, through } } else { none }
+}
+
+// This is only for speed. Without `seen`, `decide` has to build the delivery again while other
+// writers wait, just to learn whether it had `next`.
+fn fill_in_seen(edit answer: protocol.Decide, sent: WholeDelivery?) {
+  whole = sent else return
+  if answer.seen is none and answer.process == whole.process and answer.decision == whole.decision {
+    answer.seen = whole.through
   }
 }
 

@@ -111,14 +111,18 @@ These are proved of every change too, starting from an empty store. Nothing chec
 - An accepted signal is recorded or buffered once, with the name and input that were sent, unless its key is already on record. Then it changes nothing.
 - A timer that fires is removed, and its `timer_fired` is recorded or buffered once.
 - A poll that looks in a queue gets one of that queue's processes whenever one is due, or one of its tasks whenever one is ready. It never gets a task that's running or waiting for a retry, and its attempt has the next number.
+- A report from a running attempt either ends that attempt or leaves its deadline at least 10 seconds away, even if it gets `buffer_full`. No step of a task brings a running attempt's deadline closer.
 - Each delivery has the next number, and only an answer with the outstanding one is accepted.
+- An answer is accepted only if its `seen` is the delivery's `through`, or it has none and the run fits in a page. A delivery has no `next` exactly when its run fits.
 - `unseen_signals` is given only to a finish, and only when a signal is buffered. That refusal and a timeout record nothing but the buffer.
 - The check for room passes nothing that would take open work past its room, and refuses nothing that takes no more.
 - A page of a delivery has the first of its events, in order, and none past `through`. If it leaves some out, `next` is the first of those. So it is with each `history` page that asks for the rest.
 
 **Where the proofs stop.** They don't show that anything ever happens, and a server that refused everything would keep the rules about every change. So these are only tested:
 - that valid requests are accepted, with the defaults and limits above
-- that deadlines are acted on in time, so that timers fire, tasks are retried and a lost decision is delivered again
+- that deadlines are acted on in time and never early, so that timers fire, tasks are retried and a lost decision is delivered again
+- that a report that's refused with `buffer_full` gains no more than its 10 seconds, and changes nothing else
+- the order of errors, and a shortcut by which a connection fills in a missing `seen` if it has just delivered that decision's whole run
 - that a waiting poll is woken, and the order of queues
 - that commands are carried out, which report becomes a task's outcome, each event's time, and the fields of events other than `signal` and `timer_fired`
 - reading requests and writing replies, including each event's JSON

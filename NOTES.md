@@ -1,7 +1,7 @@
 # Notes
 
 ## Open questions
-None.
+- **Should open work get less room, so that the largest answer always fits in memory?** It keeps the sizes in README.md. With that room full and the store's caches warm, an answer that records the fullest buffer sometimes has its connection reset, and has to be sent again. So slow/warm.py fails about one run in three, and twice the memory doesn't rule it out. The alternative is less room or a smaller buffer, which refuses work that's taken today.
 
 ## Rules that must always hold
 1. Only one worker at a time holds a process's decision, and only that worker's commands count.

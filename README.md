@@ -87,7 +87,7 @@ After `unavailable` or no reply, send the request again. No write is done twice,
 
 A name or a key has 1 to 200 bytes, a payload up to 16 KiB, a line up to 1 MiB, and a decision up to 1,000 commands. A poll may wait for a minute, and a delay or a timeout may be 3,650 days. A connection that's idle for five minutes is closed. There may be one connection for each 2 MB of memory, and a waiting poll holds one.
 
-Open processes, tasks and timers have room of half the memory less 80 MB, or an eighth of it if that's more. With names of 20 bytes, each counts as about 250 bytes. A `start` is refused once a third of that room is taken, so that the processes already open can go on: about 70,000 of them at 256 MB. A decision whose tasks and timers wouldn't fit in the rest is refused, and is still outstanding. Polls, signals, reports and finishes need none of that room.
+Open processes, tasks and timers have room of half the memory less 80 MB, or an eighth of it if that's more. With names of 20 bytes, each counts as about 250 bytes. A `start` is refused once a third of that room is taken, so that the processes already open can go on: about 70,000 of them at 256 MB. A decision whose tasks and timers wouldn't fit in the rest is refused, and is still outstanding. Polls, signals, reports and finishes need none of that room. When it's full, an answer that has to record a full buffer can still run out of memory. It then gets no reply, so send it again.
 
 ## What's proved
 The proofs assume that the store library works as documented. They rely on checks at run time that each new row's key is unused, and that a row is there when the code expects it. If one of those fails, its change saves nothing.
@@ -126,7 +126,7 @@ These are proved of every change too, starting from an empty store. Nothing chec
 - that a waiting poll is woken, and the order of queues
 - that commands are carried out, which report becomes a task's outcome, each event's time, and the fields of events other than `signal` and `timer_fired`
 - reading requests and writing replies, including each event's JSON
-- that requests are checked for room, how it's counted, and that it leaves enough memory for a decision to end
+- that requests are checked for room, how it's counted, and that it leaves enough memory for a decision to end. With the fullest buffer and warm caches, it doesn't always on the first try (NOTES.md)
 - that confirmed writes survive a crash
 
 The tests compare the server with a plain model, read every field of every kind of event, simulate crashes, disk faults and races, and run the built server at its limits and through kills. Nothing checks that a worker has really read the events that its `seen` covers.

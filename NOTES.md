@@ -1,37 +1,42 @@
 # Notes
 
 ## Open questions
-- **Should open work get less room, so that the largest answer always fits in memory?** It keeps the sizes in README.md. With that room full and the store's caches warm, an answer that records the fullest buffer sometimes has its connection reset, and has to be sent again. So slow/warm.py fails about one run in three, and twice the memory doesn't rule it out. The alternative is less room or a smaller buffer, which refuses work that's taken today.
+None.
 
 ## Rules that must always hold
 1. Only one worker at a time holds a process's decision, and only that worker's commands count.
 2. What a history has recorded never changes.
 3. Replaying a history shows each decision exactly the events that its worker saw.
 4. A process never finishes with a signal that it hasn't seen.
-5. Each task gets exactly one recorded outcome, however many attempts report back.
+5. Each task gets exactly one recorded outcome, however many attempts report back, and a worker is shown it unless the process finishes first.
 6. Nothing that the server has confirmed is lost, even in a crash.
 7. Whatever happens to an open process is delivered to a worker, even if other workers die holding it.
 8. An attempt that's reported before its deadline, and again within 10 seconds of each `buffer_full`, never times out.
 9. No answer is accepted unless its whole run fitted in the delivery, or its worker says that it replayed through the delivery's last event.
+10. Once a cancel is accepted, no new attempt at that task is handed out, and a timer that hadn't yet fired never does.
+11. An attempt whose heartbeats each arrive in time doesn't time out before its `timeout_ms`.
+12. On a full server, the largest answer may get no reply, but it's accepted within ten tries, a second apart, and recorded once.
 
 ## Other rules
 - A task that's still open when its process finishes gets the outcome `task_canceled`, even if its report is being refused with `buffer_full`.
 - Unseen signals don't stop a roll-over. They go to the fresh run, and so do open tasks and timers.
 - A late result counts, from an attempt that has timed out, if the task has no outcome yet. A late failure doesn't.
 - A finished process's name can't be used again, and nothing removes an old history.
-- Open work stays in memory, and the server takes only what fits in a share of it (README.md has the sizes). All callers share that, and if long timers fill it, no new task starts until some fire or `STET_MEMORY` is raised.
+- Open work stays in memory, and the server takes only what fits in a share of it (README.md has the sizes). All callers share that, and if long timers fill it, no new task starts until some fire or are canceled, or `STET_MEMORY` is raised.
 - Only a worker can end a process. If the worker that holds it dies, it waits out its `decision_timeout_ms`, however long that is.
 - Anyone who can reach the address may connect. There's no sign-in and no TLS.
 - A queue hands out what has waited longest, to the worker that has waited longest. Ties within a millisecond go by the process's name, and then the task's id.
 - Decisions and tasks wait in separate lines, even if their queues have the same name.
 - A decision that times out, or is refused for unseen signals, leaves no event, and its process goes to the back of the queue. It's delivered again without limit.
-- An answer gets `unknown_process`, `finished` or `stale_decision` before `unread_events`, and that before `unseen_signals` or a limit on tasks, timers or room.
-- An answer or a report that's past its deadline still counts if the server hasn't yet acted on that deadline.
+- An answer gets `unknown_process`, `finished` or `stale_decision` before `unread_events`, and that before `unseen_signals`. Next comes the first command that has an unknown id or passes the limit on tasks or timers, and last the limit on room.
+- A canceled task counts toward its process's limit until its outcome, so it makes no place for a `start_task` in the same answer. A canceled timer makes one at once.
+- A cancel treats an attempt as running, and a timer as not yet fired, until the server has acted on its deadline.
+- An answer, a report or a heartbeat that's past its deadline still counts if the server hasn't yet acted on that deadline.
 - A task's timeout starts when a worker takes it. Until then it waits indefinitely.
-- The 10 seconds after a `buffer_full` count from when the server refuses the report, and not from when its reply arrives. A report that gets `unavailable` or no reply may have gained no time.
+- The 10 seconds after a `buffer_full` count from when the server refuses the report, and not from when its reply arrives. A heartbeat's time counts in the same way. A report or a heartbeat that gets `unavailable` or no reply may have gained no time.
 - A poll whose reply is lost has still used up an attempt, so a task can time out without any worker having seen it.
 - A poll that has to wait gets no reply if its client has closed its sending side.
 - A signal that repeats a key gets `ok` and is dropped, whatever its name and input, even in a later run or after the finish.
 - A task that's started in the decision that finishes its process is canceled before any worker gets it.
 - A buffered task outcome or timer doesn't stop a finish. It's recorded, and no decision sees it.
-- Deadlines and event times follow the machine's clock, and time passes while the server is down. Timers that fall due together may fire in any order, and just after a restart a new signal may be recorded before a timer that's overdue.
+- Deadlines and event times follow the machine's clock, and time passes while the server is down, even for a heartbeat's timeout. Timers that fall due together may fire in any order, and just after a restart a new signal may be recorded before a timer that's overdue.

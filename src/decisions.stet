@@ -132,6 +132,7 @@ fn carry_out(edit state: State, name: Name, commands: Commands, now: Moment) {
     match command {
       :start_task(task) => work.schedule(edit state, name, task, now)
       :set_timer(timer) => timers.set(edit state, name, timer, now)
+      :cancel_timer(cancel) => timers.cancel(edit state, name, cancel.timer, now)
       :roll_over(next) => roll_over(edit state, name, next.input, now)
       :finish(_) => {}  // That has to wait until the buffer has been recorded.
     }

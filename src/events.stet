@@ -13,6 +13,7 @@ pub type Event =
   | task_canceled(TaskCanceled)  // Its process finished first.
   | timer_set(TimerSet)
   | timer_fired(TimerFired)
+  | timer_canceled(TimerCanceled)
   | rolled_over  // The next event starts a fresh run.
   | finished(Finished)
 
@@ -31,6 +32,7 @@ pub data TaskCanceled is Json { task: EventId, name: Name }
 // A timer's id is that of the event that set it.
 pub data TimerSet is Json { name: Name, delay_ms: DelayMs }
 pub data TimerFired is Json { timer: EventId, name: Name }
+pub data TimerCanceled is Json { timer: EventId, name: Name }
 
 pub data Finished is Json { result: Payload }
 

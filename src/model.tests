@@ -21,6 +21,9 @@ data Settings { timeout: Small, max_attempts: Small, retry_delay: Small, timer_d
 
 data Answer { is_late: Bool, tasks: Few, timers: Few, settings: Settings, ending: Ending }
 
+// This names one of the latest timers, which may be the answer's own.
+type Cancel = timer(ago: Few)
+
 // A report names an attempt by how many have been handed out since, so that most reports are real.
 type Step =
   | signal(key: Few)  // 0 is no key.
@@ -28,6 +31,8 @@ type Step =
   | poll_decision
   | decide(Answer)                          // Its `seen` is right.
   | decide_unsure(Answer, offset: Offset?)  // Its `seen` is off by this much, or is left out.
+  | decide_canceling(Answer, [Cancel; 3])
+  | decide_guessing(Answer, Cancel)  // Its id is one of the latest events', whatever that is.
   | poll_task
   | complete(ago: Few, has_text: Bool)
   | fail_task(ago: Few, has_text: Bool, retry: Bool)
@@ -99,6 +104,37 @@ fn Model.attempt(self, ago: Few) -> (Int, Int) {
   @handed_out.get(@handed_out.size - 1 - ago) else (1, 1)
 }
 
+// Returns the ids that this kind of event will have once an answer has started its work.
+fn Model.ids_of(self, event: Str, answer: Answer) -> List<EventId> {
+  var events = @history + ["decided"]
+  events.grow_by(answer.tasks, "scheduled")
+  events.grow_by(answer.timers, "set")
+
+  var ids = List<EventId>()
+  for index, each in events {
+    if each == event { ids.push(index + 1) }
+  }
+
+  ids
+}
+
+fn Model.aim(self, answer: Answer, cancels: [Cancel]) -> List<Command> {
+  cancels.filter_map(cancel => match cancel {
+    :timer(ago) => cancel.of(try @ids_of("set", answer).reversed().get(ago))
+  })
+}
+
+fn Model.guess(self, cancel: Cancel) -> List<Command> {
+  :timer(ago) = cancel
+  [cancel.of(max(@history.size - ago, 1))]
+}
+
+fn Cancel.of(self, id: EventId) -> Command {
+  match self {
+    :timer(_) => :cancel_timer(protocol.CancelTimer { timer: id })
+  }
+}
+
 fn Model.seen_id(self, offset: Offset?) -> EventId? { EventId.of(@history.size + try offset) }
 
 // Whether a page is full before the run's last event.
@@ -131,6 +167,8 @@ fn Model.step(edit self, step: Step) -> Text {
     }
     :decide(answer) => @decide(answer, @seen_id(0))
     :decide_unsure(answer, offset) => @decide(answer, @seen_id(offset))
+    :decide_canceling(answer, cancels) => @decide(answer, @seen_id(0), @aim(answer, cancels))
+    :decide_guessing(answer, cancel) => @decide(answer, @seen_id(0), @guess(cancel))
     :poll_task => {
       ready = @tasks.filter(task => task.times_out_at is none and task.ready_at <= @now)
       id = ready.min_by(task => task.ready_at)?.id else return "empty"
@@ -171,7 +209,7 @@ fn Model.step(edit self, step: Step) -> Text {
   }
 }
 
-fn Model.decide(edit self, answer: Answer, seen: EventId?) -> Text {
+fn Model.decide(edit self, answer: Answer, seen: EventId?, cancels: [Command] = []) -> Text {
   Answer { is_late, tasks, timers, settings, ending } = answer
   if @is_finished() { return "finished" }
   if is_late or @held_until is none { return "stale_decision" }
@@ -180,6 +218,12 @@ fn Model.decide(edit self, answer: Answer, seen: EventId?) -> Text {
   if ending is :finish and @buffer.any(event => event.starts_with("signal")) {
     @release()
     return "unseen_signals"
+  }
+
+  for cancel in cancels {
+    if cancel is :cancel_timer(named) and not @ids_of("set", answer).has(named.timer) {
+      return "unknown_timer"
+    }
   }
 
   @history.push("decided")
@@ -191,6 +235,10 @@ fn Model.decide(edit self, answer: Answer, seen: EventId?) -> Text {
   for _ in 0..timers {
     @history.push("set")
     @timers.push((@history.size, @now + settings.timer_delay))
+  }
+
+  for cancel in cancels {
+    if cancel is :cancel_timer(named) { @cancel_timer(named.timer) }
   }
 
   @seen = @history.size
@@ -211,6 +259,12 @@ fn Model.decide(edit self, answer: Answer, seen: EventId?) -> Text {
   "ok"
 }
 
+fn Model.cancel_timer(edit self, id: Int) {
+  if not @timers.any(timer => timer.0 == id) { return }
+  @timers.retain(timer => timer.0 != id)
+  @history.push("unset {id}")
+}
+
 fn Model.tick(edit self) {
   @now += 1
   if @held_until == @now { @release() }
@@ -227,6 +281,8 @@ fn Model.tick(edit self) {
   }
 
   for (id, _) in @timers.filter(timer => timer.1 == @now) { @happen("fired {id}") }
+
+  @timers.retain(timer => timer.1 > @now)
 }
 
 // ## The real thing
@@ -251,6 +307,12 @@ fn take_step(edit state: State, process: Name, step: Step, model: Model) -> Text
     }
     :decide(answer) => return send_answer(edit state, process, answer, 0, model)
     :decide_unsure(answer, offset) => return send_answer(edit state, process, answer, offset, model)
+    :decide_canceling(answer, cancels) => {
+      return send_answer(edit state, process, answer, 0, model, model.aim(answer, cancels))
+    }
+    :decide_guessing(answer, cancel) => {
+      return send_answer(edit state, process, answer, 0, model, model.guess(cancel))
+    }
     :poll_task => {
       ((_, id), task) = work.assign_next(edit state, process, now) else return "empty"
       return "task {id} attempt {task.attempts}"
@@ -280,12 +342,13 @@ fn send_answer(
   answer: Answer,
   offset: Offset?,
   model: Model,
+  cancels: [Command] = [],
 ) -> Text {
   request = protocol.Decide {
     process,
     decision: if answer.is_late { model.delivery - 1 } else { model.delivery },
     seen: model.seen_id(offset),
-    commands: commands_for(answer),
+    commands: commands_for(answer, cancels),
   }
 
   verdict = decisions.decide(edit state, request, Moment.from_seconds(model.now))
@@ -296,7 +359,7 @@ fn text_if(has_text: Bool) -> Payload {
   if has_text { "x" } else { "" }
 }
 
-fn commands_for(answer: Answer) -> List<Command> {
+fn commands_for(answer: Answer, cancels: [Command]) -> List<Command> {
   Settings { timeout, max_attempts, retry_delay, timer_delay } = answer.settings
   task = protocol.StartTask {
     name: "a",
@@ -308,6 +371,7 @@ fn commands_for(answer: Answer) -> List<Command> {
   timer = protocol.SetTimer { name: "t", delay_ms: timer_delay * 1_000 }
   var commands = List.filled(answer.tasks, Command.start_task(task))
   commands.grow_by(answer.timers, :set_timer(timer))
+  commands.extend(cancels)
   match answer.ending {
     :go_on => {}
     :roll_over => commands.push(:roll_over(protocol.RollOver {}))
@@ -348,6 +412,7 @@ fn in_words(event: Event) -> Text {
     :task_canceled(outcome) => "canceled {outcome.task}"
     :timer_set(_) => "set"
     :timer_fired(fired) => "fired {fired.timer}"
+    :timer_canceled(canceled) => "unset {canceled.timer}"
     :rolled_over => "rolled over"
     :finished(_) => "finished"
   }
@@ -359,9 +424,12 @@ const names: List<Name> = ["p", "pp"]
 
 // A process may finish only in the second half, or most runs would be over before they got far.
 fn delay_finish(step: Step, is_early: Bool) -> Step {
+  if not is_early { return step }
   match step {
-    :decide(answer) if is_early => :decide(without_finish(answer))
-    :decide_unsure(answer, offset) if is_early => :decide_unsure(without_finish(answer), offset)
+    :decide(answer) => :decide(without_finish(answer))
+    :decide_unsure(answer, offset) => :decide_unsure(without_finish(answer), offset)
+    :decide_canceling(answer, cancels) => :decide_canceling(without_finish(answer), cancels)
+    :decide_guessing(answer, cancel) => :decide_guessing(without_finish(answer), cancel)
     else => step
   }
 }

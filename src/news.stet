@@ -11,6 +11,7 @@ spec fn is_news(event: Event) -> Bool {
   event is not :decided
     | :task_scheduled(_)
     | :timer_set(_)
+    | :timer_canceled(_)
     | :rolled_over
     | :task_canceled(_)
     | :finished(_)

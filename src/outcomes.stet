@@ -65,6 +65,7 @@ pub spec fn ended_task(event: Event) -> EventId? {
       | :task_scheduled(_)
       | :timer_set(_)
       | :timer_fired(_)
+      | :timer_canceled(_)
       | :rolled_over
       | :finished(_) => none
   }

@@ -57,6 +57,7 @@ pub data FailTask {
 pub type Command =
   | start_task(StartTask)
   | set_timer(SetTimer)
+  | cancel_timer(CancelTimer)
   | finish(Finish)
   | roll_over(RollOver)
 
@@ -72,6 +73,7 @@ pub data StartTask {
 }
 
 pub data SetTimer { name: Name, delay_ms: DelayMs }
+pub data CancelTimer { timer: EventId }
 pub data Finish { result: Payload = "" }
 pub data RollOver { input: Payload = "" }
 

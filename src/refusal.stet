@@ -10,6 +10,7 @@ pub table Refusal | message: Str {
   too_many_timers | "the process would have too many open timers"
   too_many_tasks  | "the process would have too many open tasks"
   unknown_task    | "there's no such task, or no such attempt at it"
+  unknown_timer   | "there's no such timer"
   task_ended      | "the task already has an outcome"
   stale_attempt   | "this attempt has already failed or timed out"
   unavailable     | "the server has no room for more open work, so try again later"

@@ -21,6 +21,13 @@ pub fn send(request: Str) -> Text { send_on("client", request) }
 // Call this after the server may have restarted, so that `send` uses a new connection.
 pub fn reconnect() { scenarios.close("client") }
 
+// Kills the server or cuts its power, and starts it again. The test runs once for each.
+pub fn crash() {
+  if each(true, false) { scenarios.kill() } else { scenarios.power_loss() }
+  scenarios.start([])
+  reconnect()
+}
+
 // Returns "ok", or whatever else the reply's type is. For an error, returns the error's name.
 pub fn status(reply: Str) -> Text {
   if reply.is_empty() { return "no reply" }
@@ -42,6 +49,18 @@ fn outline_event(event: json.Node) -> Text {
 
 // Most tests have one process, which is called "p".
 pub fn history_of_p() -> Text { outline(send(`{"op":"history","process":"p"}`)) }
+
+// Returns its events in short, from this id on.
+pub fn events_from(id: Int) -> Text {
+  outline(send(json.object().put("op", "history").put("process", "p").put("from", id).finish()))
+}
+
+// Returns its status in short, as in "event 5, idle, 1 tasks, 0 timers".
+pub fn status_of_p() -> Text {
+  open = json.parse(send(`{"op":"status","process":"p"}`))
+  counts = "{open.at("open_tasks").int()} tasks, {open.at("open_timers").int()} timers"
+  "event {open.at("last_event").int()}, {open.at("decision").text()}, {counts}"
+}
 
 pub fn start_p() { expect send(`{"op":"start","process":"p"}`) == ok }
 
@@ -77,6 +96,10 @@ pub fn set_timer(name: Str, delay: Duration) -> Text {
   json.object().put("type", "set_timer").put("name", name).put("delay_ms", delay.ms()).finish()
 }
 
+pub fn cancel_timer(id: Int) -> Text {
+  json.object().put("type", "cancel_timer").put("timer", id).finish()
+}
+
 pub fn decide_request(decision: Int, commands: [Str]) -> Text {
   list = commands.join(",")
   `{"op":"decide","process":"p","decision":` + "{decision}" + `,"commands":[` + list + "]}"
@@ -91,6 +114,13 @@ pub fn start_p_with(commands: [Str]) {
   start_p()
   expect next_decision() == "p #1: 1 started"
   expect decide(1, commands) == "ok"
+}
+
+// Leaves decision 2 outstanding, with "charge" as task 3 and "remind" as timer 4, due in 5 seconds.
+pub fn hold_charge_and_remind() {
+  start_p_with([start_task("charge"), set_timer("remind", 5s)])
+  expect signal("go") == "ok"
+  expect next_decision().ends_with("3 task_scheduled charge, 4 timer_set remind, 5 signal go")
 }
 
 // Polls for a task, and returns it in short, as in "task 3 attempt 1".

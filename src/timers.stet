@@ -1,10 +1,10 @@
-// Sets timers, and fires them.
-import ./events { TimerFired, TimerSet }
+// Sets timers, and fires or cancels them.
+import ./events { TimerCanceled, TimerFired, TimerSet }
 import ./outcomes
 import ./protocol
 import ./refusal { Refusal }
 import ./state { Key, State, Timer }
-import ./values { Name }
+import ./values { EventId, Name }
 
 const max_open_timers = 1_000  // for one process
 
@@ -36,6 +36,19 @@ pub fn fire(edit state: State, key: Key, now: Moment) {
 
   (process, id) = key
   state.add_news(process, :timer_fired(TimerFired { timer: id, name: timer.name }), now)
+}
+
+// Does nothing to a timer that has already fired or been canceled.
+pub fn cancel(edit state: State, process: Name, id: EventId, now: Moment) {
+  proved require state.is_between_decisions(process)
+
+  timer = state.timers.get((process, id)) else {
+    if state.history.get((process, id))?.event is some(:timer_set(_)) { return }
+    fail Refusal.unknown_timer
+  }
+
+  state.timers.remove((process, id))
+  _ = state.record(process, :timer_canceled(TimerCanceled { timer: id, name: timer.name }), now)
 }
 
 pub fn drop_all(edit state: State, process: Name) {

@@ -1,5 +1,6 @@
 import server/scenarios { day, move_clock, power_loss, wait }
-import ./scene { decide, history_of_p, next_decision, set_timer, start_p_with, with_server }
+import ./scene { cancel_timer, decide, events_from, history_of_p, next_decision, set_timer }
+import ./scene { start_p_with, status_of_p, with_server }
 
 with scenarios
 
@@ -52,5 +53,55 @@ test "a decision that would set too many timers changes nothing, and can be answ
     expect decide(2, [timer, timer]) == "too_many_timers"
     expect decide(2, [timer]) == "ok"
     expect history_of_p().ends_with("1002 signal more, 1003 decided, 1004 timer_set t")
+  })
+}
+
+// ## Canceling
+
+test "a canceled timer is recorded once, makes no decision due, and never fires" {
+  with_server(() => {
+    scene.hold_charge_and_remind()
+    expect decide(2, [cancel_timer(4), cancel_timer(4)]) == "ok"
+    scene.crash()
+    wait(6s)
+    expect status_of_p() == "event 7, idle, 1 tasks, 0 timers"
+    expect events_from(6) == "6 decided, 7 timer_canceled remind"
+  })
+}
+
+test "a timer can be canceled from a later run, or in the answer that sets it" {
+  with_server(() => {
+    start_p_with([set_timer("old", 5s), `{"type":"roll_over"}`])
+    expect next_decision() == "p #2: 5 started"
+    expect decide(2, [set_timer("new", 0s), cancel_timer(7), cancel_timer(3)]) == "ok"
+    wait(6s)
+    expect events_from(6)
+      == "6 decided, 7 timer_set new, 8 timer_canceled new, 9 timer_canceled old"
+  })
+}
+
+test "an id that isn't yet one of this process's timers refuses the whole answer" {
+  with_server(() => {
+    scene.hold_charge_and_remind()
+    for id in [1, 3, 5, 6, 7, 8, Int.max_value()] {
+      expect decide(2, [cancel_timer(4), cancel_timer(id), set_timer("t", 1s)]) == "unknown_timer"
+    }
+
+    expect status_of_p() == "event 5, outstanding, 1 tasks, 1 timers"
+  })
+}
+
+test "a canceled timer makes a place for the commands after it, and not those before" {
+  with_server(() => {
+    timer = set_timer("t", day)
+    start_p_with(List.filled(1_000, timer[..]))
+    expect scene.signal("visit") == "ok"
+    expect next_decision().ends_with("1003 signal visit")
+
+    expect decide(2, [timer, cancel_timer(3)]) == "too_many_timers"
+    expect decide(2, [timer, cancel_timer(2)]) == "too_many_timers"
+    expect decide(2, [cancel_timer(2), timer]) == "unknown_timer"
+    expect decide(2, [cancel_timer(3), timer]) == "ok"
+    expect status_of_p() == "event 1006, idle, 0 tasks, 1000 timers"
   })
 }

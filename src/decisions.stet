@@ -10,7 +10,7 @@ import ./refusal { Refusal }
 import ./replay
 import ./state { State }
 import ./timers
-import ./values { Name, Payload }
+import ./values { EventId, Name, Payload }
 import ./work
 
 // Takes the process that has waited longest in this queue, if there is one.
@@ -92,10 +92,11 @@ pub fn decide(edit state: State, request: protocol.Decide, now: Moment) -> Verdi
 
   state.edit_process(name, process => process.end_decision())
   _ = state.record(name, :decided, now)
-  carry_out(edit state, name, request.commands, now)
+  to_end = carry_out(edit state, name, request.commands, now)
   spec answered = state
   state.flush_buffer(name, now)
   prove buffering.is_recorded_after(old state, state, name, answered.last_event(name))
+  work.cancel_each(edit state, name, to_end, now)
   if request.commands.last() is some(:finish(ending)) {
     finish(edit state, name, ending.result, now)
   }
@@ -114,7 +115,8 @@ spec fn has_whole_run(state: State, answer: protocol.Decide) -> Bool {
   }
 }
 
-fn carry_out(edit state: State, name: Name, commands: Commands, now: Moment) {
+// Returns the tasks that were canceled with no attempt running, whose outcomes follow the buffer.
+fn carry_out(edit state: State, name: Name, commands: Commands, now: Moment) -> List<EventId> {
   proved require state.is_between_decisions(name)
   claim if succeeds { state.only_adds_to(name, old state) }
   claim if succeeds { outcomes.stay_sound(old state, state) }
@@ -123,6 +125,7 @@ fn carry_out(edit state: State, name: Name, commands: Commands, now: Moment) {
     state.is_in_same_run(name, old state) or state.has_begun_run(name, old state)
   }
 
+  var to_end = List<EventId>()
   for done, command in commands {
     invariant state.is_in_same_run(name, old state)
       or (done == commands.size and state.has_begun_run(name, old state))
@@ -131,12 +134,15 @@ fn carry_out(edit state: State, name: Name, commands: Commands, now: Moment) {
 
     match command {
       :start_task(task) => work.schedule(edit state, name, task, now)
+      :cancel_task(cancel) => work.request_cancel(edit state, name, cancel.task, edit to_end, now)
       :set_timer(timer) => timers.set(edit state, name, timer, now)
       :cancel_timer(cancel) => timers.cancel(edit state, name, cancel.timer, now)
       :roll_over(next) => roll_over(edit state, name, next.input, now)
       :finish(_) => {}  // That has to wait until the buffer has been recorded.
     }
   }
+
+  to_end
 }
 
 // A run stands still during its decision, so it has the same pages now as when it was delivered.

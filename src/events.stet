@@ -7,10 +7,11 @@ pub type Event =
   | signal(Signal)
   | decided  // A worker saw exactly the events before this one.
   | task_scheduled(TaskScheduled)
+  | cancel_requested(CancelRequested)  // The task is still open, until its outcome.
   | task_completed(TaskCompleted)
   | task_failed(TaskFailed)
   | task_timed_out(TaskTimedOut)
-  | task_canceled(TaskCanceled)  // Its process finished first.
+  | task_canceled(TaskCanceled)  // No attempt was running, or its process finished first.
   | timer_set(TimerSet)
   | timer_fired(TimerFired)
   | timer_canceled(TimerCanceled)
@@ -24,6 +25,7 @@ pub data Signal is Json { name: Name, input: Payload }
 
 // A task's id is that of the event that scheduled it.
 pub data TaskScheduled is Json { name: Name, queue: Name, input: Payload }
+pub data CancelRequested is Json { task: EventId, name: Name }
 pub data TaskCompleted is Json { task: EventId, name: Name, attempt: Int, result: Payload }
 pub data TaskFailed is Json { task: EventId, name: Name, attempt: Int, reason: Payload }
 pub data TaskTimedOut is Json { task: EventId, name: Name, attempt: Int }

@@ -89,6 +89,18 @@ test "a task records its queue and input, and each outcome records its own attem
   })
 }
 
+test "a cancel records which task or timer it was for" {
+  with_server(() => {
+    scene.hold_charge_and_remind()
+    expect decide(2, [scene.cancel_timer(4), scene.cancel_task(3)]) == "ok"
+    expect without_times(send(read_history))[6..] == [
+      `{"type":"timer_canceled","id":7,"timer":4,"name":"remind"}`,
+      `{"type":"cancel_requested","id":8,"task":3,"name":"charge"}`,
+      `{"type":"task_canceled","id":9,"task":3,"name":"charge"}`,
+    ]
+  })
+}
+
 // Returns the times just before and just after a step, which it takes a while after the last one.
 fn timed(step: fn()) -> (Moment, Moment) {
   wait(5s)

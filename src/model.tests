@@ -21,8 +21,8 @@ data Settings { timeout: Small, max_attempts: Small, retry_delay: Small, timer_d
 
 data Answer { is_late: Bool, tasks: Few, timers: Few, settings: Settings, ending: Ending }
 
-// This names one of the latest timers, which may be the answer's own.
-type Cancel = timer(ago: Few)
+// This names one of the latest tasks or timers, which may be the answer's own.
+type Cancel = task(ago: Few) | timer(ago: Few)
 
 // A report names an attempt by how many have been handed out since, so that most reports are real.
 type Step =
@@ -53,6 +53,11 @@ data ModelTask {
   ready_at: Int,
   attempts: Int = 0,
   times_out_at: Int? = none,
+  is_asked_to_cancel: Bool = false,
+}
+
+fn ModelTask.is_on_last_attempt(self) -> Bool {
+  @is_asked_to_cancel or @attempts == @settings.max_attempts
 }
 
 data Model {
@@ -120,17 +125,20 @@ fn Model.ids_of(self, event: Str, answer: Answer) -> List<EventId> {
 
 fn Model.aim(self, answer: Answer, cancels: [Cancel]) -> List<Command> {
   cancels.filter_map(cancel => match cancel {
+    :task(ago) => cancel.of(try @ids_of("scheduled", answer).reversed().get(ago))
     :timer(ago) => cancel.of(try @ids_of("set", answer).reversed().get(ago))
   })
 }
 
 fn Model.guess(self, cancel: Cancel) -> List<Command> {
-  :timer(ago) = cancel
-  [cancel.of(max(@history.size - ago, 1))]
+  match cancel {
+    :task(ago) | :timer(ago) => [cancel.of(max(@history.size - ago, 1))]
+  }
 }
 
 fn Cancel.of(self, id: EventId) -> Command {
   match self {
+    :task(_) => :cancel_task(protocol.CancelTask { task: id })
     :timer(_) => :cancel_timer(protocol.CancelTimer { timer: id })
   }
 }
@@ -191,7 +199,7 @@ fn Model.step(edit self, step: Step) -> Text {
       if id == 1 { return "unknown_task" }
       edit task = @tasks.first_where(each => each.id == id) else return "task_ended"
       if task.times_out_at is none or task.attempts != attempt { return "stale_attempt" }
-      is_final = not retry or attempt == task.settings.max_attempts
+      is_final = not retry or task.is_on_last_attempt()
       if is_final and has_text and @is_full { return @refuse_report(id, attempt) }
       task.times_out_at = none
       task.ready_at = @now + task.settings.retry_delay
@@ -221,6 +229,10 @@ fn Model.decide(edit self, answer: Answer, seen: EventId?, cancels: [Command] = 
   }
 
   for cancel in cancels {
+    if cancel is :cancel_task(named) and not @ids_of("scheduled", answer).has(named.task) {
+      return "unknown_task"
+    }
+
     if cancel is :cancel_timer(named) and not @ids_of("set", answer).has(named.timer) {
       return "unknown_timer"
     }
@@ -238,6 +250,7 @@ fn Model.decide(edit self, answer: Answer, seen: EventId?, cancels: [Command] = 
   }
 
   for cancel in cancels {
+    if cancel is :cancel_task(named) { @ask_to_cancel(named.task) }
     if cancel is :cancel_timer(named) { @cancel_timer(named.timer) }
   }
 
@@ -249,6 +262,13 @@ fn Model.decide(edit self, answer: Answer, seen: EventId?, cancels: [Command] = 
   }
 
   @release()
+  for cancel in cancels {
+    :cancel_task(named) = cancel else continue
+    if @tasks.any(task => task.id == named.task and task.times_out_at is none) {
+      @end_task(named.task, "canceled")
+    }
+  }
+
   if ending is :finish {
     for task in copy @tasks { @end_task(task.id, "canceled") }
 
@@ -257,6 +277,12 @@ fn Model.decide(edit self, answer: Answer, seen: EventId?, cancels: [Command] = 
   }
 
   "ok"
+}
+
+fn Model.ask_to_cancel(edit self, id: Int) {
+  edit task = @tasks.first_where(each => each.id == id and not each.is_asked_to_cancel) else return
+  task.is_asked_to_cancel = true
+  @history.push("asked to cancel {id}")
 }
 
 fn Model.cancel_timer(edit self, id: Int) {
@@ -270,7 +296,7 @@ fn Model.tick(edit self) {
   if @held_until == @now { @release() }
 
   for task in @tasks.filter(each => each.times_out_at == @now) {
-    if task.attempts < task.settings.max_attempts { continue }
+    if not task.is_on_last_attempt() { continue }
     @end_task(task.id, "attempt {task.attempts} timed out")
   }
 
@@ -406,6 +432,7 @@ fn in_words(event: Event) -> Text {
     :signal(signal) => "signal {signal.name} with {signal.input}"
     :decided => "decided"
     :task_scheduled(_) => "scheduled"
+    :cancel_requested(request) => "asked to cancel {request.task}"
     :task_completed(outcome) => "attempt {outcome.attempt} completed {outcome.task}"
     :task_failed(outcome) => "attempt {outcome.attempt} failed {outcome.task}"
     :task_timed_out(outcome) => "attempt {outcome.attempt} timed out {outcome.task}"

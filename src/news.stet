@@ -10,10 +10,10 @@ import ./values { EventId, Name }
 spec fn is_news(event: Event) -> Bool {
   event is not :decided
     | :task_scheduled(_)
+    | :cancel_requested(_)
     | :timer_set(_)
     | :timer_canceled(_)
     | :rolled_over
-    | :task_canceled(_)
     | :finished(_)
 }
 

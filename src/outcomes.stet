@@ -63,6 +63,7 @@ pub spec fn ended_task(event: Event) -> EventId? {
       | :signal(_)
       | :decided
       | :task_scheduled(_)
+      | :cancel_requested(_)
       | :timer_set(_)
       | :timer_fired(_)
       | :timer_canceled(_)

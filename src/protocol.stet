@@ -56,6 +56,7 @@ pub data FailTask {
 
 pub type Command =
   | start_task(StartTask)
+  | cancel_task(CancelTask)
   | set_timer(SetTimer)
   | cancel_timer(CancelTimer)
   | finish(Finish)
@@ -72,6 +73,7 @@ pub data StartTask {
   retry_delay_ms: DelayMs = 1_000,
 }
 
+pub data CancelTask { task: EventId }
 pub data SetTimer { name: Name, delay_ms: DelayMs }
 pub data CancelTimer { timer: EventId }
 pub data Finish { result: Payload = "" }

@@ -92,6 +92,10 @@ pub fn start_task(name: Str) -> Text {
   json.object().put("type", "start_task").put("name", name).finish()
 }
 
+pub fn cancel_task(id: Int) -> Text {
+  json.object().put("type", "cancel_task").put("task", id).finish()
+}
+
 pub fn set_timer(name: Str, delay: Duration) -> Text {
   json.object().put("type", "set_timer").put("name", name).put("delay_ms", delay.ms()).finish()
 }

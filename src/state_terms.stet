@@ -85,7 +85,12 @@ pub spec fn State.has_extended(self, name: Name, earlier: State) -> Bool {
 pub spec fn State.has_recorded_commands(self, name: Name, earlier: State) -> Bool {
   @has_extended(name, earlier) and identical(@buffer, earlier.buffer) and every key: Key {
     if @new_event(key, earlier) is some(event) {
-      event is :task_scheduled(_) | :timer_set(_) | :timer_canceled(_) | :rolled_over | :started(_)
+      event is :task_scheduled(_)
+        | :cancel_requested(_)
+        | :timer_set(_)
+        | :timer_canceled(_)
+        | :rolled_over
+        | :started(_)
     }
   }
 }

@@ -16,7 +16,11 @@ pub type Task {
   pub readonly policy: Policy,
   pub readonly stage: Stage,
   pub readonly attempts: Size = 0,  // How many have been handed out. They're numbered from 1.
+  pub readonly is_cancel_requested: Bool = false,
 }
+  // A task that outlives its cancel is on its last attempt, so it never waits for another.
+  claim if @is_cancel_requested { @stage is :running(_) }
+
   // A running attempt never loses time that it has been given.
   claim every method {
     if old @stage is :running(earlier) and @stage is :running(later) { later >= earlier }
@@ -34,7 +38,9 @@ pub fn Task.is_running(self, attempt: Int) -> Bool {
   @stage is :running(_) and attempt == @attempts
 }
 
-pub fn Task.has_attempts_left(self) -> Bool { @attempts < @policy.max_attempts }
+pub fn Task.has_attempts_left(self) -> Bool {
+  @attempts < @policy.max_attempts and not @is_cancel_requested
+}
 
 pub fn Task.begin_attempt(edit self, now: Moment) {
   require @stage is :ready(_)
@@ -47,6 +53,13 @@ pub fn Task.begin_attempt(edit self, now: Moment) {
 pub fn Task.extend_to(edit self, time: Moment) {
   :running(deadline) = @stage else panic("an attempt is running")
   @stage = :running(max(deadline, time))
+}
+
+// The running attempt may already have done the work, so it carries on, as the last.
+pub fn Task.request_cancel(edit self) {
+  require @stage is :running(_)
+
+  @is_cancel_requested = true
 }
 
 pub fn Task.rest(edit self, now: Moment) {

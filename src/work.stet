@@ -1,6 +1,7 @@
 // Schedules tasks, hands them to workers, and records their outcomes. A task is open while it has a
 // row, and `end` is the only way to remove that.
-import ./events { Event, TaskCanceled, TaskCompleted, TaskFailed, TaskScheduled, TaskTimedOut }
+import ./events { CancelRequested, Event, TaskCanceled, TaskCompleted, TaskFailed, TaskScheduled }
+import ./events { TaskTimedOut }
 import ./news
 import ./outcomes
 import ./protocol
@@ -146,6 +147,38 @@ pub fn pass_deadline(edit state: State, key: Key, now: Moment) {
   }
 }
 
+// Does nothing to a task that has ended or been asked to cancel. One with no running attempt joins
+// `to_end`, which the caller has to pass to `cancel_each` in the same change.
+pub fn request_cancel(
+  edit state: State,
+  process: Name,
+  id: EventId,
+  edit to_end: List<EventId>,
+  now: Moment,
+) {
+  proved require state.is_between_decisions(process)
+
+  var task = state.tasks.get((process, id)) else {
+    if was_scheduled(state, (process, id)) { return }
+    fail Refusal.unknown_task
+  }
+
+  if task.is_cancel_requested or to_end.has(id) { return }
+  _ = state.record(process, :cancel_requested(CancelRequested { task: id, name: task.name }), now)
+  if task.stage is :running(_) {
+    task.request_cancel()
+    state.tasks.put((process, id), task)
+  } else {
+    to_end.push(id)
+  }
+}
+
+pub fn cancel_each(edit state: State, process: Name, ids: [EventId], now: Moment) {
+  proved require state.is_between_decisions(process)
+
+  for id in ids { cancel(edit state, (process, id), now) }
+}
+
 pub fn cancel_all(edit state: State, process: Name, now: Moment) {
   proved require state.is_between_decisions(process)
   claim state.only_adds_to(process, old state)
@@ -160,9 +193,13 @@ pub fn cancel_all(edit state: State, process: Name, now: Moment) {
     invariant identical(state.buffer, old state.buffer)
     invariant state.only_adds_to(process, old state)
 
-    outcome = Event.task_canceled(TaskCanceled { task: key.1, name: open_task(state, key).name })
-    end(edit state, key, outcome, now)
+    cancel(edit state, key, now)
   }
+}
+
+fn cancel(edit state: State, key: Key, now: Moment) {
+  outcome = Event.task_canceled(TaskCanceled { task: key.1, name: open_task(state, key).name })
+  end(edit state, key, outcome, now)
 }
 
 spec fn has_only_canceled(before: State, after: State, process: Name) -> Bool {
@@ -182,11 +219,14 @@ fn end(edit state: State, key: Key, take outcome: Event, now: Moment) {
 
 fn open_task(state: State, key: Key) -> Task { state.tasks.get(key) else panic("the task is open") }
 
+fn was_scheduled(state: State, key: Key) -> Bool {
+  state.history.get(key)?.event is some(:task_scheduled(_))
+}
+
 // Looks up the task that a worker's report names.
 fn reported_task(state: State, key: Key, attempt: Int) -> Task {
   task = state.tasks.get(key) else {
-    was_scheduled = state.history.get(key)?.event is some(:task_scheduled(_))
-    fail if was_scheduled { Refusal.task_ended } else { Refusal.unknown_task }
+    fail if was_scheduled(state, key) { Refusal.task_ended } else { Refusal.unknown_task }
   }
 
   if not task.has_had(attempt) { fail Refusal.unknown_task }

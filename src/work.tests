@@ -3,8 +3,8 @@ import tasks
 import server/scenarios { wait }
 import ./clients
 import ./decisions
-import ./scene { decide, history_of_p, next_decision, next_task, ok, send, start_p_with }
-import ./scene { start_task, with_server }
+import ./scene { cancel_task, cancel_timer, decide, events_from, history_of_p, next_decision }
+import ./scene { next_task, ok, send, start_p_with, start_task, status_of_p, with_server }
 
 with scenarios
 
@@ -347,5 +347,135 @@ test "attempts that are refused together, just before their deadlines, don't tim
     for report in reports { expect send(report) == ok }
 
     expect scene.outline(events_after_buffer()) == "263 task_failed a, 264 task_completed a"
+  })
+}
+
+// ## Canceling
+
+test "a task that's canceled before a roll-over ends in the fresh run, and is never handed out" {
+  with_server(() => {
+    scene.hold_charge_and_remind()
+    commands = [cancel_task(3), cancel_timer(4), cancel_task(3), `{"type":"roll_over"}`]
+    expect decide(2, commands) == "ok"
+    scene.crash()
+    wait(6s)
+    expect events_from(6)
+      == "6 decided, 7 cancel_requested charge, 8 timer_canceled remind, 9 rolled_over, "
+        + "10 started, 11 task_canceled charge"
+    expect next_task() == "empty"
+    expect next_decision() == "p #3: 10 started, 11 task_canceled charge"
+  })
+}
+
+test "a running attempt carries on after a cancel, as its task's last" {
+  stopped = `{"op":"fail_task","process":"p","task":3,"attempt":1,"reason":"stopped"}`
+  (report, outcome, fields) = each(
+    (paid, "task_completed", `"attempt":1,"result":"paid"}`),
+    (stopped, "task_failed", `"attempt":1,"reason":"stopped"}`),
+    ("", "task_timed_out", `"attempt":1}`),
+  )
+  with_server(() => {
+    scene.hold_charge_and_remind()
+    expect next_task() == "task 3 attempt 1"
+    expect decide(2, [cancel_task(3), cancel_timer(4)]) == "ok"
+    expect status_of_p() == "event 8, idle, 1 tasks, 0 timers"
+    scene.crash()
+
+    if not report.is_empty() { expect send(report) == ok }
+    wait(61s)
+    expect next_task() == "empty"
+    expect events_from(9) == "9 {outcome} charge"
+    expect send(scene.poll_decision).contains(fields)
+  })
+}
+
+test "a second cancel of a running task records nothing, and a finish still ends it" {
+  with_server(() => {
+    scene.hold_charge_and_remind()
+    expect next_task() == "task 3 attempt 1"
+    expect decide(2, [cancel_task(3), cancel_task(3)]) == "ok"
+    expect scene.signal("again") == "ok"
+    expect next_decision().ends_with("6 decided, 7 cancel_requested charge, 8 signal again")
+    expect decide(3, [cancel_task(3), scene.finish]) == "ok"
+    expect events_from(9) == "9 decided, 10 task_canceled charge, 11 finished"
+  })
+}
+
+test "a cancel is too late for an outcome or a fired timer that's still buffered" {
+  with_server(() => {
+    scene.hold_charge_and_remind()
+    expect next_task() == "task 3 attempt 1"
+    expect scene.complete(3, 1) == "ok"
+    wait(6s)
+    expect decide(2, [cancel_task(3), cancel_timer(4)]) == "ok"
+    expect events_from(6) == "6 decided, 7 task_completed charge, 8 timer_fired remind"
+  })
+}
+
+test "a cancel has to name a task, which may be one that its own answer has started" {
+  with_server(() => {
+    scene.hold_charge_and_remind()
+    expect decide(2, [cancel_timer(4), cancel_task(4)]) == "unknown_task"
+    expect decide(2, [cancel_timer(3)]) == "unknown_timer"
+    expect decide(2, [cancel_task(3), cancel_task(8), start_task("b")]) == "unknown_task"
+    expect status_of_p() == "event 5, outstanding, 1 tasks, 1 timers"
+
+    expect decide(2, [start_task("b"), cancel_task(7)]) == "ok"
+    expect events_from(6)
+      == "6 decided, 7 task_scheduled b, 8 cancel_requested b, 9 task_canceled b"
+    expect send(scene.poll_decision).count(`"task":7,`) == 2
+    expect next_task() == "task 3 attempt 1"
+  })
+}
+
+test "a task that's waiting for a retry is canceled after the buffer, and takes no late result" {
+  with_server(() => {
+    scene.hold_charge_and_remind()
+    expect next_task() == "task 3 attempt 1"
+    expect scene.report_failure(3, 1) == "ok"
+    expect scene.signal("late") == "ok"
+    expect decide(2, [cancel_task(3)]) == "ok"
+    expect events_from(6)
+      == "6 decided, 7 cancel_requested charge, 8 signal late, 9 task_canceled charge"
+
+    wait(2s)
+    expect next_task() == "empty"
+    expect scene.complete(3, 1) == "task_ended"
+  })
+}
+
+test "canceled tasks end in the commands' order, before those that a finish cancels" {
+  with_server(() => {
+    started = ["a", "b", "c"].map(name => start_task(name))
+    commands = started + [cancel_task(5), cancel_task(4), cancel_task(5), copy scene.finish]
+    start_p_with(commands.map(command => command[..]))
+    expect events_from(8) == "8 task_canceled c, 9 task_canceled b, 10 task_canceled a, 11 finished"
+  })
+}
+
+test "unseen signals come before an unknown id, and a refused finish cancels nothing" {
+  with_server(() => {
+    scene.hold_charge_and_remind()
+    expect scene.signal("wait") == "ok"
+    commands = [cancel_task(3), cancel_timer(4), cancel_task(1), cancel_timer(1), scene.finish]
+    expect decide(2, commands) == "unseen_signals"
+    expect status_of_p() == "event 6, due, 1 tasks, 1 timers"
+    expect next_task() == "task 3 attempt 1"
+  })
+}
+
+test "a canceled task counts toward the limit until its outcome" {
+  with_server(() => {
+    task = start_task("a")
+    start_p_with(List.filled(1_000, task[..]))
+    expect scene.signal("more") == "ok"
+    expect next_decision().ends_with("1003 signal more")
+    expect decide(2, [task, cancel_task(2)]) == "too_many_tasks"
+    expect decide(2, [cancel_task(2), task]) == "unknown_task"
+    expect decide(2, [cancel_task(3), task]) == "too_many_tasks"
+
+    expect decide(2, [cancel_task(3)]) == "ok"
+    expect next_decision().ends_with("1006 task_canceled a")
+    expect decide(3, [task]) == "ok"
   })
 }

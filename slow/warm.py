@@ -1,14 +1,19 @@
 #!/usr/bin/env python3
 """Records the fullest buffer on the smallest server, once its caches and its room are both full.
 
+That answer may get no reply, but has to be accepted within ten tries, and recorded once.
+
 It takes a few minutes. Run it after `stet build`: PROGRAM=$PWD/tmp/main PORT=7233 slow/warm.py
 """
+import collections
 import concurrent.futures
+import json
 import os
 import pathlib
 import random
 import sys
 import tempfile
+import time
 
 sys.path.insert(0, str(pathlib.Path(__file__).resolve().parents[1] / "test"))
 import largest
@@ -43,6 +48,27 @@ def fill_room(client):
     expect(reply, "unavailable")
 
 
+def answer_until_accepted(delivery, commands):
+    for tries in range(1, 11):
+        try:
+            reply = largest.decide(connect(), delivery, commands)
+        except (ConnectionError, json.JSONDecodeError):  # The connection ended with no reply.
+            time.sleep(1)
+            continue
+        # An earlier try may have been accepted without a reply. The history will show if it was.
+        if tries == 1 or reply.get("error") != "stale_decision":
+            expect(reply, "ok")
+        return print(f"accepted by try {tries}")
+    print("no try got a reply")
+
+
+def check_recorded_once(delivery, counts):
+    client = connect()
+    events = client.events_of(largest.poll_decision(client))
+    kinds = [event["type"] for event in events if event["id"] > delivery["through"]]
+    assert kinds[0] == "decided" and collections.Counter(kinds[1:]) == counts
+
+
 os.environ["STET_MEMORY"] = str(256 << 20)
 with tempfile.TemporaryDirectory() as folder:
     os.chdir(folder)
@@ -51,4 +77,5 @@ with tempfile.TemporaryDirectory() as folder:
         client = connect()
         delivery = largest.fill_buffer(client)
         fill_room(client)
-        expect(largest.decide(client, delivery, []), "ok")
+        answer_until_accepted(delivery, [])
+        check_recorded_once(delivery, {"signal": 1000, "task_completed": 1000, "timer_fired": 1000})

@@ -13,11 +13,18 @@ import ./work
 
 type Few = Int where 0 <= it <= 2
 type Small = Int where 1 <= it <= 3
+type Timeout = Int where 1 <= it <= 5
 type Offset = Int where -1 <= it <= 1
 type Ending = go_on | roll_over | finish
 
 // What one decision gives each of its tasks and timers. The times are in seconds.
-data Settings { timeout: Small, max_attempts: Small, retry_delay: Small, timer_delay: Small }
+data Settings {
+  timeout: Timeout,
+  heartbeat_timeout: Small?,
+  max_attempts: Small,
+  retry_delay: Small,
+  timer_delay: Small,
+}
 
 data Answer { is_late: Bool, tasks: Few, timers: Few, settings: Settings, ending: Ending }
 
@@ -34,6 +41,7 @@ type Step =
   | decide_canceling(Answer, [Cancel; 3])
   | decide_guessing(Answer, Cancel)  // Its id is one of the latest events', whatever that is.
   | poll_task
+  | heartbeat(ago: Few)
   | complete(ago: Few, has_text: Bool)
   | fail_task(ago: Few, has_text: Bool, retry: Bool)
   | fill_buffer  // This stands for 4 MiB of payloads, if a decision is outstanding.
@@ -46,14 +54,23 @@ const large_input: Payload = "\u{1}".repeat(16_384)
 
 // ## The model
 
-// A task is running if it has `times_out_at`, and otherwise can be handed out from `ready_at` on.
+// A task is running if it has `taken_at`, and otherwise can be handed out from `ready_at` on.
 data ModelTask {
   id: Int,
   settings: Settings,
   ready_at: Int,
   attempts: Int = 0,
-  times_out_at: Int? = none,
+  taken_at: Int? = none,
+  heard_at: Int = 0,
+  refused_at: Int? = none,
   is_asked_to_cancel: Bool = false,
+}
+
+// Either timeout ends an attempt, and the 10 seconds after a refused report outrank both.
+fn ModelTask.times_out_at(self) -> Int? {
+  var deadline = (try @taken_at) + @settings.timeout
+  if @settings.heartbeat_timeout is some(seconds) { deadline = min(deadline, @heard_at + seconds) }
+  if @refused_at is some(refused) { max(deadline, refused + 10) } else { deadline }
 }
 
 fn ModelTask.is_on_last_attempt(self) -> Bool {
@@ -94,12 +111,9 @@ fn Model.end_task(edit self, id: Int, outcome: Str) {
   @happen("{outcome} {id}")
 }
 
-// A running attempt's deadline becomes 10 seconds after the refusal, unless it's already later.
 fn Model.refuse_report(edit self, id: Int, attempt: Int) -> Text {
   for edit task in @tasks {
-    if task.id == id and task.attempts == attempt and task.times_out_at is some(deadline) {
-      task.times_out_at = max(deadline, @now + 10)
-    }
+    if task.id == id and task.attempts == attempt { task.refused_at = @now }
   }
 
   "buffer_full"
@@ -178,13 +192,21 @@ fn Model.step(edit self, step: Step) -> Text {
     :decide_canceling(answer, cancels) => @decide(answer, @seen_id(0), @aim(answer, cancels))
     :decide_guessing(answer, cancel) => @decide(answer, @seen_id(0), @guess(cancel))
     :poll_task => {
-      ready = @tasks.filter(task => task.times_out_at is none and task.ready_at <= @now)
+      ready = @tasks.filter(task => task.taken_at is none and task.ready_at <= @now)
       id = ready.min_by(task => task.ready_at)?.id else return "empty"
       edit task = @tasks.first_where(each => each.id == id) else panic("it was just found")
       task.attempts += 1
-      task.times_out_at = @now + task.settings.timeout
+      task = ModelTask { ..task, taken_at: @now, heard_at: @now, refused_at: none }
       @handed_out.push((id, task.attempts))
       "task {id} attempt {task.attempts}"
+    }
+    :heartbeat(ago) => {
+      (id, attempt) = @attempt(ago)
+      if id == 1 { return "unknown_task" }
+      edit task = @tasks.first_where(each => each.id == id) else return "task_ended"
+      if task.taken_at is none or task.attempts != attempt { return "stale_attempt" }
+      task.heard_at = @now
+      "running {task.is_asked_to_cancel}"
     }
     :complete(ago, has_text) => {
       (id, attempt) = @attempt(ago)
@@ -198,10 +220,10 @@ fn Model.step(edit self, step: Step) -> Text {
       (id, attempt) = @attempt(ago)
       if id == 1 { return "unknown_task" }
       edit task = @tasks.first_where(each => each.id == id) else return "task_ended"
-      if task.times_out_at is none or task.attempts != attempt { return "stale_attempt" }
+      if task.taken_at is none or task.attempts != attempt { return "stale_attempt" }
       is_final = not retry or task.is_on_last_attempt()
       if is_final and has_text and @is_full { return @refuse_report(id, attempt) }
-      task.times_out_at = none
+      task.taken_at = none
       task.ready_at = @now + task.settings.retry_delay
       if is_final { @end_task(id, "attempt {attempt} failed") }
       "ok"
@@ -264,7 +286,7 @@ fn Model.decide(edit self, answer: Answer, seen: EventId?, cancels: [Command] = 
   @release()
   for cancel in cancels {
     :cancel_task(named) = cancel else continue
-    if @tasks.any(task => task.id == named.task and task.times_out_at is none) {
+    if @tasks.any(task => task.id == named.task and task.taken_at is none) {
       @end_task(named.task, "canceled")
     }
   }
@@ -295,15 +317,13 @@ fn Model.tick(edit self) {
   @now += 1
   if @held_until == @now { @release() }
 
-  for task in @tasks.filter(each => each.times_out_at == @now) {
+  for task in @tasks.filter(each => each.times_out_at() == @now) {
     if not task.is_on_last_attempt() { continue }
     @end_task(task.id, "attempt {task.attempts} timed out")
   }
 
   for edit task in @tasks {
-    if task.times_out_at == @now {
-      task = ModelTask { ..task, ready_at: @now, times_out_at: none }
-    }
+    if task.times_out_at() == @now { task = ModelTask { ..task, ready_at: @now, taken_at: none } }
   }
 
   for (id, _) in @timers.filter(timer => timer.1 == @now) { @happen("fired {id}") }
@@ -342,6 +362,11 @@ fn take_step(edit state: State, process: Name, step: Step, model: Model) -> Text
     :poll_task => {
       ((_, id), task) = work.assign_next(edit state, process, now) else return "empty"
       return "task {id} attempt {task.attempts}"
+    }
+    :heartbeat(ago) => {
+      (task, attempt) = model.attempt(ago)
+      reply = work.heartbeat(edit state, protocol.Heartbeat { process, task, attempt }, now)
+      return "running {reply.cancel_requested}"
     }
     :complete(ago, has_text) => {
       (task, attempt) = model.attempt(ago)
@@ -386,10 +411,11 @@ fn text_if(has_text: Bool) -> Payload {
 }
 
 fn commands_for(answer: Answer, cancels: [Command]) -> List<Command> {
-  Settings { timeout, max_attempts, retry_delay, timer_delay } = answer.settings
+  Settings { timeout, heartbeat_timeout, max_attempts, retry_delay, timer_delay } = answer.settings
   task = protocol.StartTask {
     name: "a",
     timeout_ms: timeout * 1_000,
+    heartbeat_timeout_ms: heartbeat_timeout.map(seconds => seconds * 1_000),
     max_attempts,
     retry_delay_ms: retry_delay * 1_000,
   }
@@ -496,6 +522,6 @@ test "the State agrees with the model, and no fair change breaks a rule" (steps:
     expect entries[old_size..].all(entry => entry.at == Moment.from_seconds(model.now))
     expect state.buffer.all().under(name).values().map(event => in_words(event)) == model.buffer
     expect state.tasks.all().under(name).values().map(task => deadline_of(task))
-      == model.tasks.map(task => task.times_out_at)
+      == model.tasks.map(task => task.times_out_at())
   }
 }

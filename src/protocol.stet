@@ -22,6 +22,7 @@ pub type Request =
   | poll_decision(Poll)
   | decide(Decide)
   | poll_task(Poll)
+  | heartbeat(Heartbeat)
   | complete_task(CompleteTask)
   | fail_task(FailTask)
 
@@ -42,6 +43,7 @@ pub data Poll { queue: Name = default_queue, wait_ms: WaitMs = 0 }
 // `seen` is the id of the last event that the worker replayed.
 pub data Decide { process: Name, decision: Int, seen: EventId? = none, commands: Commands = [] }
 
+pub data Heartbeat { process: Name, task: EventId, attempt: Int }
 pub data CompleteTask { process: Name, task: EventId, attempt: Int, result: Payload = "" }
 
 pub data FailTask {
@@ -69,6 +71,7 @@ pub data StartTask {
   queue: Name? = none,  // By default it's the process's.
   input: Payload = "",
   timeout_ms: TimeoutMs = 60_000,  // for each attempt
+  heartbeat_timeout_ms: TimeoutMs? = none,
   max_attempts: MaxAttempts = 3,
   retry_delay_ms: DelayMs = 1_000,
 }
@@ -97,6 +100,7 @@ pub type Reply =
   | finished(Ended)
   | decision(Delivery)
   | task(Assignment)
+  | running(Running)
   | error(Failure)
 
 pub Reply is Json { tag = :member("type") }
@@ -119,6 +123,7 @@ pub data Delivery {
 }
 
 pub data Assignment { process: Name, task: EventId, attempt: Int, name: Name, input: Payload }
+pub data Running { cancel_requested: Bool }
 
 pub data Failure { error: Text, message: Text }
 

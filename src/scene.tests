@@ -92,6 +92,17 @@ pub fn start_task(name: Str) -> Text {
   json.object().put("type", "start_task").put("name", name).finish()
 }
 
+// Its name is "long", and it gets two attempts.
+pub fn start_long_task(timeout: Duration, heartbeat_timeout: Duration) -> Text {
+  json.object()
+    .put("type", "start_task")
+    .put("name", "long")
+    .put("timeout_ms", timeout.ms())
+    .put("heartbeat_timeout_ms", heartbeat_timeout.ms())
+    .put("max_attempts", 2)
+    .finish()
+}
+
 pub fn cancel_task(id: Int) -> Text {
   json.object().put("type", "cancel_task").put("task", id).finish()
 }
@@ -137,6 +148,10 @@ pub fn next_task() -> Text {
 
 pub fn report_request(op: Str, task: Int, attempt: Int) -> Text {
   json.object().put("op", op).put("process", "p").put("task", task).put("attempt", attempt).finish()
+}
+
+pub fn heartbeat(task: Int, attempt: Int) -> Text {
+  status(send(report_request("heartbeat", task, attempt)))
 }
 
 pub fn complete(task: Int, attempt: Int) -> Text {

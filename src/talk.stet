@@ -94,6 +94,7 @@ fn respond(edit connection: listener.Connection, request: Request) -> Reply {
       lobby.wait_for_work(edit connection, :tasks(poll.queue), wait, () => take_task(poll.queue))
         else :empty
     }
+    :heartbeat(beat) => :running(change((state, now) => work.heartbeat(edit state, beat, now)))
     :complete_task(report) => confirm_report((state, now) => work.complete(edit state, report, now))
     :fail_task(report) => confirm_report((state, now) => work.fail_attempt(edit state, report, now))
   }

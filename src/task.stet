@@ -7,7 +7,12 @@ pub type Stage =
   | running(deadline: Moment)  // A worker has the latest attempt.
   | resting(until: Moment)     // The latest attempt failed, and it's too soon for the next.
 
-pub data Policy { timeout: Duration, max_attempts: MaxAttempts, retry_delay: Duration }
+pub data Policy {
+  timeout: Duration,
+  heartbeat_timeout: Duration? = none,
+  max_attempts: MaxAttempts,
+  retry_delay: Duration,
+}
 
 // Its input isn't here, but in the event that scheduled it.
 pub type Task {
@@ -17,6 +22,9 @@ pub type Task {
   pub readonly stage: Stage,
   pub readonly attempts: Size = 0,  // How many have been handed out. They're numbered from 1.
   pub readonly is_cancel_requested: Bool = false,
+
+  // When the latest attempt was handed out. Only heartbeats need it, so older rows do without.
+  pub readonly taken_at: Moment = Moment.epoch(),
 }
   // A task that outlives its cancel is on its last attempt, so it never waits for another.
   claim if @is_cancel_requested { @stage is :running(_) }
@@ -45,8 +53,15 @@ pub fn Task.has_attempts_left(self) -> Bool {
 pub fn Task.begin_attempt(edit self, now: Moment) {
   require @stage is :ready(_)
 
-  @stage = :running(now + @policy.timeout)
+  @taken_at = now
+  @stage = :running(@deadline_if_heard_at(now))
   @attempts += 1
+}
+
+// Returns when the latest attempt would time out, if its worker was last heard from at `time`.
+pub fn Task.deadline_if_heard_at(self, time: Moment) -> Moment {
+  limit = @taken_at + @policy.timeout
+  if @policy.heartbeat_timeout is some(silence) { min(time + silence, limit) } else { limit }
 }
 
 // Gives the running attempt until `time`, unless it already has longer.

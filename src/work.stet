@@ -29,6 +29,7 @@ pub fn schedule(edit state: State, process: Name, command: protocol.StartTask, n
 
   policy = Policy {
     timeout: Duration.from_ms(command.timeout_ms),
+    heartbeat_timeout: command.heartbeat_timeout_ms.map(ms => Duration.from_ms(ms)),
     max_attempts: command.max_attempts,
     retry_delay: Duration.from_ms(command.retry_delay_ms),
   }
@@ -60,6 +61,17 @@ pub fn assign_next(edit state: State, queue: Name, now: Moment) -> (Key, Task)? 
 
 pub spec fn is_ready_in(state: State, queue: Name, key: Key) -> Bool {
   state.tasks.row(key) is some(task) and task.stage is :ready(_) and task.queue == queue
+}
+
+pub fn heartbeat(edit state: State, beat: protocol.Heartbeat, now: Moment) -> protocol.Running {
+  key = (beat.process, beat.task)
+  var task = running_task(state, key, beat.attempt)
+  if task.policy.heartbeat_timeout is not none {
+    task.extend_to(task.deadline_if_heard_at(now))
+    state.tasks.put(key, task)
+  }
+
+  protocol.Running { cancel_requested: task.is_cancel_requested }
 }
 
 // A refusal for a full buffer is a result and not a failure, because it may have an edit to save.
@@ -94,9 +106,7 @@ pub fn fail_attempt(edit state: State, report: protocol.FailTask, now: Moment) -
   claim if succeeds { news.is_kept(old state, state) }
 
   protocol.FailTask { process, task: id, attempt, reason, retry } = report
-  var task = reported_task(state, (process, id), attempt)
-  if not task.is_running(attempt) { fail Refusal.stale_attempt }
-
+  var task = running_task(state, (process, id), attempt)
   if retry and task.has_attempts_left() {
     task.rest(now)
     state.tasks.put((process, id), task)
@@ -230,5 +240,12 @@ fn reported_task(state: State, key: Key, attempt: Int) -> Task {
   }
 
   if not task.has_had(attempt) { fail Refusal.unknown_task }
+  task
+}
+
+// The same, for what only the running attempt may send.
+fn running_task(state: State, key: Key, attempt: Int) -> Task {
+  task = reported_task(state, key, attempt)
+  if not task.is_running(attempt) { fail Refusal.stale_attempt }
   task
 }

@@ -4,7 +4,8 @@ import server/scenarios { wait }
 import ./clients
 import ./decisions
 import ./scene { cancel_task, cancel_timer, decide, events_from, history_of_p, next_decision }
-import ./scene { next_task, ok, send, start_p_with, start_task, status_of_p, with_server }
+import ./scene { next_task, ok, send, start_long_task, start_p_with, start_task }
+import ./scene { status_of_p, with_server }
 
 with scenarios
 
@@ -377,9 +378,13 @@ test "a running attempt carries on after a cancel, as its task's last" {
   with_server(() => {
     scene.hold_charge_and_remind()
     expect next_task() == "task 3 attempt 1"
+    beat = scene.report_request("heartbeat", 3, 1)
+    expect send(beat) == `{"type":"running","cancel_requested":false}`
     expect decide(2, [cancel_task(3), cancel_timer(4)]) == "ok"
     expect status_of_p() == "event 8, idle, 1 tasks, 0 timers"
+    expect send(beat) == `{"type":"running","cancel_requested":true}`
     scene.crash()
+    expect send(beat) == `{"type":"running","cancel_requested":true}`
 
     if not report.is_empty() { expect send(report) == ok }
     wait(61s)
@@ -478,4 +483,105 @@ test "a canceled task counts toward the limit until its outcome" {
     expect next_decision().ends_with("1006 task_canceled a")
     expect decide(3, [task]) == "ok"
   })
+}
+
+// ## Heartbeats
+
+test "a silent attempt times out early, and heartbeats carry one as far as its timeout" {
+  with_server(() => {
+    start_p_with([start_long_task(5s, 2s)])
+    expect next_task() == "task 3 attempt 1"
+    expect scene.time_until_work("poll_task") == 2s
+    taken_at = Clock.now()
+    expect scene.heartbeat(3, 1) == "stale_attempt"
+
+    for second in 1..=4 {
+      wait(taken_at + 1s * second - Clock.now())
+      expect scene.heartbeat(3, 2) == "running"
+    }
+
+    expect status_of_p() == "event 3, idle, 1 tasks, 0 timers"
+    delivered = send(`{"op":"poll_decision","wait_ms":60000}`)
+    expect 4_950ms < Clock.now() - taken_at < 5_050ms
+    expect scene.outline(delivered).ends_with("3 task_scheduled long, 4 task_timed_out long")
+    expect delivered.contains(`"attempt":2`)
+    expect scene.heartbeat(3, 2) == "task_ended"
+  })
+}
+
+test "a heartbeat moves no deadline unless its task has a shorter timeout for heartbeats" {
+  task = each(copy tried_twice, start_long_task(5s, scenarios.day * 3_650))
+  with_server(() => {
+    start_p_with([task])
+    expect next_task() == "task 3 attempt 1"
+    wait(4s)
+    expect scene.heartbeat(3, 1) == "running"
+    wait(1100ms)
+    expect next_task() == "task 3 attempt 2"
+  })
+}
+
+test "a heartbeat that isn't from a running attempt gets the error that a failure would" {
+  with_server(() => {
+    expect scene.heartbeat(3, 1) == "unknown_task"
+    start_p_with([start_long_task(1m, 5s)])
+    expect scene.heartbeat(3, 1) == "unknown_task"
+
+    expect next_task() == "task 3 attempt 1"
+    for (task, attempt) in [(2, 1), (4, 1), (3, 0), (3, 2)] {
+      expect scene.heartbeat(task, attempt) == "unknown_task"
+    }
+
+    expect scene.report_failure(3, 1) == "ok"
+    expect scene.heartbeat(3, 1) == "stale_attempt"
+    expect scene.complete(3, 1) == "ok"
+    expect scene.heartbeat(3, 1) == "task_ended"
+  })
+}
+
+test "a heartbeat's time survives a crash" {
+  with_server(() => {
+    start_p_with([start_long_task(1h, 20s)])
+    expect next_task() == "task 3 attempt 1"
+    wait(15s)
+    expect scene.heartbeat(3, 1) == "running"
+    heard_at = Clock.now()
+
+    scene.crash()
+    wait(heard_at + 19s - Clock.now())
+    expect next_task() == "empty"
+    wait(2s)
+    expect next_task() == "task 3 attempt 2"
+  })
+}
+
+test "the ten seconds after a refusal outrank both timeouts, and a heartbeat keeps them" {
+  timeout = each(1m, 3s)
+  with_server(() => {
+    expect send(`{"op":"start","process":"p","decision_timeout_ms":600000}`) == ok
+    expect next_decision() == "p #1: 1 started"
+    expect decide(1, [start_long_task(timeout, 2s)]) == "ok"
+    expect scene.signal("go") == "ok"
+    expect next_decision().ends_with("4 signal go")
+    scene.send_large_signals(256)
+    expect next_task() == "task 3 attempt 1"
+
+    expect is_refused(paid)
+    wait(1s)
+    expect scene.heartbeat(3, 1) == "running"
+    wait(8s)
+    expect next_task() == "empty"
+    wait(2s)
+    expect next_task() == "task 3 attempt 2"
+  })
+}
+
+test "a late heartbeat counts until the server has acted on the deadline" {
+  now = Moment.epoch()
+  var state = State {}
+  clients.start(edit state, protocol.Start { process: "p" }, now)
+  schedule(edit state, "p", protocol.StartTask { name: "a", heartbeat_timeout_ms: 2_000 }, now)
+  _ = assign_next(edit state, "default", now)
+  _ = heartbeat(edit state, protocol.Heartbeat { process: "p", task: 2, attempt: 1 }, now + 3s)
+  expect open_task(state, ("p", 2)).stage == :running(now + 5s)
 }

@@ -69,13 +69,18 @@ def check_recorded_once(delivery, counts):
     assert kinds[0] == "decided" and collections.Counter(kinds[1:]) == counts
 
 
+def check_answer(results, commands, counts):
+    with tempfile.TemporaryDirectory() as folder:
+        os.chdir(folder)
+        with running(), concurrent.futures.ThreadPoolExecutor(20) as pool:
+            list(pool.map(fill_caches, [250] * 20))
+            client = connect()
+            delivery = largest.fill_buffer(client, results)
+            fill_room(client)
+            answer_until_accepted(delivery, commands)
+            check_recorded_once(delivery, {"signal": 1000, "timer_fired": 1000, **counts})
+
+
 os.environ["STET_MEMORY"] = str(256 << 20)
-with tempfile.TemporaryDirectory() as folder:
-    os.chdir(folder)
-    with running(), concurrent.futures.ThreadPoolExecutor(20) as pool:
-        list(pool.map(fill_caches, [250] * 20))
-        client = connect()
-        delivery = largest.fill_buffer(client)
-        fill_room(client)
-        answer_until_accepted(delivery, [])
-        check_recorded_once(delivery, {"signal": 1000, "task_completed": 1000, "timer_fired": 1000})
+check_answer(1000, [], {"task_completed": 1000})
+check_answer(0, largest.CANCELS, {"cancel_requested": 1000, "task_canceled": 1000})

@@ -83,6 +83,52 @@ test "whatever fails, a timer fires once, and a task times out once" {
   })
 }
 
+test "whatever fails, a cancel that races a poll and a timer stops both from then on" {
+  set_time_limit(120s)
+  with_server(() => {
+    scene.start_p_with([scene.start_task("a"), scene.set_timer("t", 1s)])
+    fires_at = Clock.now() + 1s
+    expect scene.signal("stop") == "ok"
+    expect next_decision().ends_with("5 signal stop")
+
+    answer = scene.decide_request(2, [scene.cancel_task(3), scene.cancel_timer(4)])
+    wait(fires_at - each(100ms, 0s) - Clock.now())
+    (decided, polled) = simulate(
+      () => tasks.all(
+        () => status(send_on("decider", answer)),
+        () => status(send_on("doer", `{"op":"poll_task"}`)),
+      )
+    )
+
+    scene.reconnect()
+    wait(2m)
+    history = history_of_p()
+    expect history.count("timer_fired") + history.count("timer_canceled") == 1
+    if decided == "ok" { expect history.contains("cancel_requested") }
+    if history.contains("cancel_requested") {
+      expect scene.next_task() == "empty"
+      expect history.count("task_canceled") + history.count("task_timed_out") == 1
+      if polled == "task" { expect history.contains("task_timed_out") }
+    } else {
+      expect history.contains("timer_fired") and scene.next_task().starts_with("task 3")
+    }
+  })
+}
+
+test "whatever fails, a heartbeat that's confirmed keeps its attempt running" {
+  with_server(() => {
+    scene.start_p_with([scene.start_long_task(1h, 10m)])
+    expect scene.next_task() == "task 3 attempt 1"
+    wait(9m)
+    sent_at = Clock.now()
+    reply = simulate(() => status(send_on("doer", scene.report_request("heartbeat", 3, 1))))
+
+    scene.reconnect()
+    wait(sent_at + 9m - Clock.now())
+    if reply == "running" { expect scene.next_task() == "empty" }
+  })
+}
+
 test "while the disk is full, writes and polls are refused, and reads go on" {
   with_server(() => {
     scene.start_p()

@@ -585,3 +585,23 @@ test "a late heartbeat counts until the server has acted on the deadline" {
   _ = heartbeat(edit state, protocol.Heartbeat { process: "p", task: 2, attempt: 1 }, now + 3s)
   expect open_task(state, ("p", 2)).stage == :running(now + 5s)
 }
+
+// The new deadlines are still on their way to the disk when the old ones fall due.
+test "attempts that send heartbeats together, just before their deadlines, don't time out" {
+  with_server(() => {
+    task = start_long_task(1m, 10s)
+    start_p_with([task, task])
+    for id in [3, 4] { expect next_task() == "task {id} attempt 1" }
+
+    wait(9s)
+    scenarios.set_disk_fault(:slow(2s))
+    statuses = simulate(only: [], () => tasks.map([3, 4], id => {
+      scene.status(scene.send_on("worker-{id}", scene.report_request("heartbeat", id, 1)))
+    }))
+
+    expect statuses == ["running", "running"]
+    scenarios.set_disk_fault(:ok)
+    expect next_task() == "empty"
+    for id in [3, 4] { expect scene.heartbeat(id, 1) == "running" }
+  })
+}

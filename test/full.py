@@ -106,6 +106,39 @@ def check_full_of(command, name):
         expect(decide(client, refused, commands), "ok")
 
 
+def check_cancels_when_full():
+    name = "n" * 200
+    with running():
+        client = connect()
+        hold(client, "p")
+        long_task = {**task("a"), "heartbeat_timeout_ms": HOUR // 2}
+        expect(decide(client, "p", [long_task, task("b"), timer("t")]), "ok")
+        expect(client.call("poll_task", queue="p"), "task")
+        expect(client.call("signal", process="p", name="stop"), "ok")
+        expect(client.call("poll_decision", queue="p"), "decision")
+
+        # Each size is set until it's refused, so in the end not even the smallest timer fits.
+        fillers = [str(number).ljust(len(name)) for number in range(100)]
+        for filler in fillers:
+            hold(client, filler)
+        for count in [1000, 100, 10, 1]:
+            while decide(client, fillers[-1], [timer(name)] * count)["type"] == "ok":
+                fillers.pop()
+        expect(decide(client, "p", [timer("t")] * 10, decision=2), "unavailable")
+
+        beat = {"process": "p", "task": 3, "attempt": 1}
+        assert not expect(client.call("heartbeat", **beat), "running")["cancel_requested"]
+        expect(decide(client, "p", [{"type": "cancel_task", "task": 3}], decision=2), "ok")
+        assert expect(client.call("heartbeat", **beat), "running")["cancel_requested"]
+
+        expect(client.call("signal", process="p", name="stop"), "ok")
+        expect(client.call("poll_decision", queue="p"), "decision")
+        cancels = [{"type": "cancel_task", "task": 4}, {"type": "cancel_timer", "timer": 5}]
+        expect(decide(client, "p", cancels, decision=3), "ok")
+        status = client.call("status", process="p")
+        assert (status["open_tasks"], status["open_timers"]) == (1, 0)
+
+
 os.environ["STET_MEMORY"] = str(128 << 20)
 for name in ["n" * 20, "n" * 200]:
     check_full_of_processes(name)
@@ -113,3 +146,4 @@ for name in ["n" * 20, "n" * 200]:
     for command in [task, timer]:
         check_full_of(command, name)
         shutil.rmtree("data")
+check_cancels_when_full()

@@ -3,6 +3,7 @@
 import concurrent.futures
 import json
 import os
+import shutil
 import time
 
 from support.harness import connect, expect, running
@@ -11,6 +12,7 @@ NAME = "n" * 200
 PAYLOAD = "x" * 16384
 SHARE = "x" * ((4 << 20) // 2000)  # With 2,000 of these, the buffer is full.
 TASK = {"type": "start_task", "name": NAME, "input": "i" * 700, "timeout_ms": 600_000}
+CANCELS = [{"type": "cancel_task", "task": task} for task in range(3, 1003)]
 
 
 def poll_decision(client):
@@ -22,10 +24,10 @@ def decide(client, delivery, commands):
                        seen=delivery["through"], commands=commands)
 
 
-def send_large_signals(count):
+def send_large_signals(count, payload):
     client = connect()
     for _ in range(count):
-        expect(client.call("signal", process=NAME, name=NAME, input=SHARE), "ok")
+        expect(client.call("signal", process=NAME, name=NAME, input=payload), "ok")
 
 
 def check_longest_line():
@@ -36,8 +38,11 @@ def check_longest_line():
         expect(json.loads(client.lines.readline()), error)
 
 
-def fill_buffer(client):
-    """Buffers 1,000 each of signals, results and timers. Returns the delivery that they wait for."""
+def fill_buffer(client, results=1000):
+    """Buffers 1,000 each of signals and timers, and the results of up to 1,000 tasks.
+
+    Returns the delivery that they wait for.
+    """
     expect(client.call("start", process=NAME, queue=NAME, decision_timeout_ms=600_000), "ok")
     expect(decide(client, poll_decision(client), [TASK] * 1000), "ok")
 
@@ -50,9 +55,10 @@ def fill_buffer(client):
     # The signals have to be in before the timers fire. Writes that overlap share a sync, so even a
     # slow disk is quick enough.
     with concurrent.futures.ThreadPoolExecutor(50) as pool:
-        list(pool.map(send_large_signals, [20] * 50))
+        payload = "x" * (((4 << 20) - results * len(SHARE)) // 1000)
+        list(pool.map(send_large_signals, [20] * 50, [payload] * 50))
     expect(client.call("signal", process=NAME, name=NAME), "buffer_full")
-    for _ in range(1000):
+    for _ in range(results):
         attempt = expect(client.call("poll_task", queue=NAME), "task")
         expect(client.call("complete_task", process=NAME, task=attempt["task"], attempt=1,
                            result=SHARE), "ok")
@@ -78,8 +84,27 @@ def check_fullest_buffer():
     assert client.call("status", process=NAME)["result"] == PAYLOAD
 
 
+def check_most_cancels():
+    client = connect()
+    delivery = fill_buffer(client, results=0)
+    began = time.monotonic()
+    expect(decide(client, delivery, CANCELS), "ok")
+    print(f"canceled 1,000 tasks and recorded the buffer in {time.monotonic() - began:.2f} s")
+
+    delivery = poll_decision(client)
+    kinds = [event["type"] for event in client.events_of(delivery)[2006:]]
+    assert kinds[:1000] == ["cancel_requested"] * 1000 and kinds[3000:] == ["task_canceled"] * 1000
+
+    # Each of these has to be looked up in the history.
+    expect(decide(client, delivery, CANCELS), "ok")
+    assert client.call("status", process=NAME)["last_event"] == delivery["through"] + 1
+
+
 if __name__ == "__main__":
     os.environ["STET_MEMORY"] = str(128 << 20)  # Even a small server has to manage.
     with running():
         check_longest_line()
         check_fullest_buffer()
+    shutil.rmtree("data")
+    with running():
+        check_most_cancels()

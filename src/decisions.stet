@@ -1,14 +1,15 @@
 // Hands a process's history to one worker, and carries out that worker's answer.
 import ./buffering
+import ./canceling
 import ./events { Finished, Started }
 import ./news
 import ./outcomes
 import ./process { Process }
-import ./protocol { Commands }
+import ./protocol { Command, Commands }
 import ./queries
 import ./refusal { Refusal }
 import ./replay
-import ./state { State }
+import ./state { Key, State }
 import ./timers
 import ./values { EventId, Name, Payload }
 import ./work
@@ -67,6 +68,13 @@ pub fn decide(edit state: State, request: protocol.Decide, now: Moment) -> Verdi
     }
   }
 
+  // Once an answer is accepted, whatever it canceled is off.
+  claim if succeeds and result is :accepted and canceling.is_valid(old state) {
+    every command in request.commands {
+      canceling.has_taken_effect(state, request.process, command)
+    }
+  }
+
   // The rest is what `State.rules` needs to know.
   claim if succeeds { state.has_released(request.process, old state) }
   claim if succeeds { state.buffered_count(request.process) == 0 }
@@ -80,6 +88,7 @@ pub fn decide(edit state: State, request: protocol.Decide, now: Moment) -> Verdi
   claim if succeeds { buffering.is_kept(old state, state) }
   claim if succeeds { replay.is_kept(old state, state) }
   claim if succeeds { news.is_kept(old state, state) }
+  claim if succeeds { canceling.is_kept(old state, state) }
 
   name = request.process
   if not state.open_process(name).is_held_by(request.decision) { fail Refusal.stale_decision }
@@ -90,19 +99,51 @@ pub fn decide(edit state: State, request: protocol.Decide, now: Moment) -> Verdi
     return :unseen_signals
   }
 
+  accept(edit state, name, request.commands, now)
+  if request.commands.last() is some(:finish(ending)) {
+    spec answered = state
+    finish(edit state, name, ending.result, now)
+    proof finish_keeps_rules(old state, answered, state, name)
+  }
+
+  :accepted
+}
+
+// Ends a decision, and records all of its answer but a finish.
+fn accept(edit state: State, name: Name, commands: Commands, now: Moment) {
+  proved require state.is_held(name)
+  claim if succeeds { has_accepted(old state, state, name) }
+  claim if succeeds { outcomes.stay_sound(old state, state) }
+  claim if succeeds { buffering.is_kept(old state, state) }
+  claim if succeeds { replay.is_kept(old state, state) }
+  claim if succeeds { news.is_kept(old state, state) }
+  claim if succeeds { canceling.is_kept(old state, state) }
+  claim if succeeds and canceling.is_valid(old state) {
+    every command in commands { canceling.has_taken_effect(state, name, command) }
+  }
+
   state.edit_process(name, process => process.end_decision())
   _ = state.record(name, :decided, now)
-  to_end = carry_out(edit state, name, request.commands, now)
+  to_end = carry_out(edit state, name, commands, now)
   spec answered = state
   state.flush_buffer(name, now)
   prove buffering.is_recorded_after(old state, state, name, answered.last_event(name))
+  prove canceling.is_kept(old state, state)
+  prove replay.is_kept(old state, state)
+  prove news.is_kept(old state, state)
+  prove has_accepted(old state, state, name)
   work.cancel_each(edit state, name, to_end, now)
-  if request.commands.last() is some(:finish(ending)) {
-    finish(edit state, name, ending.result, now)
-  }
-
   prove buffering.is_recorded_after(old state, state, name, answered.last_event(name))
-  :accepted
+}
+
+// The decision is recorded and its buffer is empty. Any new signal came from that buffer.
+spec fn has_accepted(before: State, after: State, name: Name) -> Bool {
+  after.only_adds_to(name, before)
+    and after.has_decided(name, before)
+    and after.buffered_count(name) == 0
+    and every key: Key {
+      if after.new_event(key, before) is some(:signal(_)) { before.has_buffered_signal(name) }
+    }
 }
 
 // The worker says that it replayed through the delivery's last event, or else says nothing, and the
@@ -125,12 +166,21 @@ fn carry_out(edit state: State, name: Name, commands: Commands, now: Moment) -> 
     state.is_in_same_run(name, old state) or state.has_begun_run(name, old state)
   }
 
+  claim if succeeds { canceling.is_kept(old state, state) }
+  claim if succeeds and canceling.is_valid(old state) {
+    every command in commands { is_under_way(state, name, command, result) }
+  }
+
   var to_end = List<EventId>()
   for done, command in commands {
     invariant state.is_in_same_run(name, old state)
       or (done == commands.size and state.has_begun_run(name, old state))
     invariant state.has_recorded_commands(name, old state)
     invariant state.only_adds_to(name, old state)
+    invariant canceling.is_kept(old state, state)
+    invariant if canceling.is_valid(old state) {
+      every i in 0..done { is_under_way(state, name, commands[i], to_end) }
+    }
 
     match command {
       :start_task(task) => work.schedule(edit state, name, task, now)
@@ -143,6 +193,11 @@ fn carry_out(edit state: State, name: Name, commands: Commands, now: Moment) -> 
   }
 
   to_end
+}
+
+spec fn is_under_way(state: State, name: Name, command: Command, to_end: [EventId]) -> Bool {
+  canceling.has_taken_effect(state, name, command)
+    or (command is :cancel_task(cancel) and to_end.has(cancel.task))
 }
 
 // A run stands still during its decision, so it has the same pages now as when it was delivered.
@@ -169,6 +224,7 @@ fn roll_over(edit state: State, name: Name, input: Payload, now: Moment) {
   claim outcomes.stay_sound(old state, state)
   claim state.has_recorded_commands(name, old state)
   claim state.has_begun_run(name, old state)
+  claim canceling.is_kept(old state, state)
 
   _ = state.record(name, :rolled_over, now)
   state.edit_process(name, process => process.begin_next_run())
@@ -177,11 +233,38 @@ fn roll_over(edit state: State, name: Name, input: Payload, now: Moment) {
 
 fn finish(edit state: State, name: Name, result: Payload, now: Moment) {
   proved require state.is_between_decisions(name)
+  claim has_closed(old state, state, name)
+  claim state.tasks.count_in(:under(name)) == 0 and state.timers.count_in(:under(name)) == 0
+  claim outcomes.stay_sound(old state, state)
+  claim canceling.is_kept(old state, state)
 
   work.cancel_all(edit state, name, now)
   timers.drop_all(edit state, name)
   _ = state.record(name, :finished(Finished { result }), now)
   state.processes.remove(name)
+}
+
+// The process has closed with a `finished`, and has recorded nothing else but canceled tasks.
+spec fn has_closed(before: State, after: State, name: Name) -> Bool {
+  after.has_released(name, before)
+    and after.processes.row(name) is none
+    and identical(after.buffer, before.buffer)
+    and every key: Key {
+      after.new_event(key, before) is none | some(:task_canceled(_) | :finished(_))
+    }
+    and any id: EventId { after.new_event((name, id), before) is some(:finished(_)) }
+}
+
+proof fn finish_keeps_rules(held: State, answered: State, closed: State, name: Name) {
+  require held.is_held(name) and not held.has_buffered_signal(name)
+  require has_accepted(held, answered, name) and has_closed(answered, closed, name)
+  require buffering.is_kept(held, answered)
+  require replay.is_kept(held, answered)
+  require news.is_kept(held, answered)
+  claim closed.has_released(name, held) and closed.has_decided(name, held)
+  claim buffering.is_kept(held, closed)
+  claim replay.is_kept(held, closed)
+  claim news.is_kept(held, closed)
 }
 
 // Takes a decision back from a worker that's late, or whose answer was refused. That leaves no
@@ -192,6 +275,7 @@ pub fn withdraw(edit state: State, name: Name, now: Moment) {
   claim buffering.is_kept(old state, state)
   claim replay.is_kept(old state, state)
   claim news.is_kept(old state, state)
+  claim canceling.is_kept(old state, state)
 
   state.edit_process(name, process => {
     process.end_decision()

@@ -2,6 +2,7 @@
 import server/saved_state
 import server/store
 import ./buffering
+import ./canceling
 import ./events { Entry, Event }
 import ./news
 import ./outcomes
@@ -169,6 +170,9 @@ pub State is saved_state.Stored {
 
       // An open process with news isn't idle, and a finished one was shown each of its signals.
       proved require news.is_kept(before, after)
+
+      // A canceled task begins no attempt, and a canceled timer is never open again.
+      proved require canceling.is_kept(before, after)
     }
   }
 }

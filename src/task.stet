@@ -29,9 +29,11 @@ pub type Task {
   // A task that outlives its cancel is on its last attempt, so it never waits for another.
   claim if @is_cancel_requested { @stage is :running(_) }
 
-  // A running attempt never loses time that it has been given.
+  // A running attempt never loses time that it has been given, and its timeout's start is fixed.
   claim every method {
-    if old @stage is :running(earlier) and @stage is :running(later) { later >= earlier }
+    if old @stage is :running(earlier) and @stage is :running(later) {
+      later >= earlier and @taken_at == old @taken_at
+    }
   }
 
 pub Task is store.Row, Equal

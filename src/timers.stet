@@ -1,4 +1,5 @@
 // Sets timers, and fires or cancels them.
+import ./canceling
 import ./events { TimerCanceled, TimerFired, TimerSet }
 import ./outcomes
 import ./protocol
@@ -14,6 +15,7 @@ pub fn set(edit state: State, process: Name, command: protocol.SetTimer, now: Mo
   claim if succeeds { outcomes.stay_sound(old state, state) }
   claim if succeeds { state.has_recorded_commands(process, old state) }
   claim if succeeds { state.is_in_same_run(process, old state) }
+  claim if succeeds { canceling.is_kept(old state, state) }
 
   if state.timers.count_under(process) >= max_open_timers { fail Refusal.too_many_timers }
 
@@ -41,6 +43,14 @@ pub fn fire(edit state: State, key: Key, now: Moment) {
 // Does nothing to a timer that has already fired or been canceled.
 pub fn cancel(edit state: State, process: Name, id: EventId, now: Moment) {
   proved require state.is_between_decisions(process)
+  claim if succeeds { state.only_adds_to(process, old state) }
+  claim if succeeds { outcomes.stay_sound(old state, state) }
+  claim if succeeds { state.has_recorded_commands(process, old state) }
+  claim if succeeds { state.is_in_same_run(process, old state) }
+  claim if succeeds { canceling.is_kept(old state, state) }
+  claim if succeeds and canceling.is_valid(old state) {
+    canceling.is_timer_off(state, (process, id))
+  }
 
   timer = state.timers.get((process, id)) else {
     if state.history.get((process, id))?.event is some(:timer_set(_)) { return }
@@ -53,6 +63,9 @@ pub fn cancel(edit state: State, process: Name, id: EventId, now: Moment) {
 
 pub fn drop_all(edit state: State, process: Name) {
   claim state.timers.count_in(:under(process)) == 0
+  claim every key: Key {
+    if (old state).timers.row(key) is none { state.timers.row(key) is none }
+  }
 
   keys = state.timers.keys_in(:under(process))
   for key in keys { state.timers.remove(key) }

@@ -1,5 +1,6 @@
 // Schedules tasks, hands them to workers, and records their outcomes. A task is open while it has a
 // row, and `end` is the only way to remove that.
+import ./canceling
 import ./events { CancelRequested, Event, TaskCanceled, TaskCompleted, TaskFailed, TaskScheduled }
 import ./events { TaskTimedOut }
 import ./news
@@ -19,6 +20,7 @@ pub fn schedule(edit state: State, process: Name, command: protocol.StartTask, n
   claim if succeeds { outcomes.stay_sound(old state, state) }
   claim if succeeds { state.has_recorded_commands(process, old state) }
   claim if succeeds { state.is_in_same_run(process, old state) }
+  claim if succeeds { canceling.is_kept(old state, state) }
 
   if state.tasks.count_under(process) >= max_open_tasks { fail Refusal.too_many_tasks }
 
@@ -52,6 +54,14 @@ pub fn assign_next(edit state: State, queue: Name, now: Moment) -> (Key, Task)? 
       and (old state).tasks.row(assigned)?.attempts == held.attempts - 1
   }
 
+  // Its task hasn't been asked to cancel, and both of its timeouts start now.
+  claim if result is some((_, held)) {
+    silence = held.policy.heartbeat_timeout else held.policy.timeout
+    not held.is_cancel_requested
+      and held.taken_at == now
+      and held.stage == :running(min(now + held.policy.timeout, now + silence))
+  }
+
   key = try state.tasks.all_by(it => it.waiting).under(queue).limit(1).keys().first()
   var task = open_task(state, key)
   task.begin_attempt(now)
@@ -64,6 +74,19 @@ pub spec fn is_ready_in(state: State, queue: Name, key: Key) -> Bool {
 }
 
 pub fn heartbeat(edit state: State, beat: protocol.Heartbeat, now: Moment) -> protocol.Running {
+  // Just a running attempt is heard. It's told of a cancel, and nothing is recorded.
+  claim succeeds == is_running(old state, (beat.process, beat.task), beat.attempt)
+  claim if succeeds {
+    (old state).tasks.row((beat.process, beat.task))?.is_cancel_requested == result.cancel_requested
+  }
+
+  claim identical(state.history, old state.history) and identical(state.buffer, old state.buffer)
+  claim if succeeds {
+    (old state).tasks.row((beat.process, beat.task)) is some(earlier)
+      and state.tasks.row((beat.process, beat.task)) is some(later)
+      and has_been_heard(earlier, later, now)
+  }
+
   key = (beat.process, beat.task)
   var task = running_task(state, key, beat.attempt)
   if task.policy.heartbeat_timeout is not none {
@@ -72,6 +95,17 @@ pub fn heartbeat(edit state: State, beat: protocol.Heartbeat, now: Moment) -> pr
   }
 
   protocol.Running { cancel_requested: task.is_cancel_requested }
+}
+
+// The attempt lasts for another heartbeat's timeout, or until its whole timeout is up. It loses no
+// time, and gains none past either of those.
+spec fn has_been_heard(earlier: Task, later: Task, now: Moment) -> Bool {
+  silence = earlier.policy.heartbeat_timeout else return identical(later, earlier)
+  limit = earlier.taken_at + earlier.policy.timeout
+  earlier.stage is :running(was)
+    and later.stage is :running(deadline)
+    and (deadline >= now + silence or deadline >= limit)
+    and (deadline == was or (was < deadline <= limit and deadline <= now + silence))
 }
 
 // A refusal for a full buffer is a result and not a failure, because it may have an edit to save.
@@ -167,6 +201,16 @@ pub fn request_cancel(
   now: Moment,
 ) {
   proved require state.is_between_decisions(process)
+  claim if succeeds { state.only_adds_to(process, old state) }
+  claim if succeeds { outcomes.stay_sound(old state, state) }
+  claim if succeeds { state.has_recorded_commands(process, old state) }
+  claim if succeeds { state.is_in_same_run(process, old state) }
+  claim if succeeds { canceling.is_kept(old state, state) }
+  claim if succeeds and canceling.is_valid(old state) {
+    canceling.is_task_off(state, (process, id)) or to_end.has(id)
+  }
+
+  claim every earlier in old to_end { to_end.has(earlier) }
 
   var task = state.tasks.get((process, id)) else {
     if was_scheduled(state, (process, id)) { return }
@@ -185,8 +229,30 @@ pub fn request_cancel(
 
 pub fn cancel_each(edit state: State, process: Name, ids: [EventId], now: Moment) {
   proved require state.is_between_decisions(process)
+  claim state.only_adds_to(process, old state)
+  claim outcomes.stay_sound(old state, state)
+  claim identical(state.buffer, old state.buffer)
+  claim has_only_canceled(old state, state, process)
+  claim state.first_event(process) == (old state).first_event(process)
+  claim if ids.is_empty() { identical(state, old state) } else { state.is_due(process) }
+  claim canceling.is_kept(old state, state)
+  claim if canceling.is_valid(old state) {
+    every id in ids { canceling.is_task_off(state, (process, id)) }
+  }
 
-  for id in ids { cancel(edit state, (process, id), now) }
+  for done, id in ids {
+    invariant state.only_adds_to(process, old state)
+    invariant identical(state.buffer, old state.buffer)
+    invariant has_only_canceled(old state, state, process)
+    invariant state.first_event(process) == (old state).first_event(process)
+    invariant if done == 0 { identical(state, old state) } else { state.is_due(process) }
+    invariant canceling.is_kept(old state, state)
+    invariant if canceling.is_valid(old state) {
+      every i in 0..done { canceling.is_task_off(state, (process, ids[i])) }
+    }
+
+    cancel(edit state, (process, id), now)
+  }
 }
 
 pub fn cancel_all(edit state: State, process: Name, now: Moment) {
@@ -195,6 +261,7 @@ pub fn cancel_all(edit state: State, process: Name, now: Moment) {
   claim outcomes.stay_sound(old state, state)
   claim state.tasks.count_in(:under(process)) == 0 and identical(state.buffer, old state.buffer)
   claim has_only_canceled(old state, state, process)
+  claim canceling.is_kept(old state, state)
 
   keys = state.tasks.keys_in(:under(process))
   for done, key in keys {
@@ -202,12 +269,22 @@ pub fn cancel_all(edit state: State, process: Name, now: Moment) {
     invariant state.tasks.count_in(:under(process)) == keys.size - done
     invariant identical(state.buffer, old state.buffer)
     invariant state.only_adds_to(process, old state)
+    invariant canceling.is_kept(old state, state)
 
     cancel(edit state, key, now)
   }
 }
 
 fn cancel(edit state: State, key: Key, now: Moment) {
+  proved require state.is_between_decisions(key.0)
+  claim state.only_adds_to(key.0, old state) and state.is_due(key.0)
+  claim outcomes.stay_sound(old state, state)
+  claim identical(state.buffer, old state.buffer)
+  claim has_only_canceled(old state, state, key.0)
+  claim state.first_event(key.0) == (old state).first_event(key.0)
+  claim state.tasks.differs_only_at(old state.tasks, key) and state.tasks.row(key) is none
+  claim (old state).tasks.row(key) is not none
+
   outcome = Event.task_canceled(TaskCanceled { task: key.1, name: open_task(state, key).name })
   end(edit state, key, outcome, now)
 }

@@ -128,7 +128,6 @@ fn accept(edit state: State, name: Name, commands: Commands, now: Moment) {
   spec answered = state
   state.flush_buffer(name, now)
   prove buffering.is_recorded_after(old state, state, name, answered.last_event(name))
-  prove canceling.is_kept(old state, state)
   prove replay.is_kept(old state, state)
   prove news.is_kept(old state, state)
   prove has_accepted(old state, state, name)

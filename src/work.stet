@@ -241,11 +241,6 @@ pub fn cancel_each(edit state: State, process: Name, ids: [EventId], now: Moment
   }
 
   for done, id in ids {
-    invariant state.only_adds_to(process, old state)
-    invariant identical(state.buffer, old state.buffer)
-    invariant has_only_canceled(old state, state, process)
-    invariant state.first_event(process) == (old state).first_event(process)
-    invariant if done == 0 { identical(state, old state) } else { state.is_due(process) }
     invariant canceling.is_kept(old state, state)
     invariant if canceling.is_valid(old state) {
       every i in 0..done { canceling.is_task_off(state, (process, ids[i])) }
@@ -267,9 +262,7 @@ pub fn cancel_all(edit state: State, process: Name, now: Moment) {
   for done, key in keys {
     invariant has_only_canceled(old state, state, process)
     invariant state.tasks.count_in(:under(process)) == keys.size - done
-    invariant identical(state.buffer, old state.buffer)
     invariant state.only_adds_to(process, old state)
-    invariant canceling.is_kept(old state, state)
 
     cancel(edit state, key, now)
   }

@@ -37,6 +37,7 @@ A field with `=` has that default, and one with `?` may be left out. An `input`,
 | `poll_decision` | `queue="default"`, `wait_ms=0` | `decision` or `empty` |
 | `decide` | `process`, `decision`, `seen?`, `commands=[]` | `ok` |
 | `poll_task` | `queue="default"`, `wait_ms=0` | `task` or `empty` |
+| `heartbeat` | `process`, `task`, `attempt` | `running`, with `cancel_requested` |
 | `complete_task` | `process`, `task`, `attempt`, `result` | `ok` |
 | `fail_task` | `process`, `task`, `attempt`, `reason`, `retry=true` | `ok` |
 
@@ -49,14 +50,16 @@ Events that arrive during a decision are buffered. An accepted answer records `d
 
 | Command's `type` | Fields | Records |
 |-|-|-|
-| `start_task` | `name`, `input`, `queue?` (the process's), `timeout_ms=60000`, `max_attempts=3`, `retry_delay_ms=1000` | `task_scheduled`, and later one outcome |
+| `start_task` | `name`, `input`, `queue?` (the process's), `timeout_ms=60000`, `heartbeat_timeout_ms?`, `max_attempts=3`, `retry_delay_ms=1000` | `task_scheduled`, and later one outcome |
+| `cancel_task` | `task` | `cancel_requested`. If no attempt is running, `task_canceled` follows the buffer |
 | `set_timer` | `name`, `delay_ms` | `timer_set`, and later `timer_fired` |
+| `cancel_timer` | `timer` | `timer_canceled` |
 | `finish` | `result` | The buffer, `task_canceled` for each open task, and `finished`. Open timers are dropped |
 | `roll_over` | `input` | `rolled_over`, and the fresh run's `started`. The buffer, open tasks and timers carry over |
 
 `finish` or `roll_over` can only be the last command. The worker chooses when to roll over, and passes whatever the fresh run needs to know as its `input`.
 
-Every event has a `type`, the time `at` which it was recorded, and an `id`, which counts from 1 through all of a process's runs. The id of a `task_scheduled` or a `timer_set` is also that task's or timer's. Its outcome gives that id as `task` or `timer`, along with its `name`.
+Every event has a `type`, the time `at` which it was recorded, and an `id`, which counts from 1 through all of a process's runs. The id of a `task_scheduled` or a `timer_set` is also that task's or timer's. Each later event about it gives that id as `task` or `timer`, along with its `name`.
 
 ### Tasks
 An attempt that fails is retried after `retry_delay_ms`, and one that times out at once, until there have been `max_attempts`. So a task may run more than once, and should be safe to repeat. Only its outcome is recorded:
@@ -64,9 +67,44 @@ An attempt that fails is retried after `retry_delay_ms`, and one that times out 
 - `task_completed`, for the first `result` from any attempt, even one that had timed out
 - `task_failed`, with the `reason`, if the last attempt fails, or one fails with `"retry":false`
 - `task_timed_out`, if the last attempt times out
-- `task_canceled`, if its process finishes first
+- `task_canceled`, if it's canceled while no attempt is running, or its process finishes first
 
 If a report gets `buffer_full`, **send it again within 10 seconds,** and keep doing so until it fits. Once a second leaves time for a slow reply or a restart. Each such refusal moves the running attempt's deadline to 10 seconds later, unless it's already later than that. If the worker goes quiet, the attempt times out then. An attempt that has already failed or timed out gets no more time.
+
+### Heartbeats
+Give a long task a `heartbeat_timeout_ms`, and a dead worker is noticed without waiting out `timeout_ms`. An attempt then also times out once that long has passed since it was taken, or last sent a `heartbeat`. Send them several times as often as that, to leave time for a slow reply or a restart.
+
+    > {"op":"poll_decision"}
+    {"type":"decision","process":"ann","decision":2,"run":1,"through":4,"events":[…]}
+    > {"op":"decide","process":"ann","decision":2,"seen":4,"commands":[{"type":"start_task","name":"import","timeout_ms":3600000,"heartbeat_timeout_ms":30000},{"type":"set_timer","name":"remind","delay_ms":86400000}]}
+    {"type":"ok"}
+    > {"op":"poll_task"}
+    {"type":"task","process":"ann","task":6,"attempt":1,"name":"import","input":""}
+    > {"op":"heartbeat","process":"ann","task":6,"attempt":1}
+    {"type":"running","cancel_requested":false}
+
+Heartbeats never carry an attempt past its `timeout_ms`, and the 10 seconds after a `buffer_full` outrank both timeouts. Without `heartbeat_timeout_ms`, a heartbeat moves no deadline, but still tells of a cancel. It records no event, and never gets `buffer_full`. An attempt that's no longer running gets the error that `fail_task` would, such as `stale_attempt` or `task_ended`.
+
+### Canceling
+A cancel names a task or a timer by its id, which may come from an earlier run, or from earlier in the same answer. Here Ann withdraws. The task's worker learns of that from its next heartbeat, and stops:
+
+    > {"op":"signal","process":"ann","name":"withdrew"}
+    {"type":"ok"}
+    > {"op":"poll_decision"}
+    {"type":"decision","process":"ann","decision":3,"run":1,"through":8,"events":[…]}
+    > {"op":"decide","process":"ann","decision":3,"seen":8,"commands":[{"type":"cancel_task","task":6},{"type":"cancel_timer","timer":7}]}
+    {"type":"ok"}
+    > {"op":"heartbeat","process":"ann","task":6,"attempt":1}
+    {"type":"running","cancel_requested":true}
+    > {"op":"fail_task","process":"ann","task":6,"attempt":1,"reason":"stopped"}
+    {"type":"ok"}
+
+A canceled timer never fires, and stops counting toward the limit at once. A canceled task is never handed out again, but stays open until its outcome, which makes a decision due. `timer_canceled` and `cancel_requested` don't.
+
+- If no attempt is running, the outcome is `task_canceled`. Those are recorded in the commands' order, after the buffer and before a finish's own. After a roll-over they go to the fresh run.
+- A running attempt may already have done the work, so it carries on as the task's last, and ends in `task_completed`, `task_failed` or `task_timed_out`. A finish still cancels it.
+
+**A cancel can come too late, and its answer still gets `ok`.** Canceling what has already ended, fired or been asked to cancel does nothing and records nothing. That includes an outcome or a `timer_fired` that was buffered during the decision, which is recorded as usual. So expect a `task_completed` for a task that you canceled, and a `timer_fired` for a timer. Go by its id, since a newer timer may have the same name.
 
 ### Errors and limits
 An error is `{"type":"error","error":"…","message":"…"}`. Only `unseen_signals` and `unavailable` may have changed anything, except that `buffer_full` can put off an attempt's deadline.
@@ -74,7 +112,7 @@ An error is `{"type":"error","error":"…","message":"…"}`. Only `unseen_signa
 | `error` | Meaning |
 |-|-|
 | `bad_request` | The line isn't a request, or a value is out of range. The connection is then closed |
-| `unknown_process`, `unknown_task` | There's no such process, task or attempt |
+| `unknown_process`, `unknown_task`, `unknown_timer` | There's no such process, task, attempt or timer. If a cancel named it, the whole answer is refused, and the decision is still outstanding |
 | `already_started`, `finished`, `task_ended` | The name is taken, the process is over, or the task has its outcome |
 | `stale_decision`, `stale_attempt` | That decision isn't outstanding, or that attempt has already failed or timed out |
 | `unread_events` | An answer's `seen` isn't the delivery's `through`, or is left out though the delivery had `next`. The decision is still outstanding, with the same deadline. Replay every page, and answer again |
@@ -87,7 +125,7 @@ After `unavailable` or no reply, send the request again. No write is done twice,
 
 A name or a key has 1 to 200 bytes, a payload up to 16 KiB, a line up to 1 MiB, and a decision up to 1,000 commands. A poll may wait for a minute, and a delay or a timeout may be 3,650 days. A connection that's idle for five minutes is closed. There may be one connection for each 2 MB of memory, and a waiting poll holds one.
 
-Open processes, tasks and timers have room of half the memory less 80 MB, or an eighth of it if that's more. With names of 20 bytes, each counts as about 250 bytes. A `start` is refused once a third of that room is taken, so that the processes already open can go on: about 70,000 of them at 256 MB. A decision whose tasks and timers wouldn't fit in the rest is refused, and is still outstanding. Polls, signals, reports and finishes need none of that room. When it's full, an answer that has to record a full buffer can still run out of memory. It then gets no reply, so send it again.
+Open processes, tasks and timers have room of half the memory less 80 MB, or an eighth of it if that's more. With names of 20 bytes, each counts as about 250 bytes. A `start` is refused once a third of that room is taken, so that the processes already open can go on: about 70,000 of them at 256 MB. A decision whose tasks and timers wouldn't fit in the rest is refused, and is still outstanding. Polls, signals, heartbeats, reports, cancels and finishes need none of that room. When it's full, an answer that has to record a full buffer can still run out of memory. It then gets no reply, so send it again each second. It's accepted within ten tries, and recorded once.
 
 ## What's proved
 The proofs assume that the store library works as documented. They rely on checks at run time that each new row's key is unused, and that a row is there when the code expects it. If one of those fails, its change saves nothing.
@@ -105,12 +143,15 @@ These are proved of every change too, starting from an empty store. Nothing chec
 - A buffered event keeps its place until the decision ends, however it ends. Then each one is recorded once, unchanged and in order of arrival.
 - An open process's event ids have no gaps, and a delivery runs from its latest `started` through its last event. Each `decided` comes right after the last event that was delivered.
 - An open process is never idle while it has a start, a signal, a task's outcome or a fired timer that no decision has followed. The first decision to follow one was made on a delivery that included it, even across a roll-over.
+- Once a task has ended or been asked to cancel, it begins no attempt, and that's never undone. A timer that has fired or been canceled is never open again.
 - A process closes only by recording `finished`, and its history then never grows. Each of its signals was in a delivery whose answer was accepted.
 
 **Of single steps,** it's proved that:
 - An accepted signal is recorded or buffered once, with the name and input that were sent, unless its key is already on record. Then it changes nothing.
-- A timer that fires is removed, and its `timer_fired` is recorded or buffered once.
-- A poll that looks in a queue gets one of that queue's processes whenever one is due, or one of its tasks whenever one is ready. It never gets a task that's running or waiting for a retry, and its attempt has the next number.
+- When an answer is accepted, each task that it cancels has ended, or is running and marked as asked to cancel. No timer that it cancels is open.
+- Only an open timer fires. It's removed, and its `timer_fired` is recorded or buffered once.
+- A poll that looks in a queue gets one of that queue's processes whenever one is due, or one of its tasks whenever one is ready. It never gets a task that's running, waiting for a retry or asked to cancel. Its attempt has the next number, and a deadline that's the sooner of its two timeouts.
+- A heartbeat is accepted exactly when its attempt is running. It says whether the task has been asked to cancel, and records nothing. With a `heartbeat_timeout_ms`, it leaves the deadline at least that far away, or no sooner than the end of `timeout_ms`, and never moves it past either. Without one, it leaves the task as it was.
 - A report from a running attempt either ends that attempt or leaves its deadline at least 10 seconds away, even if it gets `buffer_full`. No step of a task brings a running attempt's deadline closer.
 - Each delivery has the next number, and only an answer with the outstanding one is accepted.
 - An answer is accepted only if its `seen` is the delivery's `through`, or it has none and the run fits in a page. A delivery has no `next` exactly when its run fits.
@@ -124,9 +165,9 @@ These are proved of every change too, starting from an empty store. Nothing chec
 - that a report that's refused with `buffer_full` gains no more than its 10 seconds, and changes nothing else
 - the order of errors, and a shortcut by which a connection fills in a missing `seen` if it has just delivered that decision's whole run
 - that a waiting poll is woken, and the order of queues
-- that commands are carried out, which report becomes a task's outcome, each event's time, and the fields of events other than `signal` and `timer_fired`
+- that commands are carried out, with the timeouts that they give, what a cancel records and in which order, which report becomes a task's outcome, each event's time, and the fields of events other than `signal` and `timer_fired`
 - reading requests and writing replies, including each event's JSON
-- that requests are checked for room, how it's counted, and that it leaves enough memory for a decision to end. With the fullest buffer and warm caches, it doesn't always on the first try (NOTES.md)
+- that requests are checked for room, how it's counted, and that it leaves enough memory for a decision to end. With the fullest buffer and warm caches, that can take more than one try, and slow/warm.py checks for ten
 - that confirmed writes survive a crash
 
 The tests compare the server with a plain model, read every field of every kind of event, simulate crashes, disk faults and races, and run the built server at its limits and through kills. Nothing checks that a worker has really read the events that its `seen` covers.
@@ -135,4 +176,4 @@ The tests compare the server with a plain model, read every field of every kind 
 - **main**, **talk** and **protocol** start the server, handle a connection, and declare the messages. **lobby** keeps polls waiting in line, and **deadlines** runs what falls due.
 - **clients**, **decisions**, **work**, **timers** and **queries** carry out the requests. Nothing in them waits.
 - **state** has the stored tables and the rules for every change. **process**, **task** and **events** are its rows, and **room** limits the memory that they take.
-- **outcomes**, **buffering**, **replay** and **news** define the rules that are only proved, in the terms of **state_terms**.
+- **outcomes**, **buffering**, **replay**, **news** and **canceling** define the rules that are only proved, in the terms of **state_terms**.

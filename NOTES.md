@@ -1,7 +1,7 @@
 # Notes
 
 ## Open questions
-None.
+- **Should an outage of the server's own count against a heartbeat's timeout?** It does, as it does for every other deadline. A heartbeat that can't be saved, because the server is down or its disk is full, gains no time, so rule 11 covers only those that get `running`. An outage longer than `heartbeat_timeout_ms` then times out attempts whose workers are alive. The alternative is to give them a fresh period after an outage, so that a dead worker is noticed later.
 
 ## Rules that must always hold
 1. Only one worker at a time holds a process's decision, and only that worker's commands count.

@@ -72,7 +72,7 @@ An attempt that fails is retried after `retry_delay_ms`, and one that times out 
 If a report gets `buffer_full`, **send it again within 10 seconds,** and keep doing so until it fits. Once a second leaves time for a slow reply or a restart. Each such refusal moves the running attempt's deadline to 10 seconds later, unless it's already later than that. If the worker goes quiet, the attempt times out then. An attempt that has already failed or timed out gets no more time.
 
 ### Heartbeats
-Give a long task a `heartbeat_timeout_ms`, and a dead worker is noticed without waiting out `timeout_ms`. An attempt then also times out once that long has passed since it was taken, or last sent a `heartbeat`. Send them several times as often as that, to leave time for a slow reply or a restart.
+Give a long task a `heartbeat_timeout_ms`, and a dead worker is noticed without waiting out `timeout_ms`. An attempt then also times out once that long has passed since it was taken, or last sent a `heartbeat`. Send them several times as often as that, to leave time for a slow reply or a restart, and not on a connection where a poll is waiting.
 
     > {"op":"poll_decision"}
     {"type":"decision","process":"ann","decision":2,"run":1,"through":4,"events":[…]}

@@ -1,7 +1,7 @@
 # Notes
 
 ## Open questions
-- **Should an outage of the server's own count against a heartbeat's timeout?** It does, as it does for every other deadline. A heartbeat that can't be saved, because the server is down or its disk is full, gains no time, so rule 11 covers only those that get `running`. An outage longer than `heartbeat_timeout_ms` then times out attempts whose workers are alive. The alternative is to give them a fresh period after an outage, so that a dead worker is noticed later.
+- **Should an operator be able to finish a process that has an unseen signal?** The ticket for the `finish` request gives no exception for signals, but doesn't lift rule 4 either, and SPEC.md refuses a finish while unseen signals are waiting. So the request gets `unseen_signals`, and changes nothing. The cost is that a process on a misspelled queue, or one that crashes its workers, can't be finished by name once it has been sent a signal. The operator first has to answer a decision in a worker's place. The alternative is to limit rule 4 to a worker's finish, so that a signal that got `ok` may never be acted on.
 
 ## Rules that must always hold
 1. Only one worker at a time holds a process's decision, and only that worker's commands count.
@@ -14,8 +14,10 @@
 8. An attempt that's reported before its deadline, and again within 10 seconds of each `buffer_full`, never times out.
 9. No answer is accepted unless its whole run fitted in the delivery, or its worker says that it replayed through the delivery's last event.
 10. Once a cancel is accepted, no new attempt at that task is handed out, and a timer that hadn't yet fired never does.
-11. An attempt whose heartbeats each arrive in time doesn't time out before its `timeout_ms`.
+11. An attempt whose heartbeats each arrive in time, and get `running`, doesn't time out before its `timeout_ms`.
 12. On a full server, the largest answer may get no reply, but it's accepted within ten tries, a second apart, and recorded once.
+13. Once a `finish` request gets `ok`, no decision or task of that process is handed out, and none of its timers fires, even after a crash.
+14. After a `finish` request, each task still has exactly one outcome, and a result that got `ok` is that outcome.
 
 ## Other rules
 - A task that's still open when its process finishes gets the outcome `task_canceled`, even if its report is being refused with `buffer_full`.
@@ -23,7 +25,9 @@
 - A late result counts, from an attempt that has timed out, if the task has no outcome yet. A late failure doesn't.
 - A finished process's name can't be used again, and nothing removes an old history.
 - Open work stays in memory, and the server takes only what fits in a share of it (README.md has the sizes). All callers share that, and if long timers fill it, no new task starts until some fire or are canceled, or `STET_MEMORY` is raised.
-- Only a worker can end a process. If the worker that holds it dies, it waits out its `decision_timeout_ms`, however long that is.
+- A worker's answer or a `finish` request can end a process, and anyone who can connect may send either. If the worker that holds a process dies, no other gets it until its `decision_timeout_ms` is up, however long that is.
+- A signal is unseen until an answer to a delivery that included it has been accepted. So one that a worker is still deciding on stops a `finish` request too.
+- A poll that was served just before a `finish` request may get its reply just after that request's `ok`. Its worker then gets `finished` or `task_ended`.
 - Anyone who can reach the address may connect. There's no sign-in and no TLS.
 - A queue hands out what has waited longest, to the worker that has waited longest. Ties within a millisecond go by the process's name, and then the task's id.
 - Decisions and tasks wait in separate lines, even if their queues have the same name.
@@ -39,4 +43,5 @@
 - A signal that repeats a key gets `ok` and is dropped, whatever its name and input, even in a later run or after the finish.
 - A task that's started in the decision that finishes its process is canceled before any worker gets it.
 - A buffered task outcome or timer doesn't stop a finish. It's recorded, and no decision sees it.
-- Deadlines and event times follow the machine's clock, and time passes while the server is down, even for a heartbeat's timeout. Timers that fall due together may fire in any order, and just after a restart a new signal may be recorded before a timer that's overdue.
+- The server's own outage counts against a heartbeat's timeout. A heartbeat that can't be saved, because the server is down or its disk is full, gains no time, so a longer outage times out attempts whose workers are alive.
+- Deadlines and event times follow the machine's clock, and time passes while the server is down. Timers that fall due together may fire in any order, and just after a restart a new signal may be recorded before a timer that's overdue.

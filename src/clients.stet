@@ -1,10 +1,12 @@
 // What the outside world can do to a process.
-import ./events { Signal, Started }
+import ./decisions
+import ./events { FinishRequested, Signal, Started }
 import ./news
 import ./process { Process }
 import ./protocol
 import ./refusal { Refusal }
 import ./state { State }
+import ./values { Name }
 
 // A signal is refused once this many events are buffered, since one change has to record them all.
 const max_buffered = 1_000
@@ -46,4 +48,29 @@ pub fn signal(edit state: State, request: protocol.Signal, now: Moment) {
 
 pub spec fn is_repeat(state: State, request: protocol.Signal) -> Bool {
   request.key is some(key) and state.signal_keys.row((request.process, key)) is not none
+}
+
+// Finishes a process without a worker. Even an operator can't finish it with an unseen signal.
+pub fn finish(edit state: State, request: protocol.FinishProcess, now: Moment) {
+  name = request.process
+  process = state.open_process(name)
+  if decisions.has_buffered_signals(state, name) or has_signal_since_decision(state, name) {
+    fail Refusal.unseen_signals
+  }
+
+  if process.is_outstanding() { decisions.withdraw(edit state, name, now) }
+  _ = state.record(name, :finish_requested(FinishRequested { reason: request.reason }), now)
+  decisions.finish(edit state, name, request.result, now)
+}
+
+// However long the history is, this reads no more than one answer's events, and those of the tasks
+// and timers that were open after it.
+fn has_signal_since_decision(state: State, name: Name) -> Bool {
+  for row in state.history.all().under(name).reversed() {
+    event = row.value().event
+    if event is :decided { return false }
+    if event is :signal(_) { return true }
+  }
+
+  false
 }

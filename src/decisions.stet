@@ -94,7 +94,7 @@ pub fn decide(edit state: State, request: protocol.Decide, now: Moment) -> Verdi
   if not state.open_process(name).is_held_by(request.decision) { fail Refusal.stale_decision }
   if has_unread_events(state, request) { fail Refusal.unread_events }
 
-  if request.commands.last() is some(:finish(_)) and has_unseen_signals(state, name) {
+  if request.commands.last() is some(:finish(_)) and has_buffered_signals(state, name) {
     withdraw(edit state, name, now)
     return :unseen_signals
   }
@@ -210,7 +210,7 @@ fn has_unread_events(state: State, answer: protocol.Decide) -> Bool {
   queries.delivery(state, answer.process, process).page.value.next is not none
 }
 
-fn has_unseen_signals(state: State, name: Name) -> Bool {
+pub fn has_buffered_signals(state: State, name: Name) -> Bool {
   claim result == state.has_buffered_signal(name)
 
   state.buffer.all().under(name).values().any(event => event is :signal(_))
@@ -230,7 +230,7 @@ fn roll_over(edit state: State, name: Name, input: Payload, now: Moment) {
   state.add_news(name, :started(Started { run: state.process(name).run, input }), now)
 }
 
-fn finish(edit state: State, name: Name, result: Payload, now: Moment) {
+pub fn finish(edit state: State, name: Name, result: Payload, now: Moment) {
   proved require state.is_between_decisions(name)
   claim has_closed(old state, state, name)
   claim state.tasks.count_in(:under(name)) == 0 and state.timers.count_in(:under(name)) == 0
@@ -266,8 +266,9 @@ proof fn finish_keeps_rules(held: State, answered: State, closed: State, name: N
   claim news.is_kept(held, closed)
 }
 
-// Takes a decision back from a worker that's late, or whose answer was refused. That leaves no
-// event, so workers that keep crashing don't make the history grow.
+// Takes a decision back from a worker that's late, whose answer was refused, or whose process an
+// operator is finishing. That leaves no event, so workers that keep crashing don't make the history
+// grow.
 pub fn withdraw(edit state: State, name: Name, now: Moment) {
   // It records the buffer, and nothing else.
   claim state.has_moved_buffer(name, (old state).buffered_count(name), old state)

@@ -15,7 +15,8 @@ pub type Event =
   | timer_set(TimerSet)
   | timer_fired(TimerFired)
   | timer_canceled(TimerCanceled)
-  | rolled_over  // The next event starts a fresh run.
+  | rolled_over                        // The next event starts a fresh run.
+  | finish_requested(FinishRequested)  // An operator, and not a worker, is finishing the process.
   | finished(Finished)
 
 pub Event is Json { tag = :member("type") }
@@ -36,6 +37,7 @@ pub data TimerSet is Json { name: Name, delay_ms: DelayMs }
 pub data TimerFired is Json { timer: EventId, name: Name }
 pub data TimerCanceled is Json { timer: EventId, name: Name }
 
+pub data FinishRequested is Json { reason: Payload }
 pub data Finished is Json { result: Payload }
 
 // An event as a history holds it, with the time at which it was recorded.

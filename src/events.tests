@@ -101,6 +101,20 @@ test "a cancel records which task or timer it was for" {
   })
 }
 
+test "a finish request records its reason and its result, which are empty by default" {
+  (fields, reason, result) =
+    each((`,"reason":"wrong queue","result":"void"`, "wrong queue", "void"), ("", "", ""))
+  with_server(() => {
+    scene.start_p_with([scene.start_task("a")])
+    expect send(`{"op":"finish","process":"p"` + fields + "}") == ok
+    expect without_times(send(read_history))[3..] == [
+      `{"type":"finish_requested","id":4,"reason":"` + reason + `"}`,
+      `{"type":"task_canceled","id":5,"task":3,"name":"a"}`,
+      `{"type":"finished","id":6,"result":"` + result + `"}`,
+    ]
+  })
+}
+
 // Returns the times just before and just after a step, which it takes a while after the last one.
 fn timed(step: fn()) -> (Moment, Moment) {
   wait(5s)

@@ -467,6 +467,7 @@ fn in_words(event: Event) -> Text {
     :timer_fired(fired) => "fired {fired.timer}"
     :timer_canceled(canceled) => "unset {canceled.timer}"
     :rolled_over => "rolled over"
+    :finish_requested(_) => "asked to finish"
     :finished(_) => "finished"
   }
 }

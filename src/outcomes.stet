@@ -68,6 +68,7 @@ pub spec fn ended_task(event: Event) -> EventId? {
       | :timer_fired(_)
       | :timer_canceled(_)
       | :rolled_over
+      | :finish_requested(_)
       | :finished(_) => none
   }
 }

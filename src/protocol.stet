@@ -17,6 +17,7 @@ const default_queue = "default"
 pub type Request =
   | start(Start)
   | signal(Signal)
+  | finish(FinishProcess)
   | history(History)
   | status(Status)
   | poll_decision(Poll)
@@ -36,6 +37,7 @@ pub data Start {
 }
 
 pub data Signal { process: Name, name: Name, input: Payload = "", key: Name? = none }
+pub data FinishProcess { process: Name, reason: Payload = "", result: Payload = "" }
 pub data History { process: Name, from: EventId = 1, through: EventId? = none }
 pub data Status { process: Name }
 pub data Poll { queue: Name = default_queue, wait_ms: WaitMs = 0 }

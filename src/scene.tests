@@ -76,6 +76,11 @@ pub fn send_large_signals(count: Int) {
   for _ in 0..count { expect send(request) == ok }
 }
 
+pub const finish_request = `{"op":"finish","process":"p"}`
+
+// Finishes "p" as an operator does.
+pub fn request_finish() -> Text { status(send(finish_request)) }
+
 pub const poll_decision = `{"op":"poll_decision"}`
 
 // Polls for a decision, and returns it in short, as in "p #1: 1 started".

@@ -74,6 +74,7 @@ fn respond(edit connection: listener.Connection, request: Request) -> Reply {
   match request {
     :start(start) => confirm((state, now) => clients.start(edit state, start, now))
     :signal(signal) => confirm((state, now) => clients.signal(edit state, signal, now))
+    :finish(ending) => finish(ending)
     :history(range) => :history(query(state => queries.history(state, range)))
     :status(subject) => query(state => queries.status(state, subject.process))
     :poll_decision(poll) => {
@@ -97,6 +98,13 @@ fn respond(edit connection: listener.Connection, request: Request) -> Reply {
     :heartbeat(beat) => :running(change((state, now) => work.heartbeat(edit state, beat, now)))
     :complete_task(report) => confirm_report((state, now) => work.complete(edit state, report, now))
     :fail_task(report) => confirm_report((state, now) => work.fail_attempt(edit state, report, now))
+  }
+}
+
+// The usual message for `unseen_signals` is about a worker's own decision.
+fn finish(request: protocol.FinishProcess) -> Reply {
+  confirm((state, now) => clients.finish(edit state, request, now)) catch Refusal.unseen_signals {
+    error_reply("unseen_signals", "a worker has to decide on the process's signals first")
   }
 }
 

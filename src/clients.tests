@@ -225,3 +225,48 @@ test "a finish request that's refused leaves the decision with its worker" with 
     expect next_decision() == "p #3: 8 started, 9 signal paid, 10 task_completed a"
   })
 }
+
+// Sends a finish request and another request at once, and returns their replies in that order.
+fn race_finish_with(request: Str) -> (Text, Text) {
+  simulate(
+    only: [],
+    () => tasks.all(
+      () => status(send_on("operator", scene.finish_request)),
+      () => status(send_on("rival", request)),
+    ),
+  )
+}
+
+test "when a finish request races a signal, exactly one of them is refused" with scenarios {
+  with_server(() => {
+    scene.start_p()
+    if each(true, false) { expect next_decision() == "p #1: 1 started" }
+    replies = race_finish_with(scene.signal_request("wait"))
+    expect replies == ("unseen_signals", "ok") or replies == ("ok", "finished")
+  })
+}
+
+test "when a finish request races a worker's finish, just one is recorded" with scenarios {
+  with_server(() => {
+    scene.start_p()
+    expect next_decision() == "p #1: 1 started"
+    replies = race_finish_with(scene.decide_request(1, [scene.finish]))
+    if replies == ("ok", "finished") {
+      expect events_from(2) == "2 finish_requested, 3 finished"
+    } else {
+      expect replies == ("finished", "ok") and events_from(2) == "2 decided, 3 finished"
+    }
+  })
+}
+
+test "a poll that races a finish request gets nothing, or work that has ended" with scenarios {
+  (poll, work_type) = each((scene.poll_decision, "decision"), (`{"op":"poll_task"}`, "task"))
+  with_server(() => {
+    scene.start_p_with([start_task("a"), `{"type":"roll_over"}`])
+    (finished, polled) = race_finish_with(poll)
+    expect finished == "ok" and (polled == work_type or polled == "empty")
+    expect status(send(poll)) == "empty"
+    expect scene.decide(2) == "finished" and scene.complete(3, 1) == "task_ended"
+    expect events_from(6) == "6 finish_requested, 7 task_canceled a, 8 finished"
+  })
+}

@@ -115,6 +115,40 @@ test "whatever fails, a cancel that races a poll and a timer stops both from the
   })
 }
 
+test "whatever fails, a finish request keeps a confirmed result, and stops all work from then on" {
+  set_time_limit(120s)
+  with_server(() => {
+    scene.start_p_with([
+      scene.start_task("a"),
+      scene.start_task("b"),
+      scene.set_timer("later", 10m),  // A fault can take minutes to recover from.
+      scene.set_timer("now", 0s),
+    ])
+    expect scene.next_task() == "task 3 attempt 1"
+    expect next_decision().ends_with("7 timer_fired now")
+
+    (completed, finished) = simulate(
+      () => tasks.all(
+        () => status(send_on("doer", scene.report_request("complete_task", 3, 1))),
+        () => status(send_on("operator", scene.finish_request)),
+      )
+    )
+
+    scene.reconnect()
+    wait(5s)
+    again = scene.request_finish()
+    expect again == "finished" or (again == "ok" and finished != "ok")
+
+    wait(10m)
+    scene.reconnect()
+    expect next_decision() == "empty" and scene.next_task() == "empty"
+    with_result = "8 task_completed a, 9 finish_requested, 10 task_canceled b, 11 finished"
+    without_result = "8 finish_requested, 9 task_canceled a, 10 task_canceled b, 11 finished"
+    ending = scene.events_from(8)
+    expect ending == with_result or (ending == without_result and completed != "ok")
+  })
+}
+
 test "whatever fails, a heartbeat that's confirmed keeps its attempt running" {
   with_server(() => {
     scene.start_p_with([scene.start_long_task(1h, 10m)])
@@ -149,6 +183,7 @@ test "whatever fails, a repeat is told that it's too late only once the first is
   (request, too_late, process, event) = each(
     (`{"op":"start","process":"q"}`, "already_started", "q", `"started"`),
     (`{"op":"signal","process":"p","name":"s","key":"k"}`, "ok", "p", `"signal"`),
+    (`{"op":"finish","process":"p"}`, "finished", "p", "finish_requested"),
     (`{"op":"complete_task","process":"p","task":3,"attempt":1}`, "task_ended", "p", "completed"),
   )
   with_server(() => {

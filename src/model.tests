@@ -35,6 +35,7 @@ type Cancel = task(ago: Few) | timer(ago: Few)
 type Step =
   | signal(key: Few)  // 0 is no key.
   | large_signal
+  | request_finish
   | poll_decision
   | decide(Answer)                          // Its `seen` is right.
   | decide_unsure(Answer, offset: Offset?)  // Its `seen` is off by this much, or is left out.
@@ -181,6 +182,17 @@ fn Model.step(edit self, step: Step) -> Text {
       @happen("signal large")
       "ok"
     }
+    :request_finish => {
+      if @is_finished() { return "finished" }
+      if (@history[@seen..] + @buffer).any(event => event.starts_with("signal")) {
+        return "unseen_signals"
+      }
+
+      @release()
+      @history.push("asked to finish")
+      @finish()
+      "ok"
+    }
     :poll_decision => {
       if @is_finished() or @held_until is not none or @seen == @history.size { return "empty" }
       @delivery += 1
@@ -291,14 +303,15 @@ fn Model.decide(edit self, answer: Answer, seen: EventId?, cancels: [Command] = 
     }
   }
 
-  if ending is :finish {
-    for task in copy @tasks { @end_task(task.id, "canceled") }
-
-    @timers.clear()
-    @history.push("finished")
-  }
-
+  if ending is :finish { @finish() }
   "ok"
+}
+
+fn Model.finish(edit self) {
+  for task in copy @tasks { @end_task(task.id, "canceled") }
+
+  @timers.clear()
+  @history.push("finished")
 }
 
 fn Model.ask_to_cancel(edit self, id: Int) {
@@ -347,6 +360,7 @@ fn take_step(edit state: State, process: Name, step: Step, model: Model) -> Text
       request = protocol.Signal { process, name: "large", input: large_input }
       clients.signal(edit state, request, now)
     }
+    :request_finish => clients.finish(edit state, protocol.FinishProcess { process }, now)
     :poll_decision => {
       (_, held) = decisions.deliver_next(edit state, process, now) else return "empty"
       return "decision {held.last_delivery}: {held.first_event} to {held.last_event}"
@@ -492,6 +506,28 @@ fn without_finish(answer: Answer) -> Answer {
   if answer.ending is :finish { Answer { ..answer, ending: :go_on } } else { answer }
 }
 
+fn compare_step(edit state: State, edit model: Model, name: Name, step: Step) {
+  var draft = copy state, tx = fake_tx("", Moment.epoch())
+  reply = take_step(edit draft, name, step, model) catch refusal {
+    draft = copy state
+    copy refusal.name
+  }
+
+  run_rules(state, draft, edit tx)
+  expect tx.broken_rule is none
+  state = draft
+
+  old_size = model.history.size
+  expect reply == model.step(step)
+
+  entries = state.history.all().under(name).values()
+  expect entries.map(entry => in_words(entry.event)) == model.history
+  expect entries[old_size..].all(entry => entry.at == Moment.from_seconds(model.now))
+  expect state.buffer.all().under(name).values().map(event => in_words(event)) == model.buffer
+  expect state.tasks.all().under(name).values().map(task => deadline_of(task))
+    == model.tasks.map(task => task.times_out_at())
+}
+
 test "the State agrees with the model, and no fair change breaks a rule" (steps: [Step; 280]) {
   var state = State {}, models = [Model {}, Model {}]
   for name in names {
@@ -503,26 +539,12 @@ test "the State agrees with the model, and no fair change breaks a rule" (steps:
   for index, drawn in steps {
     name = names[index % 2]
     edit model = models[index % 2]
-    step = delay_finish(drawn, index < steps.size / 2)
-
-    var draft = copy state, tx = fake_tx("", Moment.epoch())
-    reply = take_step(edit draft, name, step, model) catch refusal {
-      draft = copy state
-      copy refusal.name
+    is_early = index < steps.size / 2
+    if is_early and drawn is :request_finish {  // It's tried on copies, so that the run goes on.
+      var spare_state = copy state, spare_model = copy model
+      compare_step(edit spare_state, edit spare_model, name, drawn)
+    } else {
+      compare_step(edit state, edit model, name, delay_finish(drawn, is_early))
     }
-
-    run_rules(state, draft, edit tx)
-    expect tx.broken_rule is none
-    state = draft
-
-    old_size = model.history.size
-    expect reply == model.step(step)
-
-    entries = state.history.all().under(name).values()
-    expect entries.map(entry => in_words(entry.event)) == model.history
-    expect entries[old_size..].all(entry => entry.at == Moment.from_seconds(model.now))
-    expect state.buffer.all().under(name).values().map(event => in_words(event)) == model.buffer
-    expect state.tasks.all().under(name).values().map(task => deadline_of(task))
-      == model.tasks.map(task => task.times_out_at())
   }
 }

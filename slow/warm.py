@@ -1,12 +1,14 @@
 #!/usr/bin/env python3
 """Records the fullest buffer on the smallest server, once its caches and its room are both full.
 
-That answer may get no reply, but has to be accepted within ten tries, and recorded once.
+That answer may get no reply, but has to be accepted within ten tries, and recorded once. The
+largest finish request has to be accepted at its first.
 
 It takes a few minutes. Run it after `stet build`: PROGRAM=$PWD/tmp/main PORT=7233 slow/warm.py
 """
 import collections
 import concurrent.futures
+import contextlib
 import json
 import os
 import pathlib
@@ -16,6 +18,7 @@ import tempfile
 import time
 
 sys.path.insert(0, str(pathlib.Path(__file__).resolve().parents[1] / "test"))
+import finish
 import largest
 from support.harness import connect, expect, running
 
@@ -69,18 +72,33 @@ def check_recorded_once(delivery, counts):
     assert kinds[0] == "decided" and collections.Counter(kinds[1:]) == counts
 
 
-def check_answer(results, commands, counts):
+@contextlib.contextmanager
+def warm_server():
     with tempfile.TemporaryDirectory() as folder:
         os.chdir(folder)
         with running(), concurrent.futures.ThreadPoolExecutor(20) as pool:
             list(pool.map(fill_caches, [250] * 20))
-            client = connect()
-            delivery = largest.fill_buffer(client, results)
-            fill_room(client)
-            answer_until_accepted(delivery, commands)
-            check_recorded_once(delivery, {"signal": 1000, "timer_fired": 1000, **counts})
+            yield connect()
+
+
+def check_answer(results, commands, counts):
+    with warm_server() as client:
+        delivery = largest.fill_buffer(client, results)
+        fill_room(client)
+        answer_until_accepted(delivery, commands)
+        check_recorded_once(delivery, {"signal": 1000, "timer_fired": 1000, **counts})
+
+
+def check_finish_request(results, is_buffered):
+    with warm_server() as client:
+        finish.fill_without_signals(client, results, is_buffered)
+        fill_room(client)
+        expect(finish.request_finish(client), "ok")
+        finish.check_finished_once(client, results)
 
 
 os.environ["STET_MEMORY"] = str(256 << 20)
 check_answer(1000, [], {"task_completed": 1000})
 check_answer(0, largest.CANCELS, {"cancel_requested": 1000, "task_canceled": 1000})
+for results, is_buffered in finish.SHAPES:
+    check_finish_request(results, is_buffered)

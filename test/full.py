@@ -76,6 +76,11 @@ def check_full_of_processes(name):
         expect(decide(client, delivery["process"], [FINISH]), "ok")
         expect(client.call("start", process=name, queue=name), "ok")
 
+        start_until_refused(client, "last")
+        expect(client.call("start", process=name.upper(), queue=name), "unavailable")
+        expect(client.call("finish", process=name), "ok")
+        expect(client.call("start", process=name.upper(), queue=name), "ok")
+
 
 def check_full_of(command, name):
     fillers = [str(number).ljust(len(name)) for number in range(2_048)]
@@ -121,6 +126,7 @@ def check_cancels_when_full():
         fillers = [str(number).ljust(len(name)) for number in range(100)]
         for filler in fillers:
             hold(client, filler)
+        first_filled = fillers[-1]
         for count in [1000, 100, 10, 1]:
             while decide(client, fillers[-1], [timer(name)] * count)["type"] == "ok":
                 fillers.pop()
@@ -137,6 +143,11 @@ def check_cancels_when_full():
         expect(decide(client, "p", cancels, decision=3), "ok")
         status = client.call("status", process="p")
         assert (status["open_tasks"], status["open_timers"]) == (1, 0)
+
+        # An operator's finish needs no room either, and frees the process's at once.
+        expect(decide(client, fillers[-1], [timer(name)] * 1000), "unavailable")
+        expect(client.call("finish", process=first_filled), "ok")
+        expect(decide(client, fillers[-1], [timer(name)] * 1000), "ok")
 
 
 os.environ["STET_MEMORY"] = str(128 << 20)

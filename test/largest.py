@@ -38,11 +38,8 @@ def check_longest_line():
         expect(json.loads(client.lines.readline()), error)
 
 
-def fill_buffer(client, results=1000):
-    """Buffers 1,000 each of signals and timers, and the results of up to 1,000 tasks.
-
-    Returns the delivery that they wait for.
-    """
+def hold_with_most_work(client):
+    """Starts 1,000 tasks and 1,000 timers, and returns a delivery that's made before those fire."""
     expect(client.call("start", process=NAME, queue=NAME, decision_timeout_ms=600_000), "ok")
     expect(decide(client, poll_decision(client), [TASK] * 1000), "ok")
 
@@ -51,19 +48,35 @@ def fill_buffer(client, results=1000):
     expect(decide(client, poll_decision(client), [timer] * 1000), "ok")
 
     expect(client.call("signal", process=NAME, name="go"), "ok")
-    delivery = poll_decision(client)
+    return poll_decision(client)
+
+
+def complete_tasks(client, count, result):
+    for _ in range(count):
+        attempt = expect(client.call("poll_task", queue=NAME), "task")
+        expect(client.call("complete_task", process=NAME, task=attempt["task"], attempt=1,
+                           result=result), "ok")
+
+
+def wait_for_timers(client):
+    while client.call("status", process=NAME)["open_timers"] > 0:
+        time.sleep(0.1)
+
+
+def fill_buffer(client, results=1000):
+    """Buffers 1,000 each of signals and timers, and the results of up to 1,000 tasks.
+
+    Returns the delivery that they wait for.
+    """
+    delivery = hold_with_most_work(client)
     # The signals have to be in before the timers fire. Writes that overlap share a sync, so even a
     # slow disk is quick enough.
     with concurrent.futures.ThreadPoolExecutor(50) as pool:
         payload = "x" * (((4 << 20) - results * len(SHARE)) // 1000)
         list(pool.map(send_large_signals, [20] * 50, [payload] * 50))
     expect(client.call("signal", process=NAME, name=NAME), "buffer_full")
-    for _ in range(results):
-        attempt = expect(client.call("poll_task", queue=NAME), "task")
-        expect(client.call("complete_task", process=NAME, task=attempt["task"], attempt=1,
-                           result=SHARE), "ok")
-    while client.call("status", process=NAME)["open_timers"] > 0:
-        time.sleep(0.1)
+    complete_tasks(client, results, SHARE)
+    wait_for_timers(client)
     return delivery
 
 

@@ -1,6 +1,8 @@
 // What it means for a cancel to be final. Only proofs use this. A new store starts out valid, and
 // `State.rules` requires `is_kept` of every change.
+import ./buffering
 import ./protocol { Command }
+import ./replay
 import ./state { Key, State }
 import ./values { Name }
 
@@ -50,4 +52,13 @@ pub spec fn is_kept(before: State, after: State) -> Bool {
         }
       }
   }
+}
+
+// A process that has finished with nothing open stays so, whatever change comes next. Only an open
+// process or task is handed out, and only an open timer fires.
+pub proof fn a_finish_is_final(before: State, after: State, name: Name) {
+  require buffering.is_valid(before) and replay.is_valid(before) and is_valid(before)
+  require replay.is_kept(before, after) and is_kept(before, after)
+  require before.has_finished(name) and before.has_nothing_open(name)
+  claim after.has_finished(name) and after.has_nothing_open(name)
 }

@@ -207,6 +207,12 @@ fn has_unread_events(state: State, answer: protocol.Decide) -> Bool {
 
   process = state.process(answer.process)
   if answer.seen is some(id) { return id != process.last_event }
+  prove if replay.is_valid(state) and state.is_held(answer.process) {
+    process.first_event <= process.last_event
+  } by {
+    queries.a_run_has_its_events(state, answer.process)
+  }
+
   queries.delivery(state, answer.process, process).page.value.next is not none
 }
 
@@ -272,6 +278,7 @@ proof fn finish_keeps_rules(held: State, answered: State, closed: State, name: N
 pub fn withdraw(edit state: State, name: Name, now: Moment) {
   // It records the buffer, and nothing else.
   claim state.has_moved_buffer(name, (old state).buffered_count(name), old state)
+  claim outcomes.stay_sound(old state, state)
   claim buffering.is_kept(old state, state)
   claim replay.is_kept(old state, state)
   claim news.is_kept(old state, state)

@@ -17,7 +17,7 @@ spec fn is_news(event: Event) -> Bool {
     | :finished(_)
 }
 
-spec fn is_decided_on(state: State, key: Key) -> Bool {
+pub spec fn is_decided_on(state: State, key: Key) -> Bool {
   any id: EventId {
     id > key.1 and state.history.row((key.0, id))?.event is some(:decided)
   }

@@ -21,6 +21,12 @@ pub spec fn State.has_finished(self, name: Name) -> Bool {
   @processes.row(name) is none and @history.row((name, 1)) is not none
 }
 
+pub spec fn State.has_nothing_open(self, name: Name) -> Bool {
+  @processes.row(name) is none and every key: Key {
+    if key.0 == name { @tasks.row(key) is none and @timers.row(key) is none }
+  }
+}
+
 pub spec fn State.first_event(self, name: Name) -> EventId {
   @processes.row(name)?.first_event else 1
 }

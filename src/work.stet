@@ -240,14 +240,7 @@ pub fn cancel_each(edit state: State, process: Name, ids: [EventId], now: Moment
     every id in ids { canceling.is_task_off(state, (process, id)) }
   }
 
-  for done, id in ids {
-    invariant canceling.is_kept(old state, state)
-    invariant if canceling.is_valid(old state) {
-      every i in 0..done { canceling.is_task_off(state, (process, ids[i])) }
-    }
-
-    cancel(edit state, (process, id), now)
-  }
+  for id in ids { cancel(edit state, (process, id), now) }
 }
 
 pub fn cancel_all(edit state: State, process: Name, now: Moment) {

@@ -32,6 +32,7 @@ A field with `=` has that default, and one with `?` may be left out. An `input`,
 |-|-|-|
 | `start` | `process`, `input`, `queue="default"`, `decision_timeout_ms=30000` | `ok` |
 | `signal` | `process`, `name`, `input`, `key?` | `ok` |
+| `finish` | `process`, `reason`, `result` | `ok` |
 | `status` | `process` | `open`, or `finished` with the `result` |
 | `history` | `process`, `from=1`, `through?` | `history` |
 | `poll_decision` | `queue="default"`, `wait_ms=0` | `decision` or `empty` |
@@ -72,7 +73,9 @@ An attempt that fails is retried after `retry_delay_ms`, and one that times out 
 If a report gets `buffer_full`, **send it again within 10 seconds,** and keep doing so until it fits. Once a second leaves time for a slow reply or a restart. Each such refusal moves the running attempt's deadline to 10 seconds later, unless it's already later than that. If the worker goes quiet, the attempt times out then. An attempt that has already failed or timed out gets no more time.
 
 ### Heartbeats
-Give a long task a `heartbeat_timeout_ms`, and a dead worker is noticed without waiting out `timeout_ms`. An attempt then also times out once that long has passed since it was taken, or last sent a `heartbeat`. Send them several times as often as that, to leave time for a slow reply or a restart, and not on a connection where a poll is waiting.
+Give a long task a `heartbeat_timeout_ms`, and a dead worker is noticed without waiting out `timeout_ms`. An attempt then also times out once that long has passed since it was taken, or last sent a `heartbeat`. Send them several times as often as that, to leave time for a slow reply, and not on a connection where a poll is waiting.
+
+**Choose a `heartbeat_timeout_ms` that's longer than a restart of the server takes,** with the gap between two heartbeats to spare. The server's own outage counts against it, so a longer one times out attempts whose workers are alive.
 
     > {"op":"poll_decision"}
     {"type":"decision","process":"ann","decision":2,"run":1,"through":4,"events":[…]}
@@ -106,8 +109,22 @@ A canceled timer never fires, and stops counting toward the limit at once. A can
 
 **A cancel can come too late, and its answer still gets `ok`.** Canceling what has already ended, fired or been asked to cancel does nothing and records nothing. That includes an outcome or a `timer_fired` that was buffered during the decision, which is recorded as usual. So expect a `task_completed` for a task that you canceled, and a `timer_fired` for a timer. Go by its id, since a newer timer may have the same name.
 
+### Finishing a process by name
+The `finish` request needs no worker. So an operator can end a process that was started on a misspelled queue, or whose history crashes its workers:
+
+    > {"op":"start","process":"bob","queue":"typo"}
+    {"type":"ok"}
+    > {"op":"finish","process":"bob","reason":"wrong queue","result":"void"}
+    {"type":"ok"}
+    > {"op":"history","process":"bob","from":2}
+    {"type":"history","events":[{"type":"finish_requested","id":2,"at":"…","reason":"wrong queue"},{"type":"finished","id":3,"at":"…","result":"void"}]}
+
+It records any buffer, then `finish_requested`, `task_canceled` for each open task in order of id, and `finished`. It records no `decided`. Open timers are dropped, and a decision that's due isn't delivered. One that's outstanding is taken back, and its worker's answer gets `finished`. The request never gets `buffer_full`, and the process's room is free at once. A process that has already finished gets `finished`, and keeps its result.
+
+**Even an operator can't finish a process that has an unseen signal,** which is one that's buffered, or has no `decided` after it. The request then gets `unseen_signals`, and changes nothing. Send it again once a worker has decided. If none can, stand in for one: poll the process's queue until it's delivered, read its signals, and answer with the `finish` command.
+
 ### Errors and limits
-An error is `{"type":"error","error":"…","message":"…"}`. Only `unseen_signals` and `unavailable` may have changed anything, except that `buffer_full` can put off an attempt's deadline.
+An error is `{"type":"error","error":"…","message":"…"}`. Only `unavailable` and an answer's `unseen_signals` may have changed anything, except that `buffer_full` can put off an attempt's deadline.
 
 | `error` | Meaning |
 |-|-|
@@ -116,7 +133,7 @@ An error is `{"type":"error","error":"…","message":"…"}`. Only `unseen_signa
 | `already_started`, `finished`, `task_ended` | The name is taken, the process is over, or the task has its outcome |
 | `stale_decision`, `stale_attempt` | That decision isn't outstanding, or that attempt has already failed or timed out |
 | `unread_events` | An answer's `seen` isn't the delivery's `through`, or is left out though the delivery had `next`. The decision is still outstanding, with the same deadline. Replay every page, and answer again |
-| `unseen_signals` | A `finish` was refused, along with the other commands. The history is delivered again, with the signals |
+| `unseen_signals` | A `finish` command was refused, along with the others, and the history is delivered again, with the signals. Or a `finish` request was refused, and nothing changed |
 | `buffer_full` | A signal found 1,000 events in the buffer, or a payload would take it past 4 MiB. Send a signal again after the decision, and a report within 10 seconds |
 | `too_many_tasks`, `too_many_timers` | The process would have over 1,000 open. The decision is still outstanding |
 | `unavailable` | There's no room for more open work, the disk or memory is full or failing, or there are too many connections |
@@ -155,7 +172,8 @@ These are proved of every change too, starting from an empty store. Nothing chec
 - A report from a running attempt either ends that attempt or leaves its deadline at least 10 seconds away, even if it gets `buffer_full`. No step of a task brings a running attempt's deadline closer.
 - Each delivery has the next number, and only an answer with the outstanding one is accepted.
 - An answer is accepted only if its `seen` is the delivery's `through`, or it has none and the run fits in a page. A delivery has no `next` exactly when its run fits.
-- `unseen_signals` is given only to a finish, and only when a signal is buffered. That refusal and a timeout record nothing but the buffer.
+- An answer gets `unseen_signals` only if it's a finish, and only when a signal is buffered. That refusal and a timeout record nothing but the buffer.
+- A `finish` request is refused exactly when its process isn't open or has an unseen signal, and then changes nothing. Otherwise the process has finished, with no task or timer open. No later change opens it again, or gives it a task or a timer, so there's nothing to hand out or fire.
 - The check for room passes nothing that would take open work past its room, and refuses nothing that takes no more.
 - A page of a delivery has the first of its events, in order, and none past `through`. If it leaves some out, `next` is the first of those. So it is with each `history` page that asks for the rest.
 
@@ -165,9 +183,9 @@ These are proved of every change too, starting from an empty store. Nothing chec
 - that a report that's refused with `buffer_full` gains no more than its 10 seconds, and changes nothing else
 - the order of errors, and a shortcut by which a connection fills in a missing `seen` if it has just delivered that decision's whole run
 - that a waiting poll is woken, and the order of queues
-- that commands are carried out, with the timeouts that they give, what a cancel records and in which order, which report becomes a task's outcome, each event's time, and the fields of events other than `signal` and `timer_fired`
+- that commands are carried out, with the timeouts that they give, what a cancel or a `finish` request records and in which order, which report becomes a task's outcome, each event's time, and the fields of events other than `signal` and `timer_fired`
 - reading requests and writing replies, including each event's JSON
-- that requests are checked for room, how it's counted, and that it leaves enough memory for a decision to end. With the fullest buffer and warm caches, that can take more than one try, and slow/warm.py checks for ten
+- that requests are checked for room, how it's counted, and that it leaves enough memory for a decision to end. With the fullest buffer and warm caches, that can take more than one try, and slow/warm.py checks for ten. It allows a `finish` request just one
 - that confirmed writes survive a crash
 
 The tests compare the server with a plain model, read every field of every kind of event, simulate crashes, disk faults and races, and run the built server at its limits and through kills. Nothing checks that a worker has really read the events that its `seen` covers.

@@ -173,7 +173,7 @@ These are proved of every change too, starting from an empty store. Nothing chec
 - Each delivery has the next number, and only an answer with the outstanding one is accepted.
 - An answer is accepted only if its `seen` is the delivery's `through`, or it has none and the run fits in a page. A delivery has no `next` exactly when its run fits.
 - An answer gets `unseen_signals` only if it's a finish, and only when a signal is buffered. That refusal and a timeout record nothing but the buffer.
-- A `finish` request is refused exactly when its process isn't open or has an unseen signal, and then changes nothing. Otherwise the process has finished, with no task or timer open. No later change opens it again, or gives it a task or a timer, so there's nothing to hand out or fire.
+- Unless the store fails, a `finish` request is refused exactly when its process isn't open or has an unseen signal, and then changes nothing. Otherwise the process has finished, with no task or timer open. No later change opens it again, or gives it a task or a timer, so there's nothing to hand out or fire.
 - The check for room passes nothing that would take open work past its room, and refuses nothing that takes no more.
 - A page of a delivery has the first of its events, in order, and none past `through`. If it leaves some out, `next` is the first of those. So it is with each `history` page that asks for the rest.
 

@@ -163,29 +163,37 @@ These are proved of every change too, starting from an empty store. Nothing chec
 - Once a task has ended or been asked to cancel, it begins no attempt, and that's never undone. A timer that has fired or been canceled is never open again.
 - A process closes only by recording `finished`, and its history then never grows. Each of its signals was in a delivery whose answer was accepted.
 
-**Of single steps,** it's proved that:
+**Of single requests and deadlines,** it's proved that:
 - An accepted signal is recorded or buffered once, with the name and input that were sent, unless its key is already on record. Then it changes nothing.
 - When an answer is accepted, each task that it cancels has ended, or is running and marked as asked to cancel. No timer that it cancels is open.
 - Only an open timer fires. It's removed, and its `timer_fired` is recorded or buffered once.
-- A poll that looks in a queue gets one of that queue's processes whenever one is due, or one of its tasks whenever one is ready. It never gets a task that's running, waiting for a retry or asked to cancel. Its attempt has the next number, and a deadline that's the sooner of its two timeouts.
-- A heartbeat is accepted exactly when its attempt is running. It says whether the task has been asked to cancel, and records nothing. With a `heartbeat_timeout_ms`, it leaves the deadline at least that far away, or no sooner than the end of `timeout_ms`, and never moves it past either. Without one, it leaves the task as it was.
-- A report from a running attempt either ends that attempt or leaves its deadline at least 10 seconds away, even if it gets `buffer_full`. No step of a task brings a running attempt's deadline closer.
-- Each delivery has the next number, and only an answer with the outstanding one is accepted.
-- An answer is accepted only if its `seen` is the delivery's `through`, or it has none and the run fits in a page. A delivery has no `next` exactly when its run fits.
-- An answer gets `unseen_signals` only if it's a finish, and only when a signal is buffered. That refusal and a timeout record nothing but the buffer.
-- Unless the store fails, a `finish` request is refused exactly when its process isn't open or has an unseen signal, and then changes nothing. Otherwise the process has finished, with no task or timer open. No later change opens it again, or gives it a task or a timer, so there's nothing to hand out or fire.
-- The check for room passes nothing that would take open work past its room, and refuses nothing that takes no more.
-- A page of a delivery has the first of its events, in order, and none past `through`. If it leaves some out, `next` is the first of those. So it is with each `history` page that asks for the rest.
+- When a poll's turn comes, it gets one of its queue's processes if any is due, or one of its tasks if any is ready.
+- A poll never gets a task that's running, waiting for a retry or asked to cancel. The new attempt has the next number, and its deadline is the sooner of its two timeouts.
+- A heartbeat is accepted exactly when its attempt is running. It says whether the task has been asked to cancel, and records nothing.
+- A heartbeat moves the deadline to `heartbeat_timeout_ms` from now, or to the end of `timeout_ms` if that's sooner. The deadline stays if it's already later, or if the task has no `heartbeat_timeout_ms`.
+- A report from a running attempt either ends that attempt or leaves its deadline at least 10 seconds away, even if it gets `buffer_full`. No heartbeat, report or cancel brings a running attempt's deadline closer.
+- Only an answer with the outstanding decision's number is accepted.
+- An answer is accepted only if its `seen` is the delivery's `through`, or it has no `seen` and the delivery had no `next`.
+- An answer gets `unseen_signals` only if it's a finish, and only when a signal is buffered. That refusal, like a decision's timeout, records nothing but the buffer.
+- A `finish` request is refused exactly when its process isn't open or has an unseen signal, and then changes nothing. Otherwise the process has finished, with no task or timer open. No later change opens it again, or gives it a task or a timer, so there's nothing to hand out or fire.
+- The check for room never lets open work grow past its room, and never refuses a change that takes no more room.
+- A delivery has its run's events in order from the start, and none past `through`. If it leaves some out, `next` is the first of those. The same goes for each `history` page that asks for the rest, with that `through`.
 
-**Where the proofs stop.** They don't show that anything ever happens, and a server that refused everything would keep the rules about every change. So these are only tested:
-- that valid requests are accepted, with the defaults and limits above
+**Where the proofs stop.** They're about the moment when the server carries a request out, and not when it arrives. **On a busy server, an attempt can time out while its report or heartbeat waits, though that was sent in time.** That's a known bug, which REVIEWS.md describes. And a request that these rules accept can still get `unavailable` or no reply, if the disk or memory fails.
+
+Nor do the proofs show that anything ever happens. A server that refused everything would keep the rules about every change. So these are only tested:
+- that valid requests are accepted, with the defaults and limits above, and the order of errors
 - that deadlines are acted on in time and never early, so that timers fire, tasks are retried and a lost decision is delivered again
+- that a result that got `ok` is its task's outcome, and that a failure with `"retry":false` isn't retried
 - that a report that's refused with `buffer_full` gains no more than its 10 seconds, and changes nothing else
-- the order of errors, and a shortcut by which a connection fills in a missing `seen` if it has just delivered that decision's whole run
-- that a waiting poll is woken, and the order of queues
-- that commands are carried out, with the timeouts that they give, what a cancel or a `finish` request records and in which order, which report becomes a task's outcome, each event's time, and the fields of events other than `signal` and `timer_fired`
-- reading requests and writing replies, including each event's JSON
-- that requests are checked for room, how it's counted, and that it leaves enough memory for a decision to end. With the fullest buffer and warm caches, that can take more than one try, and slow/warm.py checks for ten. It allows a `finish` request just one
+- that a poll gets its turn when there's work, whether or not it waits, and the order of queues
+- that commands are carried out, with the timeouts that they give
+- what a cancel or a `finish` request records, and in which order
+- each event's time, and the fields of events other than `signal` and `timer_fired`
+- reading requests and writing replies, including each event's JSON, the input that a task's worker is given, `status`, and a `history` with no `through`
+- that a missing `seen` is filled in only when the same connection was just sent that decision's whole run
+- that requests are checked for room, how it's counted, and that polls, signals, heartbeats, reports, cancels and finishes need none
+- that a full server has enough memory left to record the fullest buffer. slow/warm.py allows an answer ten tries at that, and a `finish` request one
 - that confirmed writes survive a crash
 
 The tests compare the server with a plain model, read every field of every kind of event, simulate crashes, disk faults and races, and run the built server at its limits and through kills. Nothing checks that a worker has really read the events that its `seen` covers.

@@ -37,3 +37,49 @@ README.md or NOTES.md gives each of these rules. Each case was seen.
 - Waiting polls whose clients had left, the order of waiters, and a bad line among pipelined requests.
 - A second server on the same folder through a link, writes that fail and then recover, and each data file cut, changed or removed. A log that's cut in half after a kill loses what was cut off, and the store logs only that it removed a torn end. Other damage was refused or did no harm.
 - A full room at 256 MB and 1 GB, with restarts. A history of 160,000 events, 1 GB of finished histories, 300,000 timers due together (28 s), and 100 full buffers overdue after a kill. On a full, warm server, a roll-over, a `finish` command and a decision's timeout, each with a full buffer.
+
+## 2027-01-07, of 4ea65ef
+A second look at the same code, where the first didn't go. Two more bugs, and three more gaps.
+
+### Bug: a process's timers fire in the wrong order, and the earlier one can be lost
+**Input,** on a fresh server with the default memory. Each process has its own queue.
+1. Start 300 processes, and `ann` and `bob`, with a `decision_timeout_ms` of 3600000. Take decision 1 of each.
+2. Choose a time T, 18 seconds away. Answer each of the 300 with 1,000 timers, due at T, T + 1 ms, and so on to T + 999 ms.
+3. Half a second before T, answer `ann` and `bob`, each with a timer `remind` of 1000 ms and a timer `give_up` of 5000 ms.
+4. Leave `ann` alone. Wait for `bob`'s next decision, and answer with `finish` if it shows that `give_up` has fired.
+
+**The right answer** is that `remind` fires before `give_up`, however late both are. Workers go by the history's order. NOTES.md allows any order only for timers that fall due together, and these are four seconds apart. `remind` was already overdue when `give_up` fell due.
+
+**The program** recorded `give_up` for `ann` as event 5, on time, and `remind` as event 6, about 15 seconds after it was set. `bob`'s worker was shown only `give_up`, and its finish got `ok`. So `bob` was given up on, and his reminder never fired.
+
+That happened in 4 of 4 runs on four cores, and in 2 of 2 with 100 processes, but not with 30. It also happened:
+- **After an outage,** with 96,000 other processes that had just one timer each, due while the server was down. `remind` fell due during the outage, and `give_up` 8 seconds later, with the server back up. `give_up` fired first.
+- **With just one process,** after writes had failed for a while. It had timers of 2, 3 and 21 seconds, and the data folder was moved away for the first 20 and then put back. They fired in the order 21, 2, 3.
+
+### Bug: once many processes have finished, a full server can't end a decision that has a full buffer
+**Input,** with `STET_MEMORY` at 256 MB. It takes about half an hour. A long name is 200 random hex digits.
+1. Run 20,000 processes with long names. Answer decision 1 of each with 999 tasks and a `finish`. That leaves 40 million events in 4 GB, and nothing open. Restart the server.
+2. Start `a`, and 100 processes with long names, each on a queue of that name, with a `decision_timeout_ms` of 3600000. Take decision 1 of each. Start `t` with a timeout of 10000.
+3. Answer each of the 100 with 1,000 tasks that have long names and long queues. 32 are accepted, and then the room is full.
+4. For two minutes, have eight connections ask for the `status` of random long names. Have eight more send signals to the first 20 of those processes, each with a long key and an input of 1,000 bytes.
+5. Send `a` 256 signals of 16 KiB. Then answer its decision with no commands, once a second.
+6. Take decision 1 of `t`, send it 256 such signals, and don't answer.
+
+**The right answer** is that `a`'s answer is accepted within ten tries (rule 12), and that `t` is due again after 10 seconds (rule 7). README.md says that 256 MB is enough, and sets no limit on the histories, which it keeps for good.
+
+**The program** gave no reply to any of 60 tries, though the server was otherwise idle. `t` was still `outstanding` after 130 seconds, with its 256 confirmed signals undelivered. Only a restart was seen to free them. That happened in 2 of 2 runs.
+
+With half as many finished processes, one answer in six failed all of 12 tries. With a quarter as many, or none, every answer was accepted at once. So it was if the room wasn't full, and with 80 million events under names of 36 bytes (1.4 GB).
+
+### For the owner to decide
+README.md or NOTES.md allows the first two. Each case was seen.
+1. **An outage costs a finished task its result, even with no heartbeats.** The owner's ruling on outages names only a heartbeat's timeout, but `timeout_ms` runs on too, and README.md's advice leaves it out. Two tasks had 2 seconds, and the server was down for 3. Just after it came back, "paid" got `task_ended`, and the history says `task_timed_out`. A `"retry":false` failure got `stale_attempt`, and that task was handed out again. By default, a minute's outage does that to every running attempt.
+2. **Idle workers can shut out a report.** At 256 MB, 128 waiting polls took every connection. A worker that connected each second to send "paid" got `unavailable` each time, and its task timed out.
+3. **Timers can be set faster than they fire, and nothing slows the callers down.** For 30 seconds, 64 callers each kept starting processes with ten timers of 100 ms. Every request got `ok`, and another process's timer of 100 ms fired 40 seconds late. With 32 callers and 100 timers each, it was 116 seconds. Nothing says how late a timer may be.
+
+### What else was tried, with no bug found
+- Data from the builds at 6a1d771, 2947159 and f4a3698, after a kill and after a clean stop, with tasks at each stage and a buffer. It opened unchanged, and its work could be canceled and finished. Going back to an older build is refused.
+- The data folder moved, removed or replaced while in use, after which writes get `unavailable`. A restart with an eighth of the memory. In a simulation, the clock set 21 days forward and a day back.
+- Every Unicode character in payloads, payloads that look like HTTP, lines of exactly 1 MiB, and 15,000 mutated requests.
+- 6,000 requests pipelined behind a poll, six minutes of pipelined polls, and idle or stalled connections. Polls of a queue of 400,000 tasks. Twenty copies of the example worker at once.
+- On a fresh server at 256 MB, 100 callers at once who sent the largest lines, read the largest pages, never read their replies, or answered with full buffers.

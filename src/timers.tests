@@ -56,6 +56,30 @@ test "a decision that would set too many timers changes nothing, and can be answ
   })
 }
 
+// ## Order
+
+// Returns the names of the timers that "p" has recorded as fired.
+fn fired() -> List<Text> {
+  history_of_p().split_text(", ").filter_map(event => copy try event.cut_text("timer_fired ").1)
+}
+
+test "timers fire in order once writes work again" {
+  (two, three, thirteen) = (set_timer("2", 2s), set_timer("3", 3s), set_timer("13", 13s))
+  commands: List<Str> = each(
+    [two, three, thirteen],
+    [thirteen, three, two],
+    [two, three, thirteen, `{"type":"roll_over"}`],
+  )
+  with_server(() => {
+    start_p_with(commands)
+    scenarios.set_disk_fault(each(:full, :error))
+    wait(12s)
+    scenarios.set_disk_fault(:ok)
+    wait(1m)
+    expect fired() == ["2", "3", "13"]
+  })
+}
+
 // ## Canceling
 
 test "a canceled timer is recorded once, makes no decision due, and never fires" {

@@ -4,6 +4,7 @@ import os
 import pathlib
 import subprocess
 import sys
+import time
 
 EXAMPLES = pathlib.Path(__file__).resolve().parents[2] / "examples"
 sys.path.insert(0, str(EXAMPLES))
@@ -38,3 +39,20 @@ def expect(reply, kind):
     """Checks a reply's type, or for an error, its name."""
     assert reply.get("error", reply["type"]) == kind, str(reply)[:300]
     return reply
+
+
+def hold(process, decision_timeout_ms=3_600_000):
+    """Starts a process on a queue and a connection of its own, and takes its first decision."""
+    client = connect()
+    expect(client.call("start", process=process, queue=process,
+                       decision_timeout_ms=decision_timeout_ms), "ok")
+    expect(client.call("poll_decision", queue=process), "decision")
+    return client
+
+
+def answer(client, process, commands):
+    expect(client.call("decide", process=process, decision=1, commands=commands), "ok")
+
+
+def sleep_until(moment):
+    time.sleep(max(moment - time.monotonic(), 0))

@@ -1,0 +1,60 @@
+#!/usr/bin/env python3
+"""Has a process's timers fall due behind 300,000 others, or while the data folder is missing."""
+import os
+import shutil
+import time
+
+from support.harness import answer, connect, expect, hold, running, sleep_until
+
+
+def timer(name, delay_ms):
+    return {"type": "set_timer", "name": name, "delay_ms": delay_ms}
+
+
+def fired(events):
+    return [event["name"] for event in events if event["type"] == "timer_fired"]
+
+
+def history_once_fired(process):
+    client, give_up_at = connect(), time.monotonic() + 120
+    while client.call("status", process=process)["open_timers"] > 0:
+        assert time.monotonic() < give_up_at, "the timers didn't fire"
+        time.sleep(0.1)
+    return client.call("history", process=process)["events"]
+
+
+def check_behind_many():
+    others = {name: hold(name) for name in map(str, range(300))}
+    ann, bob = hold("ann"), hold("bob")
+    due = time.monotonic() + 25
+    for name, client in others.items():
+        first = max(int((due - time.monotonic()) * 1000), 0)
+        answer(client, name, [timer("t", first + number) for number in range(1000)])
+
+    sleep_until(due - 0.5)
+    timers = [timer("remind", 1000), timer("give_up", 5000)]
+    answer(ann, "ann", timers)
+    answer(bob, "bob", timers)
+    while (shown := bob.call("poll_decision", queue="bob", wait_ms=60_000))["type"] == "empty":
+        assert time.monotonic() < due + 120, "the timers didn't fire"
+    assert fired(expect(shown, "decision")["events"])[0] == "remind"
+    assert fired(history_once_fired("ann")[4:6]) == ["remind", "give_up"]
+    print(f"fired {time.monotonic() - due:.1f} s after the first of the others fell due")
+
+
+def check_after_failed_writes():
+    timers = [timer(str(seconds), seconds * 1000) for seconds in [2, 3, 13]]
+    answers = {"a": timers, "b": timers[::-1], "c": timers + [{"type": "roll_over"}]}
+    for name, commands in answers.items():
+        answer(hold(name), name, commands)
+    os.rename("data", "away")
+    time.sleep(12)
+    os.rename("away", "data")
+    for name in answers:
+        assert fired(history_once_fired(name)) == ["2", "3", "13"]
+
+
+for check in [check_behind_many, check_after_failed_writes]:
+    with running():
+        check()
+    shutil.rmtree("data")

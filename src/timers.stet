@@ -25,6 +25,15 @@ pub fn set(edit state: State, process: Name, command: protocol.SetTimer, now: Mo
 }
 
 pub fn fire(edit state: State, key: Key, now: Moment) {
+  // A timer never fires early, or while an earlier one of its process is still open.
+  proved require state.timers.row(key) is some(firing)
+    and firing.fires_at <= now
+    and every other: Key {
+      if other.0 == key.0 and state.timers.row(other) is some(open) {
+        open.fires_at >= firing.fires_at
+      }
+    }
+
   claim state.timers.row(key) is none
   claim (old state).timers.row(key) is some(due)
     and state.has_gained(

@@ -80,6 +80,36 @@ test "timers fire in order once writes work again" {
   })
 }
 
+type Trouble = full_disk | failing_disk | slow_disk | outage
+
+// A timer falls due every half second, so some do during the trouble, and some just after it.
+test "whatever holds them up, timers are recorded in the order that they fell due" {
+  set_time_limit(120s)
+  (trouble, lasts) = (each(Trouble.all), each(3s, 12s))
+  (rolls_over, is_deciding) = (each(false, true), each(false, true))
+  delays = List.filled_by(40, i => i * 17 % 40 * 500)
+  with_server(() => {
+    var commands = delays.map(ms => set_timer("{ms}", Duration.from_ms(ms)))
+    if rolls_over { commands.push(`{"type":"roll_over"}`) }
+    start_p_with(commands.map(command => command[..]))
+    if is_deciding { expect next_decision().starts_with("p #2") }
+
+    match trouble {
+      :full_disk => scenarios.set_disk_fault(:full)
+      :failing_disk => scenarios.set_disk_fault(:error)
+      :slow_disk => scenarios.set_disk_fault(:slow(3s))
+      :outage => scenarios.kill()
+    }
+
+    wait(lasts)
+    scenarios.set_disk_fault(:ok)
+    if trouble is :outage { scenarios.start([]) }
+    scene.reconnect()
+    wait(1m)
+    expect fired() == delays.sorted().map(ms => "{ms}")
+  })
+}
+
 // ## Canceling
 
 test "a canceled timer is recorded once, makes no decision due, and never fires" {

@@ -18,6 +18,7 @@
 12. On a full server, the largest answer may get no reply, but it's accepted within ten tries, a second apart, and recorded once.
 13. Once a `finish` request gets `ok`, no decision or task of that process is handed out, and none of its timers fires, even after a crash.
 14. After a `finish` request, each task still has exactly one outcome, and a result that got `ok` is that outcome.
+15. A timer never fires while an earlier one of its process is still open.
 
 ## Other rules
 - A task that's still open when its process finishes gets the outcome `task_canceled`, even if its report is being refused with `buffer_full`.
@@ -44,4 +45,4 @@
 - A task that's started in the decision that finishes its process is canceled before any worker gets it.
 - A buffered task outcome or timer doesn't stop a finish. It's recorded, and no decision sees it.
 - The server's own outage counts against a heartbeat's timeout. A heartbeat that can't be saved, because the server is down or its disk is full, gains no time, so a longer outage times out attempts whose workers are alive.
-- Deadlines and event times follow the machine's clock, and time passes while the server is down. Timers that fall due together may fire in any order, and just after a restart a new signal may be recorded before a timer that's overdue.
+- Deadlines and event times follow the machine's clock, and time passes while the server is down. A new signal or a task's outcome may be recorded before a timer that's overdue.

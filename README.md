@@ -62,6 +62,11 @@ Events that arrive during a decision are buffered. An accepted answer records `d
 
 Every event has a `type`, the time `at` which it was recorded, and an `id`, which counts from 1 through all of a process's runs. The id of a `task_scheduled` or a `timer_set` is also that task's or timer's. Each later event about it gives that id as `task` or `timer`, along with its `name`.
 
+### Timers
+A process's timers are recorded in the order that they fell due, however late they are, and across decisions, roll-overs and restarts. Those that are due in the same millisecond may go in any order, and so may different processes'.
+
+A timer is never early, but **timers can be late without limit when they're set faster than they can fire.** Nothing slows down the callers who set them, and every process's timers wait.
+
 ### Tasks
 An attempt that fails is retried after `retry_delay_ms`, and one that times out at once, until there have been `max_attempts`. So a task may run more than once, and should be safe to repeat. Only its outcome is recorded:
 
@@ -166,7 +171,7 @@ These are proved of every change too, starting from an empty store. Nothing chec
 **Of single requests and deadlines,** it's proved that:
 - An accepted signal is recorded or buffered once, with the name and input that were sent, unless its key is already on record. Then it changes nothing.
 - When an answer is accepted, each task that it cancels has ended, or is running and marked as asked to cancel. No timer that it cancels is open.
-- Only an open timer fires. It's removed, and its `timer_fired` is recorded or buffered once.
+- Only an open timer fires, and never early, or while an earlier one of its process is open. It's removed, and its `timer_fired` is recorded or buffered once.
 - When a poll's turn comes, it gets one of its queue's processes if any is due, or one of its tasks if any is ready.
 - A poll never gets a task that's running, waiting for a retry or asked to cancel. The new attempt has the next number, and its deadline is the sooner of its two timeouts.
 - A heartbeat is accepted exactly when its attempt is running. It says whether the task has been asked to cancel, and records nothing.
@@ -183,7 +188,7 @@ These are proved of every change too, starting from an empty store. Nothing chec
 
 Nor do the proofs show that anything ever happens. A server that refused everything would keep the rules about every change. So these are only tested:
 - that valid requests are accepted, with the defaults and limits above, and the order of errors
-- that deadlines are acted on in time and never early, so that timers fire, tasks are retried and a lost decision is delivered again
+- that deadlines are acted on in time, and those other than timers never early, so that timers fire, tasks are retried and a lost decision is delivered again
 - that a result that got `ok` is its task's outcome, and that a failure with `"retry":false` isn't retried
 - that a report that's refused with `buffer_full` gains no more than its 10 seconds, and changes nothing else
 - that a poll gets its turn when there's work, whether or not it waits, and the order of queues

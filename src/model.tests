@@ -456,7 +456,7 @@ fn pass_deadlines(edit state: State, process: Name, now: Moment) {
     if key.0 == process { work.pass_deadline(edit state, key, now) }
   }
 
-  for key in state.timers.all_by(it => it.deadline.index).through(now).keys() {
+  for key in state.timers.all_by(it => it.deadline).through(now).keys() {
     if key.0 == process { timers.fire(edit state, key, now) }
   }
 }

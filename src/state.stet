@@ -51,7 +51,7 @@ pub TaskIndexes is store.Indexes<Key, Task> {
 }
 
 pub data Timer { name: Name, fires_at: Moment }
-pub data TimerIndexes { deadline: store.Due, bytes: Total }
+pub data TimerIndexes { deadline: store.Index<Moment>, bytes: Total }
 
 pub TimerIndexes is store.Indexes<Key, Timer> {
   fn add_keys(edit self, key: Key, timer: Timer) {

@@ -24,6 +24,12 @@ pub fn set(edit state: State, process: Name, command: protocol.SetTimer, now: Mo
   state.timers.insert((process, id), Timer { name, fires_at: now + Duration.from_ms(delay_ms) })
 }
 
+// Fires the timer that fell due first, if any has.
+pub fn fire_next(edit state: State, now: Moment) {
+  key = state.timers.all_by(it => it.deadline).through(now).limit(1).keys().first() else return
+  fire(edit state, key, now)
+}
+
 pub fn fire(edit state: State, key: Key, now: Moment) {
   // A timer never fires early, or while an earlier one of its process is still open.
   proved require state.timers.row(key) is some(firing)

@@ -1,0 +1,90 @@
+#!/usr/bin/env python3
+"""Has reports, heartbeats and answers arrive in time at a server that gets to them too late."""
+import concurrent.futures
+import itertools
+import json
+import shutil
+import threading
+import time
+
+from support.harness import answer, connect, expect, hold, running, sleep_until
+
+TASK = {"type": "start_task", "name": "t"}
+
+
+def line(op, process, **fields):
+    return json.dumps({"op": op, "process": process, **fields}).encode() + b"\n"
+
+
+def reply_on(client):
+    return json.loads(client.lines.readline())
+
+
+def take_task(process, **policy):
+    client = hold(process)
+    answer(client, process, [{**TASK, **policy}])
+    expect(client.call("poll_task", queue=process), "task")
+    return client
+
+
+def outcome(process):
+    events = connect().call("history", process=process, **{"from": 4})["events"]
+    return events[0]["type"] if events else None
+
+
+def wait_for_timeout(process, seconds):
+    give_up_at = time.monotonic() + seconds
+    while outcome(process) is None:
+        assert time.monotonic() < give_up_at, "a silent worker didn't time out"
+        time.sleep(0.1)
+    assert outcome(process) == "task_timed_out"
+
+
+def check_behind_large_answers(_):
+    others = [(hold(name), line("decide", name, decision=1, commands=[TASK] * 1000))
+              for name in map(str, range(300))]  # A fast machine gets through 100 in time.
+    began = time.monotonic()
+    a = take_task("a", timeout_ms=5000, max_attempts=1)
+    b = take_task("b", timeout_ms=5000)
+    c = take_task("c", heartbeat_timeout_ms=5000, max_attempts=1)
+    take_task("d", timeout_ms=5000, max_attempts=1)
+    e = hold("e", decision_timeout_ms=5000)
+
+    sleep_until(began + 3.9)
+    for client, request in others:
+        client.socket.sendall(request)
+    sleep_until(began + 4)
+    a.socket.sendall(line("complete_task", "a", task=3, attempt=1, result="paid"))
+    b.socket.sendall(line("fail_task", "b", task=3, attempt=1, retry=False))
+    c.socket.sendall(line("heartbeat", "c", task=3, attempt=1))
+    e.socket.sendall(line("decide", "e", decision=1))
+
+    for client, kind in [(a, "ok"), (b, "ok"), (c, "running"), (e, "ok")]:
+        expect(reply_on(client), kind)
+    assert (outcome("a"), outcome("b")) == ("task_completed", "task_failed")
+    expect(b.call("poll_task", queue="b"), "empty")
+    wait_for_timeout("d", 20)
+
+
+def check_silent_worker_under_load(_):
+    is_over = threading.Event()
+
+    def keep_answering(caller):
+        for number in itertools.takewhile(lambda _: not is_over.is_set(), itertools.count()):
+            name = f"{caller}-{number}"
+            answer(hold(name), name, [TASK] * 999 + [{"type": "finish"}])
+
+    take_task("silent", timeout_ms=2000, max_attempts=1)
+    with concurrent.futures.ThreadPoolExecutor(8) as pool:
+        callers = pool.map(keep_answering, range(8))
+        try:
+            wait_for_timeout("silent", 20)
+        finally:
+            is_over.set()
+        list(callers)
+
+
+for check in [check_behind_large_answers, check_silent_worker_under_load]:
+    with running() as server:
+        check(server)
+    shutil.rmtree("data")

@@ -3,7 +3,9 @@
 import concurrent.futures
 import itertools
 import json
+import random
 import shutil
+import signal
 import threading
 import time
 
@@ -66,6 +68,53 @@ def check_behind_large_answers(_):
     wait_for_timeout("d", 20)
 
 
+def check_every_way_to_wait(server, load):
+    """Freezes the server past the deadlines, so that it finds them and the requests all at once."""
+    attempt = {"task": 3, "attempt": 1}
+    requests = [("complete_task", attempt, "ok"), ("fail_task", attempt, "ok"),
+                ("heartbeat", attempt, "running"), ("decide", {"decision": 1}, "ok")]
+    answer(hold("long"), "long", [TASK] * 1000)
+    sends = [(hold(name), load(name), None) for name in map(str, range(200))]
+
+    # Each is sent on an old connection and a new one, and as a line that takes many reads.
+    names = (f"worker-{number}" for number in itertools.count())
+    workers = list(zip(names, itertools.product(requests, [False, True], [0, 60_000])))
+    began = time.monotonic()
+    for name, ((op, fields, kind), is_new, padding) in workers:
+        client = hold(name, 8000) if op == "decide" else take_task(
+            name, heartbeat_timeout_ms=8000, max_attempts=1)
+        sends.append((None if is_new else client, b" " * padding + line(op, name, **fields), kind))
+    take_task("silent", timeout_ms=8000, max_attempts=1)
+    all_due_at = time.monotonic() + 8
+
+    server.send_signal(signal.SIGSTOP)
+    random.shuffle(sends)
+    sent = []
+    for client, request, kind in sends:
+        if client is None or (kind is None and random.random() < 0.5):
+            client = connect()
+        client.socket.sendall(request)
+        sent.append((client, kind))
+    assert time.monotonic() < began + 8, "this machine is too slow to send them in time"
+    sleep_until(all_due_at + 0.1)
+    server.send_signal(signal.SIGCONT)
+
+    for client, kind in sent:
+        reply = reply_on(client)
+        if kind is not None:
+            expect(reply, kind)
+    wait_for_timeout("silent", 20)
+
+
+def check_behind_writes(server):
+    check_every_way_to_wait(server, lambda name: line("decide", name, decision=1,
+                                                      commands=[TASK] * 1000))
+
+
+def check_behind_reads(server):
+    check_every_way_to_wait(server, lambda _: line("history", "long"))
+
+
 def check_silent_worker_under_load(_):
     is_over = threading.Event()
 
@@ -84,7 +133,8 @@ def check_silent_worker_under_load(_):
         list(callers)
 
 
-for check in [check_behind_large_answers, check_silent_worker_under_load]:
+for check in [check_behind_writes, check_behind_reads, check_behind_large_answers,
+              check_silent_worker_under_load]:
     with running() as server:
         check(server)
     shutil.rmtree("data")

@@ -14,11 +14,12 @@
 8. An attempt that's reported before its deadline, and again within 10 seconds of each `buffer_full`, never times out.
 9. No answer is accepted unless its whole run fitted in the delivery, or its worker says that it replayed through the delivery's last event.
 10. Once a cancel is accepted, no new attempt at that task is handed out, and a timer that hadn't yet fired never does.
-11. An attempt whose heartbeats each arrive in time, and get `running`, doesn't time out before its `timeout_ms`.
+11. An attempt whose heartbeats each arrive in time doesn't time out before its `timeout_ms`.
 12. On a full server, the largest answer may get no reply, but it's accepted within ten tries, a second apart, and recorded once.
 13. Once a `finish` request gets `ok`, no decision or task of that process is handed out, and none of its timers fires, even after a crash.
 14. After a `finish` request, each task still has exactly one outcome, and a result that got `ok` is that outcome.
 15. A timer never fires while an earlier one of its process is still open.
+16. A report, a heartbeat or an answer that arrives before its deadline counts, however busy the server is, unless it's behind an unanswered request on its own connection. A silent worker still times out under any load.
 
 ## Other rules
 - A task that's still open when its process finishes gets the outcome `task_canceled`, even if its report is being refused with `buffer_full`.
@@ -37,6 +38,7 @@
 - A canceled task counts toward its process's limit until its outcome, so it makes no place for a `start_task` in the same answer. A canceled timer makes one at once.
 - A cancel treats an attempt as running, and a timer as not yet fired, until the server has acted on its deadline.
 - An answer, a report or a heartbeat that's past its deadline still counts if the server hasn't yet acted on that deadline.
+- A server that's shutting down times nothing out. One that's overloaded keeps new connections waiting, and doesn't turn them away while it has a place for them.
 - A task's timeout starts when a worker takes it. Until then it waits indefinitely.
 - The 10 seconds after a `buffer_full` count from when the server refuses the report, and not from when its reply arrives. A heartbeat's time counts in the same way. A report or a heartbeat that gets `unavailable` or no reply may have gained no time.
 - A poll whose reply is lost has still used up an attempt, so a task can time out without any worker having seen it.

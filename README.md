@@ -93,6 +93,11 @@ Give a long task a `heartbeat_timeout_ms`, and a dead worker is noticed without 
 
 Heartbeats never carry an attempt past its `timeout_ms`, and the 10 seconds after a `buffer_full` outrank both timeouts. Without `heartbeat_timeout_ms`, a heartbeat moves no deadline, but still tells of a cancel. It records no event, and never gets `buffer_full`. An attempt that's no longer running gets the error that `fail_task` would, such as `stale_attempt` or `task_ended`.
 
+### Deadlines on a busy server
+**A report, a heartbeat or an answer that arrives before its deadline counts,** however long the server takes to get to it. Before the server times a worker out, it carries out every request that had arrived by the deadline. So a silent worker times out later on a busy server, but it does time out.
+
+That doesn't cover a request that's sent behind an unanswered one on the same connection, or a line that's only partly sent. So if a heartbeat's reply is slow, send the next on another connection.
+
 ### Canceling
 A cancel names a task or a timer by its id, which may come from an earlier run, or from earlier in the same answer. Here Ann withdraws. The task's worker learns of that from its next heartbeat, and stops:
 
@@ -184,7 +189,7 @@ These are proved of every change too, starting from an empty store. Nothing chec
 - The check for room never lets open work grow past its room, and never refuses a change that takes no more room.
 - A delivery has its run's events in order from the start, and none past `through`. If it leaves some out, `next` is the first of those. The same goes for each `history` page that asks for the rest, with that `through`.
 
-**Where the proofs stop.** They're about the moment when the server carries a request out, and not when it arrives. **On a busy server, an attempt can time out while its report or heartbeat waits, though that was sent in time.** That's a known bug, which REVIEWS.md describes. And a request that these rules accept can still get `unavailable` or no reply, if the disk or memory fails.
+**Where the proofs stop.** They're about the moment when the server carries a request out, and not when it arrives. That a request which arrived in time is carried out before its deadline is acted on is only tested. For a connection that's still waiting to be accepted, that relies on how the runtime takes turns, and on Linux's count of the connection's age. And a request that these rules accept can still get `unavailable` or no reply, if the disk or memory fails.
 
 Nor do the proofs show that anything ever happens. A server that refused everything would keep the rules about every change. So these are only tested:
 - that valid requests are accepted, with the defaults and limits above, and the order of errors
@@ -204,7 +209,7 @@ Nor do the proofs show that anything ever happens. A server that refused everyth
 The tests compare the server with a plain model, read every field of every kind of event, simulate crashes, disk faults and races, and run the built server at its limits and through kills. Nothing checks that a worker has really read the events that its `seen` covers.
 
 ## How it's built
-- **main**, **talk** and **protocol** start the server, handle a connection, and declare the messages. **lobby** keeps polls waiting in line, and **deadlines** runs what falls due.
+- **main**, **talk** and **protocol** start the server, handle a connection, and declare the messages. **lobby** keeps polls waiting in line, and **deadlines** runs what falls due. Before a timeout, it asks **inbox** to wait for the requests that have arrived.
 - **clients**, **decisions**, **work**, **timers** and **queries** carry out the requests. Nothing in them waits.
 - **state** has the stored tables and the rules for every change. **process**, **task** and **events** are its rows, and **room** limits the memory that they take.
 - **outcomes**, **buffering**, **replay**, **news** and **canceling** define the rules that are only proved, in the terms of **state_terms**.

@@ -3,9 +3,11 @@
 import error
 import tasks
 import server/jobs
+import server/marks
 import server/rules
 import server/store
 import ./decisions
+import ./inbox
 import ./state { database, State }
 import ./timers
 import ./work
@@ -14,21 +16,61 @@ const batch_size = 256  // How many changes are made at once, so that they share
 
 // Runs until the server stops.
 pub fn run() {
-  _ = tasks.all(withdraw_late_decisions, pass_task_deadlines, fire_timers)
+  _ = tasks.all(time_out_decisions, time_out_attempts, retry_tasks, fire_timers)
 }
 
-fn withdraw_late_decisions() {
-  jobs.when_due(
-    database,
-    state => state.processes.times(it => it.deadline),
-    (state, tx, name) => decisions.withdraw(edit state, name, tx.now),
+fn time_out_decisions() {
+  time_out(
+    state => state.processes.all_by(it => it.deadline).first()?.walk_key(),
+    (state, time) => state.processes
+      .all_by(it => it.deadline)
+      .through(time)
+      .limit(batch_size)
+      .keys(),
+    (state, name, heard_through, now) => decisions.time_out(edit state, name, heard_through, now),
   )
 }
 
-fn pass_task_deadlines() {
+fn time_out_attempts() {
+  time_out(
+    state => state.tasks.all_by(it => it.deadline).first()?.walk_key(),
+    (state, time) => state.tasks.all_by(it => it.deadline).through(time).limit(batch_size).keys(),
+    (state, key, heard_through, now) => work.time_out(edit state, key, heard_through, now),
+  )
+}
+
+// Acts on a worker's deadline only once every request that arrived before it has been carried out.
+fn time_out<K: Copy + Owned>(
+  first_due: pure fn(State) -> Moment?,
+  next_batch: pure fn(State, Moment) -> List<K>,
+  step: pure fn(edit State, K, Moment, Moment) allowing marks.Rows,
+) {
+  whenever_due(first_due, () => {
+    heard_through = inbox.catch_up() else return
+    loop {
+      keys = next_batch(database.state(), heard_through)
+      if keys.is_empty() { return }
+
+      // A row whose change is stopped, as for want of memory, holds up no others.
+      were_saved = tasks.map(keys, key => {
+        tasks.isolated(
+          () => change((state, now) => step(edit state, key, heard_through, now))
+        ) catch tasks.StopReport(_) {
+          return false
+        }
+
+        true
+      })
+
+      if were_saved.has(false) { fail error.new(503, "a change was stopped") }
+    }
+  })
+}
+
+fn retry_tasks() {
   jobs.when_due(
     database,
-    state => state.tasks.times(it => it.deadline),
+    state => state.tasks.times(it => it.retry),
     (state, tx, key) => work.pass_deadline(edit state, key, tx.now),
   )
 }
@@ -41,7 +83,7 @@ fn fire_timers() {
     () => {
       due = database.state().timers.all_by(it => it.deadline).through(Clock.now())
       tasks.each_index(due.limit(batch_size).count(), _ => {
-        database.change(rules.no_caller(), (state, tx) => timers.fire_next(edit state, tx.now))
+        change((state, now) => timers.fire_next(edit state, now))
       })
     },
   )
@@ -63,4 +105,8 @@ fn whenever_due(first_due: pure fn(State) -> Moment?, act: concurrent fn() fails
       _ = tasks.sleep(1s)
     }
   }
+}
+
+fn change(apply: pure fn(edit State, Moment) allowing marks.Rows) {
+  database.change(rules.no_caller(), (state, tx) => apply(edit state, tx.now))
 }

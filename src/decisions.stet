@@ -272,6 +272,15 @@ proof fn finish_keeps_rules(held: State, answered: State, closed: State, name: N
   claim news.is_kept(held, closed)
 }
 
+// Every request that arrived by `heard_through` has been carried out, and one of those may have
+// ended the decision.
+pub fn time_out(edit state: State, name: Name, heard_through: Moment, now: Moment) {
+  if state.processes.get(name)?.decision is some(:outstanding(deadline))
+      and deadline <= heard_through {
+    withdraw(edit state, name, now)
+  }
+}
+
 // Takes a decision back from a worker that's late, whose answer was refused, or whose process an
 // operator is finishing. That leaves no event, so workers that keep crashing don't make the history
 // grow.

@@ -10,6 +10,7 @@ import server/listener
 import server/saved_state
 import server/saved_state_disk
 import ./deadlines
+import ./inbox
 import ./lobby
 import ./state { database }
 import ./talk
@@ -36,7 +37,9 @@ fn main() {
   system.private_file_modes()  // so that this machine's other users can't read what it saves
   options = cli.read<Options>("histories")
   folder: Path = options.data?.path() else "data"
-  with saved_state.Store = saved_state_disk.open_in(database, folder), lobby.Lobby = lobby.new() {
+  with saved_state.Store = saved_state_disk.open_in(database, folder),
+      lobby.Lobby = lobby.new(),
+      inbox.Inbox = inbox.new() {
     database.upkeep().run(() => run_listener(options.listen))
   }
 }

@@ -448,11 +448,10 @@ fn commands_for(answer: Answer, cancels: [Command]) -> List<Command> {
 }
 
 fn pass_deadlines(edit state: State, process: Name, now: Moment) {
-  if state.processes.all_by(it => it.deadline.index).through(now).keys().has(process) {
-    decisions.withdraw(edit state, process, now)
-  }
+  decisions.time_out(edit state, process, now, now)
+  for key in state.tasks.keys_in(:under(process)) { work.time_out(edit state, key, now, now) }
 
-  for key in state.tasks.all_by(it => it.deadline.index).through(now).keys() {
+  for key in state.tasks.all_by(it => it.retry.index).through(now).keys() {
     if key.0 == process { work.pass_deadline(edit state, key, now) }
   }
 

@@ -25,7 +25,11 @@ pub type Key = (Name, EventId)
 pub type Total = store.Index<Int>
 
 // `waiting` has the processes that need a decision, by their queue and then in order of arrival.
-pub data ProcessIndexes { waiting: store.Index<(Text, Moment)>, deadline: store.Due, bytes: Total }
+pub data ProcessIndexes {
+  waiting: store.Index<(Text, Moment)>,
+  deadline: store.Index<Moment>,
+  bytes: Total,
+}
 
 pub ProcessIndexes is store.Indexes<Name, Process> {
   fn add_keys(edit self, name: Name, process: Process) {
@@ -38,14 +42,20 @@ pub ProcessIndexes is store.Indexes<Name, Process> {
   }
 }
 
-pub data TaskIndexes { waiting: store.Index<(Text, Moment)>, deadline: store.Due, bytes: Total }
+pub data TaskIndexes {
+  waiting: store.Index<(Text, Moment)>,
+  deadline: store.Index<Moment>,
+  retry: store.Due,
+  bytes: Total,
+}
 
 pub TaskIndexes is store.Indexes<Key, Task> {
   fn add_keys(edit self, key: Key, task: Task) {
     @bytes.add_amount(0, room.row_size(key.0.size, task.name.size + task.queue.size))
     match task.stage {
       :ready(since) => @waiting.add((task.queue, since))
-      :running(deadline) | :resting(deadline) => @deadline.add(deadline)
+      :running(deadline) => @deadline.add(deadline)
+      :resting(until) => @retry.add(until)
     }
   }
 }

@@ -9,6 +9,7 @@ import server/rules
 import server/store
 import ./clients
 import ./decisions
+import ./inbox
 import ./lobby
 import ./process { Process }
 import ./protocol { error_reply, Reply, Request }
@@ -23,22 +24,25 @@ pub const options: listener.Options = listener.Options {
   idle_timeout: 5m,
   request_read_timeout: 30s,
   shutdown_timeout: 4s,
+  accept_queue_timeout: forever,  // A caller who has waited long may have a report that's in time.
   files_per_connection: 0,
   memory_per_connection: protocol.max_request_size,
 }
 
 pub fn handle_connection(edit connection: listener.Connection) {
   var last_whole: WholeDelivery? = none
+  var reader = inbox.Reader()
   loop {
-    connection.mark_idle()  // A shutdown doesn't wait for a connection that is between requests.
-    line = connection.read_line(protocol.max_request_size)
+    line = reader.read_line(edit connection, protocol.max_request_size)
 
     // The client may be speaking another protocol, so its later lines mustn't run as requests.
     var request = json.decode_strict<Request>(line) catch e {
+      reader.step_aside()
       return connection.send(as_line(error_reply("bad_request", "{e}")))
     }
 
     if edit request is :decide(answer) { fill_in_seen(edit answer, last_whole) }
+    if request is :poll_decision(_) | :poll_task(_) { reader.step_aside() }
 
     reply = respond(edit connection, request) catch e {
       match e {
@@ -49,6 +53,7 @@ pub fn handle_connection(edit connection: listener.Connection) {
     }
 
     if reply is :decision(delivery) { last_whole = WholeDelivery.of(delivery) }
+    reader.step_aside()
     connection.send(as_line(reply))
   }
 }

@@ -179,6 +179,14 @@ pub spec fn is_safe_until(state: State, key: Key, time: Moment) -> Bool {
   if state.tasks.row(key)?.stage is some(:running(deadline)) { deadline >= time }
 }
 
+// Every request that arrived by `heard_through` has been carried out, and one of those may have
+// ended the attempt or given it more time.
+pub fn time_out(edit state: State, key: Key, heard_through: Moment, now: Moment) {
+  if state.tasks.get(key)?.stage is some(:running(deadline)) and deadline <= heard_through {
+    pass_deadline(edit state, key, now)
+  }
+}
+
 // The running attempt has timed out, or the rest after a failed one is over.
 pub fn pass_deadline(edit state: State, key: Key, now: Moment) {
   var task = open_task(state, key)

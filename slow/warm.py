@@ -44,11 +44,13 @@ def fill_caches(count):
 
 
 def fill_room(client):
-    for name in [hold_new_process(client) for _ in range(100)]:
+    names = [hold_new_process(client) for _ in range(100)]
+    for name in names:
         tasks = [{"type": "start_task", "name": long_name(), "queue": long_name()}
                  for _ in range(1000)]
         reply = client.call("decide", process=name, decision=1, commands=tasks)
     expect(reply, "unavailable")
+    return names
 
 
 def answer_until_accepted(delivery, commands):
@@ -97,8 +99,9 @@ def check_finish_request(results, is_buffered):
         finish.check_finished_once(client, results)
 
 
-os.environ["STET_MEMORY"] = str(256 << 20)
-check_answer(1000, [], {"task_completed": 1000})
-check_answer(0, largest.CANCELS, {"cancel_requested": 1000, "task_canceled": 1000})
-for results, is_buffered in finish.SHAPES:
-    check_finish_request(results, is_buffered)
+if __name__ == "__main__":
+    os.environ["STET_MEMORY"] = str(256 << 20)
+    check_answer(1000, [], {"task_completed": 1000})
+    check_answer(0, largest.CANCELS, {"cancel_requested": 1000, "task_canceled": 1000})
+    for results, is_buffered in finish.SHAPES:
+        check_finish_request(results, is_buffered)

@@ -20,7 +20,7 @@ def poll_decision(client):
 
 
 def decide(client, delivery, commands):
-    return client.call("decide", process=NAME, decision=delivery["decision"],
+    return client.call("decide", process=delivery["process"], decision=delivery["decision"],
                        seen=delivery["through"], commands=commands)
 
 

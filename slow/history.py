@@ -1,0 +1,83 @@
+#!/usr/bin/env python3
+"""Ends decisions that have full buffers, on the smallest server, beside 4 GB of finished histories.
+
+It takes half an hour. Run it after `stet build`: PROGRAM=$PWD/tmp/main PORT=7233 slow/history.py
+"""
+import concurrent.futures
+import os
+import random
+import tempfile
+import time
+
+from warm import answer_until_accepted, check_recorded_once, fill_room, hold_new_process
+from warm import largest, long_name
+from support.harness import connect, expect, hold, running
+
+
+def finish_many(count):
+    client, finished = connect(), []
+    commands = [{"type": "start_task", "name": "t"}] * 999 + [{"type": "finish"}]
+    for _ in range(count):
+        finished.append(hold_new_process(client))
+        expect(client.call("decide", process=finished[-1], decision=1, commands=commands), "ok")
+    return finished
+
+
+def fill_caches(finished, open_names):
+    until = time.monotonic() + 120
+
+    def keep_calling(number):
+        client = connect()
+        while time.monotonic() < until:
+            if number < 8:
+                client.call("status", process=random.choice(finished))
+            else:
+                client.call("signal", process=random.choice(open_names), name="s", key=long_name(),
+                            input="x" * 1000)
+
+    with concurrent.futures.ThreadPoolExecutor(16) as pool:
+        list(pool.map(keep_calling, range(16)))
+
+
+def send_signals(client, process):
+    for _ in range(256):
+        expect(client.call("signal", process=process, name="s", input=largest.PAYLOAD), "ok")
+
+
+def check_next_delivery(client, process, kinds):
+    delivery = expect(client.call("poll_decision", queue=process), "decision")
+    assert delivery["decision"] == 2
+    assert [event["type"] for event in client.events_of(delivery)] == kinds + ["signal"] * 256
+
+
+def check_decisions_end(finished):
+    client = hold("a")
+    expect(client.call("start", process="t", queue="t", decision_timeout_ms=10_000), "ok")
+    fullest = largest.fill_buffer(client, results=0)
+    fill_caches(finished, fill_room(client)[:20])
+
+    send_signals(client, "a")
+    answer_until_accepted({"process": "a", "decision": 1, "through": 1}, [])
+    check_next_delivery(client, "a", ["started", "decided"])
+
+    expect(client.call("poll_decision", queue="t"), "decision")
+    give_up_at = time.monotonic() + 20
+    send_signals(client, "t")
+    while client.call("status", process="t")["decision"] != "due":
+        assert time.monotonic() < give_up_at, "the decision didn't time out"
+        time.sleep(0.2)
+    check_next_delivery(client, "t", ["started"])
+
+    answer_until_accepted(fullest, largest.CANCELS)
+    check_recorded_once(fullest, {"signal": 1000, "timer_fired": 1000, "cancel_requested": 1000,
+                                  "task_canceled": 1000})
+
+
+if __name__ == "__main__":
+    os.environ["STET_MEMORY"] = str(256 << 20)
+    with tempfile.TemporaryDirectory() as folder:
+        os.chdir(folder)
+        with running():
+            finished = finish_many(20_000)
+        with running():
+            check_decisions_end(finished)

@@ -15,7 +15,7 @@
 9. No answer is accepted unless its whole run fitted in the delivery, or its worker says that it replayed through the delivery's last event.
 10. Once a cancel is accepted, no new attempt at that task is handed out, and a timer that hadn't yet fired never does.
 11. An attempt whose heartbeats each arrive in time doesn't time out before its `timeout_ms`.
-12. On a full server, the largest answer may get no reply, but it's accepted within ten tries, a second apart, and recorded once.
+12. A full server ends every decision that's answered or overdue, however much history it holds. The largest answer may get no reply, but it's accepted within ten tries, a second apart, and recorded once.
 13. Once a `finish` request gets `ok`, no decision or task of that process is handed out, and none of its timers fires, even after a crash.
 14. After a `finish` request, each task still has exactly one outcome, and a result that got `ok` is that outcome.
 15. A timer never fires while an earlier one of its process is still open.

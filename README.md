@@ -152,7 +152,9 @@ After `unavailable` or no reply, send the request again. No write is done twice,
 
 A name or a key has 1 to 200 bytes, a payload up to 16 KiB, a line up to 1 MiB, and a decision up to 1,000 commands. A poll may wait for a minute, and a delay or a timeout may be 3,650 days. A connection that's idle for five minutes is closed. There may be one connection for each 2 MB of memory, and a waiting poll holds one.
 
-Open processes, tasks and timers have room of half the memory less 80 MB, or an eighth of it if that's more. With names of 20 bytes, each counts as about 250 bytes. A `start` is refused once a third of that room is taken, so that the processes already open can go on: about 70,000 of them at 256 MB. A decision whose tasks and timers wouldn't fit in the rest is refused, and is still outstanding. Polls, signals, heartbeats, reports, cancels and finishes need none of that room. When it's full, an answer that has to record a full buffer can still run out of memory. It then gets no reply, so send it again each second. It's accepted within ten tries, and recorded once.
+Open processes, tasks and timers have room of half the memory less 80 MB, or an eighth of it if that's more. With names of 20 bytes, each counts as about 250 bytes. A `start` is refused once a third of that room is taken, so that the processes already open can go on: about 70,000 of them at 256 MB. A decision whose tasks and timers wouldn't fit in the rest is refused, and is still outstanding. Polls, signals, heartbeats, reports, cancels and finishes need none of that room.
+
+A full server still ends a decision that has a full buffer, however much history it holds, whether by its answer, its timeout or a `finish` request. Its log may say that a task was stopped for memory, after which it makes that change again, in the quarter of the memory that's closed to requests. If an answer gets no reply even so, send it again each second. It's accepted within ten tries, and recorded once.
 
 ## What's proved
 The proofs assume that the store library works as documented. They rely on checks at run time that each new row's key is unused, and that a row is there when the code expects it. If one of those fails, its change saves nothing.
@@ -203,13 +205,13 @@ Nor do the proofs show that anything ever happens. A server that refused everyth
 - reading requests and writing replies, including each event's JSON, the input that a task's worker is given, `status`, and a `history` with no `through`
 - that a missing `seen` is filled in only when the same connection was just sent that decision's whole run
 - that requests are checked for room, how it's counted, and that polls, signals, heartbeats, reports, cancels and finishes need none
-- that a full server has enough memory left to record the fullest buffer. slow/warm.py allows an answer ten tries at that, and a `finish` request one
+- that a full server has enough memory left to record the fullest buffer. slow/warm.py and slow/history.py, which has 4 GB of histories, allow an answer ten tries at that, and a `finish` request one
 - that confirmed writes survive a crash
 
 The tests compare the server with a plain model, read every field of every kind of event, simulate crashes, disk faults and races, and run the built server at its limits and through kills. Nothing checks that a worker has really read the events that its `seen` covers.
 
 ## How it's built
-- **main**, **talk** and **protocol** start the server, handle a connection, and declare the messages. **lobby** keeps polls waiting in line, and **deadlines** runs what falls due. Before a timeout, it asks **inbox** to wait for the requests that have arrived.
+- **main**, **talk** and **protocol** start the server, handle a connection, and declare the messages. **changes** saves what a request does, and finds the memory to record a buffer. **lobby** keeps polls waiting in line, and **deadlines** runs what falls due. Before a timeout, it asks **inbox** to wait for the requests that have arrived.
 - **clients**, **decisions**, **work**, **timers** and **queries** carry out the requests. Nothing in them waits.
 - **state** has the stored tables and the rules for every change. **process**, **task** and **events** are its rows, and **room** limits the memory that they take.
 - **outcomes**, **buffering**, **replay**, **news** and **canceling** define the rules that are only proved, in the terms of **state_terms**.

@@ -3,11 +3,10 @@
 import error
 import tasks
 import server/jobs
-import server/marks
-import server/rules
 import server/store
-import ./decisions
+import ./changes { change }
 import ./inbox
+import ./refusal { Refusal }
 import ./state { database, State }
 import ./timers
 import ./work
@@ -27,7 +26,7 @@ fn time_out_decisions() {
       .through(time)
       .limit(batch_size)
       .keys(),
-    (state, name, heard_through, now) => decisions.time_out(edit state, name, heard_through, now),
+    (name, heard_through) => { _ = changes.end_decision(:timeout(name, heard_through)) },
   )
 }
 
@@ -35,7 +34,9 @@ fn time_out_attempts() {
   time_out(
     state => state.tasks.all_by(it => it.deadline).first()?.walk_key(),
     (state, time) => state.tasks.all_by(it => it.deadline).through(time).limit(batch_size).keys(),
-    (state, key, heard_through, now) => work.time_out(edit state, key, heard_through, now),
+    (key, heard_through) => change(
+      (state, now) => work.time_out(edit state, key, heard_through, now)
+    ),
   )
 }
 
@@ -43,7 +44,7 @@ fn time_out_attempts() {
 fn time_out<K: Copy + Owned>(
   first_due: pure fn(State) -> Moment?,
   next_batch: pure fn(State, Moment) -> List<K>,
-  step: pure fn(edit State, K, Moment, Moment) allowing marks.Rows,
+  act: concurrent fn(K, Moment) fails Refusal | error.Error,
 ) {
   whenever_due(first_due, () => {
     heard_through = inbox.catch_up() else return
@@ -51,18 +52,13 @@ fn time_out<K: Copy + Owned>(
       keys = next_batch(database.state(), heard_through)
       if keys.is_empty() { return }
 
-      // A row whose change is stopped, as for want of memory, holds up no others.
+      // A row whose change is stopped, as by a panic, holds up no others.
       were_saved = tasks.map(keys, key => {
-        tasks.isolated(
-          () => change((state, now) => step(edit state, key, heard_through, now))
-        ) catch tasks.StopReport(_) {
-          return false
-        }
-
+        tasks.isolated(() => act(key, heard_through)) catch tasks.StopReport(_) { return false }
         true
       })
 
-      if were_saved.has(false) { fail error.new(503, "a change was stopped") }
+      if were_saved.has(false) { fail error.new(500, "a change was stopped") }
     }
   })
 }
@@ -90,7 +86,10 @@ fn fire_timers() {
 }
 
 // Calls `act` whenever the time that `first_due` finds has come, until the server stops.
-fn whenever_due(first_due: pure fn(State) -> Moment?, act: concurrent fn() fails error.Error) {
+fn whenever_due(
+  first_due: pure fn(State) -> Moment?,
+  act: concurrent fn() fails Refusal | error.Error,
+) {
   while not tasks.is_canceled() {
     next = first_due(database.state())
     time_left = if next is some(time) { time - Clock.now() } else { forever }
@@ -105,8 +104,4 @@ fn whenever_due(first_due: pure fn(State) -> Moment?, act: concurrent fn() fails
       _ = tasks.sleep(1s)
     }
   }
-}
-
-fn change(apply: pure fn(edit State, Moment) allowing marks.Rows) {
-  database.change(rules.no_caller(), (state, tx) => apply(edit state, tx.now))
 }

@@ -7,8 +7,10 @@ import net
 import system
 import tasks
 import server/listener
+import server/mailbox
 import server/saved_state
 import server/saved_state_disk
+import ./changes
 import ./deadlines
 import ./inbox
 import ./lobby
@@ -28,7 +30,9 @@ fn run_listener(address: net.Address) {
     port => Console.line("listening on {address.line_with_port(port)}"),
     connection => talk.handle_connection(edit connection),
     talk.send_goodbye,
-    background: () => { _ = tasks.all(deadlines.run, lobby.wake_workers) },
+    background: () => {
+      _ = tasks.all(deadlines.run, lobby.wake_workers, changes.save_stopped_endings)
+    },
   )
   if not has_listened { tasks.quit(1) }
 }
@@ -39,7 +43,8 @@ fn main() {
   folder: Path = options.data?.path() else "data"
   with saved_state.Store = saved_state_disk.open_in(database, folder),
       lobby.Lobby = lobby.new(),
-      inbox.Inbox = inbox.new() {
+      inbox.Inbox = inbox.new(),
+      changes.Stopped = mailbox.new() {
     database.upkeep().run(() => run_listener(options.listen))
   }
 }

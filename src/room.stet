@@ -7,7 +7,7 @@ import runtime
 import system
 import ./state { State }
 
-// For the store's caches, and for the change that records the fullest buffer.
+// For the store's caches, and for the requests that are being served.
 const reserved_bytes = 80 << 20
 
 // Returns about how many bytes a row takes, given the size of the text in its key and elsewhere.

@@ -5,8 +5,8 @@ import json
 import net
 import server/listener
 import server/marks
-import server/rules
 import server/store
+import ./changes { change }
 import ./clients
 import ./decisions
 import ./inbox
@@ -15,7 +15,6 @@ import ./process { Process }
 import ./protocol { error_reply, Reply, Request }
 import ./queries
 import ./refusal { Refusal }
-import ./room
 import ./state { database, State }
 import ./values { EventId, Name }
 import ./work
@@ -91,7 +90,7 @@ fn respond(edit connection: listener.Connection, request: Request) -> Reply {
         () => take_decision(poll.queue),
       ) else :empty
     }
-    :decide(answer) => match change((state, now) => decisions.decide(edit state, answer, now)) {
+    :decide(answer) => match changes.end_decision(:answer(answer)) {
       :accepted => :ok
       :unseen_signals => fail Refusal.unseen_signals
     }
@@ -108,9 +107,11 @@ fn respond(edit connection: listener.Connection, request: Request) -> Reply {
 
 // The usual message for `unseen_signals` is about a worker's own decision.
 fn finish(request: protocol.FinishProcess) -> Reply {
-  confirm((state, now) => clients.finish(edit state, request, now)) catch Refusal.unseen_signals {
-    error_reply("unseen_signals", "a worker has to decide on the process's signals first")
+  _ = changes.end_decision(:finish(request)) catch Refusal.unseen_signals {
+    return error_reply("unseen_signals", "a worker has to decide on the process's signals first")
   }
+
+  :ok
 }
 
 // Returns none if another worker got there first.
@@ -143,20 +144,6 @@ fn confirm_report(
     :accepted => :ok
     :buffer_full => fail Refusal.buffer_full
   }
-}
-
-// Runs `apply` on a draft of the State, and waits until its edits are on disk. If it fails, or
-// there's no room for what it adds, they're discarded.
-fn change<T: Copy + Owned>(
-  apply: pure fn(edit State, Moment) -> T fails Refusal allowing marks.Rows,
-) -> T {
-  capacity = room.capacity()
-  database.change(rules.no_caller(), (state, tx) => {
-    before = room.Usage.of(state)
-    answer = apply(edit state, tx.now)
-    if not room.allows(before, room.Usage.of(state), capacity) { fail Refusal.unavailable }
-    answer
-  })
 }
 
 fn query<T: Copy + Owned>(find: pure fn(State) -> T fails Refusal allowing marks.Rows) -> T {

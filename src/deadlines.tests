@@ -1,0 +1,81 @@
+// Tests of the deadlines that fall during an outage, or just after one.
+import json
+import server/scenarios { wait }
+import ./scene { events_from, next_decision, next_task, ok, send, start_p_with, status_of_p }
+import ./scene { with_server }
+
+with scenarios
+
+type Stop = killed | power_cut | clean
+
+// Returns the time at which the server was listening again.
+fn restart(stop: Stop, outage: Duration) -> Moment {
+  match stop {
+    :killed => scenarios.kill()
+    :power_cut => scenarios.power_loss()
+    :clean => scenarios.send_sigterm()
+  }
+
+  wait(outage)
+  scenarios.start([])
+  scene.reconnect()
+  Clock.now()
+}
+
+fn wait_until(time: Moment) { wait(max(time - Clock.now(), 0s)) }
+
+fn task(name: Str, limit: Str, timeout: Duration, max_attempts: Int = 1) -> Text {
+  json.object()
+    .put("type", "start_task")
+    .put("name", name)
+    .put(limit, timeout.ms())
+    .put("max_attempts", max_attempts)
+    .finish()
+}
+
+test "after a restart, workers have ten seconds to be heard, and a silent one then times out" {
+  with_server(() => {
+    start_p_with([
+      task("a", "timeout_ms", 2s),
+      task("b", "timeout_ms", 2s, max_attempts: 3),
+      task("c", "heartbeat_timeout_ms", 2s),
+      task("d", "timeout_ms", 2s),
+    ])
+    for id in 3..=6 { expect next_task() == "task {id} attempt 1" }
+
+    back_at = restart(each(Stop.all), 3s)
+    wait(2s)
+    expect send(`{"op":"complete_task","process":"p","task":3,"attempt":1,"result":"paid"}`) == ok
+    expect send(`{"op":"fail_task","process":"p","task":4,"attempt":1,"retry":false}`) == ok
+    reported = "7 task_completed a, 8 task_failed b"
+    for beat in 6..=30 {
+      wait_until(back_at + 500ms * beat)
+      expect scene.heartbeat(5, 1) == "running"
+      if beat == 16 { expect events_from(7) == reported }
+      if beat == 24 { expect events_from(7) == "{reported}, 9 task_timed_out d" }
+    }
+
+    expect next_task() == "empty"
+  })
+}
+
+test "timers, decisions, retries and new attempts don't wait after a restart" {
+  with_server(() => {
+    start_p_with([
+      `{"type":"start_task","name":"retried","retry_delay_ms":2000}`,
+      task("new", "timeout_ms", 1s),
+      scene.set_timer("t", 2s),
+    ])
+    expect next_task() == "task 3 attempt 1"
+    expect scene.report_failure(3, 1) == "ok"
+    expect send(`{"op":"start","process":"q","queue":"q","decision_timeout_ms":2000}`) == ok
+    expect scene.status(send(`{"op":"poll_decision","queue":"q"}`)) == "decision"
+
+    _ = restart(each(Stop.all), 3s)
+    expect next_task() == "task 4 attempt 1"
+    expect next_task() == "task 3 attempt 2"
+    expect send(`{"op":"status","process":"q"}`).contains(`"decision":"due"`)
+    wait(1s)
+    expect events_from(6) == "6 timer_fired t, 7 task_timed_out new"
+  })
+}

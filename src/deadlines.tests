@@ -79,3 +79,76 @@ test "timers, decisions, retries and new attempts don't wait after a restart" {
     expect events_from(6) == "6 timer_fired t, 7 task_timed_out new"
   })
 }
+
+// The deadline falls during the outage, in the ten seconds after it, or later than those.
+test "an attempt that outlives the server times out at its deadline, or ten seconds after it's back" {
+  set_time_limit(120s)
+  (limit, timeout) = (each("timeout_ms", "heartbeat_timeout_ms"), each(2s, 9s, 40s))
+  (stop, restarts, max_attempts) = (each(Stop.all), each(1, 2), each(1, 2))
+  with_server(() => {
+    start_p_with([task("a", limit, timeout, max_attempts)])
+    expect next_task() == "task 3 attempt 1"
+    var ends_at = Clock.now() + timeout
+    for _ in 0..restarts {
+      ends_at = max(ends_at, restart(stop, 3s) + 10s)
+      wait(5s)
+    }
+
+    wait_until(ends_at - 500ms)
+    expect next_task() == "empty" and events_from(4) == ""
+    wait_until(ends_at + 200ms)
+    if max_attempts == 1 {
+      expect events_from(4) == "4 task_timed_out a"
+    } else {
+      expect next_task() == "task 3 attempt 2"
+    }
+  })
+}
+
+test "in those ten seconds, an overdue attempt is running like any other" {
+  with_server(() => {
+    start_p_with([task("a", "timeout_ms", 2s, max_attempts: 2), scene.set_timer("t", 2s)])
+    expect next_task() == "task 3 attempt 1"
+    back_at = restart(:killed, 3s)
+    wait(2s)
+    expect scene.heartbeat(3, 1) == "running"
+    expect next_decision().ends_with("5 timer_fired t")
+
+    if each(true, false) {
+      expect scene.decide(2, [scene.cancel_task(3)]) == "ok"
+      expect send(scene.report_request("heartbeat", 3, 1)).contains(`"cancel_requested":true`)
+      wait_until(back_at + 10_200ms)  // Heartbeats carry it no further past its timeout.
+      expect events_from(7) == "7 cancel_requested a, 8 task_timed_out a"
+    } else {
+      expect scene.report_failure(3, 1) == "ok"
+      wait(1s)
+      expect next_task() == "task 3 attempt 2"
+      wait(2200ms)  // The next attempt is a new one, and doesn't wait.
+      expect status_of_p() == "event 5, outstanding, 0 tasks, 0 timers"
+    }
+  })
+}
+
+test "setting the clock after a restart neither cuts the ten seconds short nor spares new attempts" {
+  with_server(() => {
+    start_p_with([task("old", "timeout_ms", 1m), task("new", "timeout_ms", 1s)])
+    expect next_task() == "task 3 attempt 1"
+    _ = restart(:killed, 3s)
+    scenarios.move_clock(each(1h, -1h))
+    expect next_task() == "task 4 attempt 1"
+    wait(3s)
+    expect events_from(5) == "5 task_timed_out new"
+  })
+}
+
+test "an attempt isn't timed out while the server is shutting down" {
+  with_server(() => {
+    start_p_with([task("a", "timeout_ms", 2s)])
+    expect next_task() == "task 3 attempt 1"
+    _ = scenarios.write_bytes("slow", `{"op"`, 0s)  // This holds up the shutdown.
+    stopped_at = Clock.now()
+    back_at = restart(:clean, 0s)
+    expect back_at - stopped_at > 3s
+    expect scene.complete(3, 1) == "ok"
+  })
+}

@@ -20,6 +20,7 @@
 14. After a `finish` request, each task still has exactly one outcome, and a result that got `ok` is that outcome.
 15. A timer never fires while an earlier one of its process is still open.
 16. A report, a heartbeat or an answer that arrives before its deadline counts, however busy the server is, unless it's behind an unanswered request on its own connection. A silent worker still times out under any load.
+17. An attempt that was running when the server stopped doesn't time out in the first 10 seconds after it's listening again.
 
 ## Other rules
 - A task that's still open when its process finishes gets the outcome `task_canceled`, even if its report is being refused with `buffer_full`.
@@ -46,5 +47,6 @@
 - A signal that repeats a key gets `ok` and is dropped, whatever its name and input, even in a later run or after the finish.
 - A task that's started in the decision that finishes its process is canceled before any worker gets it.
 - A buffered task outcome or timer doesn't stop a finish. It's recorded, and no decision sees it.
-- The server's own outage counts against a heartbeat's timeout. A heartbeat that can't be saved, because the server is down or its disk is full, gains no time, so a longer outage times out attempts whose workers are alive.
+- While the server is up and its writes fail, as on a full disk, that counts against both of a task's timeouts. A heartbeat that can't be saved gains no time, so a longer failure times out attempts whose workers are alive.
+- Each restart gives the running attempts another 10 seconds, even one whose deadline had passed before the server stopped. They're told from new attempts by when they were taken, so one may miss out if the clock is set back during the outage.
 - Deadlines and event times follow the machine's clock, and time passes while the server is down. A new signal or a task's outcome may be recorded before a timer that's overdue.

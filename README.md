@@ -80,7 +80,7 @@ If a report gets `buffer_full`, **send it again within 10 seconds,** and keep do
 ### Heartbeats
 Give a long task a `heartbeat_timeout_ms`, and a dead worker is noticed without waiting out `timeout_ms`. An attempt then also times out once that long has passed since it was taken, or last sent a `heartbeat`. Send them several times as often as that, to leave time for a slow reply, and not on a connection where a poll is waiting.
 
-**Choose a `heartbeat_timeout_ms` that's longer than a restart of the server takes,** with the gap between two heartbeats to spare. The server's own outage counts against it, so a longer one times out attempts whose workers are alive.
+A heartbeat that can't be saved gains no time. So if the server is up and its writes fail for longer than `heartbeat_timeout_ms`, attempts time out though their workers are alive.
 
     > {"op":"poll_decision"}
     {"type":"decision","process":"ann","decision":2,"run":1,"through":4,"events":[…]}
@@ -91,12 +91,15 @@ Give a long task a `heartbeat_timeout_ms`, and a dead worker is noticed without 
     > {"op":"heartbeat","process":"ann","task":6,"attempt":1}
     {"type":"running","cancel_requested":false}
 
-Heartbeats never carry an attempt past its `timeout_ms`, and the 10 seconds after a `buffer_full` outrank both timeouts. Without `heartbeat_timeout_ms`, a heartbeat moves no deadline, but still tells of a cancel. It records no event, and never gets `buffer_full`. An attempt that's no longer running gets the error that `fail_task` would, such as `stale_attempt` or `task_ended`.
+Heartbeats never carry an attempt past its `timeout_ms`, and the 10 seconds after a `buffer_full` or a restart outrank both timeouts. Without `heartbeat_timeout_ms`, a heartbeat moves no deadline, but still tells of a cancel. It records no event, and never gets `buffer_full`. An attempt that's no longer running gets the error that `fail_task` would, such as `stale_attempt` or `task_ended`.
 
 ### Deadlines on a busy server
 **A report, a heartbeat or an answer that arrives before its deadline counts,** however long the server takes to get to it. Before the server times a worker out, it carries out every request that had arrived by the deadline. So a silent worker times out later on a busy server, but it does time out.
 
 That doesn't cover a request that's sent behind an unanswered one on the same connection, or a line that's only partly sent. So if a heartbeat's reply is slow, send the next on another connection.
+
+### After a restart
+An attempt that was running when the server stopped doesn't time out, by either timeout, in the first 10 seconds after the server is listening again. Until then it's running like any other, and after that its deadline applies as usual. So **while the server is down, keep sending a report or a heartbeat,** about once a second. Timers, retries, decisions' timeouts and newly taken attempts don't wait.
 
 ### Canceling
 A cancel names a task or a timer by its id, which may come from an earlier run, or from earlier in the same answer. Here Ann withdraws. The task's worker learns of that from its next heartbeat, and stops:

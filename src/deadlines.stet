@@ -13,7 +13,7 @@ import ./work
 
 const batch_size = 256  // How many changes are made at once, so that they share a sync.
 
-// Runs until the server stops.
+// Call this as the server begins to listen. It runs until the server stops.
 pub fn run() {
   _ = tasks.all(time_out_decisions, time_out_attempts, retry_tasks, fire_timers)
 }
@@ -31,12 +31,15 @@ fn time_out_decisions() {
 }
 
 fn time_out_attempts() {
+  began = Clock.monotonic()
   time_out(
     state => state.tasks.all_by(it => it.deadline).first()?.walk_key(),
     (state, time) => state.tasks.all_by(it => it.deadline).through(time).limit(batch_size).keys(),
-    (key, heard_through) => change(
-      (state, now) => work.time_out(edit state, key, heard_through, now)
-    ),
+    (key, heard_through) => {
+      // This is what the clock would have said then, even if it has been set since.
+      listening_at = Clock.now() - (Clock.monotonic() - began)
+      change((state, now) => work.time_out(edit state, key, heard_through, listening_at, now))
+    },
   )
 }
 

@@ -92,6 +92,7 @@ test "an attempt that outlives the server times out at its deadline, or ten seco
     for _ in 0..restarts {
       ends_at = max(ends_at, restart(stop, 3s) + 10s)
       wait(5s)
+      expect next_task() == "empty"
     }
 
     wait_until(ends_at - 500ms)

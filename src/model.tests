@@ -15,6 +15,7 @@ type Few = Int where 0 <= it <= 2
 type Small = Int where 1 <= it <= 3
 type Timeout = Int where 1 <= it <= 5
 type Offset = Int where -1 <= it <= 1
+type StepIndex = Int where 0 <= it < 280
 type Ending = go_on | roll_over | finish
 
 // What one decision gives each of its tasks and timers. The times are in seconds.
@@ -64,15 +65,18 @@ data ModelTask {
   taken_at: Int? = none,
   heard_at: Int = 0,
   refused_at: Int? = none,
+  spared_until: Int = 0,
   is_asked_to_cancel: Bool = false,
 }
 
 // Either timeout ends an attempt, and the 10 seconds after a refused report outrank both.
-fn ModelTask.times_out_at(self) -> Int? {
+fn ModelTask.deadline(self) -> Int? {
   var deadline = (try @taken_at) + @settings.timeout
   if @settings.heartbeat_timeout is some(seconds) { deadline = min(deadline, @heard_at + seconds) }
   if @refused_at is some(refused) { max(deadline, refused + 10) } else { deadline }
 }
+
+fn ModelTask.times_out_at(self) -> Int? { max(try @deadline(), @spared_until) }
 
 fn ModelTask.is_on_last_attempt(self) -> Bool {
   @is_asked_to_cancel or @attempts == @settings.max_attempts
@@ -80,6 +84,7 @@ fn ModelTask.is_on_last_attempt(self) -> Bool {
 
 data Model {
   now: Int = 0,
+  back_at: Int = 0,
   signal_count: Int = 0,  // Each signal has this as its input, so that no two are alike.
   history: List<Text> = ["started 1"],
   buffer: List<Text> = [],
@@ -208,7 +213,7 @@ fn Model.step(edit self, step: Step) -> Text {
       id = ready.min_by(task => task.ready_at)?.id else return "empty"
       edit task = @tasks.first_where(each => each.id == id) else panic("it was just found")
       task.attempts += 1
-      task = ModelTask { ..task, taken_at: @now, heard_at: @now, refused_at: none }
+      task = ModelTask { ..task, taken_at: @now, heard_at: @now, refused_at: none, spared_until: 0 }
       @handed_out.push((id, task.attempts))
       "task {id} attempt {task.attempts}"
     }
@@ -326,6 +331,12 @@ fn Model.cancel_timer(edit self, id: Int) {
   @history.push("unset {id}")
 }
 
+// The server stops, and is back by the next tick, which has to be the next step.
+fn Model.stop(edit self) {
+  @back_at = @now + 1
+  for edit task in @tasks { task.spared_until = @back_at + 10 }
+}
+
 fn Model.tick(edit self) {
   @now += 1
   if @held_until == @now { @release() }
@@ -395,7 +406,7 @@ fn take_step(edit state: State, process: Name, step: Step, model: Model) -> Text
     :fill_buffer => if state.processes.get(process) is some(held) and held.is_outstanding() {
       state.edit_process(process, each => each.count_buffered((4 << 20) - held.buffered_bytes))
     }
-    :tick => pass_deadlines(edit state, process, now + 1s)
+    :tick => pass_deadlines(edit state, process, Moment.from_seconds(model.back_at), now + 1s)
   }
 
   "ok"
@@ -447,9 +458,11 @@ fn commands_for(answer: Answer, cancels: [Command]) -> List<Command> {
   commands
 }
 
-fn pass_deadlines(edit state: State, process: Name, now: Moment) {
+fn pass_deadlines(edit state: State, process: Name, listening_at: Moment, now: Moment) {
   decisions.time_out(edit state, process, now, now)
-  for key in state.tasks.keys_in(:under(process)) { work.time_out(edit state, key, now, now) }
+  for key in state.tasks.keys_in(:under(process)) {
+    work.time_out(edit state, key, now, listening_at, now)
+  }
 
   for key in state.tasks.all_by(it => it.retry.index).through(now).keys() {
     if key.0 == process { work.pass_deadline(edit state, key, now) }
@@ -523,11 +536,24 @@ fn compare_step(edit state: State, edit model: Model, name: Name, step: Step) {
   expect entries.map(entry => in_words(entry.event)) == model.history
   expect entries[old_size..].all(entry => entry.at == Moment.from_seconds(model.now))
   expect state.buffer.all().under(name).values().map(event => in_words(event)) == model.buffer
-  expect state.tasks.all().under(name).values().map(task => deadline_of(task))
-    == model.tasks.map(task => task.times_out_at())
+
+  // The State only notes that an attempt is spared once its own deadline has come.
+  tasks = state.tasks.all().under(name).values()
+  expect tasks.size == model.tasks.size
+  for index, task in model.tasks {
+    stored = deadline_of(tasks[index])
+    if task.spared_until == 0 {
+      expect stored == task.deadline()
+    } else {
+      expect stored.map(time => max(time, task.spared_until)) == task.times_out_at()
+    }
+  }
 }
 
-test "the State agrees with the model, and no fair change breaks a rule" (steps: [Step; 280]) {
+test "the State agrees with the model, and no fair change breaks a rule" (
+  steps: [Step; 280],
+  restarts: [StepIndex; 2],
+) {
   var state = State {}, models = [Model {}, Model {}]
   for name in names {
     decision_timeout_ms = decision_timeout * 1_000
@@ -538,6 +564,11 @@ test "the State agrees with the model, and no fair change breaks a rule" (steps:
   for index, drawn in steps {
     name = names[index % 2]
     edit model = models[index % 2]
+    if restarts.has(index) {  // As a Step, it would be so common that no attempt ever timed out.
+      model.stop()
+      compare_step(edit state, edit model, name, :tick)
+    }
+
     is_early = index < steps.size / 2
     if is_early and drawn is :request_finish {  // It's tried on copies, so that the run goes on.
       var spare_state = copy state, spare_model = copy model

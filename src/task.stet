@@ -23,7 +23,7 @@ pub type Task {
   pub readonly attempts: Size = 0,  // How many have been handed out. They're numbered from 1.
   pub readonly is_cancel_requested: Bool = false,
 
-  // When the latest attempt was handed out. Only heartbeats need it, so older rows do without.
+  // When the latest attempt was handed out. Rows from before there were heartbeats do without.
   pub readonly taken_at: Moment = Moment.epoch(),
 }
   // A task that outlives its cancel is on its last attempt, so it never waits for another.

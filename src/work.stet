@@ -11,8 +11,9 @@ import ./state { Key, State }
 import ./task { Policy, Task }
 import ./values { EventId, Name }
 
-const max_open_tasks = 1_000  // for one process
-const time_to_resend = 10s    // after a report is refused with `buffer_full`
+const max_open_tasks = 1_000   // for one process
+const time_to_resend = 10s     // after a report is refused with `buffer_full`
+const time_to_reconnect = 10s  // after a restart
 
 pub fn schedule(edit state: State, process: Name, command: protocol.StartTask, now: Moment) {
   proved require state.is_between_decisions(process)
@@ -180,9 +181,25 @@ pub spec fn is_safe_until(state: State, key: Key, time: Moment) -> Bool {
 }
 
 // Every request that arrived by `heard_through` has been carried out, and one of those may have
-// ended the attempt or given it more time.
-pub fn time_out(edit state: State, key: Key, heard_through: Moment, now: Moment) {
-  if state.tasks.get(key)?.stage is some(:running(deadline)) and deadline <= heard_through {
+// ended the attempt or given it more time. The server has been listening since `listening_at`.
+pub fn time_out(
+  edit state: State,
+  key: Key,
+  heard_through: Moment,
+  listening_at: Moment,
+  now: Moment,
+) {
+  var task = state.tasks.get(key) else return
+  :running(deadline) = task.stage else return
+  if deadline > heard_through { return }
+
+  // Its worker may have been trying to report all through the outage. Stored times are whole
+  // milliseconds.
+  spared_until = listening_at + time_to_reconnect
+  if task.taken_at.ms() < listening_at.ms() and heard_through < spared_until {
+    task.extend_to(spared_until)
+    state.tasks.put(key, task)
+  } else {
     pass_deadline(edit state, key, now)
   }
 }

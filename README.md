@@ -187,6 +187,7 @@ These are proved of every change too, starting from an empty store. Nothing chec
 - A heartbeat is accepted exactly when its attempt is running. It says whether the task has been asked to cancel, and records nothing.
 - A heartbeat moves the deadline to `heartbeat_timeout_ms` from now, or to the end of `timeout_ms` if that's sooner. The deadline stays if it's already later, or if the task has no `heartbeat_timeout_ms`.
 - A report from a running attempt either ends that attempt or leaves its deadline at least 10 seconds away, even if it gets `buffer_full`. No heartbeat, report or cancel brings a running attempt's deadline closer.
+- Given the time through which requests have been carried out, a decision or a running attempt times out exactly if its deadline was no later. But an attempt that was taken before the server began listening stays running, and records nothing, until that time is 10 seconds past the start.
 - Only an answer with the outstanding decision's number is accepted.
 - An answer is accepted only if its `seen` is the delivery's `through`, or it has no `seen` and the delivery had no `next`.
 - An answer gets `unseen_signals` only if it's a finish, and only when a signal is buffered. That refusal, like a decision's timeout, records nothing but the buffer.
@@ -194,7 +195,7 @@ These are proved of every change too, starting from an empty store. Nothing chec
 - The check for room never lets open work grow past its room, and never refuses a change that takes no more room.
 - A delivery has its run's events in order from the start, and none past `through`. If it leaves some out, `next` is the first of those. The same goes for each `history` page that asks for the rest, with that `through`.
 
-**Where the proofs stop.** They're about the moment when the server carries a request out, and not when it arrives. That a request which arrived in time is carried out before its deadline is acted on is only tested. For a connection that's still waiting to be accepted, that relies on how the runtime takes turns, and on Linux's count of the connection's age. And a request that these rules accept can still get `unavailable` or no reply, if the disk or memory fails.
+**Where the proofs stop.** They're about the moment when the server carries a request out, and not when it arrives. Finding the time through which requests have been carried out, and the time when the server began listening, is only tested. For a connection that's still waiting to be accepted, that relies on how the runtime takes turns, and on Linux's count of the connection's age. And a request that these rules accept can still get `unavailable` or no reply, if the disk or memory fails.
 
 Nor do the proofs show that anything ever happens. A server that refused everything would keep the rules about every change. So these are only tested:
 - that valid requests are accepted, with the defaults and limits above, and the order of errors

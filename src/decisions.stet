@@ -275,6 +275,14 @@ proof fn finish_keeps_rules(held: State, answered: State, closed: State, name: N
 // Every request that arrived by `heard_through` has been carried out, and one of those may have
 // ended the decision.
 pub fn time_out(edit state: State, name: Name, heard_through: Moment, now: Moment) {
+  // A decision is taken back exactly if its deadline came before `heard_through`.
+  claim if (old state).processes.row(name)?.decision is some(:outstanding(deadline))
+      and deadline <= heard_through {
+    state.is_due(name)
+  } else {
+    identical(state, old state)
+  }
+
   if state.processes.get(name)?.decision is some(:outstanding(deadline))
       and deadline <= heard_through {
     withdraw(edit state, name, now)

@@ -1,6 +1,7 @@
 // Sets timers, and fires or cancels them.
 import ./canceling
 import ./events { TimerCanceled, TimerFired, TimerSet }
+import ./news
 import ./outcomes
 import ./protocol
 import ./refusal { Refusal }
@@ -47,12 +48,14 @@ pub fn fire(edit state: State, key: Key, now: Moment) {
       :timer_fired(TimerFired { timer: key.1, name: due.name }),
       old state,
     )
+  claim news.is_kept(old state, state)
 
   timer = state.timers.get(key) else panic("a timer that's due is there")
   state.timers.remove(key)
 
   (process, id) = key
   state.add_news(process, :timer_fired(TimerFired { timer: id, name: timer.name }), now)
+  proof news.arrival_is_kept(old state, state, process)
 }
 
 // Does nothing to a timer that has already fired or been canceled.

@@ -189,6 +189,23 @@ pub fn time_out(
   listening_at: Moment,
   now: Moment,
 ) {
+  // Only a running attempt times out, and only if its deadline came before `heard_through`.
+  claim if not is_overdue(old state, key, heard_through) { identical(state, old state) }
+
+  // One from before the restart is still running until 10 seconds after it. Any other is over.
+  claim if is_overdue(old state, key, heard_through)
+      and (old state).tasks.row(key) is some(earlier) {
+    if earlier.taken_at.ms() < listening_at.ms() and heard_through < listening_at + 10s {
+      state.tasks.row(key) is some(later)
+        and later.stage == :running(listening_at + 10s)
+        and later.attempts == earlier.attempts
+        and identical(state.history, old state.history)
+        and identical(state.buffer, old state.buffer)
+    } else {
+      state.tasks.row(key)?.stage is not some(:running(_))
+    }
+  }
+
   var task = state.tasks.get(key) else return
   :running(deadline) = task.stage else return
   if deadline > heard_through { return }
@@ -204,8 +221,14 @@ pub fn time_out(
   }
 }
 
+spec fn is_overdue(state: State, key: Key, time: Moment) -> Bool {
+  state.tasks.row(key)?.stage is some(:running(deadline)) and deadline <= time
+}
+
 // The running attempt has timed out, or the rest after a failed one is over.
 pub fn pass_deadline(edit state: State, key: Key, now: Moment) {
+  claim news.is_kept(old state, state)
+
   var task = open_task(state, key)
   if task.has_attempts_left() {
     task.make_ready(now)
@@ -213,6 +236,7 @@ pub fn pass_deadline(edit state: State, key: Key, now: Moment) {
   } else {
     timed_out = TaskTimedOut { task: key.1, name: task.name, attempt: task.attempts }
     end(edit state, key, :task_timed_out(timed_out), now)
+    proof news.arrival_is_kept(old state, state, key.0)
   }
 }
 

@@ -1,13 +1,13 @@
 # Notes
 
 ## Open questions
-- **Should an operator be able to finish a process that has an unseen signal?** The ticket for the `finish` request gives no exception for signals, but doesn't lift rule 4 either, and SPEC.md refuses a finish while unseen signals are waiting. So the request gets `unseen_signals`, and changes nothing. The cost is that a process on a misspelled queue, or one that crashes its workers, can't be finished by name once it has been sent a signal. The operator first has to answer a decision in a worker's place. The alternative is to limit rule 4 to a worker's finish, so that a signal that got `ok` may never be acted on.
+None.
 
 ## Rules that must always hold
 1. Only one worker at a time holds a process's decision, and only that worker's commands count.
 2. What a history has recorded never changes.
 3. Replaying a history shows each decision exactly the events that its worker saw.
-4. A process never finishes with a signal that it hasn't seen.
+4. A process never finishes with a signal that it hasn't seen, even at an operator's `finish` request.
 5. Each task gets exactly one recorded outcome, however many attempts report back, and a worker is shown it unless the process finishes first.
 6. Nothing that the server has confirmed is lost, even in a crash.
 7. Whatever happens to an open process is delivered to a worker, even if other workers die holding it.

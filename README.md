@@ -134,7 +134,9 @@ The `finish` request needs no worker. So an operator can end a process that was 
 
 It records any buffer, then `finish_requested`, `task_canceled` for each open task in order of id, and `finished`. It records no `decided`. Open timers are dropped, and a decision that's due isn't delivered. One that's outstanding is taken back, and its worker's answer gets `finished`. The request never gets `buffer_full`, and the process's room is free at once. A process that has already finished gets `finished`, and keeps its result.
 
-**Even an operator can't finish a process that has an unseen signal,** which is one that's buffered, or has no `decided` after it. The request then gets `unseen_signals`, and changes nothing. Send it again once a worker has decided. If none can, stand in for one: poll the process's queue until it's delivered, read its signals, and answer with the `finish` command.
+**Even an operator can't finish a process that has an unseen signal,** which is one that's buffered, or has no `decided` after it. The request then gets `unseen_signals`, and changes nothing. Send it again once a worker has decided. If none can, stand in for one: poll the process's queue until it's delivered, read its signals, and answer with the `finish` command. That way has two costs:
+- **On a shared queue, it stalls other processes.** A poll can't choose its process, so you first take the decision of each one that's ahead in line. No worker gets those until their `decision_timeout_ms` is up, and you can't hand them back. Don't answer them with no commands, since that marks their news as decided on. So only do this on a queue that the process has to itself, or if the others can wait that long.
+- **It records no `finish_requested`,** and so no reason. The history has a `decided`, and reads as a worker's finish.
 
 ### Errors and limits
 An error is `{"type":"error","error":"…","message":"…"}`. Only `unavailable` and an answer's `unseen_signals` may have changed anything, except that `buffer_full` can put off an attempt's deadline.

@@ -1,7 +1,7 @@
 # Notes
 
 ## Open questions
-None.
+- **Should histories be stored under shorter keys, so that rule 12 holds for more of them?** The ticket asks for it however much is stored, but the store itself keeps about 7 MB in memory for each GB of history under 200-byte names. So at 256 MB the rule holds to about 6 GB. Past that, the server refuses writes until `STET_MEMORY` is raised, and at 14 GB it did so with nothing open, so no smaller room would cure it. Short keys would move the limit a long way, though not remove it, and would mean converting every stored event.
 
 ## Rules that must always hold
 1. Only one worker at a time holds a process's decision, and only that worker's commands count.
@@ -15,7 +15,7 @@ None.
 9. No answer is accepted unless its whole run fitted in the delivery, or its worker says that it replayed through the delivery's last event.
 10. Once a cancel is accepted, no new attempt at that task is handed out, and a timer that hadn't yet fired never does.
 11. An attempt whose heartbeats each arrive in time doesn't time out before its `timeout_ms`.
-12. A full server ends every decision that's answered or overdue, however much history it holds. The largest answer may get no reply, but it's accepted within ten tries, a second apart, and recorded once.
+12. A full server ends every decision that's answered or overdue, however much history it holds, so long as the store's own index of that fits (see the open question). The largest answer may get no reply, but it's accepted within ten tries, a second apart, and recorded once.
 13. Once a `finish` request gets `ok`, no decision or task of that process is handed out, and none of its timers fires, even after a crash.
 14. After a `finish` request, each task still has exactly one outcome, and a result that got `ok` is that outcome.
 15. A timer never fires while an earlier one of its process is still open.

@@ -8,7 +8,7 @@ In another terminal, this runs a whole onboarding. It's also a worker to start y
 
     python3 examples/onboarding.py 7233
 
-There's no sign-in and no TLS, so listen only where you trust everyone who can connect. Histories are kept on disk for good. Open processes, tasks and timers are also in memory. Allow at least 256 MB (`STET_MEMORY`, in bytes). By default the server may use all of the machine's.
+There's no sign-in and no TLS, so listen only where you trust everyone who can connect. Histories are kept on disk for good. Open processes, tasks and timers are also in memory. Allow at least 256 MB (`STET_MEMORY`, in bytes), and more for many GB of histories (see Errors and limits). By default the server may use all of the machine's.
 
 ## The protocol
 A request is one line of JSON, and so is its reply. A write is answered once it's on disk. Here `>` marks what's sent:
@@ -159,7 +159,9 @@ A name or a key has 1 to 200 bytes, a payload up to 16 KiB, a line up to 1 MiB, 
 
 Open processes, tasks and timers have room of half the memory less 80 MB, or an eighth of it if that's more. With names of 20 bytes, each counts as about 250 bytes. A `start` is refused once a third of that room is taken, so that the processes already open can go on: about 70,000 of them at 256 MB. A decision whose tasks and timers wouldn't fit in the rest is refused, and is still outstanding. Polls, signals, heartbeats, reports, cancels and finishes need none of that room.
 
-A full server still ends a decision that has a full buffer, however much history it holds, whether by its answer, its timeout or a `finish` request. Its log may say that a task was stopped for memory, after which it makes that change again, in the quarter of the memory that's closed to requests. If an answer gets no reply even so, send it again each second. It's accepted within ten tries, and recorded once.
+A full server still ends a decision that has a full buffer, whether by its answer, its timeout or a `finish` request. Its log may say that a task was stopped for memory, after which it makes that change again, in the quarter of the memory that's closed to requests. If an answer gets no reply even so, send it again each second. It's accepted within ten tries, and recorded once.
+
+**Histories take some memory too,** for the store's index of its files. That's about 7 MB for each GB in the data folder if processes have names of 200 bytes, and several times less with names of 36. With the longest names and a full room, 256 MB is enough for about 6 GB. Allow 64 MB more for each further GB, since much of any extra goes to the room and the caches. A server that has outgrown its memory refuses writes, and can't end decisions either, until it's restarted with more.
 
 ## What's proved
 The proofs assume that the store library works as documented. They rely on checks at run time that each new row's key is unused, and that a row is there when the code expects it. If one of those fails, its change saves nothing.

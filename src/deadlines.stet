@@ -52,7 +52,8 @@ fn time_out<K: Copy + Owned>(
   whenever_due(first_due, () => {
     heard_through = inbox.catch_up() else return
     loop {
-      keys = next_batch(database.state(), heard_through)
+      // The clock may have been set back since.
+      keys = next_batch(database.state(), min(heard_through, Clock.now()))
       if keys.is_empty() { return }
 
       // A row whose change is stopped, as by a panic, holds up no others.

@@ -142,6 +142,21 @@ test "setting the clock after a restart neither cuts the ten seconds short nor s
   })
 }
 
+test "a clock that's set back while a timeout waits its turn doesn't time out a new attempt" {
+  with_server(() => {
+    start_p_with([task("old", "timeout_ms", 1s), task("new", "timeout_ms", 1m)])
+    expect next_task() == "task 3 attempt 1"
+    scenarios.set_disk_fault(:slow(2s))
+    _ = scenarios.write_bytes("sender", scene.signal_request("s") + "\n", 0s)
+    wait(1500ms)
+    scenarios.move_clock(-1h)
+    scenarios.set_disk_fault(:ok)
+    expect next_task() == "task 4 attempt 1"
+    wait(10s)
+    expect scene.heartbeat(4, 1) == "running"
+  })
+}
+
 test "an attempt isn't timed out while the server is shutting down" {
   with_server(() => {
     start_p_with([task("a", "timeout_ms", 2s)])

@@ -216,7 +216,7 @@ Nor do the proofs show that anything ever happens. A server that refused everyth
 - that a full server has enough memory left to record the fullest buffer. slow/warm.py and slow/history.py, which has 4 GB of histories, allow an answer ten tries at that, and a `finish` request one
 - that confirmed writes survive a crash
 
-The tests compare the server with a plain model, read every field of every kind of event, simulate crashes, disk faults and races, and run the built server at its limits and through kills. Nothing checks that a worker has really read the events that its `seen` covers.
+The tests compare the server with a plain model, read every field of every kind of event, simulate crashes, disk faults and races, and run the built server at its limits, under load and through kills. Nothing checks that a worker has really read the events that its `seen` covers.
 
 ## How it's built
 - **main**, **talk** and **protocol** start the server, handle a connection, and declare the messages. **changes** saves what a request does, and finds the memory to record a buffer. **lobby** keeps polls waiting in line, and **deadlines** runs what falls due. Before a timeout, it asks **inbox** to wait for the requests that have arrived.

@@ -1,6 +1,5 @@
 // A scene's work takes no time, so test/busy.py is what keeps a request waiting. These tests show
 // that no client can use that wait to hold up a timeout.
-import tasks
 import server/scenarios { wait, write_bytes }
 import ./scene { next_task, send, send_on, start_p_with, status, with_server }
 
@@ -9,22 +8,20 @@ with scenarios
 const quick_task = `{"type":"start_task","name":"a","timeout_ms":5000,"max_attempts":1000}`
 const ask_status = `{"op":"status","process":"p"}`
 
-// Sends without reading anything.
+// Sends without waiting for a reply.
 fn post(text: Str) { _ = write_bytes("other", text, 0s) }
 
-type Nuisance = silent | idle | half_a_line | waiting_poll | unread_replies | bad_line | gone
+type Nuisance = silent | idle | half_a_line | waiting_poll | bad_line | gone
 
 test "a silent worker times out on time, whatever another connection is doing" {
   nuisance = each(Nuisance.all)
   with_server(() => {
     start_p_with([quick_task])
-    scene.send_large_signals(4)
     match nuisance {
       :silent => post("")
       :idle => expect status(send_on("other", ask_status)) == "open"
       :half_a_line => post(`{"op":"heartbeat",`)
       :waiting_poll => post(`{"op":"poll_task","queue":"none","wait_ms":60000}` + "\n")
-      :unread_replies => post((`{"op":"history","process":"p"}` + "\n").repeat(20) + `{"op"`)
       :bad_line => post("hello\n")
       :gone => {
         post(`{"op":"heartbeat",`)

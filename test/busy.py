@@ -133,8 +133,25 @@ def check_silent_worker_under_load(_):
         list(callers)
 
 
+def check_silent_worker_beside_unread_replies(_):
+    """Neither client reads. One sends its requests at once, and one is always partway through."""
+    answer(hold("long"), "long", [TASK] * 400)
+    request = line("history", "long")
+    eager, steady = connect(), connect()
+    steady.socket.sendall(request[:5])
+    for _ in range(400):
+        steady.socket.sendall(request[5:] + request[:5])
+        time.sleep(0.005)
+    eager.socket.sendall(request * 400)
+    take_task("silent", timeout_ms=1000, max_attempts=1)
+    wait_for_timeout("silent", 20)
+    for client in [eager, steady]:
+        for _ in range(400):
+            expect(reply_on(client), "history")
+
+
 for check in [check_behind_writes, check_behind_reads, check_behind_large_answers,
-              check_silent_worker_under_load]:
+              check_silent_worker_under_load, check_silent_worker_beside_unread_replies]:
     with running() as server:
         check(server)
     shutil.rmtree("data")

@@ -1,9 +1,15 @@
 #!/usr/bin/env python3
-"""Has a process's timers fall due behind 300,000 others, or while the data folder is missing."""
+"""Has a process's timers fall due behind 300,000 others, or while the data folder is missing.
+
+It takes a minute. Run it after `stet build`: PROGRAM=$PWD/tmp/main PORT=7233 slow/timer_order.py
+"""
 import os
-import shutil
+import pathlib
+import sys
+import tempfile
 import time
 
+sys.path.insert(0, str(pathlib.Path(__file__).resolve().parents[1] / "test"))
 from support.harness import answer, connect, expect, hold, running, sleep_until
 
 
@@ -55,6 +61,7 @@ def check_after_failed_writes():
 
 
 for check in [check_behind_many, check_after_failed_writes]:
-    with running():
-        check()
-    shutil.rmtree("data")
+    with tempfile.TemporaryDirectory() as folder:
+        os.chdir(folder)
+        with running():
+            check()

@@ -191,7 +191,7 @@ These are proved of every change too, starting from an empty store. Nothing chec
 - A heartbeat is accepted exactly when its attempt is running. It says whether the task has been asked to cancel, and records nothing.
 - A heartbeat moves the deadline to `heartbeat_timeout_ms` from now, or to the end of `timeout_ms` if that's sooner. The deadline stays if it's already later, or if the task has no `heartbeat_timeout_ms`.
 - A report from a running attempt either ends that attempt or leaves its deadline at least 10 seconds away, even if it gets `buffer_full`. No heartbeat, report or cancel brings a running attempt's deadline closer.
-- Given the time through which requests have been carried out, a decision or a running attempt times out exactly if its deadline was no later. But an attempt that was taken before the server began listening stays running, and records nothing, until that time is 10 seconds past the start.
+- When its turn to time out comes, a decision or a running attempt does so exactly if requests have been carried out through its deadline. But an attempt that was taken before the server began listening stays running, and records nothing, until they've been carried out through the first 10 seconds.
 - Only an answer with the outstanding decision's number is accepted.
 - An answer is accepted only if its `seen` is the delivery's `through`, or it has no `seen` and the delivery had no `next`.
 - An answer gets `unseen_signals` only if it's a finish, and only when a signal is buffered. That refusal, like a decision's timeout, records nothing but the buffer.

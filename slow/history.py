@@ -9,17 +9,17 @@ import random
 import tempfile
 import time
 
-from warm import answer_until_accepted, check_recorded_once, fill_room, hold_new_process
+from warm import answer_until_accepted, check_recorded_once, fill_room
 from warm import largest, long_name
-from support.harness import connect, expect, hold, running
+from support.harness import connect, expect, running
+from support.steps import FINISH, TASK, decide, having_seen, hold, send_signals, take_decision
+from support.steps import wait_for_decision_timeout
 
 
 def finish_many(count):
-    client, finished = connect(), []
-    commands = [{"type": "start_task", "name": "t"}] * 999 + [{"type": "finish"}]
-    for _ in range(count):
-        finished.append(hold_new_process(client))
-        expect(client.call("decide", process=finished[-1], decision=1, commands=commands), "ok")
+    client, finished = connect(), [long_name() for _ in range(count)]
+    for name in finished:
+        expect(decide(hold(name, client), name, [TASK] * 999 + [FINISH]), "ok")
     return finished
 
 
@@ -39,13 +39,8 @@ def fill_caches(finished, open_names):
         list(pool.map(keep_calling, range(16)))
 
 
-def send_signals(client, process):
-    for _ in range(256):
-        expect(client.call("signal", process=process, name="s", input=largest.PAYLOAD), "ok")
-
-
 def check_next_delivery(client, process, kinds):
-    delivery = expect(client.call("poll_decision", queue=process), "decision")
+    delivery = take_decision(client, process)
     assert delivery["decision"] == 2
     assert [event["type"] for event in client.events_of(delivery)] == kinds + ["signal"] * 256
 
@@ -57,18 +52,16 @@ def check_decisions_end(finished):
     fill_caches(finished, fill_room(client)[:20])
 
     send_signals(client, "a")
-    answer_until_accepted({"process": "a", "decision": 1, "through": 1}, [])
+    answer_until_accepted("a", [], decision=1, seen=1)
     check_next_delivery(client, "a", ["started", "decided"])
 
-    expect(client.call("poll_decision", queue="t"), "decision")
+    take_decision(client, "t")
     give_up_at = time.monotonic() + 20
     send_signals(client, "t")
-    while client.call("status", process="t")["decision"] != "due":
-        assert time.monotonic() < give_up_at, "the decision didn't time out"
-        time.sleep(0.2)
+    wait_for_decision_timeout(client, "t", give_up_at - time.monotonic())
     check_next_delivery(client, "t", ["started"])
 
-    answer_until_accepted(fullest, largest.CANCELS)
+    answer_until_accepted(largest.NAME, largest.CANCELS, **having_seen(fullest))
     check_recorded_once(fullest, {"signal": 1000, "timer_fired": 1000, "cancel_requested": 1000,
                                   "task_canceled": 1000})
 

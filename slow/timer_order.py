@@ -10,7 +10,8 @@ import tempfile
 import time
 
 sys.path.insert(0, str(pathlib.Path(__file__).resolve().parents[1] / "test"))
-from support.harness import answer, connect, expect, hold, running, sleep_until
+from support.harness import connect, expect, running, sleep_until, wait_until
+from support.steps import decide, history, hold, wait_for_timers
 
 
 def timer(name, delay_ms):
@@ -22,11 +23,9 @@ def fired(events):
 
 
 def history_once_fired(process):
-    client, give_up_at = connect(), time.monotonic() + 120
-    while client.call("status", process=process)["open_timers"] > 0:
-        assert time.monotonic() < give_up_at, "the timers didn't fire"
-        time.sleep(0.1)
-    return client.call("history", process=process)["events"]
+    client = connect()
+    wait_for_timers(client, process)
+    return history(client, process)
 
 
 def check_behind_many():
@@ -35,15 +34,19 @@ def check_behind_many():
     due = time.monotonic() + 25
     for name, client in others.items():
         first = max(int((due - time.monotonic()) * 1000), 0)
-        answer(client, name, [timer("t", first + number) for number in range(1000)])
+        expect(decide(client, name, [timer("t", first + number) for number in range(1000)]), "ok")
 
     sleep_until(due - 0.5)
     timers = [timer("remind", 1000), timer("give_up", 5000)]
-    answer(ann, "ann", timers)
-    answer(bob, "bob", timers)
-    while (shown := bob.call("poll_decision", queue="bob", wait_ms=60_000))["type"] == "empty":
-        assert time.monotonic() < due + 120, "the timers didn't fire"
-    assert fired(expect(shown, "decision")["events"])[0] == "remind"
+    expect(decide(ann, "ann", timers), "ok")
+    expect(decide(bob, "bob", timers), "ok")
+
+    def poll_bob():
+        reply = bob.call("poll_decision", queue="bob", wait_ms=60_000)
+        return reply["type"] != "empty" and expect(reply, "decision")
+
+    shown = wait_until(poll_bob, due + 120 - time.monotonic(), "the timers didn't fire")
+    assert fired(shown["events"])[0] == "remind"
     assert fired(history_once_fired("ann")[4:6]) == ["remind", "give_up"]
     print(f"fired {time.monotonic() - due:.1f} s after the first of the others fell due")
 
@@ -52,7 +55,7 @@ def check_after_failed_writes():
     timers = [timer(str(seconds), seconds * 1000) for seconds in [2, 3, 13]]
     answers = {"a": timers, "b": timers[::-1], "c": timers + [{"type": "roll_over"}]}
     for name, commands in answers.items():
-        answer(hold(name), name, commands)
+        expect(decide(hold(name), name, commands), "ok")
     os.rename("data", "away")
     time.sleep(12)
     os.rename("away", "data")

@@ -21,42 +21,36 @@ sys.path.insert(0, str(pathlib.Path(__file__).resolve().parents[1] / "test"))
 import finish
 import largest
 from support.harness import connect, expect, running
+from support.steps import FINISH, TASK, decide, having_seen, hold, take_decision
 
 
 def long_name():
     return random.randbytes(100).hex()
 
 
-def hold_new_process(client):
-    name = long_name()
-    expect(client.call("start", process=name, queue=name, decision_timeout_ms=600_000), "ok")
-    expect(client.call("poll_decision", queue=name), "decision")
-    return name
-
-
 def fill_caches(count):
     client, finished = connect(), []
-    commands = [{"type": "start_task", "name": "t"}] * 200 + [{"type": "finish"}]
     for _ in range(count):
-        finished.append(hold_new_process(client))
-        expect(client.call("decide", process=finished[-1], decision=1, commands=commands), "ok")
+        finished.append(name := long_name())
+        expect(decide(hold(name, client), name, [TASK] * 200 + [FINISH]), "ok")
         expect(client.call("history", process=random.choice(finished)), "history")
 
 
 def fill_room(client):
-    names = [hold_new_process(client) for _ in range(100)]
+    names = [long_name() for _ in range(100)]
     for name in names:
-        tasks = [{"type": "start_task", "name": long_name(), "queue": long_name()}
-                 for _ in range(1000)]
-        reply = client.call("decide", process=name, decision=1, commands=tasks)
+        hold(name, client)
+    for name in names:
+        tasks = [{**TASK, "name": long_name(), "queue": long_name()} for _ in range(1000)]
+        reply = decide(client, name, tasks)
     expect(reply, "unavailable")
     return names
 
 
-def answer_until_accepted(delivery, commands):
+def answer_until_accepted(process, commands, decision, seen):
     for tries in range(1, 11):
         try:
-            reply = largest.decide(connect(), delivery, commands)
+            reply = decide(connect(), process, commands, decision, seen=seen)
         except (ConnectionError, json.JSONDecodeError):  # The connection ended with no reply.
             time.sleep(1)
             continue
@@ -69,7 +63,7 @@ def answer_until_accepted(delivery, commands):
 
 def check_recorded_once(delivery, counts):
     client = connect()
-    events = client.events_of(largest.poll_decision(client))
+    events = client.events_of(take_decision(client, largest.NAME))
     kinds = [event["type"] for event in events if event["id"] > delivery["through"]]
     assert kinds[0] == "decided" and collections.Counter(kinds[1:]) == counts
 
@@ -87,7 +81,7 @@ def check_answer(results, commands, counts):
     with warm_server() as client:
         delivery = largest.fill_buffer(client, results)
         fill_room(client)
-        answer_until_accepted(delivery, commands)
+        answer_until_accepted(largest.NAME, commands, **having_seen(delivery))
         check_recorded_once(delivery, {"signal": 1000, "timer_fired": 1000, **counts})
 
 

@@ -9,9 +9,8 @@ import signal
 import threading
 import time
 
-from support.harness import answer, connect, expect, hold, running, sleep_until
-
-TASK = {"type": "start_task", "name": "t"}
+from support.harness import connect, expect, running, sleep_until, wait_until
+from support.steps import FINISH, TASK, decide, history, hold
 
 
 def line(op, process, **fields):
@@ -24,22 +23,19 @@ def reply_on(client):
 
 def take_task(process, **policy):
     client = hold(process)
-    answer(client, process, [{**TASK, **policy}])
+    expect(decide(client, process, [{**TASK, **policy}]), "ok")
     expect(client.call("poll_task", queue=process), "task")
     return client
 
 
 def outcome(process):
-    events = connect().call("history", process=process, **{"from": 4})["events"]
+    events = history(connect(), process, first=4)
     return events[0]["type"] if events else None
 
 
 def wait_for_timeout(process, seconds):
-    give_up_at = time.monotonic() + seconds
-    while outcome(process) is None:
-        assert time.monotonic() < give_up_at, "a silent worker didn't time out"
-        time.sleep(0.1)
-    assert outcome(process) == "task_timed_out"
+    ended = wait_until(lambda: outcome(process), seconds, "a silent worker didn't time out")
+    assert ended == "task_timed_out"
 
 
 def check_behind_large_answers(_):
@@ -73,7 +69,7 @@ def check_every_way_to_wait(server, load):
     attempt = {"task": 3, "attempt": 1}
     requests = [("complete_task", attempt, "ok"), ("fail_task", attempt, "ok"),
                 ("heartbeat", attempt, "running"), ("decide", {"decision": 1}, "ok")]
-    answer(hold("long"), "long", [TASK] * 1000)
+    expect(decide(hold("long"), "long", [TASK] * 1000), "ok")
     sends = [(hold(name), load(name), None) for name in map(str, range(200))]
 
     # Each is sent on an old connection and a new one, and as a line that takes many reads.
@@ -81,7 +77,7 @@ def check_every_way_to_wait(server, load):
     workers = list(zip(names, itertools.product(requests, [False, True], [0, 60_000])))
     began = time.monotonic()
     for name, ((op, fields, kind), is_new, padding) in workers:
-        client = hold(name, 8000) if op == "decide" else take_task(
+        client = hold(name, decision_timeout_ms=8000) if op == "decide" else take_task(
             name, heartbeat_timeout_ms=8000, max_attempts=1)
         sends.append((None if is_new else client, b" " * padding + line(op, name, **fields), kind))
     take_task("silent", timeout_ms=8000, max_attempts=1)
@@ -121,7 +117,7 @@ def check_silent_worker_under_load(_):
     def keep_answering(caller):
         for number in itertools.takewhile(lambda _: not is_over.is_set(), itertools.count()):
             name = f"{caller}-{number}"
-            answer(hold(name), name, [TASK] * 999 + [{"type": "finish"}])
+            expect(decide(hold(name), name, [TASK] * 999 + [FINISH]), "ok")
 
     take_task("silent", timeout_ms=2000, max_attempts=1)
     with concurrent.futures.ThreadPoolExecutor(8) as pool:
@@ -135,7 +131,7 @@ def check_silent_worker_under_load(_):
 
 def check_silent_worker_beside_unread_replies(_):
     """Neither client reads. One sends its requests at once, and one is always partway through."""
-    answer(hold("long"), "long", [TASK] * 400)
+    expect(decide(hold("long"), "long", [TASK] * 400), "ok")
     request = line("history", "long")
     eager, steady = connect(), connect()
     steady.socket.sendall(request[:5])

@@ -4,7 +4,8 @@ import collections
 import threading
 import time
 
-from support.harness import connect, expect, running
+from support.harness import connect, expect, running, wait_until
+from support.steps import FINISH, TASK, decide, history
 
 PROCESSES = [f"process-{number}" for number in range(300)]
 TASKS_EACH = 3
@@ -35,12 +36,11 @@ def make_decision(client):
     counts = collections.Counter(event["type"] for event in events)
     commands = []
     if counts["task_scheduled"] == 0:
-        task = {"type": "start_task", "name": "t", "timeout_ms": 1000, "max_attempts": 1000}
+        task = {**TASK, "timeout_ms": 1000, "max_attempts": 1000}
         commands = [task] * TASKS_EACH
     elif counts["task_completed"] == TASKS_EACH and counts["signal"] == SIGNALS_EACH:
-        commands = [{"type": "finish"}]
-    reply = client.call("decide", process=delivery["process"], decision=delivery["decision"],
-                        commands=commands)
+        commands = [FINISH]
+    reply = decide(client, delivery["process"], commands, delivery["decision"])
     if reply["type"] == "ok":
         accepted_decisions.append((delivery["process"], events))
 
@@ -56,7 +56,7 @@ def do_task(client):
             accepted_results.append((task["process"], task["task"], result))
 
 
-def send_signals(client, unconfirmed):
+def send_next_signal(client, unconfirmed):
     if not unconfirmed:
         return is_over.wait()
     process, key = unconfirmed[-1]
@@ -64,15 +64,13 @@ def send_signals(client, unconfirmed):
         unconfirmed.pop()
 
 
-def wait_until(condition):
-    deadline = time.monotonic() + 120
-    while not condition():
-        assert time.monotonic() < deadline, "the workers made no progress"
-        time.sleep(0.005)
+def wait_for_progress(condition):
+    # It looks often, so that a kill comes while there's still work to do.
+    wait_until(condition, 120, "the workers made no progress", pause=0.005)
 
 
 def audit(client):
-    histories = {name: client.call("history", process=name)["events"] for name in PROCESSES}
+    histories = {name: history(client, name) for name in PROCESSES}
     for events in histories.values():
         scheduled = [event["id"] for event in events if event["type"] == "task_scheduled"]
         ended = [event["task"] for event in events if event["type"] in OUTCOMES]
@@ -94,22 +92,22 @@ with running() as server:
     steps = [make_decision, do_task] * 20
     for number in range(SIGNALS_EACH):
         keys = [(name, f"key-{number}") for name in PROCESSES]
-        steps.append(lambda client, keys=keys: send_signals(client, keys))
+        steps.append(lambda client, keys=keys: send_next_signal(client, keys))
     for step in steps:
         threading.Thread(target=keep_doing, args=[step], daemon=True).start()
 
-    wait_until(lambda: len(accepted_results) >= 100)
+    wait_for_progress(lambda: len(accepted_results) >= 100)
     server.kill()
     server.wait()
 
 with running() as server:
-    wait_until(lambda: len(accepted_results) >= 500)
+    wait_for_progress(lambda: len(accepted_results) >= 500)
     server.kill()
     server.wait()
 
 with running():
     client = connect()
     for name in PROCESSES:
-        wait_until(lambda: client.call("status", process=name)["type"] == "finished")
+        wait_for_progress(lambda: client.call("status", process=name)["type"] == "finished")
     is_over.set()
     audit(client)

@@ -4,14 +4,14 @@ import subprocess
 import sys
 
 from support.harness import EXAMPLES, PORT, connect, expect, running
+from support.steps import send_signals
 from onboarding import QUEUE, make_decision
 
 
 def check_long_run():
     client = connect()
     expect(client.call("start", process="p", queue=QUEUE), "ok")
-    for _ in range(40):  # That's three pages.
-        expect(client.call("signal", process="p", name="doc", input="x" * 16384), "ok")
+    send_signals(client, "p", 40, name="doc")  # That's three pages.
     make_decision(client)
     assert client.call("status", process="p")["open_tasks"] == 1
 

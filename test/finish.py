@@ -4,9 +4,10 @@ import os
 import shutil
 import time
 
-from largest import NAME, PAYLOAD, complete_tasks, decide, hold_with_most_work, poll_decision
-from largest import wait_for_timers
+from largest import NAME, hold_with_most_work
 from support.harness import connect, expect, running
+from support.steps import PAYLOAD, complete_tasks, decide, having_seen, history, take_decision
+from support.steps import wait_for_timers
 
 # One has the fullest buffer to record, and the other the most history to search for a signal.
 SHAPES = [(257, True), (1000, False)]
@@ -15,12 +16,12 @@ SHAPES = [(257, True), (1000, False)]
 def fill_without_signals(client, results, is_buffered):
     """Has 1,000 timers fire, and some of 1,000 tasks return the largest result."""
     delivery = hold_with_most_work(client)
-    expect(decide(client, delivery, []), "ok")
-    complete_tasks(client, 1, PAYLOAD)
+    expect(decide(client, NAME, [], **having_seen(delivery)), "ok")
+    complete_tasks(client, NAME, 1)
     if is_buffered:
-        poll_decision(client)
-    complete_tasks(client, results - 1, PAYLOAD)
-    wait_for_timers(client)
+        take_decision(client, NAME)
+    complete_tasks(client, NAME, results - 1)
+    wait_for_timers(client, NAME)
 
 
 def request_finish(client):
@@ -28,8 +29,8 @@ def request_finish(client):
 
 
 def check_finished_once(client, results):
-    last = expect(client.call("status", process=NAME), "finished")["last_event"]
-    events = client.events_of({"process": NAME, "through": last, "events": [], "next": 2007})
+    expect(client.call("status", process=NAME), "finished")
+    events = history(client, NAME, first=2007)
     kinds = [event["type"] for event in events]
     assert sorted(kinds[:1000 + results]) == ["task_completed"] * results + ["timer_fired"] * 1000
     canceled = ["task_canceled"] * (1000 - results)

@@ -9,19 +9,16 @@ import os
 import shutil
 
 from support.harness import connect, expect, running
-
-PAYLOAD = "x" * 16384
-BUFFERED = (4 << 20) // len(PAYLOAD)
-HOUR = 3_600_000
-FINISH = {"type": "finish"}
+from support.steps import BUFFERED, FINISH, HOUR_MS, PAYLOAD, decide, hold, send_signals
+from support.steps import take_decision
 
 
 def task(name):
-    return {"type": "start_task", "name": name, "timeout_ms": HOUR}
+    return {"type": "start_task", "name": name, "timeout_ms": HOUR_MS}
 
 
 def timer(name):
-    return {"type": "set_timer", "name": name, "delay_ms": HOUR}
+    return {"type": "set_timer", "name": name, "delay_ms": HOUR_MS}
 
 
 def in_parallel(count, send):
@@ -29,27 +26,13 @@ def in_parallel(count, send):
         list(pool.map(lambda number: send(connect(), number), range(count)))
 
 
-def hold(client, process):
-    """Starts a process on a queue of its own, and takes its first decision."""
-    expect(client.call("start", process=process, queue=process, decision_timeout_ms=HOUR), "ok")
-    expect(client.call("poll_decision", queue=process), "decision")
-
-
-def decide(client, process, commands, decision=1, **fields):
-    return client.call("decide", process=process, decision=decision, commands=commands, **fields)
-
-
 def hold_p_with_full_buffer():
-    def send_signals(client, _):
-        for _ in range(BUFFERED // 16):
-            expect(client.call("signal", process="p", name="s", input=PAYLOAD), "ok")
-
-    hold(connect(), "p")
-    in_parallel(16, send_signals)
+    hold("p")
+    in_parallel(16, lambda client, _: send_signals(client, "p", BUFFERED // 16))
 
 
 def finish_p(client):
-    delivery = expect(client.call("poll_decision", queue="p"), "decision")
+    delivery = take_decision(client, "p")
     events = client.events_of(delivery)
     assert [event["type"] for event in events].count("signal") == BUFFERED
     expect(decide(client, "p", [FINISH], delivery["decision"], seen=events[-1]["id"]), "ok")
@@ -72,7 +55,7 @@ def check_full_of_processes(name):
         expect(client.call("complete_task", process="p", task=3, attempt=1, result=PAYLOAD), "ok")
         finish_p(client)
 
-        delivery = expect(client.call("poll_decision", queue=name), "decision")
+        delivery = take_decision(client, name)
         expect(decide(client, delivery["process"], [FINISH]), "ok")
         expect(client.call("start", process=name, queue=name), "ok")
 
@@ -88,7 +71,7 @@ def check_full_of(command, name):
 
     with running():
         hold_p_with_full_buffer()
-        in_parallel(32, lambda client, first: [hold(client, each) for each in fillers[first::32]])
+        in_parallel(32, lambda client, first: [hold(each, client) for each in fillers[first::32]])
 
         client = connect()
         for refused in fillers:
@@ -105,7 +88,7 @@ def check_full_of(command, name):
 
         expect(decide(client, fillers[-1], commands[1:] + [FINISH]), "ok")
         expect(client.call("signal", process=fillers[0], name="stop"), "ok")
-        delivery = expect(client.call("poll_decision", queue=fillers[0]), "decision")
+        delivery = take_decision(client, fillers[0])
         seen = client.events_of(delivery)[-1]["id"]
         expect(decide(client, fillers[0], [FINISH], decision=2, seen=seen), "ok")
         expect(decide(client, refused, commands), "ok")
@@ -114,18 +97,17 @@ def check_full_of(command, name):
 def check_cancels_when_full():
     name = "n" * 200
     with running():
-        client = connect()
-        hold(client, "p")
-        long_task = {**task("a"), "heartbeat_timeout_ms": HOUR // 2}
+        client = hold("p")
+        long_task = {**task("a"), "heartbeat_timeout_ms": HOUR_MS // 2}
         expect(decide(client, "p", [long_task, task("b"), timer("t")]), "ok")
         expect(client.call("poll_task", queue="p"), "task")
         expect(client.call("signal", process="p", name="stop"), "ok")
-        expect(client.call("poll_decision", queue="p"), "decision")
+        take_decision(client, "p")
 
         # Each size is set until it's refused, so in the end not even the smallest timer fits.
         fillers = [str(number).ljust(len(name)) for number in range(100)]
         for filler in fillers:
-            hold(client, filler)
+            hold(filler, client)
         first_filled = fillers[-1]
         for count in [1000, 100, 10, 1]:
             while decide(client, fillers[-1], [timer(name)] * count)["type"] == "ok":
@@ -138,7 +120,7 @@ def check_cancels_when_full():
         assert expect(client.call("heartbeat", **beat), "running")["cancel_requested"]
 
         expect(client.call("signal", process="p", name="stop"), "ok")
-        expect(client.call("poll_decision", queue="p"), "decision")
+        take_decision(client, "p")
         cancels = [{"type": "cancel_task", "task": 4}, {"type": "cancel_timer", "timer": 5}]
         expect(decide(client, "p", cancels, decision=3), "ok")
         status = client.call("status", process="p")

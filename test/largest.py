@@ -7,27 +7,13 @@ import shutil
 import time
 
 from support.harness import connect, expect, running
+from support.steps import FINISH, PAYLOAD, complete_tasks, decide, having_seen, hold, send_signals
+from support.steps import take_decision, wait_for_timers
 
 NAME = "n" * 200
-PAYLOAD = "x" * 16384
 SHARE = "x" * ((4 << 20) // 2000)  # With 2,000 of these, the buffer is full.
-TASK = {"type": "start_task", "name": NAME, "input": "i" * 700, "timeout_ms": 600_000}
+LARGE_TASK = {"type": "start_task", "name": NAME, "input": "i" * 700, "timeout_ms": 600_000}
 CANCELS = [{"type": "cancel_task", "task": task} for task in range(3, 1003)]
-
-
-def poll_decision(client):
-    return expect(client.call("poll_decision", queue=NAME), "decision")
-
-
-def decide(client, delivery, commands):
-    return client.call("decide", process=delivery["process"], decision=delivery["decision"],
-                       seen=delivery["through"], commands=commands)
-
-
-def send_large_signals(count, payload):
-    client = connect()
-    for _ in range(count):
-        expect(client.call("signal", process=NAME, name=NAME, input=payload), "ok")
 
 
 def check_longest_line():
@@ -40,27 +26,15 @@ def check_longest_line():
 
 def hold_with_most_work(client):
     """Starts 1,000 tasks and 1,000 timers, and returns a delivery that's made before those fire."""
-    expect(client.call("start", process=NAME, queue=NAME, decision_timeout_ms=600_000), "ok")
-    expect(decide(client, poll_decision(client), [TASK] * 1000), "ok")
+    hold(NAME, client)
+    expect(decide(client, NAME, [LARGE_TASK] * 1000, seen=1), "ok")
 
     expect(client.call("signal", process=NAME, name="go"), "ok")
     timer = {"type": "set_timer", "name": NAME, "delay_ms": 15_000}
-    expect(decide(client, poll_decision(client), [timer] * 1000), "ok")
+    expect(decide(client, NAME, [timer] * 1000, **having_seen(take_decision(client, NAME))), "ok")
 
     expect(client.call("signal", process=NAME, name="go"), "ok")
-    return poll_decision(client)
-
-
-def complete_tasks(client, count, result):
-    for _ in range(count):
-        attempt = expect(client.call("poll_task", queue=NAME), "task")
-        expect(client.call("complete_task", process=NAME, task=attempt["task"], attempt=1,
-                           result=result), "ok")
-
-
-def wait_for_timers(client):
-    while client.call("status", process=NAME)["open_timers"] > 0:
-        time.sleep(0.1)
+    return take_decision(client, NAME)
 
 
 def fill_buffer(client, results=1000):
@@ -73,27 +47,28 @@ def fill_buffer(client, results=1000):
     # slow disk is quick enough.
     with concurrent.futures.ThreadPoolExecutor(50) as pool:
         payload = "x" * (((4 << 20) - results * len(SHARE)) // 1000)
-        list(pool.map(send_large_signals, [20] * 50, [payload] * 50))
+        list(pool.map(lambda _: send_signals(connect(), NAME, 20, NAME, payload), range(50)))
     expect(client.call("signal", process=NAME, name=NAME), "buffer_full")
-    complete_tasks(client, results, SHARE)
-    wait_for_timers(client)
+    complete_tasks(client, NAME, results, SHARE)
+    wait_for_timers(client, NAME)
     return delivery
 
 
 def check_fullest_buffer():
     client = connect()
     delivery = fill_buffer(client)
-    expect(client.call("decide", process=NAME, decision=delivery["decision"]), "unread_events")
+    expect(decide(client, NAME, [], delivery["decision"]), "unread_events")
     began = time.monotonic()
-    expect(decide(client, delivery, [{"type": "finish"}]), "unseen_signals")
+    expect(decide(client, NAME, [FINISH], **having_seen(delivery)), "unseen_signals")
     print(f"recorded the buffer in {time.monotonic() - began:.2f} s")
 
-    delivery = poll_decision(client)
+    delivery = take_decision(client, NAME)
     events = client.events_of(delivery)
     assert [event["id"] for event in events] == list(range(1, 5006))
     kinds = [event["type"] for event in events[2005:]]
     assert sorted(kinds) == sorted(["signal", "task_completed", "timer_fired"] * 1000)
-    expect(decide(client, delivery, [TASK] * 999 + [{"type": "finish", "result": PAYLOAD}]), "ok")
+    commands = [LARGE_TASK] * 999 + [{**FINISH, "result": PAYLOAD}]
+    expect(decide(client, NAME, commands, **having_seen(delivery)), "ok")
     assert client.call("status", process=NAME)["result"] == PAYLOAD
 
 
@@ -101,15 +76,15 @@ def check_most_cancels():
     client = connect()
     delivery = fill_buffer(client, results=0)
     began = time.monotonic()
-    expect(decide(client, delivery, CANCELS), "ok")
+    expect(decide(client, NAME, CANCELS, **having_seen(delivery)), "ok")
     print(f"canceled 1,000 tasks and recorded the buffer in {time.monotonic() - began:.2f} s")
 
-    delivery = poll_decision(client)
+    delivery = take_decision(client, NAME)
     kinds = [event["type"] for event in client.events_of(delivery)[2006:]]
     assert kinds[:1000] == ["cancel_requested"] * 1000 and kinds[3000:] == ["task_canceled"] * 1000
 
     # Each of these has to be looked up in the history.
-    expect(decide(client, delivery, CANCELS), "ok")
+    expect(decide(client, NAME, CANCELS, **having_seen(delivery)), "ok")
     assert client.call("status", process=NAME)["last_event"] == delivery["through"] + 1
 
 

@@ -7,10 +7,10 @@ import concurrent.futures
 import time
 
 from support.harness import connect, expect, running
+from support.steps import BUFFERED, PAYLOAD, TASK, decide, hold, take_decision
 
 TASKS = 400
 WORKERS = 40
-RESULT = "x" * 16384
 
 
 def do_tasks(count):
@@ -19,12 +19,12 @@ def do_tasks(count):
 
     def is_refused(task):
         reply = client.call("complete_task", process="p", task=task["task"], attempt=1,
-                            result=RESULT)
+                            result=PAYLOAD)
         if reply["type"] != "ok":
             expect(reply, "buffer_full")
         return reply["type"] != "ok"
 
-    taken = (expect(client.call("poll_task"), "task") for _ in range(count))
+    taken = (expect(client.call("poll_task", queue="p"), "task") for _ in range(count))
     waiting = refused = [task for task in taken if is_refused(task)]
     while waiting:
         time.sleep(1)
@@ -33,16 +33,14 @@ def do_tasks(count):
 
 
 with running():
-    client = connect()
-    task = {"type": "start_task", "name": "t", "timeout_ms": 5000, "max_attempts": 1}
-    expect(client.call("start", process="p", decision_timeout_ms=10_000), "ok")
-    expect(client.call("poll_decision"), "decision")
-    expect(client.call("decide", process="p", decision=1, commands=[task] * TASKS), "ok")
+    client = hold("p", decision_timeout_ms=10_000)
+    task = {**TASK, "timeout_ms": 5000, "max_attempts": 1}
+    expect(decide(client, "p", [task] * TASKS), "ok")
     expect(client.call("signal", process="p", name="go"), "ok")
-    expect(client.call("poll_decision"), "decision")  # This is never answered.
+    take_decision(client, "p")  # This is never answered.
 
     with concurrent.futures.ThreadPoolExecutor(WORKERS) as pool:
-        assert sum(pool.map(do_tasks, [TASKS // WORKERS] * WORKERS)) == TASKS - 256
+        assert sum(pool.map(do_tasks, [TASKS // WORKERS] * WORKERS)) == TASKS - BUFFERED
 
-    events = client.events_of(expect(client.call("poll_decision"), "decision"))
+    events = client.events_of(take_decision(client, "p"))
     assert [event["type"] for event in events[TASKS + 3:]] == ["task_completed"] * TASKS

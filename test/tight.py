@@ -7,44 +7,37 @@ too small gets there at once.
 import collections
 import concurrent.futures
 import os
-import time
 
-from support.harness import answer, connect, expect, hold, running
+from support.harness import connect, expect, running
+from support.steps import BUFFERED, FINISH, TASK, complete_tasks, decide, history, hold
+from support.steps import send_signals, take_decision, wait_for_decision_timeout
 
-PAYLOAD = "x" * 16384
 TASKS = 300
-FINISH = {"type": "finish"}
 
 
 def hold_with_results(process):
     """Leaves decision 2 outstanding, with 256 of the tasks' results in its buffer."""
     client = hold(process)
-    answer(client, process, [{"type": "start_task", "name": "t"}] * TASKS)
-    for number in range(257):
-        task = expect(client.call("poll_task", queue=process), "task")["task"]
-        expect(client.call("complete_task", process=process, task=task, attempt=1,
-                           result=PAYLOAD), "ok")
-        if number == 0:
-            expect(client.call("poll_decision", queue=process), "decision")
+    expect(decide(client, process, [TASK] * TASKS), "ok")
+    complete_tasks(client, process, 1)
+    take_decision(client, process)
+    complete_tasks(client, process, BUFFERED)
     return client
 
 
-def hold_with_signals(process, decision_timeout_ms=3_600_000):
-    client = hold(process, decision_timeout_ms)
-    for _ in range(256):
-        expect(client.call("signal", process=process, name="s", input=PAYLOAD), "ok")
+def hold_with_signals(process, **options):
+    client = hold(process, **options)
+    send_signals(client, process)
     return client
 
 
 def check_recorded(client, process, first, **counts):
-    last = client.call("status", process=process)["last_event"]
-    events = client.events_of({"process": process, "through": last, "events": [], "next": first})
-    assert collections.Counter(event["type"] for event in events) == counts
+    assert collections.Counter(event["type"] for event in history(client, process, first)) == counts
 
 
 def check_answer(process, commands, **counts):
     client = hold_with_results(process)
-    expect(client.call("decide", process=process, decision=2, commands=commands), "ok")
+    expect(decide(client, process, commands, decision=2), "ok")
     check_recorded(client, process, TASKS + 4, decided=1, task_completed=256, **counts)
 
 
@@ -57,22 +50,19 @@ def check_finish_request():
 
 def check_refused_finish():
     client = hold_with_signals("refused")
-    expect(client.call("decide", process="refused", decision=1, commands=[FINISH]), "unseen_signals")
+    expect(decide(client, "refused", [FINISH]), "unseen_signals")
     check_recorded(client, "refused", 2, signal=256)
 
 
 def check_timeout():
     client = hold_with_signals("late", decision_timeout_ms=15_000)
-    give_up_at = time.monotonic() + 35
-    while client.call("status", process="late")["decision"] != "due":
-        assert time.monotonic() < give_up_at, "the decision didn't time out"
-        time.sleep(0.2)
+    wait_for_decision_timeout(client, "late", 35)
     check_recorded(client, "late", 2, signal=256)
 
 
 def check_answers_at_once():
     def send_answer(process):
-        reply = connect().call("decide", process=process, decision=1)
+        reply = decide(connect(), process, [])
         return process, reply.get("error", reply["type"])
 
     names = ["a", "b", "c"]

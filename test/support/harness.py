@@ -41,18 +41,14 @@ def expect(reply, kind):
     return reply
 
 
-def hold(process, decision_timeout_ms=3_600_000):
-    """Starts a process on a queue and a connection of its own, and takes its first decision."""
-    client = connect()
-    expect(client.call("start", process=process, queue=process,
-                       decision_timeout_ms=decision_timeout_ms), "ok")
-    expect(client.call("poll_decision", queue=process), "decision")
-    return client
-
-
-def answer(client, process, commands):
-    expect(client.call("decide", process=process, decision=1, commands=commands), "ok")
-
-
 def sleep_until(moment):
     time.sleep(max(moment - time.monotonic(), 0))
+
+
+def wait_until(condition, seconds, complaint, pause=0.1):
+    """Calls `condition` until it returns something true, and returns that, unless time runs out."""
+    give_up_at = time.monotonic() + seconds
+    while not (found := condition()):
+        assert time.monotonic() < give_up_at, complaint
+        time.sleep(pause)
+    return found

@@ -5,13 +5,16 @@ It takes half an hour. Run it after `stet build`: PROGRAM=$PWD/tmp/main PORT=723
 """
 import concurrent.futures
 import os
+import pathlib
 import random
+import sys
 import tempfile
 import time
 
-from warm import answer_until_accepted, check_recorded_once, fill_room
-from warm import largest, long_name
+sys.path.insert(0, str(pathlib.Path(__file__).resolve().parents[1] / "test"))
+from support.full_server import answer_until_accepted, check_recorded_once, fill_room, long_name
 from support.harness import connect, expect, running
+from support.heaviest import CANCELS, NAME, fill_buffer
 from support.steps import FINISH, TASK, decide, having_seen, hold, send_signals, take_decision
 from support.steps import wait_for_decision_timeout
 
@@ -23,7 +26,8 @@ def finish_many(count):
     return finished
 
 
-def fill_caches(finished, open_names):
+def query_and_signal(finished, open_names):
+    """Fills the store's caches, by two minutes of lookups in its histories and signals' keys."""
     until = time.monotonic() + 120
 
     def keep_calling(number):
@@ -48,8 +52,8 @@ def check_next_delivery(client, process, kinds):
 def check_decisions_end(finished):
     client = hold("a")
     expect(client.call("start", process="t", queue="t", decision_timeout_ms=10_000), "ok")
-    fullest = largest.fill_buffer(client, results=0)
-    fill_caches(finished, fill_room(client)[:20])
+    fullest = fill_buffer(client, results=0)
+    query_and_signal(finished, fill_room(client)[:20])
 
     send_signals(client, "a")
     answer_until_accepted("a", [], decision=1, seen=1)
@@ -61,16 +65,15 @@ def check_decisions_end(finished):
     wait_for_decision_timeout(client, "t", give_up_at - time.monotonic())
     check_next_delivery(client, "t", ["started"])
 
-    answer_until_accepted(largest.NAME, largest.CANCELS, **having_seen(fullest))
+    answer_until_accepted(NAME, CANCELS, **having_seen(fullest))
     check_recorded_once(fullest, {"signal": 1000, "timer_fired": 1000, "cancel_requested": 1000,
                                   "task_canceled": 1000})
 
 
-if __name__ == "__main__":
-    os.environ["STET_MEMORY"] = str(256 << 20)
-    with tempfile.TemporaryDirectory() as folder:
-        os.chdir(folder)
-        with running():
-            finished = finish_many(20_000)
-        with running():
-            check_decisions_end(finished)
+os.environ["STET_MEMORY"] = str(256 << 20)
+with tempfile.TemporaryDirectory() as folder:
+    os.chdir(folder)
+    with running():
+        finished = finish_many(20_000)
+    with running():
+        check_decisions_end(finished)

@@ -6,29 +6,24 @@ largest finish request has to be accepted at its first.
 
 It takes a few minutes. Run it after `stet build`: PROGRAM=$PWD/tmp/main PORT=7233 slow/warm.py
 """
-import collections
 import concurrent.futures
 import contextlib
-import json
 import os
 import pathlib
 import random
 import sys
 import tempfile
-import time
 
 sys.path.insert(0, str(pathlib.Path(__file__).resolve().parents[1] / "test"))
-import finish
-import largest
+from support.full_server import answer_until_accepted, check_recorded_once, fill_room, long_name
 from support.harness import connect, expect, running
-from support.steps import FINISH, TASK, decide, having_seen, hold, take_decision
+from support.heaviest import CANCELS, FINISH_SHAPES, NAME, check_finished_once, fill_buffer
+from support.heaviest import fill_without_signals, request_finish
+from support.steps import FINISH, TASK, decide, having_seen, hold
 
 
-def long_name():
-    return random.randbytes(100).hex()
-
-
-def fill_caches(count):
+def finish_and_read(count):
+    """Fills the store's caches, by finishing processes and reading their histories."""
     client, finished = connect(), []
     for _ in range(count):
         finished.append(name := long_name())
@@ -36,66 +31,33 @@ def fill_caches(count):
         expect(client.call("history", process=random.choice(finished)), "history")
 
 
-def fill_room(client):
-    names = [long_name() for _ in range(100)]
-    for name in names:
-        hold(name, client)
-    for name in names:
-        tasks = [{**TASK, "name": long_name(), "queue": long_name()} for _ in range(1000)]
-        reply = decide(client, name, tasks)
-    expect(reply, "unavailable")
-    return names
-
-
-def answer_until_accepted(process, commands, decision, seen):
-    for tries in range(1, 11):
-        try:
-            reply = decide(connect(), process, commands, decision, seen=seen)
-        except (ConnectionError, json.JSONDecodeError):  # The connection ended with no reply.
-            time.sleep(1)
-            continue
-        # An earlier try may have been accepted without a reply. The history will show if it was.
-        if tries == 1 or reply.get("error") != "stale_decision":
-            expect(reply, "ok")
-        return print(f"accepted by try {tries}")
-    print("no try got a reply")
-
-
-def check_recorded_once(delivery, counts):
-    client = connect()
-    events = client.events_of(take_decision(client, largest.NAME))
-    kinds = [event["type"] for event in events if event["id"] > delivery["through"]]
-    assert kinds[0] == "decided" and collections.Counter(kinds[1:]) == counts
-
-
 @contextlib.contextmanager
 def warm_server():
     with tempfile.TemporaryDirectory() as folder:
         os.chdir(folder)
         with running(), concurrent.futures.ThreadPoolExecutor(20) as pool:
-            list(pool.map(fill_caches, [250] * 20))
+            list(pool.map(finish_and_read, [250] * 20))
             yield connect()
 
 
 def check_answer(results, commands, counts):
     with warm_server() as client:
-        delivery = largest.fill_buffer(client, results)
+        delivery = fill_buffer(client, results)
         fill_room(client)
-        answer_until_accepted(largest.NAME, commands, **having_seen(delivery))
+        answer_until_accepted(NAME, commands, **having_seen(delivery))
         check_recorded_once(delivery, {"signal": 1000, "timer_fired": 1000, **counts})
 
 
 def check_finish_request(results, is_buffered):
     with warm_server() as client:
-        finish.fill_without_signals(client, results, is_buffered)
+        fill_without_signals(client, results, is_buffered)
         fill_room(client)
-        expect(finish.request_finish(client), "ok")
-        finish.check_finished_once(client, results)
+        expect(request_finish(client), "ok")
+        check_finished_once(client, results)
 
 
-if __name__ == "__main__":
-    os.environ["STET_MEMORY"] = str(256 << 20)
-    check_answer(1000, [], {"task_completed": 1000})
-    check_answer(0, largest.CANCELS, {"cancel_requested": 1000, "task_canceled": 1000})
-    for results, is_buffered in finish.SHAPES:
-        check_finish_request(results, is_buffered)
+os.environ["STET_MEMORY"] = str(256 << 20)
+check_answer(1000, [], {"task_completed": 1000})
+check_answer(0, CANCELS, {"cancel_requested": 1000, "task_canceled": 1000})
+for results, is_buffered in FINISH_SHAPES:
+    check_finish_request(results, is_buffered)

@@ -12,6 +12,8 @@ from support.harness import connect, expect, running
 from support.steps import BUFFERED, FINISH, HOUR_MS, PAYLOAD, decide, hold, send_signals
 from support.steps import take_decision
 
+LONG_NAME = "n" * 200
+
 
 def task(name):
     return {"type": "start_task", "name": name, "timeout_ms": HOUR_MS}
@@ -94,8 +96,19 @@ def check_full_of(command, name):
         expect(decide(client, refused, commands), "ok")
 
 
+def fill_to_the_brim(client):
+    """Sets timers until not even one fits. Returns a process that has 1,000, and a held one."""
+    fillers = [str(number).ljust(len(LONG_NAME)) for number in range(100)]
+    for filler in fillers:
+        hold(filler, client)
+    first_filled = fillers[-1]
+    for count in [1000, 100, 10, 1]:
+        while decide(client, fillers[-1], [timer(LONG_NAME)] * count)["type"] == "ok":
+            fillers.pop()
+    return first_filled, fillers[-1]
+
+
 def check_cancels_when_full():
-    name = "n" * 200
     with running():
         client = hold("p")
         long_task = {**task("a"), "heartbeat_timeout_ms": HOUR_MS // 2}
@@ -104,14 +117,7 @@ def check_cancels_when_full():
         expect(client.call("signal", process="p", name="stop"), "ok")
         take_decision(client, "p")
 
-        # Each size is set until it's refused, so in the end not even the smallest timer fits.
-        fillers = [str(number).ljust(len(name)) for number in range(100)]
-        for filler in fillers:
-            hold(filler, client)
-        first_filled = fillers[-1]
-        for count in [1000, 100, 10, 1]:
-            while decide(client, fillers[-1], [timer(name)] * count)["type"] == "ok":
-                fillers.pop()
+        fill_to_the_brim(client)
         expect(decide(client, "p", [timer("t")] * 10, decision=2), "unavailable")
 
         beat = {"process": "p", "task": 3, "attempt": 1}
@@ -126,17 +132,24 @@ def check_cancels_when_full():
         status = client.call("status", process="p")
         assert (status["open_tasks"], status["open_timers"]) == (1, 0)
 
-        # An operator's finish needs no room either, and frees the process's at once.
-        expect(decide(client, fillers[-1], [timer(name)] * 1000), "unavailable")
-        expect(client.call("finish", process=first_filled), "ok")
-        expect(decide(client, fillers[-1], [timer(name)] * 1000), "ok")
+
+def check_finish_request_when_full():
+    """It needs no room, and frees its process's at once."""
+    with running():
+        client = connect()
+        filled, held = fill_to_the_brim(client)
+        expect(decide(client, held, [timer(LONG_NAME)] * 1000), "unavailable")
+        expect(client.call("finish", process=filled), "ok")
+        expect(decide(client, held, [timer(LONG_NAME)] * 1000), "ok")
 
 
 os.environ["STET_MEMORY"] = str(128 << 20)
-for name in ["n" * 20, "n" * 200]:
+for name in ["n" * 20, LONG_NAME]:
     check_full_of_processes(name)
     shutil.rmtree("data")
     for command in [task, timer]:
         check_full_of(command, name)
         shutil.rmtree("data")
 check_cancels_when_full()
+shutil.rmtree("data")
+check_finish_request_when_full()

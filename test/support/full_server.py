@@ -25,17 +25,21 @@ def fill_room(client):
 
 
 def answer_until_accepted(process, commands, decision, seen):
+    """Sends an answer each second until it gets a reply. Fails unless ten tries get it accepted."""
     for tries in range(1, 11):
         try:
             reply = decide(connect(), process, commands, decision, seen=seen)
         except (ConnectionError, json.JSONDecodeError):  # The connection ended with no reply.
             time.sleep(1)
             continue
-        # An earlier try may have been accepted without a reply. The history will show if it was.
         if tries == 1 or reply.get("error") != "stale_decision":
             expect(reply, "ok")
-        return print(f"accepted by try {tries}")
-    print("no try got a reply")
+        break
+
+    # A try may have been accepted without a reply, so it's the history that tells.
+    page = connect().call("history", process=process, through=seen + 1, **{"from": seen + 1})
+    assert [event["type"] for event in page["events"]] == ["decided"], "no try was accepted"
+    print(f"accepted by try {tries}")
 
 
 def check_recorded_once(delivery, counts):

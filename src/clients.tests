@@ -73,6 +73,27 @@ test "signals are refused while the buffer is full, and accepted again after the
   expect state.process("p").last_event == 1_003
 }
 
+fn signal_with_key(key: Str) -> Text {
+  request = json.object().put("op", "signal").put("process", "p").put("name", "s").put("key", key)
+  status(send(request.finish()))
+}
+
+test "a full buffer lets a repeated key through, and forgets one that it refuses" with scenarios {
+  set_time_limit(120s)
+  with_server(() => {
+    // A scene's requests take 100 ms each, so these outlast the default timeout.
+    expect send(`{"op":"start","process":"p","decision_timeout_ms":600000}`) == ok
+    expect next_decision() == "p #1: 1 started"
+    for key in 1..=1_000 { expect signal_with_key("{key}") == "ok" }
+
+    expect signal_with_key("1") == "ok"
+    expect signal_with_key("new") == "buffer_full"
+    expect scene.decide(1) == "ok"
+    expect signal_with_key("new") == "ok"
+    expect events_from(1_003) == "1003 signal s"
+  })
+}
+
 test "a process that's at its limits uses up none of another's" {
   now = Moment.epoch()
   var state = State {}
@@ -144,6 +165,35 @@ test "a finish request takes a decision back, and records its buffer first" with
     expect events_from(7)
       == "7 task_completed b, 8 finish_requested, 9 task_canceled c, 10 finished"
     expect send(`{"op":"history","process":"p","from":7,"through":7}`).contains(`"result":"paid"`)
+  })
+}
+
+fn complete_with(task: Int, result: Str) -> Text {
+  request = json.object().put("op", "complete_task").put("process", "p").put("task", task)
+  status(send(request.put("attempt", 1).put("result", result).finish()))
+}
+
+test "a finish request cancels a task whose result is waiting to fit in the buffer" with scenarios {
+  set_time_limit(120s)
+  with_server(() => {
+    task = start_task("a")
+    scene.start_p_with(List.filled(258, task[..]))
+    for id in 3..=260 { expect next_task() == "task {id} attempt 1" }
+
+    expect scene.complete(3, 1) == "ok"
+    expect next_decision().ends_with("261 task_completed a")
+    for id in 4..=259 { expect complete_with(id, "x".repeat(16_384)) == "ok" }
+
+    expect complete_with(260, "paid") == "buffer_full"
+    expect request_finish() == "ok"
+    expect complete_with(260, "paid") == "task_ended"
+
+    for id in 262..=517 by 16 {  // That's how many of them fill a page.
+      expect events_from(id) == List.filled_by(16, i => "{id + i} task_completed a").join(", ")
+    }
+
+    expect events_from(518) == "518 finish_requested, 519 task_canceled a, 520 finished"
+    expect send(`{"op":"history","process":"p","from":519}`).contains(`"task":260`)
   })
 }
 
@@ -223,6 +273,20 @@ test "a finish request that's refused leaves the decision with its worker" with 
     expect scene.decide(2, [`{"type":"roll_over"}`]) == "ok"
     expect request_finish() == "unseen_signals"
     expect next_decision() == "p #3: 8 started, 9 signal paid, 10 task_completed a"
+  })
+}
+
+test "an operator and a worker get different messages for an unseen signal" with scenarios {
+  with_server(() => {
+    scene.start_p()
+    expect next_decision() == "p #1: 1 started"
+    expect scene.signal("paid") == "ok"
+
+    refusal = `{"type":"error","error":"unseen_signals","message":`
+    expect send(scene.finish_request)
+      == refusal + `"a worker has to decide on the process's signals first"}`
+    expect send(scene.decide_request(1, [scene.finish]))
+      == refusal + `"signals arrived during the decision, so it will be delivered again"}`
   })
 }
 

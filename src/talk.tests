@@ -48,6 +48,20 @@ fn start_with_sizes(name_size: Size, input_size: Size) -> Text {
   status(send_on("client-{name_size}", request.finish()))
 }
 
+test "a name's limit counts bytes, and a line may end in CR LF" {
+  name = "é".repeat(100)
+  signal = `{"op":"signal","process":"` + name + `","name":"s","key":"` + name
+  with_server(() => {
+    expect send(json.object().put("op", "start").put("process", name).finish()) == ok
+    expect send(signal + `"}` + "\r") == ok
+
+    reply = write_bytes("client", signal + `x"}` + "\r\n", 1s)
+    expect status(reply.bytes().utf8_lossy()) == "bad_request" and reply.is_closed()
+    expect send_on("later", json.object().put("op", "status").put("process", name).finish())
+      .contains(`"last_event":2,`)
+  })
+}
+
 test "names that differ only by odd characters are different processes" {
   with_server(() => {
     scene.start_p()

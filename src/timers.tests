@@ -80,6 +80,24 @@ test "timers fire in order once writes work again" {
   })
 }
 
+test "after an outage, a timer that was set later but fell due earlier fires first" {
+  with_server(() => {
+    start_p_with([set_timer("late", 3s)])
+    expect scene.signal("go") == "ok"
+    expect next_decision().ends_with("3 timer_set late, 4 signal go")
+    expect decide(2, [set_timer("early", 1_500ms)]) == "ok"
+
+    scenarios.kill()
+    wait(4s)
+    scenarios.start([])
+    scene.reconnect()
+    wait(1s)
+    expect events_from(6) == "6 timer_set early, 7 timer_fired early, 8 timer_fired late"
+    expect scene.send(`{"op":"history","process":"p","from":7,"through":7}`).contains(`"timer":6`)
+    expect scene.send(`{"op":"history","process":"p","from":8}`).contains(`"timer":3`)
+  })
+}
+
 type Trouble = full_disk | failing_disk | slow_disk | outage
 
 // A timer falls due every half second, so some do during the trouble, and some just after it.

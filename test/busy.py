@@ -2,23 +2,14 @@
 """Has reports, heartbeats and answers arrive in time at a server that gets to them too late."""
 import concurrent.futures
 import itertools
-import json
 import random
 import shutil
 import signal
 import threading
 import time
 
-from support.harness import connect, expect, running, sleep_until, wait_until
+from support.harness import connect, expect, line, reply_on, running, sleep_until, wait_until
 from support.steps import FINISH, TASK, decide, history, hold
-
-
-def line(op, process, **fields):
-    return json.dumps({"op": op, "process": process, **fields}).encode() + b"\n"
-
-
-def reply_on(client):
-    return json.loads(client.lines.readline())
 
 
 def take_task(process, **policy):
@@ -39,7 +30,7 @@ def wait_for_timeout(process, seconds):
 
 
 def check_behind_large_answers(_):
-    others = [(hold(name), line("decide", name, decision=1, commands=[TASK] * 1000))
+    others = [(hold(name), line("decide", process=name, decision=1, commands=[TASK] * 1000))
               for name in map(str, range(300))]  # A fast machine gets through 100 in time.
     began = time.monotonic()
     a = take_task("a", timeout_ms=5000, max_attempts=1)
@@ -52,10 +43,10 @@ def check_behind_large_answers(_):
     for client, request in others:
         client.socket.sendall(request)
     sleep_until(began + 4)
-    a.socket.sendall(line("complete_task", "a", task=3, attempt=1, result="paid"))
-    b.socket.sendall(line("fail_task", "b", task=3, attempt=1, retry=False))
-    c.socket.sendall(line("heartbeat", "c", task=3, attempt=1))
-    e.socket.sendall(line("decide", "e", decision=1))
+    a.socket.sendall(line("complete_task", process="a", task=3, attempt=1, result="paid"))
+    b.socket.sendall(line("fail_task", process="b", task=3, attempt=1, retry=False))
+    c.socket.sendall(line("heartbeat", process="c", task=3, attempt=1))
+    e.socket.sendall(line("decide", process="e", decision=1))
 
     for client, kind in [(a, "ok"), (b, "ok"), (c, "running"), (e, "ok")]:
         expect(reply_on(client), kind)
@@ -79,7 +70,8 @@ def check_every_way_to_wait(server, load):
     for name, ((op, fields, kind), is_new, padding) in workers:
         client = hold(name, decision_timeout_ms=8000) if op == "decide" else take_task(
             name, heartbeat_timeout_ms=8000, max_attempts=1)
-        sends.append((None if is_new else client, b" " * padding + line(op, name, **fields), kind))
+        request = b" " * padding + line(op, process=name, **fields)
+        sends.append((None if is_new else client, request, kind))
     take_task("silent", timeout_ms=8000, max_attempts=1)
     all_due_at = time.monotonic() + 8
 
@@ -103,12 +95,12 @@ def check_every_way_to_wait(server, load):
 
 
 def check_behind_writes(server):
-    check_every_way_to_wait(server, lambda name: line("decide", name, decision=1,
+    check_every_way_to_wait(server, lambda name: line("decide", process=name, decision=1,
                                                       commands=[TASK] * 1000))
 
 
 def check_behind_reads(server):
-    check_every_way_to_wait(server, lambda _: line("history", "long"))
+    check_every_way_to_wait(server, lambda _: line("history", process="long"))
 
 
 def check_silent_worker_under_load(_):
@@ -132,7 +124,7 @@ def check_silent_worker_under_load(_):
 def check_silent_worker_beside_unread_replies(_):
     """Neither client reads. One sends its requests at once, and one is always partway through."""
     expect(decide(hold("long"), "long", [TASK] * 400), "ok")
-    request = line("history", "long")
+    request = line("history", process="long")
     eager, steady = connect(), connect()
     steady.socket.sendall(request[:5])
     for _ in range(400):

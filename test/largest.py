@@ -1,11 +1,10 @@
 #!/usr/bin/env python3
 """Sends the largest requests, and makes the largest change, that the limits allow."""
-import json
 import os
 import shutil
 import time
 
-from support.harness import connect, expect, running
+from support.harness import connect, expect, reply_on, running
 from support.heaviest import CANCELS, LARGE_TASK, NAME, fill_buffer
 from support.steps import FINISH, PAYLOAD, decide, having_seen, take_decision
 
@@ -15,7 +14,7 @@ def check_longest_line():
     for size, error in [(1 << 20, "unknown_process"), ((1 << 20) + 1, "bad_request")]:
         client = connect()
         client.socket.sendall(request.ljust(size) + b"\n")
-        expect(json.loads(client.lines.readline()), error)
+        expect(reply_on(client), error)
 
 
 def check_fullest_buffer():

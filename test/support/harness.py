@@ -1,5 +1,6 @@
 """Starts the built server for a script. The test runner sets PROGRAM and PORT."""
 import contextlib
+import json
 import os
 import pathlib
 import subprocess
@@ -33,6 +34,15 @@ def connect():
     client = Server(PORT)
     client.socket.settimeout(120)
     return client
+
+
+def line(op, **fields):
+    """Returns a request as it's sent, for a client that doesn't wait for the reply."""
+    return json.dumps({"op": op, **fields}).encode() + b"\n"
+
+
+def reply_on(client):
+    return json.loads(client.lines.readline())
 
 
 def expect(reply, kind):

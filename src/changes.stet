@@ -9,8 +9,8 @@ import tasks
 import server/mailbox
 import server/marks
 import server/rules
-import ./clients
 import ./decisions { Verdict }
+import ./finishing
 import ./protocol
 import ./refusal { Refusal }
 import ./room
@@ -34,7 +34,7 @@ pub fn change<T: Copy + Owned>(
 // The changes that can end a decision, and so record its buffer.
 pub type Ending =
   | answer(protocol.Decide)
-  | finish(protocol.FinishProcess)
+  | finish(protocol.FinishRequest)
   | timeout(process: Name, heard_through: Moment)
 
 // A mailbox can't pass on a failure, so that comes out as a value.
@@ -74,7 +74,7 @@ fn try_to_save(ending: Ending) -> Outcome {
 fn save(ending: Ending) -> Verdict {
   match ending {
     :answer(answer) => return change((state, now) => decisions.decide(edit state, answer, now))
-    :finish(request) => change((state, now) => clients.finish(edit state, request, now))
+    :finish(request) => change((state, now) => finishing.by_request(edit state, request, now))
     :timeout(name, heard_through) => {
       change((state, now) => decisions.time_out(edit state, name, heard_through, now))
     }

@@ -1,7 +1,8 @@
 // Hands a process's history to one worker, and carries out that worker's answer.
 import ./buffering
 import ./canceling
-import ./events { Finished, Started }
+import ./events { Started }
+import ./finishing
 import ./news
 import ./outcomes
 import ./process { Process }
@@ -94,16 +95,16 @@ pub fn decide(edit state: State, request: protocol.Decide, now: Moment) -> Verdi
   if not state.open_process(name).is_held_by(request.decision) { fail Refusal.stale_decision }
   if has_unread_events(state, request) { fail Refusal.unread_events }
 
-  if request.commands.last() is some(:finish(_)) and has_buffered_signals(state, name) {
+  if request.commands.last() is some(:finish(_)) and finishing.has_buffered_signals(state, name) {
     withdraw(edit state, name, now)
     return :unseen_signals
   }
 
   accept(edit state, name, request.commands, now)
-  if request.commands.last() is some(:finish(ending)) {
+  if request.commands.last() is some(:finish(command)) {
     spec answered = state
-    finish(edit state, name, ending.result, now)
-    proof finish_keeps_rules(old state, answered, state, name)
+    finishing.close(edit state, name, :worker, command.result, now)
+    proof finishing.closing_keeps_rules(old state, answered, state, name, :worker)
   }
 
   :accepted
@@ -216,12 +217,6 @@ fn has_unread_events(state: State, answer: protocol.Decide) -> Bool {
   queries.delivery(state, answer.process, process).page.value.next is not none
 }
 
-pub fn has_buffered_signals(state: State, name: Name) -> Bool {
-  claim result == state.has_buffered_signal(name)
-
-  state.buffer.all().under(name).values().any(event => event is :signal(_))
-}
-
 // Tasks, timers and the buffer belong to the process and not to a run, so the fresh run gets them.
 fn roll_over(edit state: State, name: Name, input: Payload, now: Moment) {
   proved require state.is_between_decisions(name)
@@ -234,42 +229,6 @@ fn roll_over(edit state: State, name: Name, input: Payload, now: Moment) {
   _ = state.record(name, :rolled_over, now)
   state.edit_process(name, process => process.begin_next_run())
   state.add_news(name, :started(Started { run: state.process(name).run, input }), now)
-}
-
-pub fn finish(edit state: State, name: Name, result: Payload, now: Moment) {
-  proved require state.is_between_decisions(name)
-  claim has_closed(old state, state, name)
-  claim state.tasks.count_in(:under(name)) == 0 and state.timers.count_in(:under(name)) == 0
-  claim outcomes.stay_sound(old state, state)
-  claim canceling.is_kept(old state, state)
-
-  work.cancel_all(edit state, name, now)
-  timers.drop_all(edit state, name)
-  _ = state.record(name, :finished(Finished { result }), now)
-  state.processes.remove(name)
-}
-
-// The process has closed with a `finished`, and has recorded nothing else but canceled tasks.
-spec fn has_closed(before: State, after: State, name: Name) -> Bool {
-  after.has_released(name, before)
-    and after.processes.row(name) is none
-    and identical(after.buffer, before.buffer)
-    and every key: Key {
-      after.new_event(key, before) is none | some(:task_canceled(_) | :finished(_))
-    }
-    and any id: EventId { after.new_event((name, id), before) is some(:finished(_)) }
-}
-
-proof fn finish_keeps_rules(held: State, answered: State, closed: State, name: Name) {
-  require held.is_held(name) and not held.has_buffered_signal(name)
-  require has_accepted(held, answered, name) and has_closed(answered, closed, name)
-  require buffering.is_kept(held, answered)
-  require replay.is_kept(held, answered)
-  require news.is_kept(held, answered)
-  claim closed.has_released(name, held) and closed.has_decided(name, held)
-  claim buffering.is_kept(held, closed)
-  claim replay.is_kept(held, closed)
-  claim news.is_kept(held, closed)
 }
 
 // Every request that arrived by `heard_through` has been carried out, and one of those may have

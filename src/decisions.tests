@@ -167,54 +167,7 @@ test "an outstanding decision, its buffer and its deadline survive a power failu
   })
 }
 
-// ## Finishing
-
-test "a finished process keeps its history, and takes nothing more" {
-  with_server(() => {
-    start_p()
-    keyed = `{"op":"signal","process":"p","name":"a","key":"k"}`
-    expect send(keyed) == ok
-    expect next_decision() == "p #1: 1 started, 2 signal a"
-    expect scene.decide(1, [`{"type":"finish","result":"welcomed"}`]) == "ok"
-
-    expect scene.decide(1, [scene.finish]) == "finished"
-    expect scene.signal("late") == "finished"
-    expect send(keyed) == ok
-    expect status(send(`{"op":"start","process":"p"}`)) == "already_started"
-    wait(1m)
-    expect next_decision() == "empty"
-    expect history_of_p() == "1 started, 2 signal a, 3 decided, 4 finished"
-    expect send(`{"op":"history","process":"p","from":4}`).contains(`"result":"welcomed"`)
-  })
-}
-
-test "a finish is refused while a signal is unseen, and the decision is made again" {
-  with_server(() => {
-    start_p()
-    expect next_decision() == "p #1: 1 started"
-    expect scene.signal("wait") == "ok"
-    expect scene.decide(1, [scene.finish]) == "unseen_signals"
-    expect scene.decide(1, [scene.finish]) == "stale_decision"
-
-    expect next_decision() == "p #2: 1 started, 2 signal wait"
-    expect scene.decide(2, [scene.finish]) == "ok"
-  })
-}
-
-test "when a signal races a finish, exactly one of them is refused" {
-  with_server(() => {
-    start_p()
-    expect next_decision() == "p #1: 1 started"
-    replies = simulate(
-      only: [],
-      () => tasks.all(
-        () => status(send_on("sender", scene.signal_request("wait"))),
-        () => status(send_on("worker", scene.decide_request(1, [scene.finish]))),
-      ),
-    )
-    expect replies == ("ok", "unseen_signals") or replies == ("finished", "ok")
-  })
-}
+// ## Commands
 
 test "no command may follow a finish or a roll-over" {
   ending = each(scene.finish, `{"type":"roll_over"}`)

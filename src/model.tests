@@ -4,6 +4,7 @@ import server/saved_state { fake_tx, run_rules }
 import ./clients
 import ./decisions
 import ./events { Event }
+import ./finishing
 import ./protocol { Command }
 import ./state { State }
 import ./task { Task }
@@ -371,7 +372,7 @@ fn take_step(edit state: State, process: Name, step: Step, model: Model) -> Text
       request = protocol.Signal { process, name: "large", input: large_input }
       clients.signal(edit state, request, now)
     }
-    :request_finish => clients.finish(edit state, protocol.FinishProcess { process }, now)
+    :request_finish => finishing.by_request(edit state, protocol.FinishRequest { process }, now)
     :poll_decision => {
       (_, held) = decisions.deliver_next(edit state, process, now) else return "empty"
       return "decision {held.last_delivery}: {held.first_event} to {held.last_event}"
@@ -452,7 +453,7 @@ fn commands_for(answer: Answer, cancels: [Command]) -> List<Command> {
   match answer.ending {
     :go_on => {}
     :roll_over => commands.push(:roll_over(protocol.RollOver {}))
-    :finish => commands.push(:finish(protocol.Finish {}))
+    :finish => commands.push(:finish(protocol.FinishCommand {}))
   }
 
   commands
@@ -522,7 +523,7 @@ fn compare_step(edit state: State, edit model: Model, name: Name, step: Step) {
   var draft = copy state, tx = fake_tx("", Moment.epoch())
   reply = take_step(edit draft, name, step, model) catch refusal {
     draft = copy state
-    copy refusal.name
+    copy refusal.error_name()
   }
 
   run_rules(state, draft, edit tx)

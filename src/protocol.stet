@@ -17,7 +17,7 @@ const default_queue = "default"
 pub type Request =
   | start(Start)
   | signal(Signal)
-  | finish(FinishProcess)
+  | finish(FinishRequest)
   | history(History)
   | status(Status)
   | poll_decision(Poll)
@@ -37,7 +37,7 @@ pub data Start {
 }
 
 pub data Signal { process: Name, name: Name, input: Payload = "", key: Name? = none }
-pub data FinishProcess { process: Name, reason: Payload = "", result: Payload = "" }
+pub data FinishRequest { process: Name, reason: Payload = "", result: Payload = "" }
 pub data History { process: Name, from: EventId = 1, through: EventId? = none }
 pub data Status { process: Name }
 pub data Poll { queue: Name = default_queue, wait_ms: WaitMs = 0 }
@@ -63,7 +63,7 @@ pub type Command =
   | cancel_task(CancelTask)
   | set_timer(SetTimer)
   | cancel_timer(CancelTimer)
-  | finish(Finish)
+  | finish(FinishCommand)
   | roll_over(RollOver)
 
 pub Command is Json { tag = :member("type") }
@@ -81,7 +81,7 @@ pub data StartTask {
 pub data CancelTask { task: EventId }
 pub data SetTimer { name: Name, delay_ms: DelayMs }
 pub data CancelTimer { timer: EventId }
-pub data Finish { result: Payload = "" }
+pub data FinishCommand { result: Payload = "" }
 pub data RollOver { input: Payload = "" }
 
 pub type Commands = List<Command>

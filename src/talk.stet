@@ -45,7 +45,7 @@ pub fn handle_connection(edit connection: listener.Connection) {
 
     reply = respond(edit connection, request) catch e {
       match e {
-        Refusal(refusal) => error_reply(refusal.name, refusal.message)
+        Refusal(refusal) => error_reply(refusal.error_name(), refusal.message)
         error.Error(failure) => store_failure(failure)
         listener.EndReason(reason) => fail reason
       }
@@ -78,7 +78,10 @@ fn respond(edit connection: listener.Connection, request: Request) -> Reply {
   match request {
     :start(start) => confirm((state, now) => clients.start(edit state, start, now))
     :signal(signal) => confirm((state, now) => clients.signal(edit state, signal, now))
-    :finish(ending) => finish(ending)
+    :finish(finish) => {
+      _ = changes.end_decision(:finish(finish))
+      :ok
+    }
     :history(range) => :history(query(state => queries.history(state, range)))
     :status(subject) => query(state => queries.status(state, subject.process))
     :poll_decision(poll) => {
@@ -103,15 +106,6 @@ fn respond(edit connection: listener.Connection, request: Request) -> Reply {
     :complete_task(report) => confirm_report((state, now) => work.complete(edit state, report, now))
     :fail_task(report) => confirm_report((state, now) => work.fail_attempt(edit state, report, now))
   }
-}
-
-// The usual message for `unseen_signals` is about a worker's own decision.
-fn finish(request: protocol.FinishProcess) -> Reply {
-  _ = changes.end_decision(:finish(request)) catch Refusal.unseen_signals {
-    return error_reply("unseen_signals", "a worker has to decide on the process's signals first")
-  }
-
-  :ok
 }
 
 // Returns none if another worker got there first.

@@ -4,12 +4,12 @@ import error
 import tasks
 import server/jobs
 import server/store
+import ./attempts
 import ./changes { change }
 import ./inbox
 import ./refusal { Refusal }
 import ./state { database, State }
 import ./timers
-import ./work
 
 const batch_size = 256  // How many changes are made at once, so that they share a sync.
 
@@ -38,7 +38,7 @@ fn time_out_attempts() {
     (key, heard_through) => {
       // This is what the clock would have said then, even if it has been set since.
       listening_at = Clock.now() - (Clock.monotonic() - began)
-      change((state, now) => work.time_out(edit state, key, heard_through, listening_at, now))
+      change((state, now) => attempts.time_out(edit state, key, heard_through, listening_at, now))
     },
   )
 }
@@ -71,7 +71,7 @@ fn retry_tasks() {
   jobs.when_due(
     database,
     state => state.tasks.times(it => it.retry),
-    (state, tx, key) => work.pass_deadline(edit state, key, tx.now),
+    (state, tx, key) => attempts.pass_deadline(edit state, key, tx.now),
   )
 }
 

@@ -1,6 +1,8 @@
 import tasks
 import server/scenarios { power_loss, wait }
+import ./attempts
 import ./clients
+import ./reports
 import ./scene { history_of_p, next_decision, ok, send, send_on, start_p, status, with_server }
 
 with scenarios
@@ -142,9 +144,9 @@ test "an answer or a report that's past its deadline counts until the server act
   answer = protocol.Decide { process: "p", decision: 1, commands: [task] }
   expect decide(edit state, answer, now + 1h) == :accepted
 
-  _ = work.assign_next(edit state, "default", now + 1h)
+  _ = attempts.assign_next(edit state, "default", now + 1h)
   report = protocol.FailTask { process: "p", task: 3, attempt: 1 }
-  expect work.fail_attempt(edit state, report, now + 2h) == :accepted
+  expect reports.fail_attempt(edit state, report, now + 2h) == :accepted
 }
 
 test "an outstanding decision, its buffer and its deadline survive a power failure" {

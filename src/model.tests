@@ -1,16 +1,17 @@
 // Compares the real State with a plain model of one process, which calls none of the real code.
 // Two processes take their steps in turn, so that one's rows can be mistaken for the other's.
 import server/saved_state { fake_tx, run_rules }
+import ./attempts
 import ./clients
 import ./decisions
 import ./events { Event }
 import ./finishing
 import ./protocol { Command }
+import ./reports
 import ./state { State }
 import ./task { Task }
 import ./timers
 import ./values { EventId, Name, Payload }
-import ./work
 
 type Few = Int where 0 <= it <= 2
 type Small = Int where 1 <= it <= 3
@@ -386,23 +387,23 @@ fn take_step(edit state: State, process: Name, step: Step, model: Model) -> Text
       return send_answer(edit state, process, answer, 0, model, model.guess(cancel))
     }
     :poll_task => {
-      ((_, id), task) = work.assign_next(edit state, process, now) else return "empty"
+      ((_, id), task) = attempts.assign_next(edit state, process, now) else return "empty"
       return "task {id} attempt {task.attempts}"
     }
     :heartbeat(ago) => {
       (task, attempt) = model.attempt(ago)
-      reply = work.heartbeat(edit state, protocol.Heartbeat { process, task, attempt }, now)
+      reply = reports.heartbeat(edit state, protocol.Heartbeat { process, task, attempt }, now)
       return "running {reply.cancel_requested}"
     }
     :complete(ago, has_text) => {
       (task, attempt) = model.attempt(ago)
       report = protocol.CompleteTask { process, task, attempt, result: text_if(has_text) }
-      if work.complete(edit state, report, now) is :buffer_full { return "buffer_full" }
+      if reports.complete(edit state, report, now) is :buffer_full { return "buffer_full" }
     }
     :fail_task(ago, has_text, retry) => {
       (task, attempt) = model.attempt(ago)
       report = protocol.FailTask { process, task, attempt, reason: text_if(has_text), retry }
-      if work.fail_attempt(edit state, report, now) is :buffer_full { return "buffer_full" }
+      if reports.fail_attempt(edit state, report, now) is :buffer_full { return "buffer_full" }
     }
     :fill_buffer => if state.processes.get(process) is some(held) and held.is_outstanding() {
       state.edit_process(process, each => each.count_buffered((4 << 20) - held.buffered_bytes))
@@ -462,11 +463,11 @@ fn commands_for(answer: Answer, cancels: [Command]) -> List<Command> {
 fn pass_deadlines(edit state: State, process: Name, listening_at: Moment, now: Moment) {
   decisions.time_out(edit state, process, now, now)
   for key in state.tasks.keys_in(:under(process)) {
-    work.time_out(edit state, key, now, listening_at, now)
+    attempts.time_out(edit state, key, now, listening_at, now)
   }
 
   for key in state.tasks.all_by(it => it.retry.index).through(now).keys() {
-    if key.0 == process { work.pass_deadline(edit state, key, now) }
+    if key.0 == process { attempts.pass_deadline(edit state, key, now) }
   }
 
   for key in state.timers.all_by(it => it.deadline).through(now).keys() {

@@ -1,9 +1,10 @@
 // A scene has no memory limit, so test/full.py is what fills a whole server.
+import ./attempts
 import ./clients
 import ./decisions
 import ./protocol { Command }
+import ./reports
 import ./timers
-import ./work
 
 expect capacity_within(128 << 20) == 16 << 20
 expect capacity_within(256 << 20) == 48 << 20
@@ -33,12 +34,12 @@ test "a row takes the same room at every stage, and gives it back when it ends" 
   _ = decisions.decide(edit state, protocol.Decide { process: "p", decision: 1, commands }, now)
   busy = Usage { processes: 1, bytes: 133 + 135 + 139 }
   expect Usage.of(state) == busy
-  _ = work.assign_next(edit state, "q", now)
+  _ = attempts.assign_next(edit state, "q", now)
   expect Usage.of(state) == busy
-  _ = work.fail_attempt(edit state, protocol.FailTask { process: "p", task: 3, attempt: 1 }, now)
+  _ = reports.fail_attempt(edit state, protocol.FailTask { process: "p", task: 3, attempt: 1 }, now)
   expect Usage.of(state) == busy
 
-  _ = work.complete(edit state, protocol.CompleteTask { process: "p", task: 3, attempt: 1 }, now)
+  _ = reports.complete(edit state, protocol.CompleteTask { process: "p", task: 3, attempt: 1 }, now)
   timers.fire(edit state, ("p", 4), now)
   expect Usage.of(state).bytes == 133
 }

@@ -6,6 +6,7 @@ import net
 import server/listener
 import server/marks
 import server/store
+import ./attempts
 import ./changes { change }
 import ./clients
 import ./decisions
@@ -15,9 +16,9 @@ import ./process { Process }
 import ./protocol { error_reply, Reply, Request }
 import ./queries
 import ./refusal { Refusal }
+import ./reports
 import ./state { database, State }
 import ./values { EventId, Name }
-import ./work
 
 pub const options: listener.Options = listener.Options {
   idle_timeout: 5m,
@@ -102,9 +103,11 @@ fn respond(edit connection: listener.Connection, request: Request) -> Reply {
       lobby.wait_for_work(edit connection, :tasks(poll.queue), wait, () => take_task(poll.queue))
         else :empty
     }
-    :heartbeat(beat) => :running(change((state, now) => work.heartbeat(edit state, beat, now)))
-    :complete_task(report) => confirm_report((state, now) => work.complete(edit state, report, now))
-    :fail_task(report) => confirm_report((state, now) => work.fail_attempt(edit state, report, now))
+    :heartbeat(beat) => :running(change((state, now) => reports.heartbeat(edit state, beat, now)))
+    :complete_task(report) =>
+      confirm_report((state, now) => reports.complete(edit state, report, now))
+    :fail_task(report) =>
+      confirm_report((state, now) => reports.fail_attempt(edit state, report, now))
   }
 }
 
@@ -122,7 +125,7 @@ fn take_decision(queue: Name) -> Reply? {
 }
 
 fn take_task(queue: Name) -> Reply? {
-  (key, task) = try change((state, now) => work.assign_next(edit state, queue, now))
+  (key, task) = try change((state, now) => attempts.assign_next(edit state, queue, now))
   :task(query(state => queries.assignment(state, key, task)))
 }
 
@@ -132,7 +135,7 @@ fn confirm(apply: pure fn(edit State, Moment) fails Refusal allowing marks.Rows)
 }
 
 fn confirm_report(
-  apply: pure fn(edit State, Moment) -> work.Verdict fails Refusal allowing marks.Rows,
+  apply: pure fn(edit State, Moment) -> reports.Verdict fails Refusal allowing marks.Rows,
 ) -> Reply {
   match change(apply) {
     :accepted => :ok

@@ -79,7 +79,7 @@ pub fn time_out(
     task.extend_to(spared_until)
     state.tasks.put(key, task)
   } else {
-    pass_deadline(edit state, key, now)
+    retry_or_give_up(edit state, key, now)
   }
 }
 
@@ -87,8 +87,8 @@ spec fn is_overdue(state: State, key: Key, time: Moment) -> Bool {
   state.tasks.row(key)?.stage is some(:running(deadline)) and deadline <= time
 }
 
-// The running attempt has timed out, or the rest after a failed one is over.
-pub fn pass_deadline(edit state: State, key: Key, now: Moment) {
+// An attempt that has timed out is retried at once, unless it was the last.
+fn retry_or_give_up(edit state: State, key: Key, now: Moment) {
   claim news.is_kept(old state, state)
 
   var task = work.open_task(state, key)
@@ -100,4 +100,13 @@ pub fn pass_deadline(edit state: State, key: Key, now: Moment) {
     work.end(edit state, key, :task_timed_out(timed_out), now)
     proof news.arrival_is_kept(old state, state, key.0)
   }
+}
+
+// The delay after a failed attempt is over. A task only rests if it has attempts left.
+pub fn end_rest(edit state: State, key: Key, now: Moment) {
+  claim news.is_kept(old state, state)
+
+  var task = work.open_task(state, key)
+  task.make_ready(now)
+  state.tasks.put(key, task)
 }

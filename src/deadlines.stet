@@ -71,7 +71,7 @@ fn retry_tasks() {
   jobs.when_due(
     database,
     state => state.tasks.times(it => it.retry),
-    (state, tx, key) => attempts.pass_deadline(edit state, key, tx.now),
+    (state, tx, key) => attempts.end_rest(edit state, key, tx.now),
   )
 }
 

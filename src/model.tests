@@ -467,7 +467,7 @@ fn pass_deadlines(edit state: State, process: Name, listening_at: Moment, now: M
   }
 
   for key in state.tasks.all_by(it => it.retry.index).through(now).keys() {
-    if key.0 == process { attempts.pass_deadline(edit state, key, now) }
+    if key.0 == process { attempts.end_rest(edit state, key, now) }
   }
 
   for key in state.timers.all_by(it => it.deadline).through(now).keys() {

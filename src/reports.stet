@@ -1,10 +1,13 @@
 // Takes a worker's word on its attempt, which is a heartbeat, a result or a failure.
+import ./buffering
 import ./events { Event, TaskCompleted, TaskFailed }
 import ./news
+import ./outcomes
 import ./protocol
 import ./refusal { Refusal }
 import ./state { Key, State }
 import ./task { Task }
+import ./values { Payload }
 import ./work
 
 const time_to_resend = 10s  // after a report is refused with `buffer_full`
@@ -57,14 +60,8 @@ pub fn complete(edit state: State, report: protocol.CompleteTask, now: Moment) -
 
   protocol.CompleteTask { process, task: id, attempt, result } = report
   task = reported_task(state, (process, id), attempt)
-  state.reserve_buffer(process, result) catch :buffer_full {
-    return put_off(edit state, (process, id), attempt, now)
-  }
-
   outcome = Event.task_completed(TaskCompleted { task: id, name: task.name, attempt, result })
-  work.end(edit state, (process, id), outcome, now)
-  proof news.arrival_is_kept(old state, state, process)
-  :accepted
+  record_or_put_off(edit state, (process, id), attempt, outcome, result, now)
 }
 
 // Only the running attempt can fail, or a late report would spoil the attempt that replaced it.
@@ -80,16 +77,31 @@ pub fn fail_attempt(edit state: State, report: protocol.FailTask, now: Moment) -
   if retry and task.has_attempts_left() {
     task.rest(now)
     state.tasks.put((process, id), task)
-  } else {
-    state.reserve_buffer(process, reason) catch :buffer_full {
-      return put_off(edit state, (process, id), attempt, now)
-    }
-
-    outcome = Event.task_failed(TaskFailed { task: id, name: task.name, attempt, reason })
-    work.end(edit state, (process, id), outcome, now)
-    proof news.arrival_is_kept(old state, state, process)
+    return :accepted
   }
 
+  outcome = Event.task_failed(TaskFailed { task: id, name: task.name, attempt, reason })
+  record_or_put_off(edit state, (process, id), attempt, outcome, reason, now)
+}
+
+// Ends a task with a reported outcome, if there's space in the buffer for that outcome's `payload`.
+fn record_or_put_off(
+  edit state: State,
+  key: Key,
+  attempt: Int,
+  take outcome: Event,
+  payload: Payload,
+  now: Moment,
+) -> Verdict {
+  proved require state.tasks.row(key) is not none
+  proved require outcomes.ended_task(outcome) == key.1 and buffering.is_arrival(outcome)
+
+  state.reserve_buffer(key.0, payload) catch :buffer_full {
+    return put_off(edit state, key, attempt, now)
+  }
+
+  work.end(edit state, key, outcome, now)
+  proof news.arrival_is_kept(old state, state, key.0)
   :accepted
 }
 

@@ -1,6 +1,7 @@
 // Hands tasks to workers, times their attempts out, and readies them for a retry.
 import ./events { TaskTimedOut }
 import ./news
+import ./served { Served }
 import ./state { Key, State }
 import ./task { Task }
 import ./values { Name }
@@ -42,24 +43,18 @@ pub spec fn is_ready_in(state: State, queue: Name, key: Key) -> Bool {
   state.tasks.row(key) is some(task) and task.stage is :ready(_) and task.queue == queue
 }
 
-// Every request that arrived by `heard_through` has been carried out, and one of those may have
-// ended the attempt or given it more time. The server has been listening since `listening_at`.
-pub fn time_out(
-  edit state: State,
-  key: Key,
-  heard_through: Moment,
-  listening_at: Moment,
-  now: Moment,
-) {
-  // Only a running attempt times out, and only if its deadline came before `heard_through`.
-  claim if not is_overdue(old state, key, heard_through) { identical(state, old state) }
+// A request that was served since the deadline was found may have ended the attempt, or given it
+// more time.
+pub fn time_out(edit state: State, key: Key, served: Served, now: Moment) {
+  // Only a running attempt times out, and only if requests have been served through its deadline.
+  claim if not is_overdue(old state, key, served.through) { identical(state, old state) }
 
   // One from before the restart is still running until 10 seconds after it. Any other is over.
-  claim if is_overdue(old state, key, heard_through)
+  claim if is_overdue(old state, key, served.through)
       and (old state).tasks.row(key) is some(earlier) {
-    if earlier.taken_at.ms() < listening_at.ms() and heard_through < listening_at + 10s {
+    if earlier.taken_at.ms() < served.since.ms() and served.through < served.since + 10s {
       state.tasks.row(key) is some(later)
-        and later.stage == :running(listening_at + 10s)
+        and later.stage == :running(served.since + 10s)
         and later.attempts == earlier.attempts
         and identical(state.history, old state.history)
         and identical(state.buffer, old state.buffer)
@@ -70,12 +65,12 @@ pub fn time_out(
 
   var task = state.tasks.get(key) else return
   :running(deadline) = task.stage else return
-  if deadline > heard_through { return }
+  if deadline > served.through { return }
 
   // Its worker may have been trying to report all through the outage. Stored times are whole
   // milliseconds.
-  spared_until = listening_at + time_to_reconnect
-  if task.taken_at.ms() < listening_at.ms() and heard_through < spared_until {
+  spared_until = served.since + time_to_reconnect
+  if task.taken_at.ms() < served.since.ms() and served.through < spared_until {
     task.extend_to(spared_until)
     state.tasks.put(key, task)
   } else {

@@ -14,6 +14,7 @@ import ./finishing
 import ./protocol
 import ./refusal { Refusal }
 import ./room
+import ./served { Served }
 import ./state { database, State }
 import ./values { Name }
 
@@ -35,7 +36,7 @@ pub fn change<T: Copy + Owned>(
 pub type Ending =
   | answer(protocol.Decide)
   | finish(protocol.FinishRequest)
-  | timeout(process: Name, heard_through: Moment)
+  | timeout(process: Name, served: Served)
 
 // A mailbox can't pass on a failure, so that comes out as a value.
 pub type Outcome = saved(Verdict) | refused(Refusal) | failed(error.Error)
@@ -75,8 +76,8 @@ fn save(ending: Ending) -> Verdict {
   match ending {
     :answer(answer) => return change((state, now) => decisions.decide(edit state, answer, now))
     :finish(request) => change((state, now) => finishing.by_request(edit state, request, now))
-    :timeout(name, heard_through) => {
-      change((state, now) => decisions.time_out(edit state, name, heard_through, now))
+    :timeout(name, served) => {
+      change((state, now) => decisions.time_out(edit state, name, served, now))
     }
   }
 

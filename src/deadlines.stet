@@ -8,6 +8,7 @@ import ./attempts
 import ./changes { change }
 import ./inbox
 import ./refusal { Refusal }
+import ./served { Served }
 import ./state { database, State }
 import ./timers
 
@@ -19,46 +20,43 @@ pub fn run() {
 }
 
 fn time_out_decisions() {
-  time_out(
+  whenever_overdue(
     state => state.processes.all_by(it => it.deadline).first()?.walk_key(),
     (state, time) => state.processes
       .all_by(it => it.deadline)
       .through(time)
       .limit(batch_size)
       .keys(),
-    (name, heard_through) => { _ = changes.end_decision(:timeout(name, heard_through)) },
+    (name, served) => { _ = changes.end_decision(:timeout(name, served)) },
   )
 }
 
 fn time_out_attempts() {
-  began = Clock.monotonic()
-  time_out(
+  whenever_overdue(
     state => state.tasks.all_by(it => it.deadline).first()?.walk_key(),
     (state, time) => state.tasks.all_by(it => it.deadline).through(time).limit(batch_size).keys(),
-    (key, heard_through) => {
-      // This is what the clock would have said then, even if it has been set since.
-      listening_at = Clock.now() - (Clock.monotonic() - began)
-      change((state, now) => attempts.time_out(edit state, key, heard_through, listening_at, now))
-    },
+    (key, served) => change((state, now) => attempts.time_out(edit state, key, served, now)),
   )
 }
 
 // Acts on a worker's deadline only once every request that arrived before it has been carried out.
-fn time_out<K: Copy + Owned>(
+fn whenever_overdue<K: Copy + Owned>(
   first_due: pure fn(State) -> Moment?,
   next_batch: pure fn(State, Moment) -> List<K>,
-  act: concurrent fn(K, Moment) fails Refusal | error.Error,
+  act: concurrent fn(K, Served) fails Refusal | error.Error,
 ) {
+  began = Clock.monotonic()
   whenever_due(first_due, () => {
-    heard_through = inbox.catch_up() else return
+    through = inbox.catch_up() else return
     loop {
       // The clock may have been set back since.
-      keys = next_batch(database.state(), min(heard_through, Clock.now()))
+      keys = next_batch(database.state(), min(through, Clock.now()))
       if keys.is_empty() { return }
 
       // A row whose change is stopped, as by a panic, holds up no others.
       were_saved = tasks.map(keys, key => {
-        tasks.isolated(() => act(key, heard_through)) catch tasks.StopReport(_) { return false }
+        served = Served { since: as_moment(began), through }
+        tasks.isolated(() => act(key, served)) catch tasks.StopReport(_) { return false }
         true
       })
 
@@ -67,6 +65,12 @@ fn time_out<K: Copy + Owned>(
   })
 }
 
+// Returns what the clock would have said at this time, even if it has been set since.
+fn as_moment(time: MonotonicTime) -> Moment { Clock.now() - (Clock.monotonic() - time) }
+
+// Only retries can use `jobs.when_due`, and so a `store.Due`. It makes each row's change as soon as
+// that's due, in any order. That suits a retry, which records no event and takes nothing from a
+// worker. But a timeout has to wait for the requests that have arrived, and timers go in order.
 fn retry_tasks() {
   jobs.when_due(
     database,
@@ -75,8 +79,7 @@ fn retry_tasks() {
   )
 }
 
-// `jobs.when_due` won't do here, since it takes overdue rows out of order. Each change chooses its
-// own timer, so it doesn't matter which of them runs first, or fails.
+// Each change chooses its own timer, so they stay in order whichever change runs first, or fails.
 fn fire_timers() {
   whenever_due(
     state => state.timers.all_by(it => it.deadline).first()?.walk_key(),

@@ -10,6 +10,7 @@ import ./protocol { Command, Commands }
 import ./queries
 import ./refusal { Refusal }
 import ./replay
+import ./served { Served }
 import ./state { Key, State }
 import ./timers
 import ./values { EventId, Name, Payload }
@@ -231,19 +232,18 @@ fn roll_over(edit state: State, name: Name, input: Payload, now: Moment) {
   state.add_news(name, :started(Started { run: state.process(name).run, input }), now)
 }
 
-// Every request that arrived by `heard_through` has been carried out, and one of those may have
-// ended the decision.
-pub fn time_out(edit state: State, name: Name, heard_through: Moment, now: Moment) {
-  // A decision is taken back exactly if its deadline came before `heard_through`.
+// A request that was served since the deadline was found may have ended the decision.
+pub fn time_out(edit state: State, name: Name, served: Served, now: Moment) {
+  // A decision is taken back exactly if requests have been served through its deadline.
   claim if (old state).processes.row(name)?.decision is some(:outstanding(deadline))
-      and deadline <= heard_through {
+      and deadline <= served.through {
     state.is_due(name)
   } else {
     identical(state, old state)
   }
 
   if state.processes.get(name)?.decision is some(:outstanding(deadline))
-      and deadline <= heard_through {
+      and deadline <= served.through {
     withdraw(edit state, name, now)
   }
 }

@@ -8,6 +8,7 @@ import ./events { Event }
 import ./finishing
 import ./protocol { Command }
 import ./reports
+import ./served { Served }
 import ./state { State }
 import ./task { Task }
 import ./timers
@@ -461,9 +462,10 @@ fn commands_for(answer: Answer, cancels: [Command]) -> List<Command> {
 }
 
 fn pass_deadlines(edit state: State, process: Name, listening_at: Moment, now: Moment) {
-  decisions.time_out(edit state, process, now, now)
+  served = Served { since: listening_at, through: now }
+  decisions.time_out(edit state, process, served, now)
   for key in state.tasks.keys_in(:under(process)) {
-    attempts.time_out(edit state, key, now, listening_at, now)
+    attempts.time_out(edit state, key, served, now)
   }
 
   for key in state.tasks.all_by(it => it.retry.index).through(now).keys() {

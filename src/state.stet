@@ -45,7 +45,7 @@ pub ProcessIndexes is store.Indexes<Name, Process> {
 pub data TaskIndexes {
   waiting: store.Index<(Text, Moment)>,
   deadline: store.Index<Moment>,
-  retry: store.Due,
+  retry: store.Due,  // deadlines.retry_tasks says why no other deadline is one of these.
   bytes: Total,
 }
 

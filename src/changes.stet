@@ -9,7 +9,7 @@ import tasks
 import server/mailbox
 import server/marks
 import server/rules
-import ./decisions { Verdict }
+import ./decisions
 import ./finishing
 import ./protocol
 import ./refusal { Refusal }
@@ -32,54 +32,61 @@ pub fn change<T: Copy + Owned>(
   })
 }
 
-// The changes that can end a decision, and so record its buffer.
-pub type Ending =
+// The changes that may have a whole buffer to record.
+pub type LargeChange =
   | answer(protocol.Decide)
-  | finish(protocol.FinishRequest)
-  | timeout(process: Name, served: Served)
+  | finish_request(protocol.FinishRequest)
+  | decision_timeout(process: Name, served: Served)
 
 // A mailbox can't pass on a failure, so that comes out as a value.
-pub type Outcome = saved(Verdict) | refused(Refusal) | failed(error.Error)
+pub type SaveResult = saved | refused(Refusal) | failed(error.Error)
 
-pub shared port Stopped = mailbox.Mailbox<Ending, Outcome>
+pub shared port Stopped = mailbox.Mailbox<LargeChange, SaveResult>
 
-pub fn end_decision(ending: Ending) -> Verdict {
+// Saves the change even if a request hasn't the memory for it. An answer that fails with
+// `unseen_signals` has still been saved, since that refusal records the buffer.
+pub fn save_large(large: LargeChange) {
   // A panic in one of main's tasks would end the server, so this always goes first.
-  outcome = tasks.isolated(() => try_to_save(ending)) catch stop {
+  result = tasks.isolated(() => try_to_save(large)) catch stop {
     if stop.reason is not :memory or stop.had_side_effect {
       fail error.new(500, "a change was stopped")
     }
 
-    mailbox.call(Stopped, ending)
+    mailbox.call(Stopped, large)
   }
 
-  match take outcome {
-    :saved(verdict) => verdict
+  match take result {
+    :saved => {}
     :refused(refusal) => fail refusal
     :failed(failure) => fail failure
   }
 }
 
 // Runs until the server stops. Call it from one of main's tasks, and not inside `tasks.isolated`.
-pub fn save_stopped_endings() { mailbox.serve(Stopped, ending => try_to_save(ending)) }
+pub fn save_stopped_changes() { mailbox.serve(Stopped, large => try_to_save(large)) }
 
-fn try_to_save(ending: Ending) -> Outcome {
-  Outcome.saved(save(ending)) catch e {
-    match e {
-      Refusal(refusal) => Outcome.refused(refusal)
-      error.Error(failure) => Outcome.failed(failure)
+fn try_to_save(large: LargeChange) -> SaveResult {
+  save(large) catch e {
+    return match e {
+      Refusal(refusal) => SaveResult.refused(refusal)
+      error.Error(failure) => SaveResult.failed(failure)
     }
   }
+
+  :saved
 }
 
-fn save(ending: Ending) -> Verdict {
-  match ending {
-    :answer(answer) => return change((state, now) => decisions.decide(edit state, answer, now))
-    :finish(request) => change((state, now) => finishing.by_request(edit state, request, now))
-    :timeout(name, served) => {
+fn save(large: LargeChange) {
+  match large {
+    :answer(answer) => match change((state, now) => decisions.decide(edit state, answer, now)) {
+      :accepted => {}
+      :unseen_signals => fail Refusal.unseen_signals
+    }
+    :finish_request(request) => {
+      change((state, now) => finishing.by_request(edit state, request, now))
+    }
+    :decision_timeout(name, served) => {
       change((state, now) => decisions.time_out(edit state, name, served, now))
     }
   }
-
-  :accepted
 }

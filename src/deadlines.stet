@@ -27,7 +27,7 @@ fn time_out_decisions() {
       .through(time)
       .limit(batch_size)
       .keys(),
-    (name, served) => { _ = changes.end_decision(:timeout(name, served)) },
+    (name, served) => changes.save_large(:decision_timeout(name, served)),
   )
 }
 

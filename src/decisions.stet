@@ -38,9 +38,9 @@ pub fn deliver_next(edit state: State, queue: Name, now: Moment) -> (Name, Proce
 }
 
 // A refusal for unseen signals is a result and not a failure, because it has edits to save.
-pub type Verdict = accepted | unseen_signals
+pub type AnswerVerdict = accepted | unseen_signals
 
-pub fn decide(edit state: State, request: protocol.Decide, now: Moment) -> Verdict {
+pub fn decide(edit state: State, request: protocol.Decide, now: Moment) -> AnswerVerdict {
   // Only the latest delivery can be answered, and only while it's outstanding.
   claim if succeeds {
     (old state).processes.row(request.process) is some(held)

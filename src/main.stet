@@ -31,7 +31,7 @@ fn run_listener(address: net.Address) {
     connection => talk.handle_connection(edit connection),
     talk.send_goodbye,
     background: () => {
-      _ = tasks.all(deadlines.run, lobby.wake_workers, changes.save_stopped_endings)
+      _ = tasks.all(deadlines.run, lobby.wake_workers, changes.save_stopped_changes)
     },
   )
   if not has_listened { tasks.quit(1) }

@@ -48,10 +48,10 @@ spec fn has_been_heard(earlier: Task, later: Task, now: Moment) -> Bool {
 }
 
 // A refusal for a full buffer is a result and not a failure, because it may have an edit to save.
-pub type Verdict = accepted | buffer_full
+pub type ReportVerdict = accepted | buffer_full
 
 // The first result wins, even from an attempt that has timed out, since the work has been done.
-pub fn complete(edit state: State, report: protocol.CompleteTask, now: Moment) -> Verdict {
+pub fn complete(edit state: State, report: protocol.CompleteTask, now: Moment) -> ReportVerdict {
   claim if is_running(old state, (report.process, report.task), report.attempt) {
     succeeds and is_safe_until(state, (report.process, report.task), now + 10s)
   }
@@ -65,7 +65,7 @@ pub fn complete(edit state: State, report: protocol.CompleteTask, now: Moment) -
 }
 
 // Only the running attempt can fail, or a late report would spoil the attempt that replaced it.
-pub fn fail_attempt(edit state: State, report: protocol.FailTask, now: Moment) -> Verdict {
+pub fn fail_attempt(edit state: State, report: protocol.FailTask, now: Moment) -> ReportVerdict {
   claim if is_running(old state, (report.process, report.task), report.attempt) {
     succeeds and is_safe_until(state, (report.process, report.task), now + 10s)
   }
@@ -92,7 +92,7 @@ fn record_or_put_off(
   take outcome: Event,
   payload: Payload,
   now: Moment,
-) -> Verdict {
+) -> ReportVerdict {
   proved require state.tasks.row(key) is not none
   proved require outcomes.ended_task(outcome) == key.1 and buffering.is_arrival(outcome)
 
@@ -107,7 +107,7 @@ fn record_or_put_off(
 
 // Refuses a report that doesn't fit in the buffer. That's no fault of its worker's, so if the
 // attempt is still running, it gets time for the report to be sent again.
-fn put_off(edit state: State, key: Key, attempt: Int, now: Moment) -> Verdict {
+fn put_off(edit state: State, key: Key, attempt: Int, now: Moment) -> ReportVerdict {
   var task = work.open_task(state, key)
   if task.is_running(attempt) {
     task.extend_to(now + time_to_resend)

@@ -79,10 +79,7 @@ fn respond(edit connection: listener.Connection, request: Request) -> Reply {
   match request {
     :start(start) => confirm((state, now) => clients.start(edit state, start, now))
     :signal(signal) => confirm((state, now) => clients.signal(edit state, signal, now))
-    :finish(finish) => {
-      _ = changes.end_decision(:finish(finish))
-      :ok
-    }
+    :finish(finish) => confirm_large(:finish_request(finish))
     :history(range) => :history(query(state => queries.history(state, range)))
     :status(subject) => query(state => queries.status(state, subject.process))
     :poll_decision(poll) => {
@@ -94,10 +91,7 @@ fn respond(edit connection: listener.Connection, request: Request) -> Reply {
         () => take_decision(poll.queue),
       ) else :empty
     }
-    :decide(answer) => match changes.end_decision(:answer(answer)) {
-      :accepted => :ok
-      :unseen_signals => fail Refusal.unseen_signals
-    }
+    :decide(answer) => confirm_large(:answer(answer))
     :poll_task(poll) => {
       wait = Duration.from_ms(poll.wait_ms)
       lobby.wait_for_work(edit connection, :tasks(poll.queue), wait, () => take_task(poll.queue))
@@ -134,8 +128,13 @@ fn confirm(apply: pure fn(edit State, Moment) fails Refusal allowing marks.Rows)
   :ok
 }
 
+fn confirm_large(large: changes.LargeChange) -> Reply {
+  changes.save_large(large)
+  :ok
+}
+
 fn confirm_report(
-  apply: pure fn(edit State, Moment) -> reports.Verdict fails Refusal allowing marks.Rows,
+  apply: pure fn(edit State, Moment) -> reports.ReportVerdict fails Refusal allowing marks.Rows,
 ) -> Reply {
   match change(apply) {
     :accepted => :ok

@@ -86,7 +86,7 @@ pub fn decide(edit state: State, request: protocol.Decide, now: Moment) -> Answe
       and state.timers.count_in(:under(request.process)) == 0
   }
 
-  claim if succeeds { outcomes.stay_sound(old state, state) }
+  claim if succeeds { outcomes.is_kept(old state, state) }
   claim if succeeds { buffering.is_kept(old state, state) }
   claim if succeeds { replay.is_kept(old state, state) }
   claim if succeeds { news.is_kept(old state, state) }
@@ -115,7 +115,7 @@ pub fn decide(edit state: State, request: protocol.Decide, now: Moment) -> Answe
 fn accept(edit state: State, name: Name, commands: Commands, now: Moment) {
   proved require state.is_held(name)
   claim if succeeds { has_accepted(old state, state, name) }
-  claim if succeeds { outcomes.stay_sound(old state, state) }
+  claim if succeeds { outcomes.is_kept(old state, state) }
   claim if succeeds { buffering.is_kept(old state, state) }
   claim if succeeds { replay.is_kept(old state, state) }
   claim if succeeds { news.is_kept(old state, state) }
@@ -139,7 +139,7 @@ fn accept(edit state: State, name: Name, commands: Commands, now: Moment) {
 
 // The decision is recorded and its buffer is empty. Any new signal came from that buffer.
 spec fn has_accepted(before: State, after: State, name: Name) -> Bool {
-  after.only_adds_to(name, before)
+  after.only_adds_to_unheld(name, before)
     and after.has_decided(name, before)
     and after.buffered_count(name) == 0
     and every key: Key {
@@ -160,8 +160,8 @@ spec fn has_whole_run(state: State, answer: protocol.Decide) -> Bool {
 // Returns the tasks that were canceled with no attempt running, whose outcomes follow the buffer.
 fn carry_out(edit state: State, name: Name, commands: Commands, now: Moment) -> List<EventId> {
   proved require state.is_between_decisions(name)
-  claim if succeeds { state.only_adds_to(name, old state) }
-  claim if succeeds { outcomes.stay_sound(old state, state) }
+  claim if succeeds { state.only_adds_to_unheld(name, old state) }
+  claim if succeeds { outcomes.is_kept(old state, state) }
   claim if succeeds { state.has_recorded_commands(name, old state) }
   claim if succeeds {
     state.is_in_same_run(name, old state) or state.has_begun_run(name, old state)
@@ -177,7 +177,7 @@ fn carry_out(edit state: State, name: Name, commands: Commands, now: Moment) -> 
     invariant state.is_in_same_run(name, old state)
       or (done == commands.size and state.has_begun_run(name, old state))
     invariant state.has_recorded_commands(name, old state)
-    invariant state.only_adds_to(name, old state)
+    invariant state.only_adds_to_unheld(name, old state)
     invariant canceling.is_kept(old state, state)
     invariant if canceling.is_valid(old state) {
       every i in 0..done { is_under_way(state, name, commands[i], to_end) }
@@ -221,8 +221,8 @@ fn has_unread_events(state: State, answer: protocol.Decide) -> Bool {
 // Tasks, timers and the buffer belong to the process and not to a run, so the fresh run gets them.
 fn roll_over(edit state: State, name: Name, input: Payload, now: Moment) {
   proved require state.is_between_decisions(name)
-  claim state.only_adds_to(name, old state)
-  claim outcomes.stay_sound(old state, state)
+  claim state.only_adds_to_unheld(name, old state)
+  claim outcomes.is_kept(old state, state)
   claim state.has_recorded_commands(name, old state)
   claim state.has_begun_run(name, old state)
   claim canceling.is_kept(old state, state)
@@ -254,7 +254,7 @@ pub fn time_out(edit state: State, name: Name, served: Served, now: Moment) {
 pub fn withdraw(edit state: State, name: Name, now: Moment) {
   // It records the buffer, and nothing else.
   claim state.has_moved_buffer(name, (old state).buffered_count(name), old state)
-  claim outcomes.stay_sound(old state, state)
+  claim outcomes.is_kept(old state, state)
   claim buffering.is_kept(old state, state)
   claim replay.is_kept(old state, state)
   claim news.is_kept(old state, state)

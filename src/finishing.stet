@@ -35,7 +35,7 @@ pub fn by_request(edit state: State, request: protocol.FinishRequest, now: Momen
     state.buffered_count(request.process) == 0
   }
 
-  claim if succeeds { outcomes.stay_sound(old state, state) }
+  claim if succeeds { outcomes.is_kept(old state, state) }
   claim if succeeds { buffering.is_kept(old state, state) }
   claim if succeeds { replay.is_kept(old state, state) }
   claim if succeeds { news.is_kept(old state, state) }
@@ -58,7 +58,7 @@ pub fn close(edit state: State, name: Name, finisher: Finisher, result: Payload,
   proved require state.is_between_decisions(name)
   claim has_closed(old state, state, name, finisher)
   claim state.tasks.count_in(:under(name)) == 0 and state.timers.count_in(:under(name)) == 0
-  claim outcomes.stay_sound(old state, state)
+  claim outcomes.is_kept(old state, state)
   claim canceling.is_kept(old state, state)
 
   if finisher is :operator(reason) {
@@ -130,7 +130,7 @@ pub proof fn closing_keeps_rules(
   name: Name,
   finisher: Finisher,
 ) {
-  require released.only_adds_to(name, open) and has_closed(released, closed, name, finisher)
+  require released.only_adds_to_unheld(name, open) and has_closed(released, closed, name, finisher)
   require released.has_decided(name, open) or not has_undecided_signal(open, name)
   require every key: Key { released.new_event(key, open) is not some(:signal(_)) }
   require open.processes.row(name) is not none

@@ -1,16 +1,16 @@
 // What it means for each task to get exactly one outcome. Only proofs use this. A new store starts
-// out sound, and `State.rules` requires every change to keep it so.
+// out valid, and `State.rules` requires `is_kept` of every change.
 import ./events { Event }
 import ./state { Key, State }
 import ./values { EventId, Name }
 
 // A task that was scheduled is either open with no outcome, or has ended with exactly one, in the
 // history or on its way there in the buffer. Nothing else has an outcome.
-pub spec fn are_sound(state: State) -> Bool {
+pub spec fn is_valid(state: State) -> Bool {
   every key: Key { is_accounted_for(state, key) } and buffer_schedules_nothing(state)
 }
 
-pub proof fn new_state_is_sound() { claim are_sound(State {}) }
+pub proof fn new_state_is_valid() { claim is_valid(State {}) }
 
 pub spec fn is_accounted_for(state: State, task: Key) -> Bool {
   was_scheduled = state.history.row(task)?.event is some(:task_scheduled(_))
@@ -77,20 +77,20 @@ pub spec fn is_about_a_task(event: Event) -> Bool {
   event is :task_scheduled(_) or ended_task(event) is not none
 }
 
-pub spec fn stay_sound(before: State, after: State) -> Bool {
-  if are_sound(before) { are_sound(after) }
+pub spec fn is_kept(before: State, after: State) -> Bool {
+  if is_valid(before) { is_valid(after) }
 }
 
 // ## Ending a task
 
-pub proof fn ending_is_sound(before: State, after: State, task: Key, outcome: Event) {
+pub proof fn ending_is_kept(before: State, after: State, task: Key, outcome: Event) {
   require ended_task(outcome) == task.1
   require before.tasks.row(task) is not none and after.tasks.row(task) is none
   require after.tasks.differs_only_at(before.tasks, task)
   require after.has_gained(task.0, outcome, before)
-  claim stay_sound(before, after)
+  claim is_kept(before, after)
 
-  if not are_sound(before) { return }
+  if not is_valid(before) { return }
 
   // The other tasks have the same outcomes as before, in the same places.
   prove every other: Key {

@@ -170,7 +170,7 @@ pub State is saved_state.Stored {
     // These are too slow to test as the server runs.
     if not tx.skips_proof {
       // Each task gets exactly one outcome.
-      proved require outcomes.stay_sound(before, after)
+      proved require outcomes.is_kept(before, after)
 
       // Each buffered event is recorded once, in order, when its decision ends.
       proved require buffering.is_kept(before, after)
@@ -206,7 +206,7 @@ pub fn State.edit_process(edit self, name: Name, make_edit: fn(edit Process)) {
 
 // Adds an event to the end of a history.
 pub fn State.record(edit self, name: Name, take event: Event, now: Moment) -> EventId {
-  claim if not outcomes.is_about_a_task(old event) { outcomes.stay_sound(old self, self) }
+  claim if not outcomes.is_about_a_task(old event) { outcomes.is_kept(old self, self) }
 
   var process = @process(name)
   id = process.next_event_id()
@@ -231,7 +231,7 @@ pub fn State.add_news(edit self, name: Name, take event: Event, now: Moment) {
   claim @first_event(name) == (old self).first_event(name)
 
   claim if (old self).is_between_decisions(name) {
-    @only_adds_to(name, old self)
+    @only_adds_to_unheld(name, old self)
       and identical(@buffer, old @buffer)
       and @has_appended(name, old event, old self)
       and @is_due(name)
@@ -239,7 +239,7 @@ pub fn State.add_news(edit self, name: Name, take event: Event, now: Moment) {
     @has_buffered(name, old event, old self) and identical(@processes, old @processes)
   }
 
-  claim if not outcomes.is_about_a_task(old event) { outcomes.stay_sound(old self, self) }
+  claim if not outcomes.is_about_a_task(old event) { outcomes.is_kept(old self, self) }
 
   if @process(name).is_outstanding() {
     return @buffer.insert((name, @buffer.count_under(name)), event)
@@ -252,8 +252,8 @@ pub fn State.add_news(edit self, name: Name, take event: Event, now: Moment) {
 // Records the events that were buffered during a decision that has now ended.
 pub fn State.flush_buffer(edit self, name: Name, now: Moment) {
   proved require @is_between_decisions(name)
-  claim @only_adds_to(name, old self)
-  claim outcomes.stay_sound(old self, self)
+  claim @only_adds_to_unheld(name, old self)
+  claim outcomes.is_kept(old self, self)
   claim @buffer.count_in(:under(name)) == 0
   claim @is_due(name) == ((old self).is_due(name) or (old self).buffered_count(name) > 0)
   claim @first_event(name) == (old self).first_event(name)
@@ -262,7 +262,7 @@ pub fn State.flush_buffer(edit self, name: Name, now: Moment) {
   count = @buffer.count_under(name)
   for position in 0..count {
     invariant @has_moved_buffer(name, position, old self)
-    invariant @only_adds_to(name, old self)
+    invariant @only_adds_to_unheld(name, old self)
     invariant @is_due(name) == ((old self).is_due(name) or position > 0)
     invariant @first_event(name) == (old self).first_event(name)
 
@@ -272,8 +272,8 @@ pub fn State.flush_buffer(edit self, name: Name, now: Moment) {
 
 fn State.record_buffered(edit self, name: Name, position: Int, now: Moment) {
   proved require @is_between_decisions(name)
-  claim @only_adds_to(name, old self)
-  claim outcomes.stay_sound(old self, self)
+  claim @only_adds_to_unheld(name, old self)
+  claim outcomes.is_kept(old self, self)
   claim @buffer.count_in(:under(name)) == old @buffer.count_in(:under(name)) - 1
   claim @is_due(name)
   claim @first_event(name) == (old self).first_event(name)

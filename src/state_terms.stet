@@ -163,7 +163,7 @@ pub spec fn State.has_released(self, name: Name, earlier: State) -> Bool {
       or @processes.row(name)?.last_delivery == earlier.processes.row(name)?.last_delivery)
 }
 
-// The same, of a process that's still open.
-pub spec fn State.only_adds_to(self, name: Name, earlier: State) -> Bool {
+// The same, of a process that's still open. So nobody holds it, and only its history has grown.
+pub spec fn State.only_adds_to_unheld(self, name: Name, earlier: State) -> Bool {
   @has_released(name, earlier) and @is_between_decisions(name)
 }

@@ -12,8 +12,8 @@ const max_open_timers = 1_000  // for one process
 
 pub fn set(edit state: State, process: Name, command: protocol.SetTimer, now: Moment) {
   proved require state.is_between_decisions(process)
-  claim if succeeds { state.only_adds_to(process, old state) }
-  claim if succeeds { outcomes.stay_sound(old state, state) }
+  claim if succeeds { state.only_adds_to_unheld(process, old state) }
+  claim if succeeds { outcomes.is_kept(old state, state) }
   claim if succeeds { state.has_recorded_commands(process, old state) }
   claim if succeeds { state.is_in_same_run(process, old state) }
   claim if succeeds { canceling.is_kept(old state, state) }
@@ -61,8 +61,8 @@ pub fn fire(edit state: State, key: Key, now: Moment) {
 // Does nothing to a timer that has already fired or been canceled.
 pub fn cancel(edit state: State, process: Name, id: EventId, now: Moment) {
   proved require state.is_between_decisions(process)
-  claim if succeeds { state.only_adds_to(process, old state) }
-  claim if succeeds { outcomes.stay_sound(old state, state) }
+  claim if succeeds { state.only_adds_to_unheld(process, old state) }
+  claim if succeeds { outcomes.is_kept(old state, state) }
   claim if succeeds { state.has_recorded_commands(process, old state) }
   claim if succeeds { state.is_in_same_run(process, old state) }
   claim if succeeds { canceling.is_kept(old state, state) }

@@ -13,8 +13,8 @@ const max_open_tasks = 1_000  // for one process
 
 pub fn schedule(edit state: State, process: Name, command: protocol.StartTask, now: Moment) {
   proved require state.is_between_decisions(process)
-  claim if succeeds { state.only_adds_to(process, old state) }
-  claim if succeeds { outcomes.stay_sound(old state, state) }
+  claim if succeeds { state.only_adds_to_unheld(process, old state) }
+  claim if succeeds { outcomes.is_kept(old state, state) }
   claim if succeeds { state.has_recorded_commands(process, old state) }
   claim if succeeds { state.is_in_same_run(process, old state) }
   claim if succeeds { canceling.is_kept(old state, state) }
@@ -46,8 +46,8 @@ pub fn request_cancel(
   now: Moment,
 ) {
   proved require state.is_between_decisions(process)
-  claim if succeeds { state.only_adds_to(process, old state) }
-  claim if succeeds { outcomes.stay_sound(old state, state) }
+  claim if succeeds { state.only_adds_to_unheld(process, old state) }
+  claim if succeeds { outcomes.is_kept(old state, state) }
   claim if succeeds { state.has_recorded_commands(process, old state) }
   claim if succeeds { state.is_in_same_run(process, old state) }
   claim if succeeds { canceling.is_kept(old state, state) }
@@ -74,8 +74,8 @@ pub fn request_cancel(
 
 pub fn cancel_each(edit state: State, process: Name, ids: [EventId], now: Moment) {
   proved require state.is_between_decisions(process)
-  claim state.only_adds_to(process, old state)
-  claim outcomes.stay_sound(old state, state)
+  claim state.only_adds_to_unheld(process, old state)
+  claim outcomes.is_kept(old state, state)
   claim identical(state.buffer, old state.buffer)
   claim has_only_canceled(old state, state, process)
   claim state.first_event(process) == (old state).first_event(process)
@@ -90,8 +90,8 @@ pub fn cancel_each(edit state: State, process: Name, ids: [EventId], now: Moment
 
 pub fn cancel_all(edit state: State, process: Name, now: Moment) {
   proved require state.is_between_decisions(process)
-  claim state.only_adds_to(process, old state)
-  claim outcomes.stay_sound(old state, state)
+  claim state.only_adds_to_unheld(process, old state)
+  claim outcomes.is_kept(old state, state)
   claim state.tasks.count_in(:under(process)) == 0 and identical(state.buffer, old state.buffer)
   claim has_only_canceled(old state, state, process)
   claim canceling.is_kept(old state, state)
@@ -100,7 +100,7 @@ pub fn cancel_all(edit state: State, process: Name, now: Moment) {
   for done, key in keys {
     invariant has_only_canceled(old state, state, process)
     invariant state.tasks.count_in(:under(process)) == keys.size - done
-    invariant state.only_adds_to(process, old state)
+    invariant state.only_adds_to_unheld(process, old state)
 
     cancel(edit state, key, now)
   }
@@ -108,8 +108,8 @@ pub fn cancel_all(edit state: State, process: Name, now: Moment) {
 
 fn cancel(edit state: State, key: Key, now: Moment) {
   proved require state.is_between_decisions(key.0)
-  claim state.only_adds_to(key.0, old state) and state.is_due(key.0)
-  claim outcomes.stay_sound(old state, state)
+  claim state.only_adds_to_unheld(key.0, old state) and state.is_due(key.0)
+  claim outcomes.is_kept(old state, state)
   claim identical(state.buffer, old state.buffer)
   claim has_only_canceled(old state, state, key.0)
   claim state.first_event(key.0) == (old state).first_event(key.0)
@@ -128,11 +128,11 @@ spec fn has_only_canceled(before: State, after: State, process: Name) -> Bool {
 
 pub fn end(edit state: State, key: Key, take outcome: Event, now: Moment) {
   proved require state.tasks.row(key) is not none and outcomes.ended_task(outcome) == key.1
-  claim outcomes.stay_sound(old state, state)
+  claim outcomes.is_kept(old state, state)
 
   state.tasks.remove(key)
   state.add_news(key.0, outcome, now)
-  proof outcomes.ending_is_sound(old state, state, key, old outcome)
+  proof outcomes.ending_is_kept(old state, state, key, old outcome)
 }
 
 pub fn open_task(state: State, key: Key) -> Task {

@@ -86,11 +86,7 @@ pub fn decide(edit state: State, request: protocol.Decide, now: Moment) -> Answe
       and state.timers.count_in(:under(request.process)) == 0
   }
 
-  claim if succeeds { outcomes.is_kept(old state, state) }
-  claim if succeeds { buffering.is_kept(old state, state) }
-  claim if succeeds { replay.is_kept(old state, state) }
-  claim if succeeds { news.is_kept(old state, state) }
-  claim if succeeds { canceling.is_kept(old state, state) }
+  claim if succeeds { state.has_kept_proved_rules(old state) }
 
   name = request.process
   if not state.open_process(name).is_held_by(request.decision) { fail Refusal.stale_decision }
@@ -115,11 +111,7 @@ pub fn decide(edit state: State, request: protocol.Decide, now: Moment) -> Answe
 fn accept(edit state: State, name: Name, commands: Commands, now: Moment) {
   proved require state.is_held(name)
   claim if succeeds { has_accepted(old state, state, name) }
-  claim if succeeds { outcomes.is_kept(old state, state) }
-  claim if succeeds { buffering.is_kept(old state, state) }
-  claim if succeeds { replay.is_kept(old state, state) }
-  claim if succeeds { news.is_kept(old state, state) }
-  claim if succeeds { canceling.is_kept(old state, state) }
+  claim if succeeds { state.has_kept_proved_rules(old state) }
   claim if succeeds and canceling.is_valid(old state) {
     every command in commands { canceling.has_taken_effect(state, name, command) }
   }
@@ -254,11 +246,7 @@ pub fn time_out(edit state: State, name: Name, served: Served, now: Moment) {
 pub fn withdraw(edit state: State, name: Name, now: Moment) {
   // It records the buffer, and nothing else.
   claim state.has_moved_buffer(name, (old state).buffered_count(name), old state)
-  claim outcomes.is_kept(old state, state)
-  claim buffering.is_kept(old state, state)
-  claim replay.is_kept(old state, state)
-  claim news.is_kept(old state, state)
-  claim canceling.is_kept(old state, state)
+  claim state.has_kept_proved_rules(old state)
 
   state.edit_process(name, process => {
     process.end_decision()

@@ -35,11 +35,7 @@ pub fn by_request(edit state: State, request: protocol.FinishRequest, now: Momen
     state.buffered_count(request.process) == 0
   }
 
-  claim if succeeds { outcomes.is_kept(old state, state) }
-  claim if succeeds { buffering.is_kept(old state, state) }
-  claim if succeeds { replay.is_kept(old state, state) }
-  claim if succeeds { news.is_kept(old state, state) }
-  claim if succeeds { canceling.is_kept(old state, state) }
+  claim if succeeds { state.has_kept_proved_rules(old state) }
 
   name = request.process
   process = state.open_process(name)

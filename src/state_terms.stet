@@ -163,7 +163,25 @@ pub spec fn State.has_released(self, name: Name, earlier: State) -> Bool {
       or @processes.row(name)?.last_delivery == earlier.processes.row(name)?.last_delivery)
 }
 
-// The same, of a process that's still open. So nobody holds it, and only its history has grown.
+// The same, of a process that's still open, and so is between decisions.
 pub spec fn State.only_adds_to_unheld(self, name: Name, earlier: State) -> Bool {
   @has_released(name, earlier) and @is_between_decisions(name)
+}
+
+// What a command that starts or cancels a task or a timer has done since `earlier`.
+pub spec fn State.has_carried_out_command(self, name: Name, earlier: State) -> Bool {
+  @only_adds_to_unheld(name, earlier)
+    and @has_recorded_commands(name, earlier)
+    and @is_in_same_run(name, earlier)
+    and outcomes.is_kept(earlier, self)
+    and canceling.is_kept(earlier, self)
+}
+
+// The change since `earlier` has kept all five of the rules that `State.rules` leaves to proofs.
+pub spec fn State.has_kept_proved_rules(self, earlier: State) -> Bool {
+  outcomes.is_kept(earlier, self)
+    and buffering.is_kept(earlier, self)
+    and replay.is_kept(earlier, self)
+    and news.is_kept(earlier, self)
+    and canceling.is_kept(earlier, self)
 }

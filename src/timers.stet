@@ -2,7 +2,6 @@
 import ./canceling
 import ./events { TimerCanceled, TimerFired, TimerSet }
 import ./news
-import ./outcomes
 import ./protocol
 import ./refusal { Refusal }
 import ./state { Key, State, Timer }
@@ -12,11 +11,7 @@ const max_open_timers = 1_000  // for one process
 
 pub fn set(edit state: State, process: Name, command: protocol.SetTimer, now: Moment) {
   proved require state.is_between_decisions(process)
-  claim if succeeds { state.only_adds_to_unheld(process, old state) }
-  claim if succeeds { outcomes.is_kept(old state, state) }
-  claim if succeeds { state.has_recorded_commands(process, old state) }
-  claim if succeeds { state.is_in_same_run(process, old state) }
-  claim if succeeds { canceling.is_kept(old state, state) }
+  claim if succeeds { state.has_carried_out_command(process, old state) }
 
   if state.timers.count_under(process) >= max_open_timers { fail Refusal.too_many_timers }
 
@@ -61,11 +56,7 @@ pub fn fire(edit state: State, key: Key, now: Moment) {
 // Does nothing to a timer that has already fired or been canceled.
 pub fn cancel(edit state: State, process: Name, id: EventId, now: Moment) {
   proved require state.is_between_decisions(process)
-  claim if succeeds { state.only_adds_to_unheld(process, old state) }
-  claim if succeeds { outcomes.is_kept(old state, state) }
-  claim if succeeds { state.has_recorded_commands(process, old state) }
-  claim if succeeds { state.is_in_same_run(process, old state) }
-  claim if succeeds { canceling.is_kept(old state, state) }
+  claim if succeeds { state.has_carried_out_command(process, old state) }
   claim if succeeds and canceling.is_valid(old state) {
     canceling.is_timer_off(state, (process, id))
   }

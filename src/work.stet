@@ -13,11 +13,7 @@ const max_open_tasks = 1_000  // for one process
 
 pub fn schedule(edit state: State, process: Name, command: protocol.StartTask, now: Moment) {
   proved require state.is_between_decisions(process)
-  claim if succeeds { state.only_adds_to_unheld(process, old state) }
-  claim if succeeds { outcomes.is_kept(old state, state) }
-  claim if succeeds { state.has_recorded_commands(process, old state) }
-  claim if succeeds { state.is_in_same_run(process, old state) }
-  claim if succeeds { canceling.is_kept(old state, state) }
+  claim if succeeds { state.has_carried_out_command(process, old state) }
 
   if state.tasks.count_under(process) >= max_open_tasks { fail Refusal.too_many_tasks }
 
@@ -46,11 +42,7 @@ pub fn request_cancel(
   now: Moment,
 ) {
   proved require state.is_between_decisions(process)
-  claim if succeeds { state.only_adds_to_unheld(process, old state) }
-  claim if succeeds { outcomes.is_kept(old state, state) }
-  claim if succeeds { state.has_recorded_commands(process, old state) }
-  claim if succeeds { state.is_in_same_run(process, old state) }
-  claim if succeeds { canceling.is_kept(old state, state) }
+  claim if succeeds { state.has_carried_out_command(process, old state) }
   claim if succeeds and canceling.is_valid(old state) {
     canceling.is_task_off(state, (process, id)) or to_end.has(id)
   }

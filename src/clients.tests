@@ -1,27 +1,27 @@
 import json
 import tasks
-import server/scenarios { power_loss }
+import server/scenarios
 import ./decisions
 import ./scene { events_from, history_of_p, next_decision, ok, send, send_on, status, with_server }
+import ./timers
 import ./values
 import ./work
-import ./timers
 
-const start_p = `{"op":"start","process":"p"}`
+const start_request = `{"op":"start","process":"p"}`
 
 test "a name can be started only once, even across a power failure" with scenarios {
   with_server(() => {
-    expect send(start_p) == ok
-    power_loss()
-    scenarios.start([])
-    expect status(send_on("later", start_p)) == "already_started"
+    expect send(start_request) == ok
+    scene.restart(:power_cut)
+    expect status(send_on("later", start_request)) == "already_started"
     expect send_on("later", `{"op":"start","process":"q"}`) == ok
   })
 }
 
 test "when several clients start one name at once, only one succeeds" with scenarios {
   with_server(() => {
-    replies = simulate(only: [], () => tasks.map_index(3, i => send_on("client-{i}", start_p)))
+    replies =
+      simulate(only: [], () => tasks.map_index(3, i => send_on("client-{i}", start_request)))
     expect replies.map(reply => status(reply)).sorted()
       == ["already_started", "already_started", "ok"]
   })
@@ -32,7 +32,7 @@ const paid = `{"op":"signal","process":"p","name":"paid","key":"k1"}`
 test "a signal's key is remembered for its own process" with scenarios {
   with_server(() => {
     expect status(send(paid)) == "unknown_process"
-    expect send(start_p) == ok
+    expect send(start_request) == ok
     expect send(`{"op":"start","process":"q"}`) == ok
     expect send(`{"op":"signal","process":"q","name":"paid","key":"k1"}`) == ok
 
@@ -47,7 +47,7 @@ test "a signal's key is remembered for its own process" with scenarios {
 // sync, at each write and sync in turn.
 test "whatever fails, a confirmed signal is kept, and a repeat is recorded once" with scenarios {
   with_server(() => {
-    expect send(start_p) == ok
+    expect send(start_request) == ok
     reply = simulate(() => send_on("unlucky", paid))
 
     scene.reconnect()

@@ -1,26 +1,10 @@
 // Tests of the deadlines that fall during an outage, or just after one.
 import json
 import server/scenarios { wait }
-import ./scene { events_from, next_decision, next_task, ok, send, start_p_with, status_of_p }
-import ./scene { with_server }
+import ./scene { events_from, next_decision, next_task, ok, restart, send, start_p_with }
+import ./scene { status_of_p, Stop, with_server }
 
 with scenarios
-
-type Stop = killed | power_cut | clean
-
-// Returns the time at which the server was listening again.
-fn restart(stop: Stop, outage: Duration) -> Moment {
-  match stop {
-    :killed => scenarios.kill()
-    :power_cut => scenarios.power_loss()
-    :clean => scenarios.send_sigterm()
-  }
-
-  wait(outage)
-  scenarios.start([])
-  scene.reconnect()
-  Clock.now()
-}
 
 fn wait_until(time: Moment) { wait(max(time - Clock.now(), 0s)) }
 
@@ -43,7 +27,8 @@ test "after a restart, workers have ten seconds to be heard, and a silent one th
     ])
     for id in 3..=6 { expect next_task() == "task {id} attempt 1" }
 
-    back_at = restart(each(Stop.all), 3s)
+    restart(each(Stop.all), 3s)
+    back_at = Clock.now()
     wait(2s)
     expect send(`{"op":"complete_task","process":"p","task":3,"attempt":1,"result":"paid"}`) == ok
     expect send(`{"op":"fail_task","process":"p","task":4,"attempt":1,"retry":false}`) == ok
@@ -71,7 +56,7 @@ test "timers, decisions, retries and new attempts don't wait after a restart" {
     expect send(`{"op":"start","process":"q","queue":"q","decision_timeout_ms":2000}`) == ok
     expect scene.status(send(`{"op":"poll_decision","queue":"q"}`)) == "decision"
 
-    _ = restart(each(Stop.all), 3s)
+    restart(each(Stop.all), 3s)
     expect next_task() == "task 4 attempt 1"
     expect next_task() == "task 3 attempt 2"
     expect send(`{"op":"status","process":"q"}`).contains(`"decision":"due"`)
@@ -90,7 +75,8 @@ test "an attempt that outlives the server times out at its deadline, or ten seco
     expect next_task() == "task 3 attempt 1"
     var ends_at = Clock.now() + timeout
     for _ in 0..restarts {
-      ends_at = max(ends_at, restart(stop, 3s) + 10s)
+      restart(stop, 3s)
+      ends_at = max(ends_at, Clock.now() + 10s)
       wait(5s)
       expect next_task() == "empty"
     }
@@ -110,7 +96,8 @@ test "in those ten seconds, an overdue attempt is running like any other" {
   with_server(() => {
     start_p_with([task("a", "timeout_ms", 2s, max_attempts: 2), scene.set_timer("t", 2s)])
     expect next_task() == "task 3 attempt 1"
-    back_at = restart(:killed, 3s)
+    restart(:killed, 3s)
+    back_at = Clock.now()
     wait(2s)
     expect scene.heartbeat(3, 1) == "running"
     expect next_decision().ends_with("5 timer_fired t")
@@ -134,7 +121,7 @@ test "setting the clock after a restart neither cuts the ten seconds short nor s
   with_server(() => {
     start_p_with([task("old", "timeout_ms", 1m), task("new", "timeout_ms", 1s)])
     expect next_task() == "task 3 attempt 1"
-    _ = restart(:killed, 3s)
+    restart(:killed, 3s)
     scenarios.move_clock(each(1h, -1h))
     expect next_task() == "task 4 attempt 1"
     wait(3s)
@@ -163,8 +150,8 @@ test "an attempt isn't timed out while the server is shutting down" {
     expect next_task() == "task 3 attempt 1"
     _ = scenarios.write_bytes("slow", `{"op"`, 0s)  // This holds up the shutdown.
     stopped_at = Clock.now()
-    back_at = restart(:clean, 0s)
-    expect back_at - stopped_at > 3s
+    restart(:clean)
+    expect Clock.now() - stopped_at > 3s
     expect scene.complete(3, 1) == "ok"
   })
 }

@@ -1,5 +1,5 @@
 import tasks
-import server/scenarios { power_loss, wait }
+import server/scenarios { wait }
 import ./attempts
 import ./clients
 import ./reports
@@ -155,9 +155,7 @@ test "an outstanding decision, its buffer and its deadline survive a power failu
     expect next_decision() == "p #1: 1 started"
     expect scene.signal("a") == "ok"
 
-    power_loss()
-    scenarios.start([])
-    scene.reconnect()
+    scene.restart(:power_cut)
     expect next_decision() == "empty"
     if each(true, false) {
       expect scene.decide(1) == "ok"
@@ -263,9 +261,7 @@ test "an answer to a long delivery has to name its last event, even after a rest
     }
 
     expect scene.decide(1) == "unread_events"
-    power_loss()
-    scenarios.start([])
-    scene.reconnect()
+    scene.restart(:power_cut)
     expect scene.decide(1) == "unread_events"
     expect send(`{"op":"status","process":"p"}`)
       .contains(`"last_event":18,"decision":"outstanding"`)

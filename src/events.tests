@@ -1,5 +1,5 @@
 // Tests of every field of every event, as a worker reads it.
-import server/scenarios { power_loss, wait }
+import server/scenarios { wait }
 import ./scene { decide, next_decision, next_task, ok, send, with_server }
 
 with scenarios
@@ -133,9 +133,7 @@ test "an event keeps the time at which it was recorded, which for a buffered one
     expect next_task() == "task 4 attempt 1"
     completed = timed(() => { expect scene.complete(4, 1) == "ok" })
 
-    power_loss()
-    scenarios.start([])
-    scene.reconnect()
+    scene.restart(:power_cut)
 
     times = times_in(send(read_history))
     spans = [started, signaled, decided, decided, decided, completed]

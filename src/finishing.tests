@@ -83,7 +83,7 @@ test "a finish request cancels tasks and drops timers, even across a crash" {
     ending = "6 finish_requested, 7 task_canceled b, 8 task_canceled a, 9 finished"
     expect events_from(6) == ending
 
-    scene.crash()
+    scene.restart(each(scene.crashes))
     wait(3s)
     expect events_from(6) == ending
     expect next_task() == "empty"

@@ -91,20 +91,17 @@ test "a delivery shows nothing that was recorded after it was made" {
 test "a worker that pages through a long delivery stops at its last event" with scenarios {
   with_server(() => {
     scene.start_p_with([`{"type":"roll_over"}`])
-    large = "x".repeat(16_384)
-    for _ in 0..18 {
-      expect send(`{"op":"signal","process":"p","name":"s","input":"` + large + `"}`) == ok
-    }
+    scene.send_large_signals(18)
 
     first = send(scene.poll_decision)
     expect first.contains(`"through":22`) and first.ends_with(`"next":21}`)
-    expect scene.outline(first).starts_with("4 started, 5 signal s")
-    expect scene.outline(first).ends_with("20 signal s")
+    expect scene.outline(first).starts_with("4 started, 5 signal doc")
+    expect scene.outline(first).ends_with("20 signal doc")
 
     expect scene.signal("later") == "ok"
     scenarios.wait(31s)
     rest = send(`{"op":"history","process":"p","from":21,"through":22}`)
-    expect scene.outline(rest) == "21 signal s, 22 signal s"
+    expect scene.outline(rest) == "21 signal doc, 22 signal doc"
     expect not rest.contains(`"next"`)
   })
 }

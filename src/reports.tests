@@ -121,9 +121,7 @@ test "a refusal gives an attempt ten seconds, or what it had if that's more, eve
     expect is_refused(paid)
     refused_at = Clock.now()
 
-    if each(true, false) { scenarios.kill() } else { scenarios.power_loss() }
-    scenarios.start([])
-    scene.reconnect()
+    scene.restart(each(scene.crashes))
     wait(refused_at + time_left - 1s - Clock.now())
     expect next_task() == "empty"
     wait(2s)
@@ -228,7 +226,7 @@ test "a heartbeat's time survives a crash" {
     expect scene.heartbeat(3, 1) == "running"
     heard_at = Clock.now()
 
-    scene.crash()
+    scene.restart(each(scene.crashes))
     wait(heard_at + 19s - Clock.now())
     expect next_task() == "empty"
     wait(2s)

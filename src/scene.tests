@@ -21,9 +21,26 @@ pub fn send(request: Str) -> Text { send_on("client", request) }
 // Call this after the server may have restarted, so that `send` uses a new connection.
 pub fn reconnect() { scenarios.close("client") }
 
-// Kills the server or cuts its power, and starts it again. The test runs once for each.
-pub fn crash() {
-  if each(true, false) { scenarios.kill() } else { scenarios.power_loss() }
+pub type Stop = killed | power_cut | clean
+
+pub const crashes: List<Stop> = [:killed, :power_cut]
+
+pub fn restart(stop: Stop, outage: Duration = 0s) {
+  stop_server(stop)
+  scenarios.wait(outage)
+  start_server()
+}
+
+// These are the halves of `restart`, for a test that has more to do in between.
+pub fn stop_server(stop: Stop) {
+  match stop {
+    :killed => scenarios.kill()
+    :power_cut => scenarios.power_loss()
+    :clean => scenarios.send_sigterm()
+  }
+}
+
+pub fn start_server() {
   scenarios.start([])
   reconnect()
 }

@@ -1,4 +1,4 @@
-import server/scenarios { day, move_clock, power_loss, wait }
+import server/scenarios { day, move_clock, wait }
 import ./scene { cancel_timer, decide, events_from, history_of_p, next_decision, set_timer }
 import ./scene { start_p_with, status_of_p, with_server }
 
@@ -21,10 +21,9 @@ test "a timer fires once, and not early" {
 test "a timer that fell due while the server was down fires after the restart" {
   with_server(() => {
     start_p_with([set_timer("trial", day * 21)])
-    power_loss()
+    scene.stop_server(:power_cut)
     move_clock(day * 22)
-    scenarios.start([])
-    scene.reconnect()
+    scene.start_server()
     wait(2s)
     expect next_decision() == "p #2: 1 started, 2 decided, 3 timer_set trial, 4 timer_fired trial"
   })
@@ -87,10 +86,7 @@ test "after an outage, a timer that was set later but fell due earlier fires fir
     expect next_decision().ends_with("3 timer_set late, 4 signal go")
     expect decide(2, [set_timer("early", 1_500ms)]) == "ok"
 
-    scenarios.kill()
-    wait(4s)
-    scenarios.start([])
-    scene.reconnect()
+    scene.restart(:killed, 4s)
     wait(1s)
     expect events_from(6) == "6 timer_set early, 7 timer_fired early, 8 timer_fired late"
     expect scene.send(`{"op":"history","process":"p","from":7,"through":7}`).contains(`"timer":6`)
@@ -116,13 +112,12 @@ test "whatever holds them up, timers are recorded in the order that they fell du
       :full_disk => scenarios.set_disk_fault(:full)
       :failing_disk => scenarios.set_disk_fault(:error)
       :slow_disk => scenarios.set_disk_fault(:slow(3s))
-      :outage => scenarios.kill()
+      :outage => scene.stop_server(:killed)
     }
 
     wait(lasts)
     scenarios.set_disk_fault(:ok)
-    if trouble is :outage { scenarios.start([]) }
-    scene.reconnect()
+    if trouble is :outage { scene.start_server() } else { scene.reconnect() }
     wait(1m)
     expect fired() == delays.sorted().map(ms => "{ms}")
   })
@@ -134,7 +129,7 @@ test "a canceled timer is recorded once, makes no decision due, and never fires"
   with_server(() => {
     scene.hold_charge_and_remind()
     expect decide(2, [cancel_timer(4), cancel_timer(4)]) == "ok"
-    scene.crash()
+    scene.restart(each(scene.crashes))
     wait(6s)
     expect status_of_p() == "event 7, idle, 1 tasks, 0 timers"
     expect events_from(6) == "6 decided, 7 timer_canceled remind"

@@ -76,7 +76,7 @@ test "a task that's canceled before a roll-over ends in the fresh run, and is ne
     scene.hold_charge_and_remind()
     commands = [cancel_task(3), cancel_timer(4), cancel_task(3), `{"type":"roll_over"}`]
     expect decide(2, commands) == "ok"
-    scene.crash()
+    scene.restart(each(scene.crashes))
     wait(6s)
     expect events_from(6)
       == "6 decided, 7 cancel_requested charge, 8 timer_canceled remind, 9 rolled_over, "
@@ -102,7 +102,7 @@ test "a running attempt carries on after a cancel, as its task's last" {
     expect decide(2, [cancel_task(3), cancel_timer(4)]) == "ok"
     expect status_of_p() == "event 8, idle, 1 tasks, 0 timers"
     expect send(beat) == `{"type":"running","cancel_requested":true}`
-    scene.crash()
+    scene.restart(each(scene.crashes))
     expect send(beat) == `{"type":"running","cancel_requested":true}`
 
     if not report.is_empty() { expect send(report) == ok }

@@ -1,4 +1,3 @@
-import json
 import tasks
 import server/scenarios { wait }
 import ./clients
@@ -27,7 +26,7 @@ test "a queue hands out the oldest task, and a tie goes by process and then by i
 
 // ## Retries and timeouts
 
-const tried_twice = `{"type":"start_task","name":"a","timeout_ms":5000,"max_attempts":2}`
+const tried_twice = start_task("a", timeout: 5s, max_attempts: 2)
 
 // Leaves the first attempt timed out, and the second one running.
 fn start_two_attempts() {
@@ -58,8 +57,7 @@ test "a failed attempt is retried after a delay, and only the last failure is re
 test "a failed attempt rests for its own task's delay" {
   with_server(() => {
     delay = each(300ms, 7_500ms)
-    task = json.object().put("type", "start_task").put("name", "a")
-    start_p_with([task.put("retry_delay_ms", delay.ms()).finish()])
+    start_p_with([start_task("a", retry_delay: delay)])
     expect next_task() == "task 3 attempt 1"
     for attempt in 1..=2 {
       expect scene.report_failure(3, attempt) == "ok"

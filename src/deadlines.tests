@@ -1,29 +1,19 @@
 // Tests of the deadlines that fall during an outage, or just after one.
-import json
 import server/scenarios { wait }
 import ./scene { events_from, next_decision, next_task, ok, restart, send, start_p_with }
-import ./scene { status_of_p, Stop, with_server }
+import ./scene { start_task, status_of_p, Stop, with_server }
 
 with scenarios
 
 fn wait_until(time: Moment) { wait(max(time - Clock.now(), 0s)) }
 
-fn task(name: Str, limit: Str, timeout: Duration, max_attempts: Int = 1) -> Text {
-  json.object()
-    .put("type", "start_task")
-    .put("name", name)
-    .put(limit, timeout.ms())
-    .put("max_attempts", max_attempts)
-    .finish()
-}
-
 test "after a restart, workers have ten seconds to be heard, and a silent one then times out" {
   with_server(() => {
     start_p_with([
-      task("a", "timeout_ms", 2s),
-      task("b", "timeout_ms", 2s, max_attempts: 3),
-      task("c", "heartbeat_timeout_ms", 2s),
-      task("d", "timeout_ms", 2s),
+      start_task("a", timeout: 2s, max_attempts: 1),
+      start_task("b", timeout: 2s, max_attempts: 3),
+      start_task("c", heartbeat_timeout: 2s, max_attempts: 1),
+      start_task("d", timeout: 2s, max_attempts: 1),
     ])
     for id in 3..=6 { expect next_task() == "task {id} attempt 1" }
 
@@ -47,8 +37,8 @@ test "after a restart, workers have ten seconds to be heard, and a silent one th
 test "timers, decisions, retries and new attempts don't wait after a restart" {
   with_server(() => {
     start_p_with([
-      `{"type":"start_task","name":"retried","retry_delay_ms":2000}`,
-      task("new", "timeout_ms", 1s),
+      start_task("retried", retry_delay: 2s),
+      start_task("new", timeout: 1s, max_attempts: 1),
       scene.set_timer("t", 2s),
     ])
     expect next_task() == "task 3 attempt 1"
@@ -68,10 +58,14 @@ test "timers, decisions, retries and new attempts don't wait after a restart" {
 // The deadline falls during the outage, in the ten seconds after it, or later than those.
 test "an attempt that outlives the server times out at its deadline, or ten seconds after it's back" {
   set_time_limit(120s)
-  (limit, timeout) = (each("timeout_ms", "heartbeat_timeout_ms"), each(2s, 9s, 40s))
-  (stop, restarts, max_attempts) = (each(Stop.all), each(1, 2), each(1, 2))
+  (timeout, max_attempts) = (each(2s, 9s, 40s), each(1, 2))
+  task = each(
+    start_task("a", timeout: timeout, max_attempts: max_attempts),
+    start_task("a", heartbeat_timeout: timeout, max_attempts: max_attempts),
+  )
+  (stop, restarts) = (each(Stop.all), each(1, 2))
   with_server(() => {
-    start_p_with([task("a", limit, timeout, max_attempts)])
+    start_p_with([task])
     expect next_task() == "task 3 attempt 1"
     var ends_at = Clock.now() + timeout
     for _ in 0..restarts {
@@ -94,7 +88,7 @@ test "an attempt that outlives the server times out at its deadline, or ten seco
 
 test "in those ten seconds, an overdue attempt is running like any other" {
   with_server(() => {
-    start_p_with([task("a", "timeout_ms", 2s, max_attempts: 2), scene.set_timer("t", 2s)])
+    start_p_with([start_task("a", timeout: 2s, max_attempts: 2), scene.set_timer("t", 2s)])
     expect next_task() == "task 3 attempt 1"
     restart(:killed, 3s)
     back_at = Clock.now()
@@ -119,7 +113,10 @@ test "in those ten seconds, an overdue attempt is running like any other" {
 
 test "setting the clock after a restart neither cuts the ten seconds short nor spares new attempts" {
   with_server(() => {
-    start_p_with([task("old", "timeout_ms", 1m), task("new", "timeout_ms", 1s)])
+    start_p_with([
+      start_task("old", timeout: 1m, max_attempts: 1),
+      start_task("new", timeout: 1s, max_attempts: 1),
+    ])
     expect next_task() == "task 3 attempt 1"
     restart(:killed, 3s)
     scenarios.move_clock(each(1h, -1h))
@@ -131,7 +128,10 @@ test "setting the clock after a restart neither cuts the ten seconds short nor s
 
 test "a clock that's set back while a timeout waits its turn doesn't time out a new attempt" {
   with_server(() => {
-    start_p_with([task("old", "timeout_ms", 1s), task("new", "timeout_ms", 1m)])
+    start_p_with([
+      start_task("old", timeout: 1s, max_attempts: 1),
+      start_task("new", timeout: 1m, max_attempts: 1),
+    ])
     expect next_task() == "task 3 attempt 1"
     scenarios.set_disk_fault(:slow(2s))
     _ = scenarios.write_bytes("sender", scene.signal_request("s") + "\n", 0s)
@@ -146,7 +146,7 @@ test "a clock that's set back while a timeout waits its turn doesn't time out a 
 
 test "an attempt isn't timed out while the server is shutting down" {
   with_server(() => {
-    start_p_with([task("a", "timeout_ms", 2s)])
+    start_p_with([start_task("a", timeout: 2s, max_attempts: 1)])
     expect next_task() == "task 3 attempt 1"
     _ = scenarios.write_bytes("slow", `{"op"`, 0s)  // This holds up the shutdown.
     stopped_at = Clock.now()

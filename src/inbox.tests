@@ -5,7 +5,7 @@ import ./scene { next_task, send, send_on, start_p_with, status, with_server }
 
 with scenarios
 
-const quick_task = `{"type":"start_task","name":"a","timeout_ms":5000,"max_attempts":1000}`
+const quick_task = scene.start_task("a", timeout: 5s, max_attempts: 1_000)
 const ask_status = `{"op":"status","process":"p"}`
 
 // Sends without waiting for a reply.

@@ -71,7 +71,7 @@ test "whatever fails, a decision's commands are carried out together or not at a
 test "whatever fails, a timer fires once, and a task times out once" {
   set_time_limit(120s)
   with_server(() => {
-    task = `{"type":"start_task","name":"a","timeout_ms":2000,"max_attempts":1}`
+    task = scene.start_task("a", timeout: 2s, max_attempts: 1)
     scene.start_p_with([task, scene.set_timer("t", 2s)])
     expect scene.next_task() == "task 3 attempt 1"
     simulate(() => wait(3s))
@@ -151,7 +151,9 @@ test "whatever fails, a finish request keeps a confirmed result, and stops all w
 
 test "whatever fails, a heartbeat that's confirmed keeps its attempt running" {
   with_server(() => {
-    scene.start_p_with([scene.start_long_task(1h, 10m)])
+    scene.start_p_with([
+      scene.start_task("long", timeout: 1h, heartbeat_timeout: 10m, max_attempts: 2),
+    ])
     expect scene.next_task() == "task 3 attempt 1"
     wait(9m)
     sent_at = Clock.now()

@@ -1,11 +1,10 @@
-import json
 import tasks
 import server/scenarios { wait }
 import ./attempts
 import ./clients
 import ./decisions
-import ./scene { decide, next_decision, next_task, ok, send, start_long_task, start_p_with }
-import ./scene { start_task, status_of_p, with_server }
+import ./scene { decide, next_decision, next_task, ok, send, start_p_with, start_task }
+import ./scene { status_of_p, with_server }
 import ./values
 
 with scenarios
@@ -58,13 +57,7 @@ const stolen_card =
 
 // Leaves decision 2 outstanding with a full buffer, and tasks 3 and 4 on their first attempts.
 fn take_tasks_with_full_buffer(timeout: Duration = 2s, max_attempts: Int = 3) {
-  task = json.object()
-    .put("type", "start_task")
-    .put("name", "a")
-    .put("timeout_ms", timeout.ms())
-    .put("max_attempts", max_attempts)
-    .finish()
-
+  task = start_task("a", timeout: timeout, max_attempts: max_attempts)
   expect send(`{"op":"start","process":"p","decision_timeout_ms":600000}`) == ok
   expect next_decision() == "p #1: 1 started"
   expect decide(1, [task, task]) == "ok"
@@ -167,7 +160,7 @@ test "attempts that are refused together, just before their deadlines, don't tim
 
 test "a silent attempt times out early, and heartbeats carry one as far as its timeout" {
   with_server(() => {
-    start_p_with([start_long_task(5s, 2s)])
+    start_p_with([start_task("long", timeout: 5s, heartbeat_timeout: 2s, max_attempts: 2)])
     expect next_task() == "task 3 attempt 1"
     expect scene.time_until_work("poll_task") == 2s
     taken_at = Clock.now()
@@ -188,8 +181,8 @@ test "a silent attempt times out early, and heartbeats carry one as far as its t
 }
 
 test "a heartbeat moves no deadline unless its task has a shorter timeout for heartbeats" {
-  without_heartbeats = `{"type":"start_task","name":"a","timeout_ms":5000,"max_attempts":2}`
-  task = each(copy without_heartbeats, start_long_task(5s, scenarios.day * 3_650))
+  heartbeat_timeout: Duration? = each(none, some(scenarios.day * 3_650))
+  task = start_task("a", timeout: 5s, heartbeat_timeout: heartbeat_timeout, max_attempts: 2)
   with_server(() => {
     start_p_with([task])
     expect next_task() == "task 3 attempt 1"
@@ -203,7 +196,7 @@ test "a heartbeat moves no deadline unless its task has a shorter timeout for he
 test "a heartbeat that isn't from a running attempt gets the error that a failure would" {
   with_server(() => {
     expect scene.heartbeat(3, 1) == "unknown_task"
-    start_p_with([start_long_task(1m, 5s)])
+    start_p_with([start_task("long", timeout: 1m, heartbeat_timeout: 5s, max_attempts: 2)])
     expect scene.heartbeat(3, 1) == "unknown_task"
 
     expect next_task() == "task 3 attempt 1"
@@ -220,7 +213,7 @@ test "a heartbeat that isn't from a running attempt gets the error that a failur
 
 test "a heartbeat's time survives a crash" {
   with_server(() => {
-    start_p_with([start_long_task(1h, 20s)])
+    start_p_with([start_task("long", timeout: 1h, heartbeat_timeout: 20s, max_attempts: 2)])
     expect next_task() == "task 3 attempt 1"
     wait(15s)
     expect scene.heartbeat(3, 1) == "running"
@@ -239,7 +232,8 @@ test "the ten seconds after a refusal outrank both timeouts, and a heartbeat kee
   with_server(() => {
     expect send(`{"op":"start","process":"p","decision_timeout_ms":600000}`) == ok
     expect next_decision() == "p #1: 1 started"
-    expect decide(1, [start_long_task(timeout, 2s)]) == "ok"
+    expect decide(1, [start_task("long", timeout: timeout, heartbeat_timeout: 2s, max_attempts: 2)])
+      == "ok"
     expect scene.signal("go") == "ok"
     expect next_decision().ends_with("4 signal go")
     scene.send_large_signals(256)
@@ -268,7 +262,7 @@ test "a late heartbeat counts until the server has acted on the deadline" {
 // The new deadlines are still on their way to the disk when the old ones fall due.
 test "attempts that send heartbeats together, just before their deadlines, don't time out" {
   with_server(() => {
-    task = start_long_task(1m, 10s)
+    task = start_task("long", timeout: 1m, heartbeat_timeout: 10s, max_attempts: 2)
     start_p_with([task, task])
     for id in [3, 4] { expect next_task() == "task {id} attempt 1" }
 

@@ -110,19 +110,27 @@ pub fn next_decision() -> Text {
 
 pub const finish = `{"type":"finish"}`
 
-pub fn start_task(name: Str) -> Text {
-  json.object().put("type", "start_task").put("name", name).finish()
-}
+// A setting that isn't given is left out, so that the server's default applies.
+pub fn start_task(
+  name: Str,
+  timeout: Duration? = none,
+  heartbeat_timeout: Duration? = none,
+  max_attempts: Int? = none,
+  retry_delay: Duration? = none,
+) -> Text {
+  settings = [
+    ("timeout_ms", timeout?.ms()),
+    ("heartbeat_timeout_ms", heartbeat_timeout?.ms()),
+    ("max_attempts", max_attempts),
+    ("retry_delay_ms", retry_delay?.ms()),
+  ]
 
-// Its name is "long", and it gets two attempts.
-pub fn start_long_task(timeout: Duration, heartbeat_timeout: Duration) -> Text {
-  json.object()
-    .put("type", "start_task")
-    .put("name", "long")
-    .put("timeout_ms", timeout.ms())
-    .put("heartbeat_timeout_ms", heartbeat_timeout.ms())
-    .put("max_attempts", 2)
-    .finish()
+  var command = json.object().put("type", "start_task").put("name", name)
+  for (field, setting) in settings {
+    if setting is some(value) { command = command.put(field, value) }
+  }
+
+  command.finish()
 }
 
 pub fn cancel_task(id: Int) -> Text {

@@ -19,9 +19,9 @@ test "a bad request closes the connection, and the lines after it aren't run" {
     `{"op":"poll_task","wait_ms":60001}`,
     scene.decide_request(1, [`{"type":"set_timer","name":"t","delay_ms":9223372036854775807}`]),
     scene.decide_request(1, [scene.set_timer("t", day * 3_650 + 1ms)]),
-    scene.decide_request(1, [`{"type":"start_task","name":"t","max_attempts":0}`]),
-    scene.decide_request(1, [scene.start_long_task(5s, 0s)]),
-    scene.decide_request(1, [scene.start_long_task(5s, day * 3_650 + 1ms)]),
+    scene.decide_request(1, [scene.start_task("t", max_attempts: 0)]),
+    scene.decide_request(1, [scene.start_task("t", heartbeat_timeout: 0s)]),
+    scene.decide_request(1, [scene.start_task("t", heartbeat_timeout: day * 3_650 + 1ms)]),
   )
   with_server(() => {
     start = `{"op":"start","process":"p"}`

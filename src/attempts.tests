@@ -114,14 +114,14 @@ test "when several attempts report at once, the one that's accepted is the one t
   with_server(() => {
     start_two_attempts()
     reports = [("complete_task", 1), ("complete_task", 2), ("fail_task", 2)]
-    statuses = simulate(only: [], () => tasks.map(reports, ((op, attempt)) => {
-      scene.status(scene.send_on("{op}-{attempt}", scene.report_request(op, 3, attempt)))
+    kinds = simulate(only: [], () => tasks.map(reports, ((op, attempt)) => {
+      scene.kind_of(scene.send_on("{op}-{attempt}", scene.report_request(op, 3, attempt)))
     }))
 
-    expect statuses.sorted() == ["ok", "task_ended", "task_ended"]
+    expect kinds.sorted() == ["ok", "task_ended", "task_ended"]
 
-    outcome = if statuses[2] == "ok" { "task_failed" } else { "task_completed" }
-    attempt = if statuses[0] == "ok" { 1 } else { 2 }
+    outcome = if kinds[2] == "ok" { "task_failed" } else { "task_completed" }
+    attempt = if kinds[0] == "ok" { 1 } else { 2 }
     recorded = send(`{"op":"history","process":"p","from":4}`)
     expect scene.outline(recorded) == "4 {outcome} a"
     expect recorded.contains("\"attempt\":{attempt}")

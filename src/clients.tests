@@ -2,7 +2,7 @@ import json
 import tasks
 import server/scenarios
 import ./decisions
-import ./scene { events_from, history_of_p, next_decision, ok, send, send_on, status, with_server }
+import ./scene { events_from, history_of_p, kind_of, next_decision, ok, send, send_on, with_server }
 import ./timers
 import ./values
 import ./work
@@ -13,7 +13,7 @@ test "a name can be started only once, even across a power failure" with scenari
   with_server(() => {
     expect send(start_request) == ok
     scene.restart(:power_cut)
-    expect status(send_on("later", start_request)) == "already_started"
+    expect kind_of(send_on("later", start_request)) == "already_started"
     expect send_on("later", `{"op":"start","process":"q"}`) == ok
   })
 }
@@ -22,7 +22,7 @@ test "when several clients start one name at once, only one succeeds" with scena
   with_server(() => {
     replies =
       simulate(only: [], () => tasks.map_index(3, i => send_on("client-{i}", start_request)))
-    expect replies.map(reply => status(reply)).sorted()
+    expect replies.map(reply => kind_of(reply)).sorted()
       == ["already_started", "already_started", "ok"]
   })
 }
@@ -31,7 +31,7 @@ const paid = `{"op":"signal","process":"p","name":"paid","key":"k1"}`
 
 test "a signal's key is remembered for its own process" with scenarios {
   with_server(() => {
-    expect status(send(paid)) == "unknown_process"
+    expect kind_of(send(paid)) == "unknown_process"
     expect send(start_request) == ok
     expect send(`{"op":"start","process":"q"}`) == ok
     expect send(`{"op":"signal","process":"q","name":"paid","key":"k1"}`) == ok
@@ -74,7 +74,7 @@ test "signals are refused while the buffer is full, and accepted again after the
 
 fn signal_with_key(key: Str) -> Text {
   request = json.object().put("op", "signal").put("process", "p").put("name", "s").put("key", key)
-  status(send(request.finish()))
+  kind_of(send(request.finish()))
 }
 
 test "a full buffer lets a repeated key through, and forgets one that it refuses" with scenarios {

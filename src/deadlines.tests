@@ -44,7 +44,7 @@ test "timers, decisions, retries and new attempts don't wait after a restart" {
     expect next_task() == "task 3 attempt 1"
     expect scene.report_failure(3, 1) == "ok"
     expect send(`{"op":"start","process":"q","queue":"q","decision_timeout_ms":2000}`) == ok
-    expect scene.status(send(`{"op":"poll_decision","queue":"q"}`)) == "decision"
+    expect scene.kind_of(send(`{"op":"poll_decision","queue":"q"}`)) == "decision"
 
     restart(each(Stop.all), 3s)
     expect next_task() == "task 4 attempt 1"

@@ -3,7 +3,7 @@ import server/scenarios { wait }
 import ./attempts
 import ./clients
 import ./reports
-import ./scene { history_of_p, next_decision, ok, send, send_on, start_p, status, with_server }
+import ./scene { history_of_p, kind_of, next_decision, ok, send, send_on, start_p, with_server }
 
 with scenarios
 
@@ -34,7 +34,7 @@ test "a queue delivers its own processes, in order of arrival" {
     expect next_decision() == "z #1: 1 started"
     expect next_decision() == "a #1: 1 started"
     expect next_decision() == "empty"
-    expect status(send(`{"op":"poll_decision","queue":"default2"}`)) == "decision"
+    expect kind_of(send(`{"op":"poll_decision","queue":"default2"}`)) == "decision"
   })
 }
 
@@ -49,7 +49,7 @@ test "more news keeps a process's place in line, and a withdrawn decision goes t
     if each(true, false) {
       wait(31s)
     } else {
-      expect scene.decide(1, [scene.finish]) == "unseen_signals"
+      expect scene.decide(1, [scene.finish_command]) == "unseen_signals"
     }
 
     expect next_decision() == "q #1: 1 started"
@@ -72,7 +72,7 @@ test "when several workers poll at once, only one gets the decision" {
       tasks.map_index(3, i => send_on("worker-{i}", scene.poll_decision))
     })
 
-    expect replies.map(reply => status(reply)).sorted() == ["decision", "empty", "empty"]
+    expect replies.map(reply => kind_of(reply)).sorted() == ["decision", "empty", "empty"]
   })
 }
 
@@ -170,13 +170,13 @@ test "an outstanding decision, its buffer and its deadline survive a power failu
 // ## Commands
 
 test "no command may follow a finish or a roll-over" {
-  ending = each(scene.finish, `{"type":"roll_over"}`)
+  ending = each(scene.finish_command, `{"type":"roll_over"}`)
   with_server(() => {
     start_p()
     expect next_decision() == "p #1: 1 started"
-    expect status(send_on("worker", scene.decide_request(1, [ending, scene.finish])))
+    expect kind_of(send_on("worker", scene.decide_request(1, [ending, scene.finish_command])))
       == "bad_request"
-    expect scene.decide(1, [scene.finish]) == "ok"
+    expect scene.decide(1, [scene.finish_command]) == "ok"
   })
 }
 
@@ -185,8 +185,8 @@ test "a decision may have 1,000 commands, and no more" {
     start_p()
     expect next_decision() == "p #1: 1 started"
     timer = scene.set_timer("t", 1h)
-    commands = List.filled(1_000, timer[..]) + [scene.finish]
-    expect status(send_on("worker", scene.decide_request(1, commands))) == "bad_request"
+    commands = List.filled(1_000, timer[..]) + [scene.finish_command]
+    expect kind_of(send_on("worker", scene.decide_request(1, commands))) == "bad_request"
     expect scene.decide(1, commands[1..]) == "ok"
   })
 }
@@ -249,15 +249,15 @@ fn deliver_two_pages() {
 }
 
 fn decide_having_seen(seen: Int, decision: Int, commands: [Str] = []) -> Text {
-  status(send(scene.decide_request(decision, commands).trim_suffix("}") + ",\"seen\":{seen}}"))
+  kind_of(send(scene.decide_request(decision, commands).trim_suffix("}") + ",\"seen\":{seen}}"))
 }
 
 test "an answer to a long delivery has to name its last event, even after a restart" {
   with_server(() => {
     deliver_two_pages()
-    expect scene.decide(1, [scene.finish]) == "unread_events"
+    expect scene.decide(1, [scene.finish_command]) == "unread_events"
     for seen in [17, 19] {
-      expect decide_having_seen(seen, 1, [scene.finish]) == "unread_events"
+      expect decide_having_seen(seen, 1, [scene.finish_command]) == "unread_events"
     }
 
     expect scene.decide(1) == "unread_events"
@@ -266,7 +266,7 @@ test "an answer to a long delivery has to name its last event, even after a rest
     expect send(`{"op":"status","process":"p"}`)
       .contains(`"last_event":18,"decision":"outstanding"`)
 
-    expect decide_having_seen(18, 1, [scene.finish]) == "ok"
+    expect decide_having_seen(18, 1, [scene.finish_command]) == "ok"
     expect scene.outline(send(`{"op":"history","process":"p","from":18}`))
       == "18 signal withdraw_consent, 19 decided, 20 finished"
     expect scene.decide(1) == "finished"
@@ -277,9 +277,9 @@ test "unread events come after a stale decision, and before unseen signals" {
   with_server(() => {
     deliver_two_pages()
     expect scene.signal("more") == "ok"
-    expect scene.decide(1, [scene.finish]) == "unread_events"
+    expect scene.decide(1, [scene.finish_command]) == "unread_events"
     expect send(`{"op":"status","process":"p"}`).contains(`"decision":"outstanding"`)
-    expect decide_having_seen(18, 1, [scene.finish]) == "unseen_signals"
+    expect decide_having_seen(18, 1, [scene.finish_command]) == "unseen_signals"
     expect scene.decide(1) == "stale_decision"
   })
 }
@@ -329,7 +329,7 @@ test "a delivery that has its whole run needs no `seen`, even if it's over a pag
     expect reply.size > 256 << 10
     expect reply.contains(`"through":17`) and not reply.contains(`"next"`)
     if each(true, false) { scene.reconnect() }
-    expect scene.decide(1, [scene.finish]) == "ok"
+    expect scene.decide(1, [scene.finish_command]) == "ok"
   })
 }
 
@@ -351,7 +351,7 @@ test "an answer is judged by its own delivery, and not by an earlier one on its 
   with_server(() => {
     scene.start_p_with([])
     scene.send_large_signals(signals)
-    expect status(send_on("poller", scene.poll_decision)) == "decision"
+    expect kind_of(send_on("poller", scene.poll_decision)) == "decision"
     expect scene.decide(2) == verdict
   })
 }

@@ -50,7 +50,7 @@ test "a start, signals, a timer, a roll-over and a finish record what was sent" 
 test "a task records its queue and input, and each outcome records its own attempt" {
   with_server(() => {
     expect send(`{"op":"start","process":"p","queue":"own"}`) == ok
-    expect scene.status(send(`{"op":"poll_decision","queue":"own"}`)) == "decision"
+    expect scene.kind_of(send(`{"op":"poll_decision","queue":"own"}`)) == "decision"
     commands = [
       `{"type":"start_task","name":"a","input":"A","timeout_ms":5000}`,
       `{"type":"start_task","name":"b","input":"B","timeout_ms":5000}`,
@@ -62,15 +62,15 @@ test "a task records its queue and input, and each outcome records its own attem
     for _ in 0..3 {
       wait(6s)
       for _ in 0..3 {
-        expect scene.status(send(`{"op":"poll_task","queue":"own"}`)) == "task"
+        expect scene.kind_of(send(`{"op":"poll_task","queue":"own"}`)) == "task"
       }
     }
 
     expect send(`{"op":"complete_task","process":"p","task":3,"attempt":2,"result":"yes"}`) == ok
     expect send(`{"op":"fail_task","process":"p","task":4,"attempt":3,"reason":"no"}`) == ok
     wait(6s)
-    expect scene.status(send(`{"op":"poll_decision","queue":"own"}`)) == "decision"
-    expect decide(2, [scene.finish]) == "ok"
+    expect scene.kind_of(send(`{"op":"poll_decision","queue":"own"}`)) == "decision"
+    expect decide(2, [scene.finish_command]) == "ok"
 
     expect without_times(send(read_history)) == [
       `{"type":"started","id":1,"run":1,"input":""}`,

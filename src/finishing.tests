@@ -1,8 +1,8 @@
 import json
 import tasks
 import server/scenarios { wait }
-import ./scene { events_from, history_of_p, next_decision, next_task, ok, request_finish, send }
-import ./scene { send_on, start_p, start_task, status, with_server }
+import ./scene { events_from, history_of_p, kind_of, next_decision, next_task, ok, request_finish }
+import ./scene { send, send_on, start_p, start_task, with_server }
 
 with scenarios
 
@@ -16,10 +16,10 @@ test "a finished process keeps its history, and takes nothing more" {
     expect next_decision() == "p #1: 1 started, 2 signal a"
     expect scene.decide(1, [`{"type":"finish","result":"welcomed"}`]) == "ok"
 
-    expect scene.decide(1, [scene.finish]) == "finished"
+    expect scene.decide(1, [scene.finish_command]) == "finished"
     expect scene.signal("late") == "finished"
     expect send(keyed) == ok
-    expect status(send(`{"op":"start","process":"p"}`)) == "already_started"
+    expect kind_of(send(`{"op":"start","process":"p"}`)) == "already_started"
     wait(1m)
     expect next_decision() == "empty"
     expect history_of_p() == "1 started, 2 signal a, 3 decided, 4 finished"
@@ -32,11 +32,11 @@ test "a finish is refused while a signal is unseen, and the decision is made aga
     start_p()
     expect next_decision() == "p #1: 1 started"
     expect scene.signal("wait") == "ok"
-    expect scene.decide(1, [scene.finish]) == "unseen_signals"
-    expect scene.decide(1, [scene.finish]) == "stale_decision"
+    expect scene.decide(1, [scene.finish_command]) == "unseen_signals"
+    expect scene.decide(1, [scene.finish_command]) == "stale_decision"
 
     expect next_decision() == "p #2: 1 started, 2 signal wait"
-    expect scene.decide(2, [scene.finish]) == "ok"
+    expect scene.decide(2, [scene.finish_command]) == "ok"
   })
 }
 
@@ -47,8 +47,8 @@ test "when a signal races a finish, exactly one of them is refused" {
     replies = simulate(
       only: [],
       () => tasks.all(
-        () => status(send_on("sender", scene.signal_request("wait"))),
-        () => status(send_on("worker", scene.decide_request(1, [scene.finish]))),
+        () => kind_of(send_on("sender", scene.signal_request("wait"))),
+        () => kind_of(send_on("worker", scene.decide_request(1, [scene.finish_command]))),
       ),
     )
     expect replies == ("ok", "unseen_signals") or replies == ("finished", "ok")
@@ -64,14 +64,14 @@ test "a process on a queue that no worker polls can be finished, once" {
     history = send(`{"op":"history","process":"ann"}`)
     expect scene.outline(history) == "1 started, 2 finish_requested, 3 finished"
     expect history.contains(`"reason":"wrong queue"`) and history.contains(`"result":"void"`)
-    expect status(send(`{"op":"poll_decision","queue":"typo"}`)) == "empty"
+    expect kind_of(send(`{"op":"poll_decision","queue":"typo"}`)) == "empty"
 
-    expect status(send(`{"op":"finish","process":"ann","result":"other"}`)) == "finished"
+    expect kind_of(send(`{"op":"finish","process":"ann","result":"other"}`)) == "finished"
     expect send(`{"op":"status","process":"ann"}`)
       == `{"type":"finished","last_event":3,"result":"void"}`
-    expect status(send(`{"op":"start","process":"ann"}`)) == "already_started"
-    expect status(send(`{"op":"signal","process":"ann","name":"late"}`)) == "finished"
-    expect status(send(`{"op":"finish","process":"nobody"}`)) == "unknown_process"
+    expect kind_of(send(`{"op":"start","process":"ann"}`)) == "already_started"
+    expect kind_of(send(`{"op":"signal","process":"ann","name":"late"}`)) == "finished"
+    expect kind_of(send(`{"op":"finish","process":"nobody"}`)) == "unknown_process"
   })
 }
 
@@ -111,7 +111,7 @@ test "a finish request takes a decision back, and records its buffer first" {
 
 fn complete_with(task: Int, result: Str) -> Text {
   request = json.object().put("op", "complete_task").put("process", "p").put("task", task)
-  status(send(request.put("attempt", 1).put("result", result).finish()))
+  kind_of(send(request.put("attempt", 1).put("result", result).finish()))
 }
 
 test "a finish request cancels a task whose result is waiting to fit in the buffer" {
@@ -144,7 +144,7 @@ test "a decision that a finish request took back isn't delivered again" {
     expect next_decision() == "p #1: 1 started"
     expect request_finish() == "ok"
     expect events_from(2) == "2 finish_requested, 3 finished"
-    expect status(send(`{"op":"poll_decision","wait_ms":2000}`)) == "empty"
+    expect kind_of(send(`{"op":"poll_decision","wait_ms":2000}`)) == "empty"
   })
 }
 
@@ -168,7 +168,7 @@ fn finish_with_sizes(connection: Str, reason_size: Size, result_size: Size) -> T
     .put("process", "p")
     .put("reason", "x".repeat(reason_size))
     .put("result", "x".repeat(result_size))
-  status(send_on(connection, request.finish()))
+  kind_of(send_on(connection, request.finish()))
 }
 
 test "a finish request's reason and result may each have 16 KiB, and no more" {
@@ -226,7 +226,7 @@ test "an operator and a worker get different messages for an unseen signal" {
     refusal = `{"type":"error","error":"unseen_signals","message":`
     expect send(scene.finish_request)
       == refusal + `"a worker has to decide on the process's signals first"}`
-    expect send(scene.decide_request(1, [scene.finish]))
+    expect send(scene.decide_request(1, [scene.finish_command]))
       == refusal + `"signals arrived during the decision, so it will be delivered again"}`
   })
 }
@@ -236,8 +236,8 @@ fn race_finish_with(request: Str) -> (Text, Text) {
   simulate(
     only: [],
     () => tasks.all(
-      () => status(send_on("operator", scene.finish_request)),
-      () => status(send_on("rival", request)),
+      () => kind_of(send_on("operator", scene.finish_request)),
+      () => kind_of(send_on("rival", request)),
     ),
   )
 }
@@ -255,7 +255,7 @@ test "when a finish request races a worker's finish, just one is recorded" {
   with_server(() => {
     start_p()
     expect next_decision() == "p #1: 1 started"
-    replies = race_finish_with(scene.decide_request(1, [scene.finish]))
+    replies = race_finish_with(scene.decide_request(1, [scene.finish_command]))
     if replies == ("ok", "finished") {
       expect events_from(2) == "2 finish_requested, 3 finished"
     } else {
@@ -270,7 +270,7 @@ test "a poll that races a finish request gets nothing, or work that has ended" {
     scene.start_p_with([start_task("a"), `{"type":"roll_over"}`])
     (finished, polled) = race_finish_with(poll)
     expect finished == "ok" and (polled == work_type or polled == "empty")
-    expect status(send(poll)) == "empty"
+    expect kind_of(send(poll)) == "empty"
     expect scene.decide(2) == "finished" and scene.complete(3, 1) == "task_ended"
     expect events_from(6) == "6 finish_requested, 7 task_canceled a, 8 finished"
   })

@@ -1,7 +1,7 @@
 // A scene's work takes no time, so test/busy.py is what keeps a request waiting. These tests show
 // that no client can use that wait to hold up a timeout.
 import server/scenarios { wait, write_bytes }
-import ./scene { next_task, send, send_on, start_p_with, status, with_server }
+import ./scene { kind_of, next_task, send, send_on, start_p_with, with_server }
 
 with scenarios
 
@@ -19,7 +19,7 @@ test "a silent worker times out on time, whatever another connection is doing" {
     start_p_with([quick_task])
     match nuisance {
       :silent => post("")
-      :idle => expect status(send_on("other", ask_status)) == "open"
+      :idle => expect kind_of(send_on("other", ask_status)) == "open"
       :half_a_line => post(`{"op":"heartbeat",`)
       :waiting_poll => post(`{"op":"poll_task","queue":"none","wait_ms":60000}` + "\n")
       :bad_line => post("hello\n")
@@ -52,7 +52,7 @@ test "timeouts don't keep an idle or stalled connection open" {
     _ = write_bytes("other", text, 100ms)
     closes_at = Clock.now() + limit
     while Clock.now() < closes_at - 7s {
-      expect status(send(`{"op":"poll_task","wait_ms":6000}`)) == "task"
+      expect kind_of(send(`{"op":"poll_task","wait_ms":6000}`)) == "task"
     }
 
     expect not write_bytes("other", "", 100ms).is_closed()

@@ -1,6 +1,6 @@
 import json
 import server/scenarios { checkpoint, close, send_sigterm, wait, write_bytes }
-import ./scene { next_decision, ok, send, start_p, status, with_server }
+import ./scene { kind_of, next_decision, ok, send, start_p, with_server }
 
 with scenarios
 
@@ -10,7 +10,7 @@ fn begin_polling(worker: Str, op: Str = "poll_decision", queue: Str = "default")
 }
 
 // Waits much less than the second after which a waiter would look for itself.
-fn answer_to(worker: Str) -> Text { status(write_bytes(worker, "", 10ms).bytes().utf8_lossy()) }
+fn answer_to(worker: Str) -> Text { kind_of(write_bytes(worker, "", 10ms).bytes().utf8_lossy()) }
 
 test "new work goes at once to the worker that has waited longest" {
   with_server(() => {
@@ -54,7 +54,7 @@ test "a worker isn't held up by one that waits for another queue, or for the oth
 test "by default a poll doesn't wait" {
   with_server(() => {
     poll = each(scene.poll_decision, `{"op":"poll_task"}`)
-    expect status(write_bytes("worker", "{poll}\n", 10ms).bytes().utf8_lossy()) == "empty"
+    expect kind_of(write_bytes("worker", "{poll}\n", 10ms).bytes().utf8_lossy()) == "empty"
   })
 }
 
@@ -63,7 +63,7 @@ test "work that a deadline makes wakes a worker too" {
     expect send(`{"op":"start","process":"p","decision_timeout_ms":2300}`) == ok
     expect next_decision() == "p #1: 1 started"
     since = checkpoint()
-    expect status(send(`{"op":"poll_decision","wait_ms":60000}`)) == "decision"
+    expect kind_of(send(`{"op":"poll_decision","wait_ms":60000}`)) == "decision"
     elapsed_ms = checkpoint().at - since.at
     expect 2_200 <= elapsed_ms <= 2_400
   })

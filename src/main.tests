@@ -3,7 +3,7 @@
 import json
 import tasks
 import server/scenarios { set_disk_fault, wait }
-import ./scene { decide, history_of_p, next_decision, send, send_on, status, with_server }
+import ./scene { decide, history_of_p, kind_of, next_decision, send, send_on, with_server }
 
 with scenarios
 
@@ -12,8 +12,8 @@ fn finish_p() {
   scene.reconnect()
   wait(31s)
   reply = send(scene.poll_decision)
-  if status(reply) == "empty" { return }
-  expect decide(json.parse(reply).at("decision").int(), [scene.finish]) == "ok"
+  if kind_of(reply) == "empty" { return }
+  expect decide(json.parse(reply).at("decision").int(), [scene.finish_command]) == "ok"
 }
 
 test "whatever fails, a finish loses no confirmed signal or result, and the past stays as it was" {
@@ -25,9 +25,9 @@ test "whatever fails, a finish loses no confirmed signal or result, and the past
 
     (signaled, completed, decided) = simulate(
       () => tasks.all(
-        () => status(send_on("sender", scene.signal_request("s"))),
-        () => status(send_on("doer", scene.report_request("complete_task", 3, 1))),
-        () => status(send_on("decider", scene.decide_request(2, [scene.finish]))),
+        () => kind_of(send_on("sender", scene.signal_request("s"))),
+        () => kind_of(send_on("doer", scene.report_request("complete_task", 3, 1))),
+        () => kind_of(send_on("decider", scene.decide_request(2, [scene.finish_command]))),
       )
     )
     finish_p()
@@ -51,7 +51,7 @@ test "whatever fails, a decision's commands are carried out together or not at a
     commands = [scene.start_task("a"), `{"type":"roll_over"}`]
     reply = simulate(() => {
       _ = send_on("decider", scene.poll_decision)
-      status(send_on("decider", scene.decide_request(1, commands)))
+      kind_of(send_on("decider", scene.decide_request(1, commands)))
     })
 
     scene.reconnect()
@@ -95,8 +95,8 @@ test "whatever fails, a cancel that races a poll and a timer stops both from the
     wait(fires_at - each(100ms, 0s) - Clock.now())
     (decided, polled) = simulate(
       () => tasks.all(
-        () => status(send_on("decider", answer)),
-        () => status(send_on("doer", `{"op":"poll_task"}`)),
+        () => kind_of(send_on("decider", answer)),
+        () => kind_of(send_on("doer", `{"op":"poll_task"}`)),
       )
     )
 
@@ -129,8 +129,8 @@ test "whatever fails, a finish request keeps a confirmed result, and stops all w
 
     (completed, finished) = simulate(
       () => tasks.all(
-        () => status(send_on("doer", scene.report_request("complete_task", 3, 1))),
-        () => status(send_on("operator", scene.finish_request)),
+        () => kind_of(send_on("doer", scene.report_request("complete_task", 3, 1))),
+        () => kind_of(send_on("operator", scene.finish_request)),
       )
     )
 
@@ -157,7 +157,7 @@ test "whatever fails, a heartbeat that's confirmed keeps its attempt running" {
     expect scene.next_task() == "task 3 attempt 1"
     wait(9m)
     sent_at = Clock.now()
-    reply = simulate(() => status(send_on("doer", scene.report_request("heartbeat", 3, 1))))
+    reply = simulate(() => kind_of(send_on("doer", scene.report_request("heartbeat", 3, 1))))
 
     scene.reconnect()
     wait(sent_at + 9m - Clock.now())
@@ -191,7 +191,7 @@ test "whatever fails, a repeat is told that it's too late only once the first is
   with_server(() => {
     scene.start_p_with([scene.start_task("a")])
     expect scene.next_task() == "task 3 attempt 1"
-    replies = simulate(() => tasks.map_index(2, i => status(send_on("sender-{i}", request))))
+    replies = simulate(() => tasks.map_index(2, i => kind_of(send_on("sender-{i}", request))))
 
     scene.reconnect()
     wait(5s)

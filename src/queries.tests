@@ -6,7 +6,7 @@ import ./scene { history_of_p, ok, send, with_server }
 
 test "a history has only its own process's events" with scenarios {
   with_server(() => {
-    expect scene.status(send(`{"op":"history","process":"p"}`)) == "unknown_process"
+    expect scene.kind_of(send(`{"op":"history","process":"p"}`)) == "unknown_process"
     expect send(`{"op":"start","process":"p","input":"for \"Ann\"\n"}`) == ok
     expect send(`{"op":"start","process":"pp"}`) == ok
 
@@ -22,7 +22,7 @@ test "a history has only its own process's events" with scenarios {
 test "a status follows a process from its start to its result" with scenarios {
   with_server(() => {
     request = `{"op":"status","process":"p"}`
-    expect scene.status(send(request)) == "unknown_process"
+    expect scene.kind_of(send(request)) == "unknown_process"
 
     scene.start_p_with([scene.start_task("a"), scene.start_task("b"), scene.set_timer("t", 1h)])
     expect send(request)

@@ -67,7 +67,7 @@ fn take_tasks_with_full_buffer(timeout: Duration = 2s, max_attempts: Int = 3) {
   for id in [3, 4] { expect next_task() == "task {id} attempt 1" }
 }
 
-fn is_refused(report: Str) -> Bool { scene.status(send(report)) == "buffer_full" }
+fn is_refused(report: Str) -> Bool { scene.kind_of(send(report)) == "buffer_full" }
 
 fn events_after_buffer() -> Text { send(`{"op":"history","process":"p","from":263}`) }
 
@@ -141,11 +141,11 @@ test "attempts that are refused together, just before their deadlines, don't tim
     wait(1s)
     scenarios.set_disk_fault(:slow(2s))
     reports = [stolen_card, paid.replace(`"task":3`, `"task":4`)]
-    statuses = simulate(only: [], () => {
-      tasks.map_index(2, i => scene.status(scene.send_on("worker-{i}", reports[i])))
+    kinds = simulate(only: [], () => {
+      tasks.map_index(2, i => scene.kind_of(scene.send_on("worker-{i}", reports[i])))
     })
 
-    expect statuses == ["buffer_full", "buffer_full"]
+    expect kinds == ["buffer_full", "buffer_full"]
     scenarios.set_disk_fault(:ok)
     wait(4s)
     expect next_task() == "empty"
@@ -268,11 +268,11 @@ test "attempts that send heartbeats together, just before their deadlines, don't
 
     wait(9s)
     scenarios.set_disk_fault(:slow(2s))
-    statuses = simulate(only: [], () => tasks.map([3, 4], id => {
-      scene.status(scene.send_on("worker-{id}", scene.report_request("heartbeat", id, 1)))
+    kinds = simulate(only: [], () => tasks.map([3, 4], id => {
+      scene.kind_of(scene.send_on("worker-{id}", scene.report_request("heartbeat", id, 1)))
     }))
 
-    expect statuses == ["running", "running"]
+    expect kinds == ["running", "running"]
     scenarios.set_disk_fault(:ok)
     expect next_task() == "empty"
     for id in [3, 4] { expect scene.heartbeat(id, 1) == "running" }

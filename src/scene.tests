@@ -46,7 +46,7 @@ pub fn start_server() {
 }
 
 // Returns "ok", or whatever else the reply's type is. For an error, returns the error's name.
-pub fn status(reply: Str) -> Text {
+pub fn kind_of(reply: Str) -> Text {
   if reply.is_empty() { return "no reply" }
   parsed = json.parse(reply)
   parsed.at("error").opt_text() else parsed.at("type").text()
@@ -85,7 +85,7 @@ pub fn signal_request(name: Str) -> Text {
   json.object().put("op", "signal").put("process", "p").put("name", name).finish()
 }
 
-pub fn signal(name: Str) -> Text { status(send(signal_request(name))) }
+pub fn signal(name: Str) -> Text { kind_of(send(signal_request(name))) }
 
 // Sends signals named "doc", each with the largest input.
 pub fn send_large_signals(count: Int) {
@@ -96,19 +96,19 @@ pub fn send_large_signals(count: Int) {
 pub const finish_request = `{"op":"finish","process":"p"}`
 
 // Finishes "p" as an operator does.
-pub fn request_finish() -> Text { status(send(finish_request)) }
+pub fn request_finish() -> Text { kind_of(send(finish_request)) }
 
 pub const poll_decision = `{"op":"poll_decision"}`
 
 // Polls for a decision, and returns it in short, as in "p #1: 1 started".
 pub fn next_decision() -> Text {
   reply = send(poll_decision)
-  if status(reply) != "decision" { return status(reply) }
+  if kind_of(reply) != "decision" { return kind_of(reply) }
   parsed = json.parse(reply)
   "{parsed.at("process").text()} #{parsed.at("decision").int()}: {outline(reply)}"
 }
 
-pub const finish = `{"type":"finish"}`
+pub const finish_command = `{"type":"finish"}`
 
 // A setting that isn't given is left out, so that the server's default applies.
 pub fn start_task(
@@ -151,7 +151,7 @@ pub fn decide_request(decision: Int, commands: [Str]) -> Text {
 }
 
 pub fn decide(decision: Int, commands: [Str] = []) -> Text {
-  status(send(decide_request(decision, commands)))
+  kind_of(send(decide_request(decision, commands)))
 }
 
 // Starts "p", and answers its first decision with these commands.
@@ -171,7 +171,7 @@ pub fn hold_charge_and_remind() {
 // Polls for a task, and returns it in short, as in "task 3 attempt 1".
 pub fn next_task() -> Text {
   reply = send(`{"op":"poll_task"}`)
-  if status(reply) != "task" { return status(reply) }
+  if kind_of(reply) != "task" { return kind_of(reply) }
   parsed = json.parse(reply)
   "task {parsed.at("task").int()} attempt {parsed.at("attempt").int()}"
 }
@@ -181,15 +181,15 @@ pub fn report_request(op: Str, task: Int, attempt: Int) -> Text {
 }
 
 pub fn heartbeat(task: Int, attempt: Int) -> Text {
-  status(send(report_request("heartbeat", task, attempt)))
+  kind_of(send(report_request("heartbeat", task, attempt)))
 }
 
 pub fn complete(task: Int, attempt: Int) -> Text {
-  status(send(report_request("complete_task", task, attempt)))
+  kind_of(send(report_request("complete_task", task, attempt)))
 }
 
 pub fn report_failure(task: Int, attempt: Int) -> Text {
-  status(send(report_request("fail_task", task, attempt)))
+  kind_of(send(report_request("fail_task", task, attempt)))
 }
 
 // Waits for work, and returns how long after the previous reply it came. That's rounded down to
@@ -197,6 +197,6 @@ pub fn report_failure(task: Int, attempt: Int) -> Text {
 pub fn time_until_work(op: Str) -> Duration {
   began = Clock.now()
   reply = send(json.object().put("op", op).put("wait_ms", 60_000).finish())
-  expect status(reply) == op.trim_prefix("poll_")
+  expect kind_of(reply) == op.trim_prefix("poll_")
   Duration.from_ms((Clock.now() - began).ms() / 100 * 100)
 }

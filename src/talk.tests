@@ -1,6 +1,6 @@
 // Tests of the connection itself, and of requests that aren't valid.
 import server/scenarios { checkpoint, day, move_clock, send_sigterm, wait, write_bytes }
-import ./scene { ok, send, send_on, status, with_server }
+import ./scene { kind_of, ok, send, send_on, with_server }
 
 with scenarios
 
@@ -26,7 +26,7 @@ test "a bad request closes the connection, and the lines after it aren't run" {
   with_server(() => {
     start = `{"op":"start","process":"p"}`
     reply = write_bytes("stranger", "{bad_line}\n{start}\n", 1s)
-    expect status(reply.bytes().utf8_lossy()) == "bad_request"
+    expect kind_of(reply.bytes().utf8_lossy()) == "bad_request"
     expect reply.is_closed()
     expect send(start) == ok
   })
@@ -45,7 +45,7 @@ fn start_with_sizes(name_size: Size, input_size: Size) -> Text {
     .put("op", "start")
     .put("process", "n".repeat(name_size))
     .put("input", "i".repeat(input_size))
-  status(send_on("client-{name_size}", request.finish()))
+  kind_of(send_on("client-{name_size}", request.finish()))
 }
 
 test "a name's limit counts bytes, and a line may end in CR LF" {
@@ -56,7 +56,7 @@ test "a name's limit counts bytes, and a line may end in CR LF" {
     expect send(signal + `"}` + "\r") == ok
 
     reply = write_bytes("client", signal + `x"}` + "\r\n", 1s)
-    expect status(reply.bytes().utf8_lossy()) == "bad_request" and reply.is_closed()
+    expect kind_of(reply.bytes().utf8_lossy()) == "bad_request" and reply.is_closed()
     expect send_on("later", json.object().put("op", "status").put("process", name).finish())
       .contains(`"last_event":2,`)
   })

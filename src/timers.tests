@@ -35,7 +35,7 @@ test "a timer that fires during a decision doesn't stop a finish, and a later on
     expect scene.signal("go") == "ok"
     expect next_decision().ends_with("5 signal go")
     wait(10s)
-    expect decide(2, [scene.finish]) == "ok"
+    expect decide(2, [scene.finish_command]) == "ok"
 
     wait(1m)
     expect history_of_p().ends_with("5 signal go, 6 decided, 7 timer_fired soon, 8 finished")

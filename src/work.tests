@@ -20,7 +20,7 @@ test "a task goes to a worker on its queue, and its result goes to the next deci
 
 test "a task that's started by a finishing decision is canceled, and no worker gets it" {
   with_server(() => {
-    start_p_with([start_task("a"), scene.finish])
+    start_p_with([start_task("a"), scene.finish_command])
     expect next_task() == "empty"
     expect history_of_p().ends_with("3 task_scheduled a, 4 task_canceled a, 5 finished")
   })
@@ -36,7 +36,7 @@ test "at a finish, a buffered outcome is kept, and the tasks that have none are 
     expect scene.complete(3, 1) == "ok"
     expect scene.complete(3, 1) == "task_ended"
 
-    expect decide(2, [scene.finish]) == "ok"
+    expect decide(2, [scene.finish_command]) == "ok"
     expect scene.complete(4, 1) == "task_ended"
     expect next_task() == "empty"
     expect history_of_p().ends_with(
@@ -50,7 +50,7 @@ test "a refused finish starts none of its decision's tasks" {
     scene.start_p()
     expect next_decision() == "p #1: 1 started"
     expect scene.signal("wait") == "ok"
-    expect decide(1, [start_task("a"), scene.finish]) == "unseen_signals"
+    expect decide(1, [start_task("a"), scene.finish_command]) == "unseen_signals"
     expect history_of_p() == "1 started, 2 signal wait"
   })
 }
@@ -120,7 +120,7 @@ test "a second cancel of a running task records nothing, and a finish still ends
     expect decide(2, [cancel_task(3), cancel_task(3)]) == "ok"
     expect scene.signal("again") == "ok"
     expect next_decision().ends_with("6 decided, 7 cancel_requested charge, 8 signal again")
-    expect decide(3, [cancel_task(3), scene.finish]) == "ok"
+    expect decide(3, [cancel_task(3), scene.finish_command]) == "ok"
     expect events_from(9) == "9 decided, 10 task_canceled charge, 11 finished"
   })
 }
@@ -171,7 +171,7 @@ test "a task that's waiting for a retry is canceled after the buffer, and takes 
 test "canceled tasks end in the commands' order, before those that a finish cancels" {
   with_server(() => {
     started = ["a", "b", "c"].map(name => start_task(name))
-    commands = started + [cancel_task(5), cancel_task(4), cancel_task(5), copy scene.finish]
+    commands = started + [cancel_task(5), cancel_task(4), cancel_task(5), copy scene.finish_command]
     start_p_with(commands.map(command => command[..]))
     expect events_from(8) == "8 task_canceled c, 9 task_canceled b, 10 task_canceled a, 11 finished"
   })
@@ -181,7 +181,13 @@ test "unseen signals come before an unknown id, and a refused finish cancels not
   with_server(() => {
     scene.hold_charge_and_remind()
     expect scene.signal("wait") == "ok"
-    commands = [cancel_task(3), cancel_timer(4), cancel_task(1), cancel_timer(1), scene.finish]
+    commands = [
+      cancel_task(3),
+      cancel_timer(4),
+      cancel_task(1),
+      cancel_timer(1),
+      scene.finish_command,
+    ]
     expect decide(2, commands) == "unseen_signals"
     expect status_of_p() == "event 6, due, 1 tasks, 1 timers"
     expect next_task() == "task 3 attempt 1"

@@ -1,14 +1,42 @@
 # Replayable workflow histories
-A TCP server for processes that last for weeks, such as a customer's onboarding. It keeps an ordered history of each one's tasks, results, timers and signals. Whenever something new happens, it delivers the history to one worker, which replays it and answers with commands. Workers need no memory of their own, so they can come and go.
+This server keeps track of processes that last for weeks, such as a customer's onboarding, which is far longer than any one worker stays up. It stores an ordered history of each process's tasks, results, timers and outside signals. Whenever something new happens, it delivers that history to one of your workers. The worker replays it, and answers with commands to start tasks, set timers or finish. That step is called a decision. Workers need no memory of their own, so they can come and go.
+
+## Running it
+Build the server, and start it. It keeps its histories in the folder `data`, for good.
 
     stet build
     tmp/main --listen 127.0.0.1:7233 --data data
 
-In another terminal, this runs a whole onboarding. It's also a worker to start your own from.
+In another terminal, run a whole onboarding:
 
     python3 examples/onboarding.py 7233
 
-There's no sign-in and no TLS, so listen only where you trust everyone who can connect. Histories are kept on disk for good. Open processes, tasks and timers are also in memory. Allow at least 256 MB (`STET_MEMORY`, in bytes), and more for many GB of histories (see Errors and limits). By default the server may use all of the machine's.
+The script starts a process for Ann, and then plays its workers. They create her account, wait for a timer, and send her a reminder. She confirms her address with a signal, and the process finishes. It prints:
+
+    create_account for Ann
+    send_reminder for Ann
+    Ann is on board
+
+There's no sign-in and no TLS, and anyone who can connect may send any request. So listen only where you trust everyone. By default the server may use all of the machine's memory. If you limit it with `STET_MEMORY`, which is in bytes, allow at least 256 MB, and more for many GB of histories (see [Memory](#memory)).
+
+## Writing a worker
+A worker is any program that connects over TCP and sends lines of JSON, which [the protocol](#the-protocol) describes. examples/onboarding.py is a short one to start from, though it doesn't send anything again or send heartbeats.
+
+**To make decisions,** send `poll_decision`, replay the events, and answer with `decide`.
+- Read every page. If the delivery has `next`, ask for `history` from there, `through` the delivery's last event, until a reply has no `next`.
+- Set `seen` to the id of the last event that you really read, and don't copy `through`. The server takes your word for it.
+- Expect a `task_completed` for a task that you canceled, and a `timer_fired` for a timer, since a cancel can come too late. Go by its id, since a newer timer may have the same name.
+- When a history grows long, answer with `roll_over`, and pass whatever the fresh run needs to know as its `input`.
+- Give a long task a `heartbeat_timeout_ms`, so that a dead worker is noticed without waiting out `timeout_ms`.
+
+**To do tasks,** send `poll_task`, do the work, and report with `complete_task` or `fail_task`.
+- Make each task safe to repeat, since it may run more than once.
+- If a report gets `buffer_full`, send it again within 10 seconds, and keep doing so until it fits. Once a second leaves time for a slow reply or a restart.
+- Send heartbeats several times as often as `heartbeat_timeout_ms`, and not on a connection where a poll is waiting. If one's reply is slow, send the next on another connection. Each reply says whether the task has been asked to cancel.
+
+**After `unavailable` or no reply,** send the request again. No write is done twice, except a signal that has no `key`. A repeat may get an error that says it's too late, such as `already_started` or `task_ended`.
+- While the server is down, keep sending a report or a heartbeat about once a second. You have 10 seconds once it's back.
+- If an answer gets no reply from a full server, send it again each second. It's accepted within ten tries, and recorded once.
 
 ## The protocol
 A request is one line of JSON, and so is its reply. A write is answered once it's on disk. Here `>` marks what's sent:
@@ -43,11 +71,11 @@ A field with `=` has that default, and one with `?` may be left out. An `input`,
 | `fail_task` | `process`, `task`, `attempt`, `reason`, `retry=true` | `ok` |
 
 ### Decisions
-A `decision` has the events of the process's current run. If they don't fit in one reply, it has `next`, as a `history` reply can too. Ask for `history` from there, `through` the delivery's last event, until a reply has no `next`.
+A `decision` has the events of the process's current run. If they don't fit in one reply, it has `next`, as a `history` reply can too. That's the id of the first event that was left out.
 
-In the answer, `seen` is the id of the last event that the worker replayed, and has to equal `through`. It may be left out only if the delivery had no `next`. **The server takes the worker's word for it,** so take it from the last event that you really read, and don't copy `through`.
+In the answer, `seen` is the id of the last event that the worker replayed, and has to equal `through`. It may be left out only if the delivery had no `next`.
 
-Events that arrive during a decision are buffered. An accepted answer records `decided`, then an event for each command, and then the buffer. So each `decided` comes right after the last event that its worker saw. If the answer doesn't come in time, the buffer is recorded and the history is delivered again.
+Events that arrive during a decision are buffered. An accepted answer records `decided`, then an event for each command, and then the buffer. So each `decided` comes right after the last event that its worker saw. If the answer doesn't come within `decision_timeout_ms`, the buffer is recorded and the history is delivered again. Until then no other worker gets the process, even if its own has died.
 
 | Command's `type` | Fields | Records |
 |-|-|-|
@@ -58,7 +86,7 @@ Events that arrive during a decision are buffered. An accepted answer records `d
 | `finish` | `result` | The buffer, `task_canceled` for each open task, and `finished`. Open timers are dropped |
 | `roll_over` | `input` | `rolled_over`, and the fresh run's `started`. The buffer, open tasks and timers carry over |
 
-`finish` or `roll_over` can only be the last command. The worker chooses when to roll over, and passes whatever the fresh run needs to know as its `input`.
+`finish` or `roll_over` can only be the last command. The server never rolls over by itself, and unseen signals don't stop a roll-over.
 
 Every event has a `type`, the time `at` which it was recorded, and an `id`, which counts from 1 through all of a process's runs. The id of a `task_scheduled` or a `timer_set` is also that task's or timer's. Each later event about it gives that id as `task` or `timer`, along with its `name`.
 
@@ -68,17 +96,17 @@ A process's timers are recorded in the order that they fell due, however late th
 A timer is never early, but **timers can be late without limit when they're set faster than they can fire.** Nothing slows down the callers who set them, and every process's timers wait.
 
 ### Tasks
-An attempt that fails is retried after `retry_delay_ms`, and one that times out at once, until there have been `max_attempts`. So a task may run more than once, and should be safe to repeat. Only its outcome is recorded:
+An attempt that fails is retried after `retry_delay_ms`, and one that times out at once, until there have been `max_attempts`. Only the task's outcome is recorded:
 
 - `task_completed`, for the first `result` from any attempt, even one that had timed out
 - `task_failed`, with the `reason`, if the last attempt fails, or one fails with `"retry":false`
 - `task_timed_out`, if the last attempt times out
 - `task_canceled`, if it's canceled while no attempt is running, or its process finishes first
 
-If a report gets `buffer_full`, **send it again within 10 seconds,** and keep doing so until it fits. Once a second leaves time for a slow reply or a restart. Each such refusal moves the running attempt's deadline to 10 seconds later, unless it's already later than that. If the worker goes quiet, the attempt times out then. An attempt that has already failed or timed out gets no more time.
+A report that doesn't fit in the buffer gets `buffer_full`. Each such refusal moves the running attempt's deadline to 10 seconds later, unless it's already later than that. If the worker goes quiet, the attempt times out then. An attempt that has already failed or timed out gets no more time.
 
 ### Heartbeats
-Give a long task a `heartbeat_timeout_ms`, and a dead worker is noticed without waiting out `timeout_ms`. An attempt then also times out once that long has passed since it was taken, or last sent a `heartbeat`. Send them several times as often as that, to leave time for a slow reply, and not on a connection where a poll is waiting.
+If a task has a `heartbeat_timeout_ms`, an attempt also times out once that long has passed since it was taken, or last sent a `heartbeat`.
 
 A heartbeat that can't be saved gains no time. So if the server is up and its writes fail for longer than `heartbeat_timeout_ms`, attempts time out though their workers are alive.
 
@@ -96,10 +124,10 @@ Heartbeats never carry an attempt past its `timeout_ms`, and the 10 seconds afte
 ### Deadlines on a busy server
 **A report, a heartbeat or an answer that arrives before its deadline counts,** however long the server takes to get to it. Before the server times a worker out, it carries out every request that had arrived by the deadline. So a silent worker times out later on a busy server, but it does time out.
 
-That doesn't cover a request that's sent behind an unanswered one on the same connection, or a line that's only partly sent. So if a heartbeat's reply is slow, send the next on another connection.
+That doesn't cover a request that's sent behind an unanswered one on the same connection, or a line that's only partly sent.
 
 ### After a restart
-An attempt that was running when the server stopped doesn't time out, by either timeout, in the first 10 seconds after the server is listening again. Until then it's running like any other, and after that its deadline applies as usual. So **while the server is down, keep sending a report or a heartbeat,** about once a second. Timers, retries, decisions' timeouts and newly taken attempts don't wait.
+An attempt that was running when the server stopped doesn't time out, by either timeout, in the first 10 seconds after the server is listening again. Until then it's running like any other, and after that its deadline applies as usual. Timers, retries, decisions' timeouts and newly taken attempts don't wait.
 
 ### Canceling
 A cancel names a task or a timer by its id, which may come from an earlier run, or from earlier in the same answer. Here Ann withdraws. The task's worker learns of that from its next heartbeat, and stops:
@@ -115,12 +143,12 @@ A cancel names a task or a timer by its id, which may come from an earlier run, 
     > {"op":"fail_task","process":"ann","task":6,"attempt":1,"reason":"stopped"}
     {"type":"ok"}
 
-A canceled timer never fires, and stops counting toward the limit at once. A canceled task is never handed out again, but stays open until its outcome, which makes a decision due. `timer_canceled` and `cancel_requested` don't.
+A canceled timer never fires, and stops counting toward the limit at once. A canceled task is never handed out again, but stays open, and counts toward the limit, until its outcome. That makes a decision due, while `timer_canceled` and `cancel_requested` don't.
 
 - If no attempt is running, the outcome is `task_canceled`. Those are recorded in the commands' order, after the buffer and before a finish's own. After a roll-over they go to the fresh run.
 - A running attempt may already have done the work, so it carries on as the task's last, and ends in `task_completed`, `task_failed` or `task_timed_out`. A finish still cancels it.
 
-**A cancel can come too late, and its answer still gets `ok`.** Canceling what has already ended, fired or been asked to cancel does nothing and records nothing. That includes an outcome or a `timer_fired` that was buffered during the decision, which is recorded as usual. So expect a `task_completed` for a task that you canceled, and a `timer_fired` for a timer. Go by its id, since a newer timer may have the same name.
+**A cancel can come too late, and its answer still gets `ok`.** Canceling what has already ended, fired or been asked to cancel does nothing and records nothing. That includes an outcome or a `timer_fired` that was buffered during the decision, which is recorded as usual.
 
 ### Finishing a process by name
 The `finish` request needs no worker. So an operator can end a process that was started on a misspelled queue, or whose history crashes its workers:
@@ -145,81 +173,100 @@ An error is `{"type":"error","error":"…","message":"…"}`. Only `unavailable`
 |-|-|
 | `bad_request` | The line isn't a request, or a value is out of range. The connection is then closed |
 | `unknown_process`, `unknown_task`, `unknown_timer` | There's no such process, task, attempt or timer. If a cancel named it, the whole answer is refused, and the decision is still outstanding |
-| `already_started`, `finished`, `task_ended` | The name is taken, the process is over, or the task has its outcome |
+| `already_started`, `finished`, `task_ended` | The name has been used, the process is over, or the task has its outcome. No name can be used twice |
 | `stale_decision`, `stale_attempt` | That decision isn't outstanding, or that attempt has already failed or timed out |
 | `unread_events` | An answer's `seen` isn't the delivery's `through`, or is left out though the delivery had `next`. The decision is still outstanding, with the same deadline. Replay every page, and answer again |
 | `unseen_signals` | A `finish` command was refused, along with the others, and the history is delivered again, with the signals. Or a `finish` request was refused, and nothing changed |
-| `buffer_full` | A signal found 1,000 events in the buffer, or a payload would take it past 4 MiB. Send a signal again after the decision, and a report within 10 seconds |
+| `buffer_full` | A signal found 1,000 events in the buffer, or a payload would take it past 4 MiB. The buffer empties when the decision ends |
 | `too_many_tasks`, `too_many_timers` | The process would have over 1,000 open. The decision is still outstanding |
 | `unavailable` | There's no room for more open work, the disk or memory is full or failing, or there are too many connections |
 
-After `unavailable` or no reply, send the request again. No write is done twice, except a signal that has no `key`. A repeat may get an error that says it's too late, such as `already_started` or `task_ended`.
-
 A name or a key has 1 to 200 bytes, a payload up to 16 KiB, a line up to 1 MiB, and a decision up to 1,000 commands. A poll may wait for a minute, and a delay or a timeout may be 3,650 days. A connection that's idle for five minutes is closed. There may be one connection for each 2 MB of memory, and a waiting poll holds one.
 
-Open processes, tasks and timers have room of half the memory less 80 MB, or an eighth of it if that's more. With names of 20 bytes, each counts as about 250 bytes. A `start` is refused once a third of that room is taken, so that the processes already open can go on: about 70,000 of them at 256 MB. A decision whose tasks and timers wouldn't fit in the rest is refused, and is still outstanding. Polls, signals, heartbeats, reports, cancels and finishes need none of that room.
+### Memory
+Open processes, tasks and timers are kept in memory as well as on disk. They have room of half the memory less 80 MB, or an eighth of it if that's more. With names of 20 bytes, each counts as about 250 bytes. A `start` is refused once a third of that room is taken, so that the processes already open can go on: about 70,000 of them at 256 MB. A decision whose tasks and timers wouldn't fit in the rest is refused, and is still outstanding. Polls, signals, heartbeats, reports, cancels and finishes need none of that room.
 
-A full server still ends a decision that has a full buffer, whether by its answer, its timeout or a `finish` request. Its log may say that a task was stopped for memory, after which it makes that change again, in the quarter of the memory that's closed to requests. If an answer gets no reply even so, send it again each second. It's accepted within ten tries, and recorded once.
+A full server still ends a decision that has a full buffer, whether by its answer, its timeout or a `finish` request. Its log may say that a task was stopped for memory, after which it makes that change again, in the quarter of the memory that's closed to requests.
 
 **Histories take some memory too,** for the store's index of its files. That's about 7 MB for each GB in the data folder if processes have names of 200 bytes, and several times less with names of 36. With the longest names and a full room, 256 MB is enough for about 6 GB. Allow 64 MB more for each further GB, since much of any extra goes to the room and the caches. A server that has outgrown its memory refuses writes, and can't end decisions either, until it's restarted with more.
 
-## What's proved
-The proofs assume that the store library works as documented. They rely on checks at run time that each new row's key is unused, and that a row is there when the code expects it. If one of those fails, its change saves nothing.
+## What's proved, and what's only tested
+The compiler proves some rules for every input, starting from an empty store. The sentences marked † are also checked at run time, before each change is saved. Three limits apply to all of the proofs:
+- They assume that the store library works as documented. They also rely on checks at run time that each new row's key is unused, and that a row is there when the code expects it. If one of those fails, its change saves nothing.
+- They're about the moment when the server carries a request out, and not when it arrives. A request that they accept can still get `unavailable` or no reply, if the disk or memory fails.
+- They don't show that anything ever happens, and a server that refused everything would keep most of them. So it's only tested that valid requests are accepted, with the defaults and limits above, that errors come in the right order, and that commands are carried out, with the timeouts that they give. Reading requests and writing replies is only tested too, including `status` and the input that a task's worker is given.
 
-**Of every change that a request or a deadline can make,** these are proved, and also checked before it's saved:
-- A recorded event is never changed or removed.
-- A process isn't delivered while it has a decision outstanding, and its history doesn't grow during one.
-- A process never finishes while a signal is buffered, and no decision ends with events left in the buffer.
-- A process never finishes with a task or a timer still open.
-- A process's decision number goes up by one at each delivery, and changes at no other time.
-- A signal's key is never forgotten.
+### A history never changes, and replays as its workers saw it
+**Proved:** A recorded event is never changed or removed.† An open process's event ids have no gaps. A delivery runs from the latest `started` through the last event, and has those events in order. If it leaves some out, `next` is the first of those, and the same goes for each `history` page that asks for the rest, with that `through`. An answer is accepted only if its `seen` is the delivery's `through`, or it has no `seen` and the delivery had no `next`. Each `decided` comes right after the last event that was delivered.
 
-These are proved of every change too, starting from an empty store. Nothing checks them at run time.
-- A task has no outcome while it's open, and exactly one once it isn't, whether in the history or in the buffer.
-- A buffered event keeps its place until the decision ends, however it ends. Then each one is recorded once, unchanged and in order of arrival.
-- An open process's event ids have no gaps, and a delivery runs from its latest `started` through its last event. Each `decided` comes right after the last event that was delivered.
-- An open process is never idle while it has a start, a signal, a task's outcome or a fired timer that no decision has followed. The first decision to follow one was made on a delivery that included it, even across a roll-over.
-- Once a task has ended or been asked to cancel, it begins no attempt, and that's never undone. A timer that has fired or been canceled is never open again.
-- A process closes only by recording `finished`, and its history then never grows. Each of its signals was in a delivery whose answer was accepted.
+**Only tested:** Confirmed writes survive a crash. Each event has the right time, fields and JSON, though the fields of `signal` and `timer_fired` are proved. A `history` with no `through` is right. The server fills in a missing `seen` only when the same connection was just sent that decision's whole run. Nothing at all checks that a worker has really read the events that its `seen` covers.
 
-**Of single requests and deadlines,** it's proved that:
-- An accepted signal is recorded or buffered once, with the name and input that were sent, unless its key is already on record. Then it changes nothing.
-- When an answer is accepted, each task that it cancels has ended, or is running and marked as asked to cancel. No timer that it cancels is open.
-- Only an open timer fires, and never early, or while an earlier one of its process is open. It's removed, and its `timer_fired` is recorded or buffered once.
-- When a poll's turn comes, it gets one of its queue's processes if any is due, or one of its tasks if any is ready.
-- A poll never gets a task that's running, waiting for a retry or asked to cancel. The new attempt has the next number, and its deadline is the sooner of its two timeouts.
-- A heartbeat is accepted exactly when its attempt is running. It says whether the task has been asked to cancel, and records nothing.
-- A heartbeat moves the deadline to `heartbeat_timeout_ms` from now, or to the end of `timeout_ms` if that's sooner. The deadline stays if it's already later, or if the task has no `heartbeat_timeout_ms`.
-- A report from a running attempt either ends that attempt or leaves its deadline at least 10 seconds away, even if it gets `buffer_full`. No heartbeat, report or cancel brings a running attempt's deadline closer.
-- When its turn to time out comes, a decision or a running attempt does so exactly if requests have been carried out through its deadline. But an attempt that was taken before the server began listening stays running, and records nothing, until they've been carried out through the first 10 seconds.
-- Only an answer with the outstanding decision's number is accepted.
-- An answer is accepted only if its `seen` is the delivery's `through`, or it has no `seen` and the delivery had no `next`.
-- An answer gets `unseen_signals` only if it's a finish, and only when a signal is buffered. That refusal, like a decision's timeout, records nothing but the buffer.
-- A `finish` request is refused exactly when its process isn't open or has an unseen signal, and then changes nothing. Otherwise the process has finished, with no task or timer open. No later change opens it again, or gives it a task or a timer, so there's nothing to hand out or fire.
-- The check for room never lets open work grow past its room, and never refuses a change that takes no more room.
-- A delivery has its run's events in order from the start, and none past `through`. If it leaves some out, `next` is the first of those. The same goes for each `history` page that asks for the rest, with that `through`.
+### One worker at a time decides
+**Proved:** A process isn't delivered while it has a decision outstanding, and its history doesn't grow during one.† Its decision number goes up by one at each delivery, and changes at no other time.† Only an answer with the outstanding decision's number is accepted.
 
-**Where the proofs stop.** They're about the moment when the server carries a request out, and not when it arrives. Finding the time through which requests have been carried out, and the time when the server began listening, is only tested. For a connection that's still waiting to be accepted, that relies on how the runtime takes turns, and on Linux's count of the connection's age. And a request that these rules accept can still get `unavailable` or no reply, if the disk or memory fails.
+**Only tested:** A decision that's lost is delivered again.
 
-Nor do the proofs show that anything ever happens. A server that refused everything would keep the rules about every change. So these are only tested:
-- that valid requests are accepted, with the defaults and limits above, and the order of errors
-- that deadlines are acted on in time, and those other than timers never early, so that timers fire, tasks are retried and a lost decision is delivered again
-- that a result that got `ok` is its task's outcome, and that a failure with `"retry":false` isn't retried
-- that a report that's refused with `buffer_full` gains no more than its 10 seconds, and changes nothing else
-- that a poll gets its turn when there's work, whether or not it waits, and the order of queues
-- that commands are carried out, with the timeouts that they give
-- what a cancel or a `finish` request records, and in which order
-- each event's time, and the fields of events other than `signal` and `timer_fired`
-- reading requests and writing replies, including each event's JSON, the input that a task's worker is given, `status`, and a `history` with no `through`
-- that a missing `seen` is filled in only when the same connection was just sent that decision's whole run
-- that requests are checked for room, how it's counted, and that polls, signals, heartbeats, reports, cancels and finishes need none
-- that a full server has enough memory left to record the fullest buffer. slow/warm.py and slow/history.py, which has 4 GB of histories, allow an answer ten tries at that, and a `finish` request one
-- that confirmed writes survive a crash
+### Whatever happens is shown to a worker
+**Proved:** An accepted signal is recorded or buffered once, as it was sent, unless its key is already on record, in which case it changes nothing. A signal's key is never forgotten.† No decision ends with events left in the buffer.† Each keeps its place until the decision ends, however it ends, and is then recorded once, unchanged and in order of arrival. An open process is never idle while it has a start, a signal, a task's outcome or a fired timer that no decision has followed. The first decision to follow one was made on a delivery that included it, even across a roll-over. When a poll's turn comes, it gets one of its queue's processes if any is due, or one of its tasks if any is ready.
 
-The tests compare the server with a plain model, read every field of every kind of event, simulate crashes, disk faults and races, and run the built server at its limits, under load and through kills. Nothing checks that a worker has really read the events that its `seen` covers.
+**Only tested:** A poll gets its turn when there's work, whether or not it waits, and queues keep their order.
+
+### A process finishes only when its signals have been seen
+**Proved:** A process never finishes while a signal is buffered, or with a task or a timer still open.† Each of a finished process's signals was in a delivery whose answer was accepted. A process closes only by recording `finished`, and its history then never grows.
+
+An answer gets `unseen_signals` only if it's a finish, and only when a signal is buffered. That refusal, like a decision's timeout, records nothing but the buffer. A `finish` request is refused exactly when its process isn't open or has an unseen signal, and then changes nothing. Otherwise the process has finished, and no later change opens it again, or gives it a task or a timer.
+
+**Only tested:** A `finish` request records the events that the protocol gives, in that order.
+
+### Each task gets exactly one outcome
+**Proved:** A task has no outcome while it's open, and exactly one once it isn't, whether in the history or in the buffer. A poll never gets a task that's running or waiting for a retry, and each new attempt has the next number.
+
+**Only tested:** A result that got `ok` is its task's outcome. Tasks are retried, in time and never early, and a failure with `"retry":false` isn't.
+
+### A worker that's on time isn't timed out
+**Proved:** A new attempt's deadline is the sooner of its two timeouts, and no heartbeat, report or cancel brings it closer. A heartbeat is accepted exactly when its attempt is running, and records nothing. It moves the deadline to `heartbeat_timeout_ms` from now, or to the end of `timeout_ms` if that's sooner, unless the deadline is already later or the task has no `heartbeat_timeout_ms`. A report from a running attempt either ends that attempt or leaves its deadline at least 10 seconds away, even if it gets `buffer_full`.
+
+When its turn to time out comes, a decision or a running attempt does so exactly if requests have been carried out through its deadline. But an attempt that was taken before the server began listening stays running, and records nothing, until they've been carried out through the first 10 seconds.
+
+**Only tested:** The server finds those two times correctly, which are when it began listening, and how far it has carried requests out. For a connection that's still waiting to be accepted, that relies on how the runtime takes turns, and on Linux's count of the connection's age. Timeouts come in time, and never early. A report that gets `buffer_full` gains no more than its 10 seconds, and changes nothing else.
+
+### Timers fire once, in order and never early
+**Proved:** Only an open timer fires, and never early, or while an earlier one of its process is open. Its `timer_fired` is recorded or buffered once, and it's never open again.
+
+**Only tested:** A timer that's due fires in time.
+
+### A cancel is final
+**Proved:** When an answer is accepted, no timer that it cancels is open, or ever is again. Each task that it cancels has ended, or is running and marked as asked to cancel, which its heartbeats are told. Once a task has ended or been asked to cancel, it begins no attempt, and that's never undone.
+
+**Only tested:** A cancel records the events that the protocol gives, in that order.
+
+### A full server carries on with the work that it has
+**Proved:** The check for room never lets open work grow past its room, and never refuses a change that takes no more room.
+
+**Only tested:** Requests go through that check, and room is counted correctly. Polls, signals, heartbeats, reports, cancels and finishes need none. A full server has enough memory left to record the fullest buffer, where the tests allow an answer ten tries, and a `finish` request one.
+
+## Running the tests
+    stet test                          # the tests in src/, after each edit
+    stet prove --thorough              # the proofs
+    stet test --thorough --scripts     # every test in src/, with more faults, and the scripts in test/
+
+A change has to pass the last two, which take a few minutes each. The tests in src/ compare the server with a plain model, read every field of every kind of event, and simulate crashes, disk faults and races. The scripts in test/ need Python 3. They run the built server at its limits, under load and through kills.
+
+The scripts in slow/ take too long for that, so run them by hand, one at a time, when you've changed timers or how memory is used:
+
+    stet build
+    export PROGRAM=$PWD/tmp/main PORT=7233
+    slow/timer_order.py    # a minute: timers that fall due behind 300,000 others
+    slow/warm.py           # a few minutes: the fullest buffer, on a full server with full caches
+    slow/history.py        # half an hour: the same, beside 4 GB of histories in a temporary folder
 
 ## How it's built
-- **main**, **talk** and **protocol** start the server, handle a connection, and declare the messages. **changes** saves what a request does, and finds the memory to record a buffer. **lobby** keeps polls waiting in line, and **deadlines** runs what falls due. Before a timeout, it asks **inbox** to wait for the requests that have arrived.
-- **clients**, **decisions**, **work**, **timers** and **queries** carry out the requests. Nothing in them waits.
+These modules are in src/, and a module's tests are in the .tests file of the same name.
+- **main**, **talk** and **protocol** start the server, handle a connection, and declare the messages. **values** has the ranges of their fields, and **refusal** the errors. **lobby** keeps polls waiting in line.
+- **changes** saves what a request does, and finds the memory to record a buffer.
+- **deadlines** runs what falls due. Before a timeout, it asks **inbox** to wait for the requests that have arrived, and passes on the span of time that's then been **served**.
+- **clients** starts and signals processes, **decisions** delivers them and carries out answers, and **finishing** finishes them, for a worker or an operator. **work** schedules and cancels tasks, **attempts** hands them out and times them out, and **reports** takes heartbeats, results and failures. **timers** sets and fires timers, and **queries** only reads. Nothing in these waits.
 - **state** has the stored tables and the rules for every change. **process**, **task** and **events** are its rows, and **room** limits the memory that they take.
 - **outcomes**, **buffering**, **replay**, **news** and **canceling** define the rules that are only proved, in the terms of **state_terms**.
+
+src/scene.tests has the helpers that run the real server on a simulated network, disk and clock, and src/model.tests has the plain model. test/support/ has the helpers for the scripts in both test/ and slow/. NOTES.md lists the rules that a change has to keep.

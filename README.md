@@ -177,7 +177,7 @@ An error is `{"type":"error","error":"…","message":"…"}`. Only `unavailable`
 | `stale_decision`, `stale_attempt` | That decision isn't outstanding, or that attempt has already failed or timed out |
 | `unread_events` | An answer's `seen` isn't the delivery's `through`, or is left out though the delivery had `next`. The decision is still outstanding, with the same deadline. Replay every page, and answer again |
 | `unseen_signals` | A `finish` command was refused, along with the others, and the history is delivered again, with the signals. Or a `finish` request was refused, and nothing changed |
-| `buffer_full` | A signal found 1,000 events in the buffer, or a payload would take it past 4 MiB. The buffer empties when the decision ends |
+| `buffer_full` | A signal found 1,000 events in the buffer, or a payload would take it past 4 MiB. The buffer empties when the decision ends, so send a signal again after that |
 | `too_many_tasks`, `too_many_timers` | The process would have over 1,000 open. The decision is still outstanding |
 | `unavailable` | There's no room for more open work, the disk or memory is full or failing, or there are too many connections |
 
